@@ -1,0 +1,66 @@
+import random
+
+data Span { start: Int, end: Int }
+
+// The model is the chunks in use, in order of address. Whatever lies between them is free.
+fn largest_gap(used: [Span], whole: Span) -> Int {
+  var largest = 0, at = whole.start
+  for span in used {
+    largest = max(largest, span.start - at)
+    at = span.end
+  }
+
+  max(largest, whole.end - at)
+}
+
+test "chunks never overlap, and one is refused only if no gap would hold it" (seed: u32) {
+  var rng = random.new(seed), arena = Arena.new(16_384, 8), used = List<Span>()
+  whole = Span { start: 8, end: 16_376 }
+  for _ in 0..300 {
+    if used.is_empty() or rng.chance(0.6) {
+      size = 16 + 8 * rng.below(if rng.chance(0.5) { 6 } else { 200 })
+      chunk = arena.allocate(size) else {
+        expect largest_gap(used, whole) < size
+        continue
+      }
+
+      expect whole.start <= chunk and chunk + size <= whole.end and chunk % 8 == 0
+      expect used.all(span => span.end <= chunk or chunk + size <= span.start)
+      arena.region[chunk + 4..chunk + size].fill(0xff)
+      used.insert(used.count(span => span.start < chunk), Span { start: chunk, end: chunk + size })
+    } else {
+      span = used.remove(rng.below(used.size))
+      expect arena.size_of(span.start) == span.end - span.start
+      expect arena.region[span.start + 4..span.end].all(byte => byte == 0xff)
+      arena.free(span.start)
+    }
+
+    expect arena.free_bytes == whole.end - whole.start - used.sum(span => span.end - span.start)
+  }
+
+  for span in used { arena.free(span.start) }
+  expect arena.allocate(whole.end - whole.start) == whole.start
+}
+
+test "a gap that fits is found behind a smaller one of its class" {
+  var arena = Arena.new(4096, 8)
+  larger = try arena.allocate(1080)
+  _ = try arena.allocate(16)
+  smaller = try arena.allocate(1024)
+  _ = try arena.allocate(arena.free_bytes)
+  arena.free(larger)
+  arena.free(smaller)
+  expect class_of(1080) == class_of(1024)
+  expect arena.allocate(1080) == larger
+}
+
+test "a size that no address could reach is refused" {
+  var arena = Arena.new(1024, 8)
+  expect arena.allocate(1 << 32) is none and arena.allocate((1 << 32) - 8) is none
+}
+
+test "a larger size never has a lower class" (a: ChunkSize, b: ChunkSize) {
+  expect class_of(min(a, b)) <= class_of(max(a, b))
+}
+
+expect class_of((1 << 32) - 8) == class_count - 1
