@@ -1,0 +1,122 @@
+// The table that leads from a handle to its block. It's kept in the region, in pages that are
+// allocated as they're needed and freed when they empty.
+//
+//     directory   | a page's address, or a link to the next vacant entry | ...
+//     page        | tag | next | previous | number | a bit for each vacant slot | slot | ...
+//     slot        | block | serial |
+//
+// The directory is at the start of the region, and has an entry for every page that could fit.
+import ./arena { Arena, RegionSize }
+import ./links { Address, nowhere }
+
+const slots_per_page = 64
+const slot_size = 12
+const serial_offset = 4
+
+const number_offset = links.links_end
+const vacant_offset = 16
+const slots_offset = 24
+const page_size = slots_offset + slots_per_page * slot_size
+
+const entry_size = 4
+
+// A page's address is even, so an odd entry is vacant.
+const vacant_entry_flag: u32 = 1
+
+// No two handles of a table have the same serial, and a vacant slot has 0.
+pub type Handle { serial: u64, index: u32 } where serial > 0
+
+pub Handle is Equal
+
+pub type Handles {
+  last_serial: u64 = 0,
+  // The head of the list of pages that have a vacant slot.
+  open_page: u32 = nowhere,
+  // How many entries have ever been used. The list of vacant entries ends at this number.
+  entry_count: u32 = 0,
+  vacant_entry: u32 = 0,
+}
+
+pub fn directory_size(region_size: RegionSize) -> Size { region_size / page_size * entry_size }
+
+// Returns none if it needs a new page, and there's no room for one.
+pub fn Handles.add(edit self, edit arena: Arena, block: Address) -> Handle? {
+  page: Address = if @open_page == nowhere { try @add_page(edit arena) } else { @open_page }
+  edit region = arena.region[..]
+  vacant = region.load_le64(page + vacant_offset)
+  position = vacant.trailing_zeros()
+  still_vacant = vacant & (vacant - 1)
+  region.store_le64(page + vacant_offset, still_vacant)
+  if still_vacant == 0 { links.remove(edit region, edit @open_page, page) }
+
+  @last_serial += 1
+  slot = slot_in(page, position)
+  region.store_le32(slot, u32(block))
+  region.store_le64(slot + serial_offset, @last_serial)
+  number: Int = region.load_le32(page + number_offset)
+  Handle { serial: @last_serial, index: u32(number * slots_per_page + position) }
+}
+
+// Returns none if the handle has been removed.
+pub fn Handles.block_of(self, region: [u8], handle: Handle) -> Address? {
+  if handle.index / slots_per_page >= @entry_count { return none }
+  page = page_of(region, handle)
+  if (page & vacant_entry_flag) != 0 { return none }
+  slot = slot_in(page, handle.index % slots_per_page)
+  if region.load_le64(slot + serial_offset) != handle.serial { return none }
+  region.load_le32(slot)
+}
+
+// The handle has to be one that `block_of` finds.
+pub fn redirect(edit region: [u8], handle: Handle, block: Address) {
+  region.store_le32(slot_in(page_of(region, handle), handle.index % slots_per_page), u32(block))
+}
+
+// The handle has to be one that `block_of` finds.
+pub fn Handles.remove(edit self, edit arena: Arena, handle: Handle) {
+  edit region = arena.region[..]
+  page: Address = page_of(region, handle)
+  position: Int = handle.index % slots_per_page
+  region.store_le64(slot_in(page, position) + serial_offset, 0)
+
+  was_vacant = region.load_le64(page + vacant_offset)
+  vacant = was_vacant | (u64(1) << position)
+  region.store_le64(page + vacant_offset, vacant)
+  if was_vacant == 0 { links.push(edit region, edit @open_page, page) }
+  if vacant == u64.max_value() { @remove_page(edit arena, page) }
+}
+
+fn page_of(region: [u8], handle: Handle) -> u32 {
+  region.load_le32(handle.index / slots_per_page * entry_size)
+}
+
+fn slot_in(page: Address, position: Int) -> Int { page + slots_offset + position * slot_size }
+
+fn Handles.add_page(edit self, edit arena: Arena) -> Address? {
+  page = try arena.allocate(page_size)
+  edit region = arena.region[..]
+  number = @vacant_entry
+  if number == @entry_count {
+    @entry_count += 1
+    @vacant_entry = @entry_count
+  } else {
+    @vacant_entry = region.load_le32(number * entry_size) >> 1
+  }
+
+  region.store_le32(number * entry_size, u32(page))
+  region.store_le32(page + number_offset, number)
+  region.store_le64(page + vacant_offset, u64.max_value())
+
+  // What a block left here could otherwise pass for a removed handle's serial.
+  region[page + slots_offset..page + page_size].fill(0)
+  links.push(edit region, edit @open_page, page)
+  page
+}
+
+fn Handles.remove_page(edit self, edit arena: Arena, page: Address) {
+  links.remove(edit arena.region, edit @open_page, page)
+  number = arena.region.load_le32(page + number_offset)
+  arena.region.store_le32(number * entry_size, (@vacant_entry << 1) | vacant_entry_flag)
+  @vacant_entry = number
+  arena.free(page)
+}

@@ -1,0 +1,60 @@
+import random
+
+fn new_arena(size: RegionSize) -> Arena { Arena.new(size, directory_size(size)) }
+
+test "a handle finds its block until it's removed, and nothing afterward" (seed: u32) {
+  var rng = random.new(seed), arena = new_arena(4096), table = Handles {}
+  var live = List<(Handle, Address)>(), removed = List<Handle>()
+  room = arena.free_bytes
+
+  // The count rises and falls by whole pages, so that their entries are vacated and used again.
+  for target in [rng.below(320), rng.below(4), rng.below(320), rng.below(100), 320, 0] {
+    while live.size < target {
+      block = rng.below(1 << 32)
+      live.push((try table.add(edit arena, block), block))
+    }
+
+    while live.size > target {
+      (handle, _) = live.swap_remove(rng.below(live.size))
+      table.remove(edit arena, handle)
+      removed.push(handle)
+    }
+
+    expect live.all(((handle, block)) => table.block_of(arena.region, handle) == block)
+    expect removed.all(handle => table.block_of(arena.region, handle) is none)
+  }
+
+  expect arena.free_bytes == room
+}
+
+test "a region that's full of handles refuses another, until one is removed" {
+  var arena = new_arena(1024), table = Handles {}
+  first = try table.add(edit arena, 8)
+  for _ in 1..64 { _ = try table.add(edit arena, 8) }
+  expect table.add(edit arena, 8) is none
+  table.remove(edit arena, first)
+  expect table.add(edit arena, 8) is not none
+}
+
+test "redirecting a handle leaves its neighbor alone" {
+  var arena = new_arena(1024), table = Handles {}
+  moved = try table.add(edit arena, 8)
+  neighbor = try table.add(edit arena, 8)
+  redirect(edit arena.region, moved, 16)
+  expect table.block_of(arena.region, moved) == 16 and table.block_of(arena.region, neighbor) == 8
+}
+
+test "bytes left in a page's memory don't revive a handle" {
+  var arena = new_arena(1024), table = Handles {}
+  first = try table.add(edit arena, 8)
+  second = try table.add(edit arena, 8)
+  page: Address = page_of(arena.region, second)
+  table.remove(edit arena, first)
+  table.remove(edit arena, second)
+
+  expect arena.allocate(page_size) == page
+  arena.region.store_le64(slot_in(page, 1) + serial_offset, second.serial)
+  arena.free(page)
+  _ = try table.add(edit arena, 8)
+  expect table.block_of(arena.region, second) is none
+}
