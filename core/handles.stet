@@ -37,6 +37,8 @@ pub type Handles {
   vacant_entry: u32 = 0,
 }
 
+pub fn Handles.new() -> Handles { Handles {} }
+
 pub fn directory_size(region_size: RegionSize) -> Size { region_size / page_size * entry_size }
 
 // Returns none if it needs a new page, and there's no room for one.

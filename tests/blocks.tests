@@ -1,0 +1,39 @@
+// Blocks on their own, before any sharing.
+import twinheap { FreedHandle, OutOfRoom, TwinHeap }
+
+test "a block has the size that was asked for, and keeps what's written to it" {
+  size = each(0..20)
+  var heap = TwinHeap.new(4096)
+  handle = heap.allocate(size)
+  heap.writable(handle).fill(7)
+  expect heap.bytes(handle) == List.filled(size, u8(7))
+}
+
+test "a new block doesn't show what a freed one held" {
+  var heap = TwinHeap.new(4096)
+  secret = heap.allocate(6)
+  heap.writable(secret).copy_from("secret")
+  heap.free(secret)
+  handle = heap.allocate(6)
+  expect heap.bytes(handle) == [0, 0, 0, 0, 0, 0]
+}
+
+test "a freed handle doesn't reach the block that takes its place" {
+  var heap = TwinHeap.new(4096)
+  freed = heap.allocate(3)
+  heap.free(freed)
+  successor = heap.allocate(3)
+  expect heap.bytes(freed) fails FreedHandle {}
+  expect heap.writable(freed) fails FreedHandle {}
+  expect heap.free(freed) fails FreedHandle {}
+  expect heap.bytes(successor) == [0, 0, 0]
+}
+
+test "an allocation that's refused takes no room" {
+  var heap = TwinHeap.new(1024)
+  room = heap.free_bytes()
+
+  // The first would fit, but its page of handles wouldn't.
+  expect heap.allocate(each(500, 1024, 1 << 32, 1 << 56)) fails OutOfRoom {}
+  expect heap.free_bytes() == room
+}
