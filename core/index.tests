@@ -1,0 +1,63 @@
+import random
+
+fn block_of(edit arena: Arena, content: [u8]) -> Address {
+  block = blocks.create(edit arena, content.size) else panic("the test's region is too small")
+  blocks.bytes(edit arena, block).copy_from(content)
+  block
+}
+
+test "a block with the same hash is only found if its bytes are equal" {
+  var arena = Arena.new(1024, 8), index = Index()
+  block = block_of(edit arena, "size M")
+  expect index.add(edit arena, 5, block)
+  expect index.find(arena, 5, "size M") == block
+  expect index.find(arena, 5, each("size L", "size M\0", "size ", "")) is none
+}
+
+// There are few of these, so they collide, and they're at the table's end, so searches wrap around.
+fn crowded_hash(number: Int) -> u32 { u32.wrap(3 - number % 11) }
+
+test "it finds what a Map finds, as it grows and shrinks" (seed: u32) {
+  var rng = random.new(seed), arena = Arena.new(8192, 8), index = Index()
+  var model = Map<Int, Address>()
+  addresses = List.filled_by(60, number => block_of(edit arena, "{number}"))
+  room = arena.free_bytes
+  for chance_to_add in [0.9, 0.05, 0.5, 0.0] {
+    for _ in 0..150 {
+      number = rng.below(addresses.size)
+      hash = crowded_hash(number)
+      expect index.find(arena, hash, "{number}") == model.get(number)
+      if not rng.chance(chance_to_add) {
+        index.remove(edit arena, hash, addresses[number])
+        _ = model.swap_remove(number)
+      } else if not model.has(number) {
+        expect index.add(edit arena, hash, addresses[number])
+        model[number] = addresses[number]
+      }
+
+      expect index.footprint() == room - arena.free_bytes
+      expect index.footprint() <= 8 + 64 * model.size
+    }
+  }
+}
+
+test "a table with no room to grow refuses a block, and keeps the others" {
+  var arena = Arena.new(1024, 8), index = Index()
+  addresses = List.filled_by(7, number => block_of(edit arena, "{number}"))
+  for number in 0..6 { expect index.add(edit arena, u32(number), addresses[number]) }
+  _ = try arena.allocate(arena.free_bytes)
+  expect not index.add(edit arena, 6, addresses[6])
+  for number in 0..6 {
+    expect index.find(arena, u32(number), "{number}") == addresses[number]
+  }
+}
+
+test "a table with no room to shrink still gives its chunk back once it's empty" {
+  var arena = Arena.new(1024, 8), index = Index()
+  addresses = List.filled_by(7, number => block_of(edit arena, "{number}"))
+  for number, block in addresses { expect index.add(edit arena, u32(number), block) }
+  while arena.allocate(16) is not none {}
+  room = arena.free_bytes + index.footprint()
+  for number, block in addresses { index.remove(edit arena, u32(number), block) }
+  expect index.footprint() == 0 and arena.free_bytes == room
+}
