@@ -1,10 +1,16 @@
-// An allocator that keeps its blocks, and the handles that lead to them, in one region of bytes.
+// An allocator that keeps one copy of equal blocks.
+//
+// Allocate a block, fill it and seal it. If a sealed block of its kind has the same bytes, the two
+// handles share that one from then on, until either is edited. Blocks, handles and indexes are all
+// kept in one region, whose size never changes.
 
 pub module
 
+import xxh
 import ./core/arena { Arena }
 import ./core/blocks
 import ./core/handles { Handles }
+import ./core/index { Index }
 import ./core/links { Address }
 
 // From 1 KiB, which holds one page of handles and a few blocks, to 4 GiB.
@@ -13,6 +19,12 @@ pub type RegionSize = arena.RegionSize
 // Refers to a block until it's freed, and to nothing afterward. A copy of a handle is the same
 // handle. Nothing ties it to one heap, so use it only with the heap that it came from.
 pub type Handle = handles.Handle
+
+// A family of blocks, such as shipping notices. A block is only compared with those of its kind.
+// Use it only with the heap that it came from.
+pub type Kind { number: u16 }
+
+pub Kind is Equal
 
 // No run of free bytes in the region is long enough.
 pub data OutOfRoom {}
@@ -27,18 +39,42 @@ FreedHandle is Shown {
   fn text(self) -> Text { "the handle has been freed" }
 }
 
-pub type TwinHeap { arena: Arena, handles: Handles = Handles() }
+pub data TooManyKinds {}
 
-pub fn TwinHeap.new(size: RegionSize) -> TwinHeap {
-  TwinHeap { arena: Arena.new(size, reserved: handles.directory_size(size)) }
+TooManyKinds is Shown {
+  fn text(self) -> Text { "a heap can have at most 65,536 kinds" }
+}
+
+type KindState { index: Index = Index() }
+
+pub type TwinHeap {
+  arena: Arena,
+  seed: u64,
+  handles: Handles = Handles(),
+  kinds: List<KindState> = [],
+}
+
+// The seed is for the index's hash. It can change how long a search takes, but not what it finds.
+pub fn TwinHeap.new(size: RegionSize, seed: u64 = 0) -> TwinHeap {
+  TwinHeap { arena: Arena.new(size, reserved: handles.directory_size(size)), seed }
+}
+
+pub fn TwinHeap.add_kind(edit self) -> Kind fails TooManyKinds {
+  number = u16.of(@kinds.size) else fail TooManyKinds {}
+  @kinds.push(KindState {})
+  Kind { number }
 }
 
 // The free bytes may not all be in one run.
 pub fn TwinHeap.free_bytes(self) -> Int { @arena.free_bytes }
 
-// Returns a handle to a new block of zeros.
-pub fn TwinHeap.allocate(edit self, size: Size) -> Handle fails OutOfRoom {
-  block = blocks.create(edit @arena, size) else fail OutOfRoom {}
+pub fn TwinHeap.has_kind(self, kind: Kind) -> Bool { kind.number < @kinds.size }
+
+// Returns a handle to a new, unsealed block of zeros.
+pub fn TwinHeap.allocate(edit self, kind: Kind, size: Size) -> Handle fails OutOfRoom {
+  require @has_kind(kind)
+
+  block = blocks.create(edit @arena, kind.number, size) else fail OutOfRoom {}
   handle = @handles.add(edit @arena, block) else {
     @arena.free(block)
     fail OutOfRoom {}
@@ -52,18 +88,80 @@ pub fn TwinHeap.bytes(self, handle: Handle) -> [u8] fails FreedHandle {
   blocks.bytes(@arena, @block_of(handle))
 }
 
-// Returns the block's bytes, to fill or change in place.
-pub fn TwinHeap.writable(edit self, handle: Handle) -> edit [u8] fails FreedHandle {
-  block = @block_of(handle)
+// How many handles share this one's block, counting itself.
+pub fn TwinHeap.holders(self, handle: Handle) -> Int fails FreedHandle {
+  blocks.holders(@arena, @block_of(handle))
+}
+
+pub fn TwinHeap.is_sealed(self, handle: Handle) -> Bool fails FreedHandle {
+  blocks.is_sealed(@arena, @block_of(handle))
+}
+
+// Returns the block's bytes, to fill or change in place, and leaves it unsealed. A shared block is
+// copied first, and only that needs room.
+pub fn TwinHeap.writable(edit self, handle: Handle) -> edit [u8] fails FreedHandle | OutOfRoom {
+  var block = @block_of(handle)
+  if blocks.holders(@arena, block) == 1 {
+    @unseal(block)
+  } else {
+    private = blocks.duplicate(edit @arena, block) else fail OutOfRoom {}
+    @move_handle(handle, block, private)
+    block = private
+  }
+
   blocks.bytes(edit @arena, block)
 }
 
+// Says that the block is finished, so that it can be shared. It needs no room, and does nothing to
+// a block that's already sealed.
+pub fn TwinHeap.seal(edit self, handle: Handle) fails FreedHandle {
+  block = @block_of(handle)
+  if blocks.is_sealed(@arena, block) { return }
+  kind = blocks.kind(@arena, block)
+  content = blocks.bytes(@arena, block)
+  hash = u32.wrap(xxh.xxh64(content, @seed))
+  if @kinds[kind].index.find(@arena, hash, content) is some(twin) {
+    blocks.set_holders(edit @arena, twin, blocks.holders(@arena, twin) + 1)
+    @move_handle(handle, block, twin)
+  } else {
+    blocks.seal(edit @arena, block, hash)
+    _ = @kinds[kind].index.add(edit @arena, hash, block)
+  }
+}
+
+// The block's memory comes back once its last holder is freed.
 pub fn TwinHeap.free(edit self, handle: Handle) fails FreedHandle {
   block = @block_of(handle)
   @handles.remove(edit @arena, handle)
-  @arena.free(block)
+  @release(block)
 }
 
 fn TwinHeap.block_of(self, handle: Handle) -> Address {
   @handles.block_of(@arena.region, handle) else fail FreedHandle {}
+}
+
+// The new block's count has to include this handle already.
+fn TwinHeap.move_handle(edit self, handle: Handle, old_block: Address, new_block: Address) {
+  handles.redirect(edit @arena.region, handle, new_block)
+  @release(old_block)
+}
+
+// Counts one holder fewer, and frees the block if that was its last.
+fn TwinHeap.release(edit self, block: Address) {
+  holders = blocks.holders(@arena, block)
+  if holders > 1 {
+    blocks.set_holders(edit @arena, block, holders - 1)
+  } else {
+    @unseal(block)
+    @arena.free(block)
+  }
+}
+
+// Takes a block with one holder out of its index, so that nothing merges with it as it changes.
+fn TwinHeap.unseal(edit self, block: Address) {
+  if not blocks.is_sealed(@arena, block) { return }
+  blocks.unseal(edit @arena, block)
+  kind = blocks.kind(@arena, block)
+  hash = blocks.hash(@arena, block)
+  @kinds[kind].index.remove(edit @arena, hash, block)
 }

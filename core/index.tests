@@ -1,7 +1,7 @@
 import random
 
 fn block_of(edit arena: Arena, content: [u8]) -> Address {
-  block = blocks.create(edit arena, content.size) else panic("the test's region is too small")
+  block = blocks.create(edit arena, 0, content.size) else panic("the test's region is too small")
   blocks.bytes(edit arena, block).copy_from(content)
   block
 }

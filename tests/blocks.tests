@@ -1,28 +1,31 @@
 // Blocks on their own, before any sharing.
-import twinheap { FreedHandle, OutOfRoom, TwinHeap }
+import twinheap { FreedHandle, OutOfRoom, TooManyKinds, TwinHeap }
 
 test "a block has the size that was asked for, and keeps what's written to it" {
   size = each(0..20)
   var heap = TwinHeap.new(4096)
-  handle = heap.allocate(size)
+  kind = heap.add_kind()
+  handle = heap.allocate(kind, size)
   heap.writable(handle).fill(7)
   expect heap.bytes(handle) == List.filled(size, u8(7))
 }
 
 test "a new block doesn't show what a freed one held" {
   var heap = TwinHeap.new(4096)
-  secret = heap.allocate(6)
+  kind = heap.add_kind()
+  secret = heap.allocate(kind, 6)
   heap.writable(secret).copy_from("secret")
   heap.free(secret)
-  handle = heap.allocate(6)
+  handle = heap.allocate(kind, 6)
   expect heap.bytes(handle) == [0, 0, 0, 0, 0, 0]
 }
 
 test "a freed handle doesn't reach the block that takes its place" {
   var heap = TwinHeap.new(4096)
-  freed = heap.allocate(3)
+  kind = heap.add_kind()
+  freed = heap.allocate(kind, 3)
   heap.free(freed)
-  successor = heap.allocate(3)
+  successor = heap.allocate(kind, 3)
   expect heap.bytes(freed) fails FreedHandle {}
   expect heap.writable(freed) fails FreedHandle {}
   expect heap.free(freed) fails FreedHandle {}
@@ -31,9 +34,16 @@ test "a freed handle doesn't reach the block that takes its place" {
 
 test "an allocation that's refused takes no room" {
   var heap = TwinHeap.new(1024)
+  kind = heap.add_kind()
   room = heap.free_bytes()
 
   // The first would fit, but its page of handles wouldn't.
-  expect heap.allocate(each(500, 1024, 1 << 32, 1 << 56)) fails OutOfRoom {}
+  expect heap.allocate(kind, each(500, 1024, 1 << 32, 1 << 56)) fails OutOfRoom {}
   expect heap.free_bytes() == room
+}
+
+test "a heap has at most 65,536 kinds" {
+  var heap = TwinHeap.new(1024)
+  for _ in 0..65_536 { _ = heap.add_kind() }
+  expect heap.add_kind() fails TooManyKinds {}
 }

@@ -1,0 +1,88 @@
+import twinheap { OutOfRoom, TwinHeap }
+import xxh
+import ./helpers { fill_up, sealed }
+
+const notice = "Ships in 2 days"
+
+test "a duplicate has a handle of its own, and takes no more room" {
+  var heap = TwinHeap.new(4096)
+  kind = heap.add_kind()
+  content = each(notice, "")
+  first = sealed(edit heap, kind, content)
+  room = heap.free_bytes()
+  second = sealed(edit heap, kind, content)
+  expect first != second and heap.holders(first) == 2 and heap.free_bytes() == room
+  expect heap.bytes(second) == content.bytes
+}
+
+test "editing a shared block leaves the other holder's bytes alone" {
+  var heap = TwinHeap.new(4096)
+  kind = heap.add_kind()
+  both = [sealed(edit heap, kind, notice), sealed(edit heap, kind, notice)]
+  which = each(0, 1)
+  heap.writable(both[which])[9] = '5'
+  expect heap.bytes(both[which]) == "Ships in 5 days" and not heap.is_sealed(both[which])
+  expect heap.bytes(both[1 - which]) == notice.bytes and heap.holders(both[1 - which]) == 1
+}
+
+test "a shared block lasts until its last holder is freed" {
+  var heap = TwinHeap.new(4096)
+  kind = heap.add_kind()
+  room = heap.free_bytes()
+  both = [sealed(edit heap, kind, notice), sealed(edit heap, kind, notice)]
+  which = each(0, 1)
+  heap.free(both[which])
+  fillers = fill_up(edit heap, kind)
+  expect heap.bytes(both[1 - which]) == notice.bytes
+  for handle in fillers + [both[1 - which]] { heap.free(handle) }
+  expect heap.free_bytes() == room
+}
+
+test "nothing merges with a block that's being edited, until it's sealed again" {
+  var heap = TwinHeap.new(4096)
+  kind = heap.add_kind()
+  edited = sealed(edit heap, kind, notice)
+  heap.writable(edited)[0] = 'S'
+  other = sealed(edit heap, kind, notice)
+  expect heap.holders(other) == 1
+  heap.seal(edited)
+  heap.seal(edited)
+  expect heap.holders(other) == 2
+}
+
+test "blocks of different kinds don't merge" {
+  var heap = TwinHeap.new(4096)
+  kinds = [heap.add_kind(), heap.add_kind()]
+  _ = sealed(edit heap, kinds[0], notice)
+  other = sealed(edit heap, kinds[1], notice)
+  expect heap.holders(other) == 1
+}
+
+test "blocks with the same hash don't merge unless their bytes are equal" {
+  (one, other) = ("order 189750", "order 238674")
+  expect u32.wrap(xxh.xxh64(one)) == u32.wrap(xxh.xxh64(other))
+
+  var heap = TwinHeap.new(4096)
+  kind = heap.add_kind()
+  for round in 1..=2 {
+    for content in [one, other] {
+      handle = sealed(edit heap, kind, content)
+      expect heap.bytes(handle) == content.bytes and heap.holders(handle) == round
+    }
+  }
+}
+
+test "an edit with no room for its copy leaves the sharing intact" {
+  var heap = TwinHeap.new(4096)
+  kind = heap.add_kind()
+  first = sealed(edit heap, kind, notice)
+  second = sealed(edit heap, kind, notice)
+  _ = fill_up(edit heap, kind)
+  expect heap.writable(second) fails OutOfRoom {}
+  expect heap.holders(first) == 2 and heap.is_sealed(second) and heap.bytes(second) == notice.bytes
+
+  // The last holder needs no copy.
+  heap.free(first)
+  heap.writable(second)[9] = '5'
+  expect heap.bytes(second) == "Ships in 5 days"
+}
