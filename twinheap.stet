@@ -75,12 +75,27 @@ pub fn TwinHeap.allocate(edit self, kind: Kind, size: Size) -> Handle fails OutO
   require @has_kind(kind)
 
   block = blocks.create(edit @arena, kind.number, size) else fail OutOfRoom {}
-  handle = @handles.add(edit @arena, block) else {
-    @arena.free(block)
-    fail OutOfRoom {}
+  handle = @first_handle(block)
+  blocks.bytes(edit @arena, block).fill(0)
+  handle
+}
+
+// Allocates a block, fills it and seals it. A duplicate is never written to the region, so it only
+// needs room for its handle.
+pub fn TwinHeap.store(edit self, kind: Kind, content: [u8]) -> Handle fails OutOfRoom {
+  require @has_kind(kind)
+
+  hash = @hash(content)
+  if @kinds[kind.number].index.find(@arena, hash, content) is some(twin) {
+    handle = @handles.add(edit @arena, twin) else fail OutOfRoom {}
+    @share(twin)
+    return handle
   }
 
-  blocks.bytes(edit @arena, block).fill(0)
+  block = blocks.create(edit @arena, kind.number, content.size) else fail OutOfRoom {}
+  handle = @first_handle(block)
+  blocks.bytes(edit @arena, block).copy_from(content)
+  @seal_original(block, hash)
   handle
 }
 
@@ -112,6 +127,20 @@ pub fn TwinHeap.writable(edit self, handle: Handle) -> edit [u8] fails FreedHand
   blocks.bytes(edit @arena, block)
 }
 
+// Edits all or nothing. `change` works on a copy, which replaces the handle's block only if it
+// succeeds, and is then unsealed. So this needs room even if the block isn't shared.
+pub fn TwinHeap.revise<E>(edit self, handle: Handle, change: fn(edit [u8]) fails E)
+    fails FreedHandle | OutOfRoom | E {
+  block = @block_of(handle)
+  draft = blocks.duplicate(edit @arena, block) else fail OutOfRoom {}
+  change(edit blocks.bytes(edit @arena, draft)) catch failure {
+    @arena.free(draft)
+    fail failure
+  }
+
+  @move_handle(handle, block, draft)
+}
+
 // Says that the block is finished, so that it can be shared. It needs no room, and does nothing to
 // a block that's already sealed.
 pub fn TwinHeap.seal(edit self, handle: Handle) fails FreedHandle {
@@ -119,13 +148,12 @@ pub fn TwinHeap.seal(edit self, handle: Handle) fails FreedHandle {
   if blocks.is_sealed(@arena, block) { return }
   kind = blocks.kind(@arena, block)
   content = blocks.bytes(@arena, block)
-  hash = u32.wrap(xxh.xxh64(content, @seed))
+  hash = @hash(content)
   if @kinds[kind].index.find(@arena, hash, content) is some(twin) {
-    blocks.set_holders(edit @arena, twin, blocks.holders(@arena, twin) + 1)
+    @share(twin)
     @move_handle(handle, block, twin)
   } else {
-    blocks.seal(edit @arena, block, hash)
-    _ = @kinds[kind].index.add(edit @arena, hash, block)
+    @seal_original(block, hash)
   }
 }
 
@@ -138,6 +166,28 @@ pub fn TwinHeap.free(edit self, handle: Handle) fails FreedHandle {
 
 fn TwinHeap.block_of(self, handle: Handle) -> Address {
   @handles.block_of(@arena.region, handle) else fail FreedHandle {}
+}
+
+fn TwinHeap.hash(self, content: [u8]) -> u32 { u32.wrap(xxh.xxh64(content, @seed)) }
+
+// Gives a new block its handle, or frees the block if there's no room for one.
+fn TwinHeap.first_handle(edit self, block: Address) -> Handle {
+  @handles.add(edit @arena, block) else {
+    @arena.free(block)
+    fail OutOfRoom {}
+  }
+}
+
+// Seals a block that has no twin, so that later ones can find it.
+fn TwinHeap.seal_original(edit self, block: Address, hash: u32) {
+  blocks.seal(edit @arena, block, hash)
+  kind = blocks.kind(@arena, block)
+  _ = @kinds[kind].index.add(edit @arena, hash, block)
+}
+
+// Counts one more holder.
+fn TwinHeap.share(edit self, block: Address) {
+  blocks.set_holders(edit @arena, block, blocks.holders(@arena, block) + 1)
 }
 
 // The new block's count has to include this handle already.

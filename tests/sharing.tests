@@ -86,3 +86,51 @@ test "an edit with no room for its copy leaves the sharing intact" {
   heap.writable(second)[9] = '5'
   expect heap.bytes(second) == "Ships in 5 days"
 }
+
+test "a duplicate can be stored when there's no room for another block" {
+  var heap = TwinHeap.new(4096)
+  kind = heap.add_kind()
+  first = sealed(edit heap, kind, notice)
+  _ = fill_up(edit heap, kind)
+  expect heap.store(kind, "Ships in 5 days") fails OutOfRoom {}
+  second = heap.store(kind, notice)
+  expect heap.holders(first) == 2 and heap.bytes(second) == notice.bytes
+}
+
+test "a duplicate with no room for its handle isn't counted as a holder" {
+  var heap = TwinHeap.new(1024)
+  kind = heap.add_kind()
+  first = heap.store(kind, notice)
+  for _ in 1..64 { _ = heap.store(kind, notice) }
+  expect heap.store(kind, notice) fails OutOfRoom {}
+  expect heap.holders(first) == 64
+}
+
+data GaveUp {}
+
+test "a revision that's given up halfway changes nothing" {
+  var heap = TwinHeap.new(4096)
+  kind = heap.add_kind()
+  holders = each(1, 2)
+  first = heap.store(kind, notice)
+  for _ in 1..holders { _ = heap.store(kind, notice) }
+  room = heap.free_bytes()
+  expect heap.revise(first, (edit bytes) => {
+    bytes[9] = '5'
+    fail GaveUp {}
+  }) fails GaveUp {}
+
+  expect heap.bytes(first) == notice.bytes and heap.free_bytes() == room
+  later = heap.store(kind, notice)
+  expect heap.holders(later) == holders + 1
+}
+
+test "a revision that succeeds reaches only its own handle" {
+  var heap = TwinHeap.new(4096)
+  kind = heap.add_kind()
+  first = heap.store(kind, notice)
+  second = heap.store(kind, notice)
+  heap.revise(second, (edit bytes) => { bytes[9] = '5' })
+  expect heap.bytes(first) == notice.bytes and heap.bytes(second) == "Ships in 5 days"
+  expect heap.holders(first) == 1 and not heap.is_sealed(second)
+}
