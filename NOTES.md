@@ -14,3 +14,7 @@ SPEC.md is a brief, so these were decided here.
 4. A failed edit leaves the sharing intact.
 5. A freed handle never reaches a block again.
 6. No room is lost: once every block is freed, the whole region can be used again.
+
+## Other rules
+- `resume` does nothing to a kind that's still searched.
+- A `store` that fails isn't counted as a search.

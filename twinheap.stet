@@ -2,7 +2,8 @@
 //
 // Allocate a block, fill it and seal it. If a sealed block of its kind has the same bytes, the two
 // handles share that one from then on, until either is edited. Blocks, handles and indexes are all
-// kept in one region, whose size never changes.
+// kept in one region, whose size never changes. A kind whose index costs more than sharing saves it
+// stops being searched.
 
 pub module
 
@@ -11,6 +12,7 @@ import ./core/arena { Arena }
 import ./core/blocks
 import ./core/handles { Handles }
 import ./core/index { Index }
+import ./core/ledger { Ledger }
 import ./core/links { Address }
 
 // From 1 KiB, which holds one page of handles and a few blocks, to 4 GiB.
@@ -25,6 +27,27 @@ pub type Handle = handles.Handle
 pub type Kind { number: u16 }
 
 pub Kind is Equal
+
+// A kind stops once this many searches in a row have each left its savings below its overhead.
+pub type Patience = ledger.Patience
+
+pub const default_patience = 1024
+
+pub type Balance = ledger.Balance
+
+pub data Report {
+  // What sharing saves now, and what the kind's index takes up now, in bytes of the region.
+  balance: Balance,
+  // The balance that stopped the kind, if it has stopped.
+  stopped_at: Balance?,
+  // Since the kind was added: the blocks that were looked up, those of them that found a twin, and
+  // those that can't be found by later ones, because the index had no room to grow.
+  searches: Int,
+  merges: Int,
+  left_out: Int,
+}
+
+pub fn Report.is_worth_searching(self) -> Bool { @stopped_at is none }
 
 // No run of free bytes in the region is long enough.
 pub data OutOfRoom {}
@@ -45,7 +68,13 @@ TooManyKinds is Shown {
   fn text(self) -> Text { "a heap can have at most 65,536 kinds" }
 }
 
-type KindState { index: Index = Index() }
+type KindState {
+  ledger: Ledger,
+  index: Index = Index(),
+  searches: Int = 0,
+  merges: Int = 0,
+  left_out: Int = 0,
+}
 
 pub type TwinHeap {
   arena: Arena,
@@ -59,9 +88,10 @@ pub fn TwinHeap.new(size: RegionSize, seed: u64 = 0) -> TwinHeap {
   TwinHeap { arena: Arena.new(size, reserved: handles.directory_size(size)), seed }
 }
 
-pub fn TwinHeap.add_kind(edit self) -> Kind fails TooManyKinds {
+pub fn TwinHeap.add_kind(edit self, patience: Patience = default_patience) -> Kind
+    fails TooManyKinds {
   number = u16.of(@kinds.size) else fail TooManyKinds {}
-  @kinds.push(KindState {})
+  @kinds.push(KindState { ledger: Ledger(patience) })
   Kind { number }
 }
 
@@ -69,6 +99,27 @@ pub fn TwinHeap.add_kind(edit self) -> Kind fails TooManyKinds {
 pub fn TwinHeap.free_bytes(self) -> Int { @arena.free_bytes }
 
 pub fn TwinHeap.has_kind(self, kind: Kind) -> Bool { kind.number < @kinds.size }
+
+pub fn TwinHeap.report(self, kind: Kind) -> Report {
+  require @has_kind(kind)
+
+  state = @kinds[kind.number]
+  Report {
+    balance: Balance { saved: state.ledger.saved, overhead: state.index.footprint() },
+    stopped_at: state.ledger.stopped_at,
+    searches: state.searches,
+    merges: state.merges,
+    left_out: state.left_out,
+  }
+}
+
+// Has a stopped kind searched again, as when its data has changed. Its index starts out empty, so
+// new blocks won't merge with those that are already sealed.
+pub fn TwinHeap.resume(edit self, kind: Kind) {
+  require @has_kind(kind)
+
+  @kinds[kind.number].ledger.resume()
+}
 
 // Returns a handle to a new, unsealed block of zeros.
 pub fn TwinHeap.allocate(edit self, kind: Kind, size: Size) -> Handle fails OutOfRoom {
@@ -85,8 +136,8 @@ pub fn TwinHeap.allocate(edit self, kind: Kind, size: Size) -> Handle fails OutO
 pub fn TwinHeap.store(edit self, kind: Kind, content: [u8]) -> Handle fails OutOfRoom {
   require @has_kind(kind)
 
-  hash = @hash(content)
-  if @kinds[kind.number].index.find(@arena, hash, content) is some(twin) {
+  search = @search(kind.number, content)
+  if search is :found(twin) {
     handle = @handles.add(edit @arena, twin) else fail OutOfRoom {}
     @share(twin)
     return handle
@@ -95,7 +146,7 @@ pub fn TwinHeap.store(edit self, kind: Kind, content: [u8]) -> Handle fails OutO
   block = blocks.create(edit @arena, kind.number, content.size) else fail OutOfRoom {}
   handle = @first_handle(block)
   blocks.bytes(edit @arena, block).copy_from(content)
-  @seal_original(block, hash)
+  @seal_alone(block, search)
   handle
 }
 
@@ -146,14 +197,12 @@ pub fn TwinHeap.revise<E>(edit self, handle: Handle, change: fn(edit [u8]) fails
 pub fn TwinHeap.seal(edit self, handle: Handle) fails FreedHandle {
   block = @block_of(handle)
   if blocks.is_sealed(@arena, block) { return }
-  kind = blocks.kind(@arena, block)
-  content = blocks.bytes(@arena, block)
-  hash = @hash(content)
-  if @kinds[kind].index.find(@arena, hash, content) is some(twin) {
-    @share(twin)
+  search = @search(blocks.kind(@arena, block), blocks.bytes(@arena, block))
+  if search is :found(twin) {
     @move_handle(handle, block, twin)
+    @share(twin)
   } else {
-    @seal_original(block, hash)
+    @seal_alone(block, search)
   }
 }
 
@@ -168,7 +217,15 @@ fn TwinHeap.block_of(self, handle: Handle) -> Address {
   @handles.block_of(@arena.region, handle) else fail FreedHandle {}
 }
 
-fn TwinHeap.hash(self, content: [u8]) -> u32 { u32.wrap(xxh.xxh64(content, @seed)) }
+// A search that misses keeps the hash, for the index's new entry.
+type Search = found(Address) | missed(u32) | skipped
+
+fn TwinHeap.search(self, kind: u16, content: [u8]) -> Search {
+  state = @kinds[kind]
+  if not state.ledger.is_searching() { return :skipped }
+  hash = u32.wrap(xxh.xxh64(content, @seed))
+  if state.index.find(@arena, hash, content) is some(twin) { :found(twin) } else { :missed(hash) }
+}
 
 // Gives a new block its handle, or frees the block if there's no room for one.
 fn TwinHeap.first_handle(edit self, block: Address) -> Handle {
@@ -178,19 +235,36 @@ fn TwinHeap.first_handle(edit self, block: Address) -> Handle {
   }
 }
 
-// Seals a block that has no twin, so that later ones can find it.
-fn TwinHeap.seal_original(edit self, block: Address, hash: u32) {
+// Seals a block that has no twin. If its kind is searched, later blocks can then find it.
+fn TwinHeap.seal_alone(edit self, block: Address, search: Search) {
+  :missed(hash) = search else {
+    blocks.seal(edit @arena, block, 0)
+    return
+  }
+
   blocks.seal(edit @arena, block, hash)
-  kind = blocks.kind(@arena, block)
-  _ = @kinds[kind].index.add(edit @arena, hash, block)
+  edit state = @kinds[blocks.kind(@arena, block)]
+  if not state.index.add(edit @arena, hash, block) { state.left_out += 1 }
+  state.end_search(edit @arena)
 }
 
-// Counts one more holder.
-fn TwinHeap.share(edit self, block: Address) {
-  blocks.set_holders(edit @arena, block, blocks.holders(@arena, block) + 1)
+// Counts one more holder of the block that a search found.
+fn TwinHeap.share(edit self, twin: Address) {
+  blocks.set_holders(edit @arena, twin, blocks.holders(@arena, twin) + 1)
+  edit state = @kinds[blocks.kind(@arena, twin)]
+  state.ledger.saved += @arena.size_of(twin)
+  state.merges += 1
+  state.end_search(edit @arena)
 }
 
-// The new block's count has to include this handle already.
+// A kind that stops gives its index back to the region. Its shared blocks stay shared.
+fn KindState.end_search(edit self, edit arena: Arena) {
+  @searches += 1
+  @ledger.weigh(@index.footprint())
+  if not @ledger.is_searching() { @index.clear(edit arena) }
+}
+
+// The caller counts the handle among the new block's holders.
 fn TwinHeap.move_handle(edit self, handle: Handle, old_block: Address, new_block: Address) {
   handles.redirect(edit @arena.region, handle, new_block)
   @release(old_block)
@@ -201,6 +275,7 @@ fn TwinHeap.release(edit self, block: Address) {
   holders = blocks.holders(@arena, block)
   if holders > 1 {
     blocks.set_holders(edit @arena, block, holders - 1)
+    @kinds[blocks.kind(@arena, block)].ledger.saved -= @arena.size_of(block)
   } else {
     @unseal(block)
     @arena.free(block)

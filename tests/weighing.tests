@@ -1,0 +1,88 @@
+import twinheap { Balance, Report, TwinHeap }
+import ./helpers { fill_up }
+
+// A block of this takes up 16 + 88 bytes, and the smallest index takes up 72.
+const notice =
+  "Ships in 2 days from our warehouse. Returns are free for a month after it has arrived."
+
+test "the report gives the room that's really saved and spent" {
+  var heap = TwinHeap.new(4096)
+  kind = heap.add_kind()
+  unsealed = heap.allocate(kind, notice.size)
+  heap.writable(unsealed).copy_from(notice)
+  room = heap.free_bytes()
+  heap.seal(unsealed)
+  expect heap.free_bytes() == room - 72
+
+  copies = [heap.store(kind, notice), heap.store(kind, notice)]
+  balance = Balance { saved: 208, overhead: 72 }
+  expect heap.report(kind)
+    == Report { balance, stopped_at: none, searches: 3, merges: 2, left_out: 0 }
+
+  _ = heap.writable(copies[0]).size
+  expect heap.report(kind).balance.saved == 104 and heap.free_bytes() == room - 72 - 104
+  heap.free(copies[1])
+  expect heap.report(kind).balance.saved == 0
+}
+
+test "a kind that never repeats stops after 1,024 searches, and the others go on" {
+  var heap = TwinHeap.new(1 << 17)
+  notices = heap.add_kind()
+  titles = heap.add_kind()
+  for number in 0..1100 {
+    expect heap.report(titles).is_worth_searching() == (number < 1024)
+    _ = heap.store(titles, "Item {number}")
+    _ = heap.store(notices, notice)
+  }
+
+  expect heap.report(notices).is_worth_searching()
+  expect heap.report(titles).stopped_at == Balance { saved: 0, overhead: 8 + 2048 * 8 }
+  expect heap.report(titles).balance.overhead == 0 and heap.report(titles).searches == 1024
+}
+
+test "savings that just equal the overhead are enough" {
+  var heap = TwinHeap.new(4096)
+  kind = heap.add_kind(patience: 2)
+  size = each(56, 48)
+  for _ in 0..2 { _ = heap.store(kind, notice[..size]) }
+  expect heap.report(kind).is_worth_searching() == (16 + size == 72)
+}
+
+test "a kind that pays in every listing isn't stopped by starting each one from nothing" {
+  var heap = TwinHeap.new(4096)
+  kind = heap.add_kind(patience: 2)
+  for _ in 0..10 {
+    for handle in [heap.store(kind, notice), heap.store(kind, notice)] { heap.free(handle) }
+  }
+
+  expect heap.report(kind).is_worth_searching()
+}
+
+test "a stopped kind keeps what it shares, and merges nothing more until it's resumed" {
+  var heap = TwinHeap.new(4096)
+  kind = heap.add_kind(patience: 3)
+  first = heap.store(kind, "S")
+  second = heap.store(kind, "S")
+  _ = heap.store(kind, "M")
+  expect heap.report(kind).stopped_at == Balance { saved: 24, overhead: 72 }
+  _ = heap.store(kind, "S")
+  expect heap.holders(first) == 2
+
+  heap.resume(kind)
+  _ = heap.store(kind, notice)
+  heap.writable(second)[0] = 'L'
+  expect heap.bytes(first) == "S"
+  heap.free(first)
+  again = heap.store(kind, notice)
+  expect heap.holders(again) == 2 and heap.report(kind).is_worth_searching()
+}
+
+test "a lack of room for the index is reported, and doesn't stop the kind" {
+  var heap = TwinHeap.new(4096)
+  kind = heap.add_kind(patience: 1)
+  handle = heap.allocate(kind, 5)
+  _ = fill_up(edit heap, kind)
+  heap.seal(handle)
+  expect heap.is_sealed(handle)
+  expect heap.report(kind).left_out == 1 and heap.report(kind).is_worth_searching()
+}
