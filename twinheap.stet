@@ -214,7 +214,7 @@ pub fn TwinHeap.free(edit self, handle: Handle) fails FreedHandle {
 }
 
 fn TwinHeap.block_of(self, handle: Handle) -> Address {
-  @handles.block_of(@arena.region, handle) else fail FreedHandle {}
+  @handles.block_of(@arena, handle) else fail FreedHandle {}
 }
 
 // A search that misses keeps the hash, for the index's new entry.
@@ -266,7 +266,7 @@ fn KindState.end_search(edit self, edit arena: Arena) {
 
 // The caller counts the handle among the new block's holders.
 fn TwinHeap.move_handle(edit self, handle: Handle, old_block: Address, new_block: Address) {
-  handles.redirect(edit @arena.region, handle, new_block)
+  handles.redirect(edit @arena, handle, new_block)
   @release(old_block)
 }
 

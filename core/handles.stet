@@ -60,7 +60,8 @@ pub fn Handles.add(edit self, edit arena: Arena, block: Address) -> Handle? {
 }
 
 // Returns none if the handle has been removed.
-pub fn Handles.block_of(self, region: [u8], handle: Handle) -> Address? {
+pub fn Handles.block_of(self, arena: Arena, handle: Handle) -> Address? {
+  region = arena.region[..]
   if handle.index / slots_per_page >= @entry_count { return none }
   page = page_of(region, handle)
   if (page & vacant_entry_flag) != 0 { return none }
@@ -70,8 +71,9 @@ pub fn Handles.block_of(self, region: [u8], handle: Handle) -> Address? {
 }
 
 // The handle has to be one that `block_of` finds.
-pub fn redirect(edit region: [u8], handle: Handle, block: Address) {
-  region.store_le32(slot_in(page_of(region, handle), handle.index % slots_per_page), u32(block))
+pub fn redirect(edit arena: Arena, handle: Handle, block: Address) {
+  slot = slot_in(page_of(arena.region, handle), handle.index % slots_per_page)
+  arena.region.store_le32(slot, u32(block))
 }
 
 // The handle has to be one that `block_of` finds.

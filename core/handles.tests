@@ -20,8 +20,8 @@ test "a handle finds its block until it's removed, and nothing afterward" (seed:
       removed.push(handle)
     }
 
-    expect live.all(((handle, block)) => table.block_of(arena.region, handle) == block)
-    expect removed.all(handle => table.block_of(arena.region, handle) is none)
+    expect live.all(((handle, block)) => table.block_of(arena, handle) == block)
+    expect removed.all(handle => table.block_of(arena, handle) is none)
   }
 
   expect arena.free_bytes == room
@@ -40,8 +40,8 @@ test "redirecting a handle leaves its neighbor alone" {
   var arena = new_arena(1024), table = Handles {}
   moved = try table.add(edit arena, 8)
   neighbor = try table.add(edit arena, 8)
-  redirect(edit arena.region, moved, 16)
-  expect table.block_of(arena.region, moved) == 16 and table.block_of(arena.region, neighbor) == 8
+  redirect(edit arena, moved, 16)
+  expect table.block_of(arena, moved) == 16 and table.block_of(arena, neighbor) == 8
 }
 
 test "bytes left in a page's memory don't revive a handle" {
@@ -56,5 +56,5 @@ test "bytes left in a page's memory don't revive a handle" {
   arena.region.store_le64(slot_in(page, 1) + serial_offset, second.serial)
   arena.free(page)
   _ = try table.add(edit arena, 8)
-  expect table.block_of(arena.region, second) is none
+  expect table.block_of(arena, second) is none
 }
