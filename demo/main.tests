@@ -1,0 +1,15 @@
+import system { FakeLog, FakeStdout }
+
+test "the titles stop being searched, and one product's delay doesn't reach another" {
+  var stdout = FakeStdout.new()
+  code = with Console = edit stdout, Log = FakeLog.new() { main() }
+  expect code == 0
+  expect stdout.out.utf8_lossy() == """
+    Titles: 0 bytes saved for an index of 16,392, stopped after 1,024 blocks
+    Notices: 959,712 bytes saved for an index of 72, worth searching after 10,000 blocks
+    Size tables: 1,644,704 bytes saved for an index of 264, worth searching after 10,000 blocks
+    Linen shirt no. 0: Ships in 9 days (1 holder)
+    Linen shirt no. 3: Ships in 2 days (3,333 holders)
+
+    """
+}
