@@ -1,0 +1,107 @@
+// Times the heap on a million blocks, beside a List that gives every block its own allocation.
+// With the argument "limit", it fills and empties the largest region instead.
+import random
+import twinheap { Handle, TwinHeap }
+
+const block_count = 1_000_000
+const block_size = 200
+
+// Prints the time for each block, and a number that depends on all the work.
+fn time<E>(name: Str, work: fn() -> Int fails E) {
+  start = Clock.monotonic()
+  answer = work()
+  nanoseconds = (Clock.monotonic() - start).micros() * 1000 / block_count
+  Console.print("  {name.pad_end(28)}{"{nanoseconds}".pad_start(5)} ns  {answer.with_commas()}")
+}
+
+// Calls `visit` with each block's bytes. `distinct` says how many different ones there are.
+fn each_block<E>(distinct: Int, visit: fn([u8]) fails E) {
+  var rng = random.new(1)
+  var content = rng.bytes(block_size)
+  for number in 0..block_count {
+    content.store_le32(block_size / 2, u32(number % distinct))
+    visit(content)
+  }
+}
+
+fn time_heap(distinct: Int) {
+  var heap = TwinHeap.new(1 << 28), listing = List<Handle>()
+  listing.reserve(block_count)
+  kind = heap.add_kind(patience: if distinct < block_count { block_count } else { 1024 })
+  room = heap.free_bytes()
+  time("allocate, fill and seal", () => {
+    each_block(distinct, content => {
+      handle = heap.allocate(kind, content.size)
+      heap.writable(handle).copy_from(content)
+      heap.seal(handle)
+      listing.push(handle)
+    })
+
+    room - heap.free_bytes()
+  })
+
+  time("read", () => listing.sum(handle => Int(heap.bytes(handle)[block_size / 2])))
+  time("free", () => {
+    for handle in listing { heap.free(handle) }
+    room - heap.free_bytes()
+  })
+
+  listing.clear()
+  time("store", () => {
+    each_block(distinct, content => listing.push(heap.store(kind, content)))
+    room - heap.free_bytes()
+  })
+
+  time("edit", () => {
+    for handle in listing { heap.writable(handle)[0] = 1 }
+    room - heap.free_bytes()
+  })
+}
+
+fn time_list() {
+  var listing = List<List<u8>>()
+  listing.reserve(block_count)
+  time("copy", () => {
+    each_block(block_count, content => listing.push(copy content))
+    listing.size
+  })
+
+  time("read", () => listing.sum(block => Int(block[block_size / 2])))
+  time("free", () => {
+    listing.clear()
+    listing.size
+  })
+}
+
+// Every other block repeats the one before it, until there's no room for more.
+fn fill_largest_region() {
+  var heap = TwinHeap.new(1 << 32), listing = List<Handle>(), content = [u8(0); block_size]
+  kind = heap.add_kind()
+  room = heap.free_bytes()
+  loop {
+    content.store_le64(block_size - 8, u64(listing.size / 2))
+    listing.push(heap.store(kind, content) catch _ { break })
+  }
+
+  Console.print("{listing.size.with_commas()} handles, {heap.report(kind)}")
+  for number, handle in listing {
+    if heap.bytes(handle).load_le64(block_size - 8) != u64(number / 2) { panic("a block changed") }
+    heap.free(handle)
+  }
+
+  if heap.free_bytes() != room { panic("room was lost") }
+  whole = heap.allocate(kind, room - 1000)
+  heap.seal(whole)
+  Console.print("then one block of {heap.bytes(whole).size.with_commas()} bytes")
+}
+
+fn main() {
+  if Env.args() is ["limit"] { return fill_largest_region() }
+  for distinct in [1000, block_count / 2, block_count] {
+    Console.print("The heap, with {distinct.with_commas()} different blocks")
+    time_heap(distinct)
+  }
+
+  Console.print("A List of Lists")
+  time_list()
+}
