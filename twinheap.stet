@@ -103,6 +103,8 @@ pub fn TwinHeap.has_kind(self, kind: Kind) -> Bool { kind.number < @kinds.size }
 pub fn TwinHeap.report(self, kind: Kind) -> Report {
   require @has_kind(kind)
 
+  claim if result.stopped_at is some(balance) { balance.saved < balance.overhead }
+
   state = @kinds[kind.number]
   Report {
     balance: Balance { saved: state.ledger.saved, overhead: state.index.footprint() },
@@ -136,6 +138,9 @@ pub fn TwinHeap.allocate(edit self, kind: Kind, size: Size) -> Handle fails OutO
 pub fn TwinHeap.store(edit self, kind: Kind, content: [u8]) -> Handle fails OutOfRoom {
   require @has_kind(kind)
 
+  // The handle only joins a block that has these very bytes.
+  claim before TwinHeap.share(_, twin) { blocks.bytes(old @arena, twin) == content }
+
   search = @search(kind.number, content)
   if search is :found(twin) {
     handle = @handles.add(edit @arena, twin) else fail OutOfRoom {}
@@ -166,15 +171,7 @@ pub fn TwinHeap.is_sealed(self, handle: Handle) -> Bool fails FreedHandle {
 // Returns the block's bytes, to fill or change in place, and leaves it unsealed. A shared block is
 // copied first, and only that needs room.
 pub fn TwinHeap.writable(edit self, handle: Handle) -> edit [u8] fails FreedHandle | OutOfRoom {
-  var block = @block_of(handle)
-  if blocks.holders(@arena, block) == 1 {
-    @unseal(block)
-  } else {
-    private = blocks.duplicate(edit @arena, block) else fail OutOfRoom {}
-    @move_handle(handle, block, private)
-    block = private
-  }
-
+  block = @make_private(handle)
   blocks.bytes(edit @arena, block)
 }
 
@@ -195,6 +192,11 @@ pub fn TwinHeap.revise<E>(edit self, handle: Handle, change: fn(edit [u8]) fails
 // Says that the block is finished, so that it can be shared. It needs no room, and does nothing to
 // a block that's already sealed.
 pub fn TwinHeap.seal(edit self, handle: Handle) fails FreedHandle {
+  // The handle only moves to a block that has the bytes that it reads now.
+  claim before TwinHeap.move_handle(heap, moved, _, twin) {
+    blocks.bytes(heap.arena, twin) == heap.bytes(moved)
+  }
+
   block = @block_of(handle)
   if blocks.is_sealed(@arena, block) { return }
   search = @search(blocks.kind(@arena, block), blocks.bytes(@arena, block))
@@ -217,10 +219,28 @@ fn TwinHeap.block_of(self, handle: Handle) -> Address {
   @handles.block_of(@arena, handle) else fail FreedHandle {}
 }
 
+// Returns an unsealed block that only this handle holds.
+fn TwinHeap.make_private(edit self, handle: Handle) -> Address {
+  claim if fails { identical(self, old self) }
+
+  block = @block_of(handle)
+  if blocks.holders(@arena, block) == 1 {
+    @unseal(block)
+    return block
+  }
+
+  private = blocks.duplicate(edit @arena, block) else fail OutOfRoom {}
+  @move_handle(handle, block, private)
+  private
+}
+
 // A search that misses keeps the hash, for the index's new entry.
 type Search = found(Address) | missed(u32) | skipped
 
 fn TwinHeap.search(self, kind: u16, content: [u8]) -> Search {
+  claim (result is :skipped) == (@kinds[kind].ledger.stopped_at is not none)
+  claim if result is :found(found) { blocks.bytes(@arena, found) == content }
+
   state = @kinds[kind]
   if not state.ledger.is_searching() { return :skipped }
   hash = u32.wrap(xxh.xxh64(content, @seed))
@@ -259,6 +279,14 @@ fn TwinHeap.share(edit self, twin: Address) {
 
 // A kind that stops gives its index back to the region. Its shared blocks stay shared.
 fn KindState.end_search(edit self, edit arena: Arena) {
+  // It's judged by the index that it really has, and keeps that index unless it falls short.
+  claim match @ledger.stopped_at {
+    none => identical(@index, old @index)
+    some(balance) => balance.saved == old @ledger.saved
+      and balance.overhead == (old @index).footprint()
+      and balance.saved < balance.overhead
+  }
+
   @searches += 1
   @ledger.weigh(@index.footprint())
   if not @ledger.is_searching() { @index.clear(edit arena) }

@@ -53,6 +53,8 @@ pub fn Arena.new(size: RegionSize, reserved: Size) -> Arena {
 pub fn Arena.allocate(edit self, size: Size) -> Address? {
   require size >= min_listed_size, size % alignment == 0
 
+  claim if result is none { identical(self, old self) }
+
   gap = try @find_gap(try ChunkSize.of(size))
   gap_size = @size_of(gap)
   left = gap_size - size

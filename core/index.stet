@@ -26,6 +26,8 @@ pub fn Index.footprint(self) -> Size {
 }
 
 pub fn Index.find(self, arena: Arena, hash: u32, content: [u8]) -> Address? {
+  claim if result is some(found) { blocks.bytes(arena, found) == content }
+
   if @count == 0 { return none }
   var position = @home(hash)
   loop {
