@@ -127,6 +127,8 @@ pub fn TwinHeap.resume(edit self, kind: Kind) {
 pub fn TwinHeap.allocate(edit self, kind: Kind, size: Size) -> Handle fails OutOfRoom {
   require @has_kind(kind)
 
+  claim never allocates
+
   block = blocks.create(edit @arena, kind.number, size) else fail OutOfRoom {}
   handle = @first_handle(block)
   blocks.bytes(edit @arena, block).fill(0)
@@ -137,6 +139,8 @@ pub fn TwinHeap.allocate(edit self, kind: Kind, size: Size) -> Handle fails OutO
 // needs room for its handle.
 pub fn TwinHeap.store(edit self, kind: Kind, content: [u8]) -> Handle fails OutOfRoom {
   require @has_kind(kind)
+
+  claim never allocates
 
   // The handle only joins a block that has these very bytes.
   claim before TwinHeap.share(_, twin) { blocks.bytes(old @arena, twin) == content }
@@ -192,6 +196,8 @@ pub fn TwinHeap.revise<E>(edit self, handle: Handle, change: fn(edit [u8]) fails
 // Says that the block is finished, so that it can be shared. It needs no room, and does nothing to
 // a block that's already sealed.
 pub fn TwinHeap.seal(edit self, handle: Handle) fails FreedHandle {
+  claim never allocates
+
   // The handle only moves to a block that has the bytes that it reads now.
   claim before TwinHeap.move_handle(heap, moved, _, twin) {
     blocks.bytes(heap.arena, twin) == heap.bytes(moved)
@@ -210,6 +216,8 @@ pub fn TwinHeap.seal(edit self, handle: Handle) fails FreedHandle {
 
 // The block's memory comes back once its last holder is freed.
 pub fn TwinHeap.free(edit self, handle: Handle) fails FreedHandle {
+  claim never allocates
+
   block = @block_of(handle)
   @handles.remove(edit @arena, handle)
   @release(block)
@@ -221,6 +229,7 @@ fn TwinHeap.block_of(self, handle: Handle) -> Address {
 
 // Returns an unsealed block that only this handle holds.
 fn TwinHeap.make_private(edit self, handle: Handle) -> Address {
+  claim never allocates
   claim if fails { identical(self, old self) }
 
   block = @block_of(handle)
