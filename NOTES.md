@@ -18,3 +18,4 @@ SPEC.md is a brief, so these were decided here.
 ## Other rules
 - `resume` does nothing to a kind that's still searched.
 - A `store` that fails isn't counted as a search.
+- Passing a kind that this heap never made is the caller's mistake. It panics if `has_kind` is false for it.
