@@ -63,7 +63,7 @@ pub fn Handles.add(edit self, edit arena: Arena, block: Address) -> Handle? {
 pub fn Handles.block_of(self, arena: Arena, handle: Handle) -> Address? {
   region = arena.region[..]
   if handle.index / slots_per_page >= @entry_count { return none }
-  page = page_of(region, handle)
+  page = page_of(arena, handle)
   if (page & vacant_entry_flag) != 0 { return none }
   slot = slot_in(page, handle.index % slots_per_page)
   if region.load_le64(slot + serial_offset) != handle.serial { return none }
@@ -72,14 +72,14 @@ pub fn Handles.block_of(self, arena: Arena, handle: Handle) -> Address? {
 
 // The handle has to be one that `block_of` finds.
 pub fn redirect(edit arena: Arena, handle: Handle, block: Address) {
-  slot = slot_in(page_of(arena.region, handle), handle.index % slots_per_page)
+  slot = slot_in(page_of(arena, handle), handle.index % slots_per_page)
   arena.region.store_le32(slot, u32(block))
 }
 
 // The handle has to be one that `block_of` finds.
 pub fn Handles.remove(edit self, edit arena: Arena, handle: Handle) {
+  page: Address = page_of(arena, handle)
   edit region = arena.region[..]
-  page: Address = page_of(region, handle)
   position: Int = handle.index % slots_per_page
   region.store_le64(slot_in(page, position) + serial_offset, 0)
 
@@ -90,8 +90,8 @@ pub fn Handles.remove(edit self, edit arena: Arena, handle: Handle) {
   if vacant == u64.max_value() { @remove_page(edit arena, page) }
 }
 
-fn page_of(region: [u8], handle: Handle) -> u32 {
-  region.load_le32(handle.index / slots_per_page * entry_size)
+fn page_of(arena: Arena, handle: Handle) -> u32 {
+  arena.region.load_le32(handle.index / slots_per_page * entry_size)
 }
 
 fn slot_in(page: Address, position: Int) -> Int { page + slots_offset + position * slot_size }

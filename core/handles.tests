@@ -48,7 +48,7 @@ test "bytes left in a page's memory don't revive a handle" {
   var arena = new_arena(1024), table = Handles {}
   first = try table.add(edit arena, 8)
   second = try table.add(edit arena, 8)
-  page: Address = page_of(arena.region, second)
+  page: Address = page_of(arena, second)
   table.remove(edit arena, first)
   table.remove(edit arena, second)
 
