@@ -1,0 +1,294 @@
+// Runs random calls on a heap and on a plain model, and compares all that a caller can see after
+// each. The model gives every handle its own bytes, so nothing in it can reach another's.
+import random { Rng }
+
+data Entry {
+  handle: Handle,
+  kind: Int,
+  content: List<u8>,
+  // Entries have the same number if they should be sharing a block.
+  group: Int,
+  is_sealed: Bool = false,
+  is_findable: Bool = false,
+}
+
+// `was_behind` has an item for each search since the kind was started or resumed.
+data Account { kind: Kind, patience: Int, was_behind: List<Bool> = [], left_out: Int = 0 }
+
+data World {
+  heap: TwinHeap,
+  room: Int,
+  accounts: List<Account>,
+  entries: List<Entry> = [],
+  freed: List<Handle> = [],
+  last_group: Int = 0,
+  max_handles: Int,
+  sizes: List<Size>,
+}
+
+type Step = allocate | store | seal | write | revise | give_up | free | resume
+data GaveUp {}
+
+const page_size = 792
+const handles_per_page = 64
+
+fn footprint(content: [u8]) -> Int { 16 + content.size.round_up(8) }
+
+// The model doesn't choose addresses, so it reads the pages and the gaps from the region's bytes.
+// It doesn't use the lists that the heap finds them by.
+fn TwinHeap.directory(self) -> [u8] { @arena.region[..@arena.region.size / page_size * 4] }
+
+fn TwinHeap.page_count(self) -> Int {
+  @directory().chunks(4).filter(entry => entry.load_le32(0) != 0 and entry[0] % 2 == 0).size
+}
+
+fn TwinHeap.gap_sizes(self) -> List<Int> {
+  var sizes = List<Int>(), at = @directory().size.round_up(8)
+  loop {
+    tag: Int = @arena.region.load_le32(at)
+    size = tag / 8 * 8
+    if size == 0 { return sizes }
+    if tag % 2 == 1 { sizes.push(size) }
+    at += size
+  }
+}
+
+// Whether these gaps excuse an OutOfRoom, from a call that needs a chunk of each of these sizes. A
+// block may take the one gap that its page would have fitted in.
+fn may_refuse(gaps: [Int], needs: [Int]) -> Bool {
+  need = needs.first() else return false
+  if gaps.all(gap => gap < need) { return true }
+  for at, gap in gaps {
+    var left = copy gaps
+    left[at] -= need
+    if gap >= need and may_refuse(left, needs[1..]) { return true }
+  }
+
+  false
+}
+
+expect not may_refuse([], []) and not may_refuse([8, 24], [24]) and may_refuse([16, 16], [24])
+expect may_refuse([24, 800], [24, 792]) and not may_refuse([816], [24, 792])
+
+// Returns none if the call was refused, which it may only be for want of room that it needs.
+fn World.attempt<T>(
+  edit self,
+  needs: [Int],
+  call: fn(edit TwinHeap) -> T fails FreedHandle | OutOfRoom,
+) -> T? {
+  gaps = @heap.gap_sizes()
+  call(edit @heap) catch OutOfRoom(_) {
+    expect may_refuse(gaps, needs)
+    expect @heap.gap_sizes() == gaps
+    return none
+  }
+}
+
+fn Account.is_stopped(self) -> Bool {
+  @was_behind.size >= @patience and @was_behind.last_items(@patience).all(behind => behind)
+}
+
+fn World.new_group(edit self) -> Int {
+  @last_group += 1
+  @last_group
+}
+
+fn World.saved(self, kind: Int) -> Int {
+  var seen = Set<Int>(), total = 0
+  for entry in @entries {
+    if entry.kind == kind and seen.has(entry.group) { total += footprint(entry.content) }
+    seen.add(entry.group)
+  }
+
+  total
+}
+
+fn World.twin(self, kind: Int, content: [u8]) -> Int? {
+  @entries.find_where(
+    other => other.is_findable and other.kind == kind and other.content == content
+  )
+}
+
+fn World.holders(self, at: Int) -> Int {
+  @entries.count(other => other.group == @entries[at].group)
+}
+
+// The heap tells the model whether the index had room, and how large it is. `compare` checks that
+// size against the region.
+fn World.sealed(edit self, at: Int) {
+  entry = @entries[at]
+  if entry.is_sealed { return }
+  @entries[at].is_sealed = true
+  if @accounts[entry.kind].is_stopped() { return }
+
+  report = @heap.report(@accounts[entry.kind].kind)
+  twin = @twin(entry.kind, entry.content)
+  if twin is some(found) { @entries[at].group = @entries[found].group }
+  @entries[at].is_findable = twin is not none or report.left_out == @accounts[entry.kind].left_out
+
+  balance = report.stopped_at else report.balance
+  if not @entries[at].is_findable and report.is_worth_searching() {
+    expect may_refuse(@heap.gap_sizes(), [max(2 * balance.overhead - 8, 72)])
+  }
+
+  saved = @saved(entry.kind)
+  expect balance.saved == saved
+  edit account = @accounts[entry.kind]
+  account.left_out = report.left_out
+  account.was_behind.push(saved < balance.overhead)
+  if account.is_stopped() {
+    for edit other in @entries {
+      if other.kind == entry.kind { other.is_findable = false }
+    }
+  }
+}
+
+fn World.edited(edit self, at: Int, byte: u8) {
+  group = @new_group()
+  edit entry = @entries[at]
+  entry = Entry { ..entry, group, is_sealed: false, is_findable: false }
+  set_last(edit entry.content, byte)
+}
+
+fn set_last(edit bytes: [u8], byte: u8) {
+  if edit bytes.last() is some(last) { last = byte }
+}
+
+fn World.add(edit self, kind: Int, content: [u8], is_stored: Bool) {
+  if @entries.size == @max_handles { return }
+  var needs = List<Int>()
+  if not is_stored or @twin(kind, content) is none { needs.push(footprint(content)) }
+  if @entries.size == @heap.page_count() * handles_per_page { needs.push(page_size) }
+  real_kind = @accounts[kind].kind
+  handle = @attempt(needs, (edit heap) => {
+    if is_stored { heap.store(real_kind, content) } else { heap.allocate(real_kind, content.size) }
+  }) else return
+
+  group = @new_group()
+  @entries.push(Entry { handle, kind, content, group })
+  if is_stored { @sealed(@entries.size - 1) }
+}
+
+// The heap goes first, so the model is left as it was by a call that's refused.
+fn World.take_step(edit self, step: Step, edit rng: Rng) {
+  at = rng.below(max(@entries.size, 1))
+  kind = rng.below(@accounts.size)
+  size = @sizes[rng.below(@sizes.size)]
+  byte = u8(rng.below(4))
+  match if @entries.is_empty() { Step.store } else { step } {
+    :allocate => @add(kind, List.filled(size, u8(0)), is_stored: false)
+    :store => {
+      var content = List.filled(size, u8(rng.below(2)))
+      set_last(edit content, byte)
+      @add(kind, content, is_stored: true)
+    }
+    :seal => {
+      @heap.seal(@entries[at].handle)
+      @sealed(at)
+    }
+    :write => {
+      handle = @entries[at].handle
+      needs: List<Int> = if @holders(at) > 1 { [footprint(@entries[at].content)] } else { [] }
+      done = @attempt(needs, (edit heap) => set_last(edit heap.writable(handle), byte))
+      if done is not none { @edited(at, byte) }
+    }
+    :revise | :give_up => {
+      handle = @entries[at].handle
+      is_kept = @attempt([footprint(@entries[at].content)], (edit heap) => {
+        heap.revise(handle, (edit bytes) => {
+          if step == :revise { return set_last(edit bytes, byte) }
+          bytes.fill(0xff)
+          fail GaveUp {}
+        }) catch GaveUp(_) {
+          return false
+        }
+
+        true
+      })
+
+      expect is_kept is none or is_kept == (step == :revise)
+      if is_kept == true { @edited(at, byte) }
+    }
+    :free => {
+      @heap.free(@entries[at].handle)
+      @freed.push(@entries.swap_remove(at).handle)
+    }
+    :resume => {
+      edit account = @accounts[kind]
+      @heap.resume(account.kind)
+      if account.is_stopped() { account.was_behind.clear() }
+    }
+  }
+}
+
+fn World.compare(self) {
+  pages = @heap.page_count()
+  expect pages <= @entries.size <= pages * handles_per_page
+
+  var used = pages * page_size, holders = Map<Int, Int>()
+  for entry in @entries { holders.increment(entry.group) }
+  for entry in @entries {
+    expect @heap.bytes(entry.handle) == entry.content
+    expect @heap.is_sealed(entry.handle) == entry.is_sealed
+    expect @heap.holders(entry.handle) == holders[entry.group]
+    used += footprint(entry.content)
+  }
+
+  for number, account in @accounts {
+    report = @heap.report(account.kind)
+    expect report.is_worth_searching() == not account.is_stopped()
+    expect report.balance.saved == @saved(number)
+    used += report.balance.overhead - report.balance.saved
+  }
+
+  expect @heap.free_bytes() == @room - used and @heap.gap_sizes().sum() == @room - used
+  for handle in @freed { expect @heap.bytes(handle) fails FreedHandle {} }
+}
+
+// Once all is freed, a single block can have the whole region.
+fn World.finish(edit self) {
+  for entry in @entries { @heap.free(entry.handle) }
+  _ = @heap.allocate(@accounts[0].kind, @room - page_size - 16)
+  expect @heap.free_bytes() == 0
+}
+
+// The first and last kinds' numbers only differ in their high byte.
+fn World.new(edit rng: Rng, size: RegionSize, max_handles: Int, take sizes: List<Size>) -> World {
+  var heap = TwinHeap.new(size, u64(rng.below(1 << 32)))
+  patiences = List.filled_by(257, number => if number == 0 { 1 + rng.below(8) } else { 1000 })
+  all = patiences.map(patience => Account { kind: heap.add_kind(patience), patience })
+  World { room: heap.free_bytes(), heap, accounts: [all[0], all[1], all[256]], max_handles, sizes }
+}
+
+fn any_step(edit rng: Rng) -> Step { Step.all[rng.below(Step.all.size)] }
+
+test "the heap agrees with a model in which nothing is shared" (seed: u32, is_crowded: Bool) {
+  set_time_limit(120s)
+  var rng = random.new(seed)
+  size = if is_crowded { 1024 + rng.below(2000) } else { 1 << 16 }
+  var world = World.new(edit rng, size, 64, [0, 1, 8, 9, 60, 200])
+  for _ in 0..300 {
+    world.take_step(any_step(edit rng), edit rng)
+    world.compare()
+  }
+
+  if not is_crowded { expect world.accounts.all(account => account.left_out == 0) }
+  world.finish()
+}
+
+test "it agrees with large blocks, as pages of handles come and go" (seed: u32, is_crowded: Bool) {
+  set_time_limit(120s)
+  var rng = random.new(seed)
+  size = if is_crowded { 3000 + rng.below(9000) } else { 1 << 18 }
+  var world = World.new(edit rng, size, 200, [0, 3, 9, 24, 24, 60, 257, 1100])
+  for (usual, count) in [(Step.store, 260), (:free, 300), (:store, 100)] {
+    for done in 0..count {
+      world.take_step(if rng.chance(0.7) { usual } else { any_step(edit rng) }, edit rng)
+      if done % 20 == 19 { world.compare() }
+    }
+
+    if not is_crowded and count == 260 { expect world.heap.page_count() >= 3 }
+  }
+
+  world.finish()
+}
