@@ -64,7 +64,7 @@ bench/main.stet times a million blocks of 200 bytes. These are rough nanoseconds
 | 500,000, with more patience | 129 MB | 350 | 340 | 40 | 170 |
 | All, so the kind stops | 228 MB | 110 | 90 | 40 | 80 |
 
-Copying each to a List of its own takes 120 to 210. With the argument `limit`, the benchmark fills a 4 GiB region with 33 million handles, checks them and frees them, in about 20 seconds.
+Copying each to a List of its own takes 120 to 210. test/largest_region.stet fills a 4 GiB region with 33 million handles, checks them and frees them, in about 20 seconds.
 
 ## What's proved
 - The block that `seal` or `store` picks to merge with has exactly the same bytes, whatever the hash does. Finding a block's bytes in the region, and pointing the handle at them, are only tested.

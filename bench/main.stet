@@ -1,5 +1,4 @@
 // Times the heap on a million blocks, beside a List that gives every block its own allocation.
-// With the argument "limit", it fills and empties the largest region instead.
 import random
 import twinheap { Handle, TwinHeap }
 
@@ -73,30 +72,7 @@ fn time_list() {
   })
 }
 
-// Every other block repeats the one before it, until there's no room for more.
-fn fill_largest_region() {
-  var heap = TwinHeap.new(1 << 32), listing = List<Handle>(), content = [u8(0); block_size]
-  kind = heap.add_kind()
-  room = heap.free_bytes()
-  loop {
-    content.store_le64(block_size - 8, u64(listing.size / 2))
-    listing.push(heap.store(kind, content) catch _ { break })
-  }
-
-  Console.print("{listing.size.with_commas()} handles, {heap.report(kind)}")
-  for number, handle in listing {
-    if heap.bytes(handle).load_le64(block_size - 8) != u64(number / 2) { panic("a block changed") }
-    heap.free(handle)
-  }
-
-  if heap.free_bytes() != room { panic("room was lost") }
-  whole = heap.allocate(kind, room - 1000)
-  heap.seal(whole)
-  Console.print("then one block of {heap.bytes(whole).size.with_commas()} bytes")
-}
-
 fn main() {
-  if Env.args() is ["limit"] { return fill_largest_region() }
   for distinct in [1000, block_count / 2, block_count] {
     Console.print("The heap, with {distinct.with_commas()} different blocks")
     time_heap(distinct)

@@ -1,0 +1,51 @@
+// Fills a region of 4 GiB, where addresses need all of their 32 bits, and then empties it.
+import twinheap { Handle, Kind, TwinHeap }
+
+const block_size = 200
+
+fn check(holds: Bool, problem: Str) {
+  if not holds { panic("{problem}") }
+}
+
+// Every other block repeats the one before it, until there's no room for more.
+fn fill_with_pairs(edit heap: TwinHeap, kind: Kind) -> List<Handle> {
+  var listing = List<Handle>(), content = [u8(0); block_size]
+  loop {
+    content.store_le64(block_size - 8, u64(listing.size / 2))
+    listing.push(heap.store(kind, content) catch _ { return listing })
+  }
+}
+
+fn try_small_blocks(edit heap: TwinHeap, kind: Kind) {
+  listing = fill_with_pairs(edit heap, kind)
+  report = heap.report(kind)
+  Console.print("{listing.size.with_commas()} handles, {heap.free_bytes()} bytes free, {report}")
+
+  // The index has outgrown 22 tables. Each left a gap, whose end may be too short for a page.
+  check(listing.size > 33_000_000 and heap.free_bytes() < 23 * 792, "the region wasn't filled")
+  check(report.balance.saved == report.merges * (16 + block_size), "the savings are wrong")
+  for number, handle in listing {
+    check(heap.bytes(handle).load_le64(block_size - 8) == u64(number / 2), "a block changed")
+    heap.free(handle)
+  }
+}
+
+fn try_one_block(edit heap: TwinHeap, kind: Kind) {
+  // That leaves just enough for its header and its page of handles.
+  size = heap.free_bytes() - 16 - 792
+  whole = heap.allocate(kind, size)
+  heap.seal(whole)
+  check(heap.bytes(whole).size == size and heap.free_bytes() == 0, "the block has the wrong size")
+  check(heap.bytes(whole).all(byte => byte == 0), "the block shows what others held")
+  heap.free(whole)
+}
+
+fn main() {
+  var heap = TwinHeap.new(1 << 32)
+  kind = heap.add_kind()
+  room = heap.free_bytes()
+  try_small_blocks(edit heap, kind)
+  check(heap.free_bytes() == room, "the small blocks lost room")
+  try_one_block(edit heap, kind)
+  check(heap.free_bytes() == room, "the large block lost room")
+}
