@@ -1,12 +1,13 @@
 // Divides one region of bytes into chunks. Blocks, pages of handles and indexes are all chunks.
 //
-// A free chunk is called a gap. Gaps are listed by size class, and two levels of bitmaps say which
-// lists have any, as in the TLSF allocator. A freed chunk joins the gaps beside it at once.
+// A free chunk is called a gap, and gaps are listed by size class. A freed chunk joins the gaps
+// beside it at once.
 //
 //     chunk   | tag | the owner's bytes                |
 //     gap     | tag | next | previous | ...     | size |
 //
 // A tag is the chunk's size, with two flags in its low bits.
+import ./bins { Bins, Class }
 import ./links { Address, nowhere }
 
 // Every chunk's address and size is a multiple of this.
@@ -22,17 +23,7 @@ const min_listed_size = 16
 pub type RegionSize = Int where 1024 <= it <= 1 << 32
 type ChunkSize = Int where 0 <= it < 1 << 32
 
-const class_count = 416
-type Class = Int where 0 <= it < class_count
-
-pub type Arena {
-  pub region: List<u8>,
-  pub readonly free_bytes: Int,
-  heads: [u32; class_count] = [0; class_count],
-  // A bit for each class that has a gap, and then a bit for each of those words that isn't 0.
-  class_bits: [u64; 7] = [0; 7],
-  word_bits: u64 = 0,
-}
+pub type Arena { pub region: List<u8>, pub readonly free_bytes: Int, bins: Bins = Bins() }
 
 // The first `reserved` bytes are left to the caller.
 pub fn Arena.new(size: RegionSize, reserved: Size) -> Arena {
@@ -98,9 +89,9 @@ fn class_of(size: ChunkSize) -> Class {
 
 fn Arena.find_gap(self, size: ChunkSize) -> Address? {
   class = class_of(size)
-  var gap: Address = @heads[class]
+  var gap = @bins.first(class)
   if gap != nowhere and @size_of(gap) >= size { return gap }
-  if @first_class_above(class) is some(larger) { return @heads[larger] }
+  if @bins.first_class_above(class) is some(larger) { return @bins.first(larger) }
 
   // Only a nearly full region gets here. A gap further down this list may still be large enough.
   while gap != nowhere {
@@ -111,41 +102,17 @@ fn Arena.find_gap(self, size: ChunkSize) -> Address? {
   none
 }
 
-fn Arena.first_class_above(self, class: Class) -> Class? {
-  word = class / 64
-  classes = @class_bits[word] & (~u64(1) <<% (class % 64))
-  if classes != 0 { return word * 64 + classes.trailing_zeros() }
-
-  words = @word_bits & (~u64(1) <<% word)
-  if words == 0 { return none }
-  next_word = words.trailing_zeros()
-  next_word * 64 + @class_bits[next_word].trailing_zeros()
-}
-
 // An old size of 0 makes a gap, and a new size of 0 ends one.
 inline fn Arena.resize_gap(edit self, gap: Address, old_size: ChunkSize, new_size: ChunkSize) {
   old_class = class_of(old_size)
   new_class = class_of(new_size)
   if old_class != new_class {
-    if old_size >= min_listed_size { @unlist(gap, old_class) }
-    if new_size >= min_listed_size { @list(gap, new_class) }
+    if old_size >= min_listed_size { @bins.remove(edit @region, gap, old_class) }
+    if new_size >= min_listed_size { @bins.add(edit @region, gap, new_class) }
   }
 
   if new_size > 0 {
     @region.store_le32(gap, u32(new_size) | is_gap_flag)
     @region.store_le32(gap + new_size - 4, u32(new_size))
   }
-}
-
-fn Arena.list(edit self, gap: Address, class: Class) {
-  links.push(edit @region, edit @heads[class], gap)
-  @class_bits[class / 64] |= u64(1) << (class % 64)
-  @word_bits |= u64(1) << (class / 64)
-}
-
-fn Arena.unlist(edit self, gap: Address, class: Class) {
-  links.remove(edit @region, edit @heads[class], gap)
-  if @heads[class] != nowhere { return }
-  @class_bits[class / 64] &= ~(u64(1) << (class % 64))
-  if @class_bits[class / 64] == 0 { @word_bits &= ~(u64(1) << (class / 64)) }
 }

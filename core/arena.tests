@@ -63,4 +63,4 @@ test "a larger size never has a lower class" (a: ChunkSize, b: ChunkSize) {
   expect class_of(min(a, b)) <= class_of(max(a, b))
 }
 
-expect class_of((1 << 32) - 8) == class_count - 1
+expect class_of((1 << 32) - 8) == bins.class_count - 1
