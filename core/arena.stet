@@ -7,12 +7,17 @@
 //     gap     | tag | next | previous | ...     | size |
 //
 // A tag is the chunk's size, with two flags in its low bits.
+
+part proofs/arena
+
 import ./bins { Bins, Class }
 import ./links { Address, nowhere }
+import ./memory { item_at, same_between, same_outside, word }
 
 // Every chunk's address and size is a multiple of this.
 pub const alignment = 8
 
+pub const tag_size = 4
 const is_gap_flag: u32 = 1
 const follows_gap_flag: u32 = 2
 
@@ -23,43 +28,130 @@ const min_listed_size = 16
 pub type RegionSize = Int where 1024 <= it <= 1 << 32
 type ChunkSize = Int where 0 <= it < 1 << 32
 
-pub type Arena { pub region: List<u8>, pub readonly free_bytes: Int, bins: Bins = Bins() }
+// What a chunk is used for. Only proofs keep track of that. The reserved bytes go with the pages.
+pub type Owner = nobody | blocks | pages | index(Int)
+
+pub type Arena {
+  pub region: List<u8>,
+  pub readonly free_bytes: Int,
+  bins: Bins = Bins(),
+  // Where the chunks begin, and what starts at each address. A size is 0 where there's no such
+  // thing.
+  pub readonly start: ProofOnly<Int>,
+  pub readonly chunk_sizes: ProofOnly<List<Int>>,
+  owners: ProofOnly<List<Owner>>,
+  gap_sizes: ProofOnly<List<Int>>,
+}
+
+// The last tag is of an empty chunk that's never freed, so every real chunk has one after it.
+pub spec fn Arena.end(self) -> Int { @region.size / alignment * alignment - alignment }
+
+pub spec fn Arena.capacity(self) -> Int { @end() - @start }
+
+pub spec fn Arena.chunk_size(self, at: Int) -> Int { item_at(@chunk_sizes, at) }
+
+pub spec fn Arena.owner(self, at: Int) -> Owner {
+  if 0 <= at < @owners.size { @owners[at] } else { :nobody }
+}
+
+pub spec fn Arena.gap_size(self, at: Int) -> Int { item_at(@gap_sizes, at) }
+
+pub spec fn Arena.has_room(self, size: Int) -> Bool {
+  any gap in 0..@region.size { @gap_size(gap) >= size }
+}
+
+// The chunk at this address, if any, has the same size, owner and bytes after its tag.
+pub spec fn Arena.keeps(self, before: Arena, at: Int) -> Bool {
+  opaque
+  @owner(at) == before.owner(at)
+    and @chunk_size(at) == before.chunk_size(at)
+    and same_between(@region, before.region, at + tag_size, at + @chunk_size(at))
+}
+
+pub spec fn Arena.keeps_reserved(self, before: Arena) -> Bool {
+  opaque
+  same_between(@region, before.region, 0, @start)
+}
+
+pub spec fn Arena.has_shape_of(self, before: Arena) -> Bool {
+  @start == before.start and @region.size == before.region.size
+}
+
+pub spec fn Arena.changed_only(self, before: Arena, chunk: Int) -> Bool {
+  @has_shape_of(before)
+    and @keeps_reserved(before)
+    and every at in 0..@region.size { at == chunk or @keeps(before, at) }
+}
 
 // The first `reserved` bytes are left to the caller.
 pub fn Arena.new(size: RegionSize, reserved: Size) -> Arena {
   require 0 < reserved <= size / 2
 
-  start = reserved.round_up(alignment)
+  claim result.is_valid()
+    and result.region.size == size
+    and result.start == reserved.round_up(alignment)
+  claim every at: Int { result.owner(at) == :nobody }
 
-  // The last tag is of an empty chunk that's never freed, so every real chunk has one after it.
+  start = reserved.round_up(alignment)
   end = size / alignment * alignment - alignment
-  var arena = Arena { region: List.filled(size, u8(0)), free_bytes: end - start }
+  var arena = Arena {
+    region: List.filled(size, u8(0)),
+    free_bytes: end - start,
+    start: proof_only(start),
+    chunk_sizes: proof_only(zeros(size)),
+    owners: proof_only(range_list(0, size).map(_ => Owner.nobody)),
+    gap_sizes: proof_only(zeros(size)),
+  }
+
+  prove arena.has_valid_gaps()
   arena.resize_gap(start, 0, end - start)
+  spec listed = arena
   arena.region.store_le32(end, follows_gap_flag)
+  proof arena.gaps_are_kept(listed)
   arena
 }
 
 // Returns a chunk of exactly this size, which includes its tag, or none if no gap is that large.
 // The chunk holds whatever was there before.
-pub fn Arena.allocate(edit self, size: Size) -> Address? {
+pub fn Arena.allocate(edit self, size: Size, owner: Owner) -> Address? {
   require size >= min_listed_size, size % alignment == 0
+  proved require @is_valid(), owner != :nobody
 
   claim if result is none { identical(self, old self) }
+  claim (result is not none) == (old self).has_room(size)
+  claim @is_valid()
+  claim if result is some(chunk) {
+    (old self).owner(chunk) == :nobody
+      and @owner(chunk) == owner
+      and @chunk_size(chunk) == size
+      and @changed_only(old self, chunk)
+  }
 
+  proof @is_bounded()
   gap = try @find_gap(try ChunkSize.of(size))
+  proof @gap_is_valid(gap)
   gap_size = @size_of(gap)
   left = gap_size - size
 
   // The chunk comes off the gap's far end, so a large gap usually stays where it is in its list.
   chunk = gap + left
   @resize_gap(gap, gap_size, left)
+  spec resized = self
   @region.store_le32(chunk, u32(size) | if left > 0 { follows_gap_flag } else { 0 })
   @region.store_le32(chunk + size, @tag(chunk + size) & ~follows_gap_flag)
   @free_bytes -= size
+  @chunk_sizes = proof_only(@chunk_sizes.with_item_at(chunk, size))
+  @owners = proof_only(@owners.with_item_at(chunk, owner))
+  proof @was_cut(old self, resized, gap, chunk, size, owner)
   chunk
 }
 
 pub fn Arena.free(edit self, chunk: Address) {
+  proved require @is_valid(), @owner(chunk) != :nobody
+  claim @is_valid() and @owner(chunk) == :nobody and @changed_only(old self, chunk)
+
+  spec low = @joined_start(chunk)
+  proof @has_neighbors(chunk, low)
   size = @size_of(chunk)
   var end = chunk + size
   if (@tag(end) & is_gap_flag) != 0 {
@@ -68,15 +160,27 @@ pub fn Arena.free(edit self, chunk: Address) {
     end += size_after
   }
 
+  spec cleared = self
+  proof @can_join(old self, chunk, low, end)
   follows_gap = (@tag(chunk) & follows_gap_flag) != 0
   size_before = if follows_gap { Int(@region.load_le32(chunk - 4)) } else { 0 }
   start = chunk - size_before
+  prove start == low
   @resize_gap(start, size_before, end - start)
+  spec resized = self
   @region.store_le32(end, @tag(end) | follows_gap_flag)
   @free_bytes += size
+  @chunk_sizes = proof_only(@chunk_sizes.with_item_at(chunk, 0))
+  @owners = proof_only(@owners.with_item_at(chunk, :nobody))
+  proof @was_joined(old self, cleared, resized, chunk, start, end)
 }
 
-pub fn Arena.size_of(self, chunk: Address) -> ChunkSize { @tag(chunk) & ~u32(alignment - 1) }
+pub fn Arena.size_of(self, chunk: Address) -> ChunkSize {
+  proved require chunk + tag_size <= @region.size <= 1 << 32
+  claim result == word(@region, chunk) / alignment * alignment
+
+  @tag(chunk) & ~u32(alignment - 1)
+}
 
 fn Arena.tag(self, chunk: Address) -> u32 { @region.load_le32(chunk) }
 
@@ -88,31 +192,57 @@ fn class_of(size: ChunkSize) -> Class {
 }
 
 fn Arena.find_gap(self, size: ChunkSize) -> Address? {
+  proved require @has_valid_gaps(), size >= min_listed_size
+  claim if result is some(found) { @gap_size(found) >= size } else { not @has_room(size) }
+
   class = class_of(size)
+  spec list = @bins.list(class)
+  proof @bins.leads_through(@region, class, 0)
   var gap = @bins.first(class)
   if gap != nowhere and @size_of(gap) >= size { return gap }
-  if @bins.first_class_above(class) is some(larger) { return @bins.first(larger) }
-
-  // Only a nearly full region gets here. A gap further down this list may still be large enough.
-  while gap != nowhere {
-    if @size_of(gap) >= size { return gap }
-    gap = links.next(@region, gap)
+  if @bins.first_class_above(class) is some(larger) {
+    proof @first_is_larger(size, larger)
+    return @bins.first(larger)
   }
 
+  // Only a nearly full region gets here. A gap further down this list may still be large enough.
+  spec var passed = 0
+  while gap != nowhere {
+    invariant 0 <= passed <= list.size and gap == item_at(list, passed)
+    invariant every i in 0..passed { @gap_size(list[i]) < size }
+    decreases list.size - passed
+
+    proof @bins.leads_through(@region, class, passed)
+    if @size_of(gap) >= size { return gap }
+    gap = links.next(@region, gap)
+    spec passed += 1
+  }
+
+  proof @bins.leads_through(@region, class, passed)
+  proof @lacks_room(size)
   none
 }
 
 // An old size of 0 makes a gap, and a new size of 0 ends one.
 inline fn Arena.resize_gap(edit self, gap: Address, old_size: ChunkSize, new_size: ChunkSize) {
+  proved require @has_valid_gaps(), @gap_size(gap) == old_size, @can_be_gap(gap, new_size)
+  claim @has_valid_gaps() and @resized(old self, gap, new_size)
+
   old_class = class_of(old_size)
   new_class = class_of(new_size)
+  proof @can_relist(gap, new_size)
   if old_class != new_class {
     if old_size >= min_listed_size { @bins.remove(edit @region, gap, old_class) }
     if new_size >= min_listed_size { @bins.add(edit @region, gap, new_class) }
   }
 
+  spec listed = self
+  prove @bins.only_links_differ(@region, old @region)
   if new_size > 0 {
     @region.store_le32(gap, u32(new_size) | is_gap_flag)
     @region.store_le32(gap + new_size - 4, u32(new_size))
   }
+
+  @gap_sizes = proof_only(@gap_sizes.with_item_at(gap, new_size))
+  proof @relisted(old self, listed, gap, new_size)
 }

@@ -19,7 +19,7 @@ test "chunks never overlap, and one is refused only if no gap would hold it" (se
   for _ in 0..300 {
     if used.is_empty() or rng.chance(0.6) {
       size = 16 + 8 * rng.below(if rng.chance(0.5) { 6 } else { 200 })
-      chunk = arena.allocate(size) else {
+      chunk = arena.allocate(size, :blocks) else {
         expect largest_gap(used, whole) < size
         continue
       }
@@ -39,24 +39,24 @@ test "chunks never overlap, and one is refused only if no gap would hold it" (se
   }
 
   for span in used { arena.free(span.start) }
-  expect arena.allocate(whole.end - whole.start) == whole.start
+  expect arena.allocate(whole.end - whole.start, :blocks) == whole.start
 }
 
 test "a gap that fits is found behind a smaller one of its class" {
   var arena = Arena.new(4096, 8)
-  larger = try arena.allocate(1080)
-  _ = try arena.allocate(16)
-  smaller = try arena.allocate(1024)
-  _ = try arena.allocate(arena.free_bytes)
+  larger = try arena.allocate(1080, :blocks)
+  _ = try arena.allocate(16, :blocks)
+  smaller = try arena.allocate(1024, :blocks)
+  _ = try arena.allocate(arena.free_bytes, :blocks)
   arena.free(larger)
   arena.free(smaller)
   expect class_of(1080) == class_of(1024)
-  expect arena.allocate(1080) == larger
+  expect arena.allocate(1080, :blocks) == larger
 }
 
 test "a size that no address could reach is refused" {
   var arena = Arena.new(1024, 8)
-  expect arena.allocate(1 << 32) is none and arena.allocate((1 << 32) - 8) is none
+  expect arena.allocate(1 << 32, :blocks) is none and arena.allocate((1 << 32) - 8, :blocks) is none
 }
 
 test "a larger size never has a lower class" (a: ChunkSize, b: ChunkSize) {

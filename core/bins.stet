@@ -1,42 +1,102 @@
 // The lists of an arena's gaps, one for each size class. Two levels of bitmaps say which lists have
 // any, as in the TLSF allocator.
-import ./links { Address, nowhere }
+part proofs/bins
+
+import ./bits { bits_above, has_bit, lowest_bit, with_bit, without_bit }
+import ./links { Address, are_apart, is_in_links, is_list, nowhere }
+import ./memory { same_between }
 
 pub const class_count = 416
 pub type Class = Int where 0 <= it < class_count
 
+const word_count = 7
+
 pub type Bins {
   heads: [u32; class_count] = [0; class_count],
   // A bit for each class that has a gap, and then a bit for each of those words that isn't 0.
-  class_bits: [u64; 7] = [0; 7],
+  class_bits: [u64; word_count] = [0; word_count],
   word_bits: u64 = 0,
+  lists: ProofOnly<List<List<Int>>>,
+}
+  claim marks_lists(@heads, @class_bits, @word_bits)
+
+pub spec fn Bins.list(self, class: Int) -> [Int] {
+  if 0 <= class < @lists.size { @lists[class] } else { [] }
 }
 
-pub fn Bins.new() -> Bins { Bins {} }
+pub spec fn Bins.has(self, class: Int, gap: Int) -> Bool { @list(class).has(gap) }
+
+pub spec fn Bins.only_links_differ(self, region: [u8], before: [u8]) -> Bool {
+  region.size == before.size and every i in 0..region.size {
+    region[i] == before[i] or any class in 0..class_count {
+      any gap in @list(class) { is_in_links(gap, i) }
+    }
+  }
+}
+
+pub fn Bins.new() -> Bins {
+  claim every class: Int { result.list(class).size == 0 }
+  claim every region: List<u8> {
+    if region.size <= 1 << 32 { result.is_valid(region) }
+  }
+
+  Bins { lists: proof_only(range_list(0, class_count).map(_ => no_gaps())) }
+}
 
 // Returns nowhere if the class has no gap.
 pub fn Bins.first(self, class: Class) -> Address { @heads[class] }
 
 pub fn Bins.first_class_above(self, class: Class) -> Class? {
-  word = class / 64
-  classes = @class_bits[word] & (~u64(1) <<% (class % 64))
-  if classes != 0 { return word * 64 + classes.trailing_zeros() }
+  claim match result {
+    some(found) => found > class and @first(found) != nowhere
+    none => every above in class + 1..class_count { @first(above) == nowhere }
+  }
 
-  words = @word_bits & (~u64(1) <<% word)
+  word = class / 64
+  classes = bits_above(@class_bits[word], class % 64)
+  if classes != 0 { return word * 64 + lowest_bit(classes) }
+
+  words = bits_above(@word_bits, word)
   if words == 0 { return none }
-  next_word = words.trailing_zeros()
-  next_word * 64 + @class_bits[next_word].trailing_zeros()
+  next_word = lowest_bit(words)
+  next_word * 64 + lowest_bit(@class_bits[next_word])
 }
 
 pub fn Bins.add(edit self, edit region: [u8], gap: Address, class: Class) {
-  links.push(edit region, edit @heads[class], gap)
-  @class_bits[class / 64] |= u64(1) << (class % 64)
-  @word_bits |= u64(1) << (class / 64)
+  proved require @is_valid(region), nowhere < gap <= region.size - links.links_end
+  proved require every other in 0..class_count {
+    every listed in @list(other) { are_apart(listed, gap) }
+  }
+
+  claim @is_valid(region) and @only_links_differ(region, old region)
+  claim every other: Int {
+    every listed: Int {
+      @has(other, listed) == ((old self).has(other, listed) or (other == class and listed == gap))
+    }
+  }
+
+  members = links.push(edit region, edit @heads[class], proof_only(@list(class)), gap)
+  @lists = proof_only(@lists.with_item_at(class, members))
+  @class_bits[class / 64] = with_bit(@class_bits[class / 64], class % 64)
+  @word_bits = with_bit(@word_bits, class / 64)
+  proof @changed_one_list(region, old self, old region, class)
 }
 
 pub fn Bins.remove(edit self, edit region: [u8], gap: Address, class: Class) {
-  links.remove(edit region, edit @heads[class], gap)
-  if @heads[class] != nowhere { return }
-  @class_bits[class / 64] &= ~(u64(1) << (class % 64))
-  if @class_bits[class / 64] == 0 { @word_bits &= ~(u64(1) << (class / 64)) }
+  proved require @is_valid(region), @has(class, gap)
+  claim @is_valid(region) and @only_links_differ(region, old region)
+  claim every other: Int {
+    every listed: Int {
+      @has(other, listed) == ((old self).has(other, listed) and listed != gap)
+    }
+  }
+
+  members = links.remove(edit region, edit @heads[class], proof_only(@list(class)), gap)
+  @lists = proof_only(@lists.with_item_at(class, members))
+  if @heads[class] == nowhere {
+    @class_bits[class / 64] = without_bit(@class_bits[class / 64], class % 64)
+    if @class_bits[class / 64] == 0 { @word_bits = without_bit(@word_bits, class / 64) }
+  }
+
+  proof @changed_one_list(region, old self, old region, class)
 }

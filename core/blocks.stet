@@ -21,7 +21,7 @@ pub fn footprint(size: Size) -> Int { header_size + size.round_up(alignment) }
 // has to overwrite them all.
 pub fn create(edit arena: Arena, kind: u16, size: Size) -> Address? {
   chunk_size = try Size.of(footprint(size))
-  block = try arena.allocate(chunk_size)
+  block = try arena.allocate(chunk_size, :blocks)
   edit header = arena.region[block..block + header_size]
   header.store_le32(holders_offset, 1)
   header.store_le16(kind_offset, kind)

@@ -32,6 +32,7 @@ pub type Handles {
   last_serial: u64 = 0,
   // The head of the list of pages that have a vacant slot.
   open_page: u32 = nowhere,
+  open_pages: links.Members = proof_only([]),
   // How many entries have ever been used. The list of vacant entries ends at this number.
   entry_count: u32 = 0,
   vacant_entry: u32 = 0,
@@ -49,7 +50,9 @@ pub fn Handles.add(edit self, edit arena: Arena, block: Address) -> Handle? {
   position = vacant.trailing_zeros()
   still_vacant = vacant & (vacant - 1)
   region.store_le64(page + vacant_offset, still_vacant)
-  if still_vacant == 0 { links.remove(edit region, edit @open_page, page) }
+  if still_vacant == 0 {
+    @open_pages = links.remove(edit region, edit @open_page, @open_pages, page)
+  }
 
   @last_serial += 1
   slot = slot_in(page, position)
@@ -86,7 +89,10 @@ pub fn Handles.remove(edit self, edit arena: Arena, handle: Handle) {
   was_vacant = region.load_le64(page + vacant_offset)
   vacant = was_vacant | (u64(1) << position)
   region.store_le64(page + vacant_offset, vacant)
-  if was_vacant == 0 { links.push(edit region, edit @open_page, page) }
+  if was_vacant == 0 {
+    @open_pages = links.push(edit region, edit @open_page, @open_pages, page)
+  }
+
   if vacant == u64.max_value() { @remove_page(edit arena, page) }
 }
 
@@ -97,7 +103,7 @@ fn page_of(arena: Arena, handle: Handle) -> u32 {
 fn slot_in(page: Address, position: Int) -> Int { page + slots_offset + position * slot_size }
 
 fn Handles.add_page(edit self, edit arena: Arena) -> Address? {
-  page = try arena.allocate(page_size)
+  page = try arena.allocate(page_size, :pages)
   edit region = arena.region[..]
   number = @vacant_entry
   if number == @entry_count {
@@ -113,12 +119,12 @@ fn Handles.add_page(edit self, edit arena: Arena) -> Address? {
 
   // What a block left here could otherwise pass for a removed handle's serial.
   region[page + slots_offset..page + page_size].fill(0)
-  links.push(edit region, edit @open_page, page)
+  @open_pages = links.push(edit region, edit @open_page, @open_pages, page)
   page
 }
 
 fn Handles.remove_page(edit self, edit arena: Arena, page: Address) {
-  links.remove(edit arena.region, edit @open_page, page)
+  @open_pages = links.remove(edit arena.region, edit @open_page, @open_pages, page)
   number = arena.region.load_le32(page + number_offset)
   arena.region.store_le32(number * entry_size, (@vacant_entry << 1) | vacant_entry_flag)
   @vacant_entry = number

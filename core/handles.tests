@@ -52,7 +52,7 @@ test "bytes left in a page's memory don't revive a handle" {
   table.remove(edit arena, first)
   table.remove(edit arena, second)
 
-  expect arena.allocate(page_size) == page
+  expect arena.allocate(page_size, :blocks) == page
   arena.region.store_le64(slot_in(page, 1) + serial_offset, second.serial)
   arena.free(page)
   _ = try table.add(edit arena, 8)

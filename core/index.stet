@@ -117,7 +117,7 @@ fn Index.vacate(edit self, edit region: [u8], position: Int) {
 }
 
 fn Index.resize(edit self, edit arena: Arena, capacity: Capacity) -> Bool {
-  table = arena.allocate(table_size(capacity)) else return false
+  table = arena.allocate(table_size(capacity), :index(0)) else return false
   arena.region[table + entries_offset..table + table_size(capacity)].fill(0)
   var resized = Index { table, capacity }
   for position in 0..@capacity {

@@ -45,7 +45,7 @@ test "a table with no room to grow refuses a block, and keeps the others" {
   var arena = Arena.new(1024, 8), index = Index()
   addresses = List.filled_by(7, number => block_of(edit arena, "{number}"))
   for number in 0..6 { expect index.add(edit arena, u32(number), addresses[number]) }
-  _ = try arena.allocate(arena.free_bytes)
+  _ = try arena.allocate(arena.free_bytes, :blocks)
   expect not index.add(edit arena, 6, addresses[6])
   for number in 0..6 {
     expect index.find(arena, u32(number), "{number}") == addresses[number]
@@ -56,7 +56,7 @@ test "a table with no room to shrink still gives its chunk back once it's empty"
   var arena = Arena.new(1024, 8), index = Index()
   addresses = List.filled_by(7, number => block_of(edit arena, "{number}"))
   for number, block in addresses { expect index.add(edit arena, u32(number), block) }
-  while arena.allocate(16) is not none {}
+  while arena.allocate(16, :blocks) is not none {}
   room = arena.free_bytes + index.footprint()
   for number, block in addresses { index.remove(edit arena, u32(number), block) }
   expect index.footprint() == 0 and arena.free_bytes == room

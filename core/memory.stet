@@ -1,0 +1,23 @@
+// Words that the claims use for the region's bytes.
+
+// The number that's stored at an address, or 0 if that's outside the region.
+pub spec fn word(region: [u8], at: Int) -> Int {
+  if 0 <= at <= region.size - 4 and region.size <= 1 << 32 { region.load_le32(at) } else { 0 }
+}
+
+pub spec fn same_between(region: [u8], before: [u8], from: Int, to: Int) -> Bool {
+  region.size == before.size and every i in 0..region.size {
+    if from <= i < to { region[i] == before[i] }
+  }
+}
+
+pub spec fn same_outside(region: [u8], before: [u8], from: Int, to: Int) -> Bool {
+  region.size == before.size and every i in 0..region.size {
+    if i < from or to <= i { region[i] == before[i] }
+  }
+}
+
+// The item at a position, or 0 if there's none.
+pub spec fn item_at(items: [Int], position: Int) -> Int {
+  if 0 <= position < items.size { items[position] } else { 0 }
+}

@@ -1,0 +1,620 @@
+// What makes an arena valid, and the lemmas about that.
+part of arena
+
+// The chunks and the gaps cover the region without overlapping, and the tags and lists agree.
+pub spec fn Arena.is_valid(self) -> Bool {
+  opaque
+  @has_valid_gaps()
+    and @has_valid_layout()
+    and @has_valid_tags()
+    and @free_bytes == @capacity() - @chunk_sizes.sum()
+}
+
+spec fn Arena.has_valid_gaps(self) -> Bool {
+  opaque
+  @has_gaps_apart()
+    and @gap_sizes.size == @region.size
+    and @bins.is_valid(@region)
+    and (every gap in 0..@region.size { @has_marks(gap) })
+    and (every class in 0..bins.class_count {
+      every gap: Int { @bins.has(class, gap) == is_listed_in(@gap_size(gap), class) }
+    })
+}
+
+spec fn Arena.has_gaps_apart(self) -> Bool {
+  @has_valid_bounds()
+    and (every gap: Int { @gap_size(gap) == 0 or @is_span(gap, @gap_size(gap)) })
+    and (every gap in 0..@region.size {
+      every later in gap + 1..@region.size {
+        @gap_size(gap) == 0 or @gap_size(later) == 0 or gap + @gap_size(gap) < later
+      }
+    })
+}
+
+spec fn Arena.has_marks(self, gap: Int) -> Bool {
+  size = @gap_size(gap)
+  size == 0 or (word(@region, gap) == size + is_gap_flag and word(@region, gap + size - 4) == size)
+}
+
+spec fn Arena.is_tagged(self, at: Int) -> Bool { @chunk_size(at) != 0 or at == @end() }
+
+spec fn Arena.has_valid_bounds(self) -> Bool {
+  @region.size <= 1 << 32 and 0 < @start < @end() and @start % alignment == 0
+}
+
+spec fn Arena.is_span(self, at: Int, size: Int) -> Bool {
+  size > 0 and @start <= at <= @end() - size and at % alignment == 0 and size % alignment == 0
+}
+
+spec fn is_listed_in(size: Int, class: Int) -> Bool {
+  min_listed_size <= size < 1 << 32 and class_of(size) == class
+}
+
+spec fn Arena.has_valid_layout(self) -> Bool {
+  opaque
+  @chunk_sizes.size == @region.size
+    and @owners.size == @region.size
+    and (every at in 0..@region.size {
+      size = @chunk_size(at)
+      if @owner(at) == :nobody { size == 0 } else { size >= min_listed_size and @is_span(at, size) }
+    })
+    and (every at in 0..@region.size {
+      every other in 0..@region.size {
+        @chunk_size(at) == 0
+          or ((at == other or @is_clear_of(at, other, @chunk_size(other)))
+            and @is_clear_of(at, other, @gap_size(other)))
+      }
+    })
+    and @is_boundary(@start)
+    and (every at in 0..@region.size { @leads_on(at) })
+}
+
+spec fn Arena.is_clear_of(self, chunk: Int, at: Int, size: Int) -> Bool {
+  size == 0 or at + size <= chunk or chunk + @chunk_size(chunk) <= at
+}
+
+spec fn Arena.is_boundary(self, at: Int) -> Bool { @is_tagged(at) or @gap_size(at) != 0 }
+
+spec fn Arena.leads_on(self, at: Int) -> Bool {
+  opaque
+  size = @chunk_size(at) + @gap_size(at)
+  size == 0 or @is_boundary(at + size)
+}
+
+spec fn Arena.follows_gap(self, at: Int) -> Bool {
+  any gap in 0..@region.size { @gap_size(gap) != 0 and gap + @gap_size(gap) == at }
+}
+
+spec fn Arena.has_valid_tags(self) -> Bool {
+  opaque
+  every at in 0..@region.size {
+    if @is_tagged(at) {
+      word(@region, at)
+        == @chunk_size(at) + if @follows_gap(at) { Int(follows_gap_flag) } else { 0 }
+    }
+  }
+}
+
+spec fn zeros(size: Int) -> [Int] { range_list(0, size).map(_ => 0) }
+
+// A gap of this size here would neither overlap nor touch another.
+spec fn Arena.can_be_gap(self, gap: Int, size: Int) -> Bool {
+  0 <= gap < @region.size
+    and (size == 0
+      or (@is_span(gap, size) and every other in 0..@region.size {
+        other == gap
+          or @gap_size(other) == 0
+          or other + @gap_size(other) < gap
+          or gap + size < other
+      }))
+}
+
+// The only bytes that have changed are in gaps.
+spec fn Arena.only_gaps_differ(self, before: Arena) -> Bool {
+  @region.size == before.region.size and every i in 0..@region.size {
+    @region[i] == before.region[i] or any gap in 0..@region.size { gap <= i < gap + @gap_size(gap) }
+  }
+}
+
+spec fn Arena.resized(self, before: Arena, gap: Int, size: Int) -> Bool {
+  0 <= gap < before.gap_sizes.size
+    and @gap_sizes == before.gap_sizes.with_item_at(gap, size)
+    and @only_gaps_differ(before)
+    and @start == before.start
+    and @free_bytes == before.free_bytes
+    and @chunk_sizes == before.chunk_sizes
+    and @owners == before.owners
+}
+
+proof fn classes_rise(size: ChunkSize, larger: ChunkSize) {
+  require size <= larger
+  claim class_of(size) <= class_of(larger)
+  claim if size < min_listed_size <= larger { class_of(size) < class_of(larger) }
+}
+
+proof fn Arena.first_is_larger(self, size: ChunkSize, class: Class) {
+  require @has_valid_gaps(), class > class_of(size), @bins.first(class) != nowhere
+  claim @gap_size(@bins.first(class)) >= size
+
+  @bins.leads_through(@region, class, 0)
+  spec first = @bins.first(class)
+  prove @bins.has(class, first)
+  if @gap_size(first) < size { classes_rise(@gap_size(first), size) }
+}
+
+proof fn Arena.lacks_room(self, size: ChunkSize) {
+  require @has_valid_gaps(), size >= min_listed_size
+  require every class in class_of(size) + 1..bins.class_count { @bins.first(class) == nowhere }
+  require every gap in @bins.list(class_of(size)) { @gap_size(gap) < size }
+  claim not @has_room(size)
+
+  prove every gap in 0..@region.size { @gap_size(gap) < size } by {
+    prove @gap_size(gap) < 1 << 32
+    spec class = class_of(@gap_size(gap))
+    classes_rise(size, @gap_size(gap))
+    prove @bins.has(class, gap)
+    @bins.leads_through(@region, class, 0)
+  }
+}
+
+proof fn Arena.gaps_are_kept(self, before: Arena) {
+  require before.has_valid_gaps(), @has_shape_of(before)
+  require identical(@bins, before.bins), @gap_sizes == before.gap_sizes
+  require every gap in 0..@region.size {
+    same_between(@region, before.region, gap, gap + @gap_size(gap))
+  }
+
+  claim @has_valid_gaps()
+
+  unfold before.has_valid_gaps()
+  @bins.is_kept(@region, before.region)
+}
+
+proof fn Arena.can_relist(self, gap: Int, size: Int) {
+  require @has_valid_gaps(), @can_be_gap(gap, size)
+  claim @has_valid_bounds() and @gap_sizes.size == @region.size and @bins.is_valid(@region)
+  claim every class in 0..bins.class_count {
+    every at: Int { @bins.has(class, at) == is_listed_in(@gap_size(at), class) }
+  }
+
+  claim every class in 0..bins.class_count {
+    every at in @bins.list(class) {
+      at == gap or size < min_listed_size or links.are_apart(at, gap)
+    }
+  }
+
+  claim every small: ChunkSize {
+    every large: ChunkSize {
+      if small < min_listed_size <= large { class_of(small) != class_of(large) }
+    }
+  }
+
+  unfold @has_valid_gaps()
+}
+
+proof fn Arena.relisted(self, before: Arena, listed: Arena, gap: Int, size: Int) {
+  require before.has_valid_gaps(), before.can_be_gap(gap, size), @has_shape_of(before)
+  require gap < before.gap_sizes.size, @gap_sizes == before.gap_sizes.with_item_at(gap, size)
+  require @bins.is_valid(listed.region), @bins.only_links_differ(listed.region, before.region)
+  require every class in 0..bins.class_count {
+    every at: Int { @bins.has(class, at) == is_listed_in(@gap_size(at), class) }
+  }
+
+  require listed.region.size == @region.size
+  require every i in 0..@region.size {
+    @region[i] == listed.region[i]
+      or (size > 0 and (gap <= i < gap + 4 or gap + size - 4 <= i < gap + size))
+  }
+
+  require size == 0
+    or (word(@region, gap) == size + is_gap_flag and word(@region, gap + size - 4) == size)
+  claim @has_valid_gaps() and @only_gaps_differ(before)
+
+  unfold before.has_valid_gaps()
+  prove every at: Int {
+    @gap_size(at) == if at == gap { size } else { before.gap_size(at) }
+  }
+
+  prove @has_gaps_apart()
+  prove every i in 0..@region.size {
+    listed.region[i] == before.region[i] or any at in 0..@region.size {
+      @gap_size(at) >= min_listed_size and links.is_in_links(at, i)
+    }
+  }
+
+  prove every at in 0..@region.size { @has_marks(at) } by {
+    if at != gap and @gap_size(at) != 0 {
+      prove before.has_marks(at)
+      prove same_between(@region, before.region, at, at + 4)
+      prove same_between(@region, before.region, at + @gap_size(at) - 4, at + @gap_size(at))
+    }
+  }
+
+  @bins.is_kept(@region, listed.region)
+}
+
+// What the other modules know of a chunk.
+pub proof fn Arena.holds(self, chunk: Int) {
+  require @is_valid(), @owner(chunk) != :nobody
+  claim 0 < @start <= chunk and chunk + @chunk_size(chunk) + alignment <= @region.size <= 1 << 32
+  claim chunk % alignment == 0 and @chunk_size(chunk) >= min_listed_size
+  claim word(@region, chunk) / alignment * alignment == @chunk_size(chunk)
+
+  prove @has_valid_gaps() and @has_valid_layout() and @has_valid_tags()
+}
+
+pub proof fn Arena.is_bounded(self) {
+  require @is_valid()
+  claim 0 < @start < @end() and @region.size <= 1 << 32 and not @has_room(1 << 32)
+
+  prove @has_valid_gaps()
+}
+
+proof fn Arena.gap_is_valid(self, gap: Int) {
+  require @is_valid(), @gap_size(gap) != 0
+  claim @is_span(gap, @gap_size(gap)) and @has_marks(gap)
+  claim @chunk_sizes.size == @region.size and @owners.size == @region.size
+  claim every size in 0..=@gap_size(gap) {
+    if size % alignment == 0 { @can_be_gap(gap, size) }
+  }
+
+  prove @has_valid_gaps() and @has_valid_layout()
+}
+
+spec fn Arena.only_marks_differ(self, before: Arena, one: Int, other: Int) -> Bool {
+  opaque
+  @region.size == before.region.size and every i in 0..@region.size {
+    @region[i] == before.region[i]
+      or one <= i < one + tag_size
+      or other <= i < other + tag_size
+      or any gap in 0..@region.size { gap <= i < gap + @gap_size(gap) }
+  }
+}
+
+// Writing to gaps and to two tags leaves the rest of every chunk alone.
+proof fn Arena.spares_chunks(self, before: Arena, one: Int, other: Int) {
+  require @has_gaps_apart(), @has_valid_layout(), @only_marks_differ(before, one, other)
+  require @is_tagged(one), @is_tagged(other)
+  claim same_between(@region, before.region, 0, @start)
+  claim every at in 0..@region.size {
+    same_between(@region, before.region, at + tag_size, at + @chunk_size(at))
+  }
+
+  claim every at in 0..@region.size {
+    if @is_tagged(at) and at != one and at != other { word(@region, at) == word(before.region, at) }
+  }
+
+  unfold @only_marks_differ(before, one, other)
+  unfold @has_valid_layout()
+  prove every at in 0..@region.size {
+    if @is_tagged(at) and at != one and at != other {
+      same_between(@region, before.region, at, at + 4)
+    }
+  }
+}
+
+spec fn Arena.only_tags_differ(self, before: Arena, one: Int, other: Int) -> Bool {
+  @has_shape_of(before)
+    and identical(@bins, before.bins)
+    and @gap_sizes == before.gap_sizes
+    and every i in 0..@region.size {
+      @region[i] == before.region[i] or one <= i < one + tag_size or other <= i < other + tag_size
+    }
+}
+
+proof fn Arena.spares_gaps(self, before: Arena, one: Int, other: Int) {
+  require before.has_valid_gaps(), @has_valid_layout(), @only_tags_differ(before, one, other)
+  require @is_tagged(one), @is_tagged(other)
+  claim @has_valid_gaps()
+
+  prove @has_gaps_apart()
+
+  unfold @has_valid_layout()
+  @gaps_are_kept(before)
+}
+
+// The layout is `before`'s, with this chunk cut from the end of this gap.
+spec fn Arena.is_cut(self, before: Arena, gap: Int, chunk: Int, size: Int, owner: Owner) -> Bool {
+  @has_shape_of(before)
+    and size >= min_listed_size
+    and size % alignment == 0
+    and owner != :nobody
+    and 0 <= gap <= chunk
+    and chunk + size == gap + before.gap_size(gap)
+    and @chunk_sizes.size == @region.size
+    and @owners.size == @region.size
+    and (every at: Int {
+      @gap_size(at) == if at == gap { chunk - gap } else { before.gap_size(at) }
+    })
+    and (every at: Int {
+      @chunk_size(at) == if at == chunk { size } else { before.chunk_size(at) }
+    })
+    and (every at: Int {
+      @owner(at) == if at == chunk { owner } else { before.owner(at) }
+    })
+}
+
+proof fn Arena.cut_layout(self, before: Arena, gap: Int, chunk: Int, size: Int, owner: Owner) {
+  require before.has_gaps_apart(),
+    before.has_valid_layout(),
+    @is_cut(before, gap, chunk, size, owner)
+  claim @has_valid_layout() and before.owner(chunk) == :nobody and before.chunk_size(chunk) == 0
+  claim before.is_tagged(chunk + size)
+
+  unfold before.has_valid_layout()
+  prove before.chunk_size(chunk) == 0
+  prove before.leads_on(gap)
+  prove before.is_tagged(chunk + size)
+  prove every at in 0..@region.size { @leads_on(at) } by {
+    unfold before.leads_on(at)
+    unfold @leads_on(at)
+    prove before.leads_on(at)
+  }
+}
+
+proof fn Arena.was_cut(
+  self,
+  before: Arena,
+  resized: Arena,
+  gap: Int,
+  chunk: Int,
+  size: Int,
+  owner: Owner,
+) {
+  require before.is_valid(), resized.has_valid_gaps(), resized.only_gaps_differ(before)
+  require @is_cut(before, gap, chunk, size, owner), @only_tags_differ(resized, chunk, chunk + size)
+  require chunk < before.chunk_sizes.size,
+    @chunk_sizes == before.chunk_sizes.with_item_at(chunk, size)
+  require @free_bytes == before.free_bytes - size
+  require word(@region, chunk) == size + if chunk > gap { Int(follows_gap_flag) } else { 0 }
+
+  spec next_tag = word(resized.region, chunk + size)
+
+  require word(@region, chunk + size) == next_tag - next_tag % 4 + next_tag % 2
+
+  claim @is_valid() and @changed_only(before, chunk) and before.owner(chunk) == :nobody
+
+  prove before.has_valid_gaps() and before.has_valid_layout() and before.has_valid_tags()
+  prove before.has_gaps_apart()
+  @cut_layout(before, gap, chunk, size, owner)
+  @spares_gaps(resized, chunk, chunk + size)
+  prove @has_gaps_apart()
+  prove @only_marks_differ(before, chunk, chunk + size)
+  @spares_chunks(before, chunk, chunk + size)
+  prove same_between(resized.region, before.region, chunk + size, chunk + size + 4) by {
+    unfold @has_valid_layout()
+  }
+
+  prove next_tag == word(before.region, chunk + size)
+  @cut_tags(before, gap, chunk, size, owner)
+}
+
+proof fn Arena.cut_tags(self, before: Arena, gap: Int, chunk: Int, size: Int, owner: Owner) {
+  require before.has_gaps_apart(), before.has_valid_layout(), before.has_valid_tags()
+  require @is_cut(before, gap, chunk, size, owner),
+    before.is_tagged(chunk + size),
+    before.chunk_size(chunk) == 0
+  require word(@region, chunk) == size + if chunk > gap { Int(follows_gap_flag) } else { 0 }
+
+  spec next_tag = word(before.region, chunk + size)
+
+  require word(@region, chunk + size) == next_tag - next_tag % 4 + next_tag % 2
+  require every at in 0..@region.size {
+    if @is_tagged(at) and at != chunk and at != chunk + size {
+      word(@region, at) == word(before.region, at)
+    }
+  }
+
+  claim @has_valid_tags()
+
+  unfold before.has_valid_tags()
+  prove @follows_gap(chunk) == (chunk > gap)
+  prove not @follows_gap(chunk + size) and before.follows_gap(chunk + size)
+  prove before.chunk_size(chunk + size) % alignment == 0
+  prove every at in 0..@region.size {
+    at == chunk or at == chunk + size or @follows_gap(at) == before.follows_gap(at)
+  }
+}
+
+// Where the gap that a freed chunk becomes part of would start.
+spec fn Arena.joined_start(self, chunk: Int) -> Int {
+  opaque
+  if @follows_gap(chunk) { chunk - word(@region, chunk - 4) } else { chunk }
+}
+
+// Freeing the chunk would make one gap of all from `low` to `high`.
+spec fn Arena.is_joinable(self, chunk: Int, low: Int, high: Int) -> Bool {
+  after = chunk + @chunk_size(chunk)
+  @chunk_size(chunk) >= min_listed_size
+    and @is_span(chunk, @chunk_size(chunk))
+    and @is_span(low, high - low)
+    and low + @gap_size(low) == chunk
+    and @gap_size(low) >= 0
+    and @gap_size(after) >= 0
+    and @gap_size(chunk) == 0
+    and @follows_gap(chunk) == (low < chunk)
+    and high == after + @gap_size(after)
+    and @is_tagged(high)
+    and every gap in 0..@region.size {
+      gap == low or gap == after or @gap_size(gap) == 0 or gap + @gap_size(gap) < low or high < gap
+    }
+}
+
+proof fn Arena.has_neighbors(self, chunk: Int, low: Int) {
+  require @is_valid(), @owner(chunk) != :nobody, low == @joined_start(chunk)
+
+  spec after = chunk + @chunk_size(chunk)
+  claim @has_valid_gaps()
+    and @has_valid_bounds()
+    and @is_joinable(chunk, low, after + @gap_size(after))
+  claim @chunk_sizes.size == @region.size and @owners.size == @region.size
+  claim word(@region, chunk)
+    == @chunk_size(chunk) + if low < chunk { Int(follows_gap_flag) } else { 0 }
+  claim if low < chunk { word(@region, chunk - 4) == chunk - low }
+  claim if @gap_size(after) == 0 {
+    word(@region, after) % 2 == 0
+  } else {
+    word(@region, after) == @gap_size(after) + 1
+  }
+
+  prove @has_valid_gaps() and @has_valid_layout() and @has_valid_tags()
+  prove @has_gaps_apart()
+  unfold @has_valid_layout()
+  unfold @joined_start(chunk)
+  prove @leads_on(chunk) and @leads_on(after)
+  prove every gap in 0..@region.size { @has_marks(gap) }
+  prove @gap_size(chunk) == 0 and @is_boundary(after)
+  prove every gap in 0..@region.size {
+    if @gap_size(gap) != 0 and gap + @gap_size(gap) == chunk { gap == low }
+  } by {
+    prove @has_marks(gap)
+  }
+
+  prove low + @gap_size(low) == chunk
+  prove @has_marks(after) and @has_marks(low)
+  prove @is_tagged(after + @gap_size(after))
+  prove @chunk_size(after) % alignment == 0
+}
+
+// Ending the gap after a chunk leaves what `free` reads next as it was.
+proof fn Arena.can_join(self, before: Arena, chunk: Int, low: Int, high: Int) {
+  require before.is_valid(), before.is_joinable(chunk, low, high), @has_valid_gaps()
+  require @has_shape_of(before), @only_gaps_differ(before)
+
+  spec after = chunk + before.chunk_size(chunk)
+
+  require every at: Int {
+    @gap_size(at) == if at == after { 0 } else { before.gap_size(at) }
+  }
+
+  claim word(@region, chunk) == word(before.region, chunk)
+  claim if low < chunk { word(@region, chunk - 4) == chunk - low }
+  claim @can_be_gap(low, high - low)
+
+  prove @has_marks(low)
+  prove same_between(@region, before.region, chunk, chunk + 4)
+}
+
+// The layout is `before`'s, with this chunk and the gaps beside it made into one gap.
+spec fn Arena.is_joined(self, before: Arena, chunk: Int, low: Int, high: Int) -> Bool {
+  after = chunk + before.chunk_size(chunk)
+  @has_shape_of(before)
+    and before.is_joinable(chunk, low, high)
+    and @chunk_sizes.size == @region.size
+    and @owners.size == @region.size
+    and (every at: Int {
+      @gap_size(at)
+        == if at == low { high - low } else if at == after { 0 } else { before.gap_size(at) }
+    })
+    and (every at: Int {
+      @chunk_size(at) == if at == chunk { 0 } else { before.chunk_size(at) }
+    })
+    and (every at: Int {
+      @owner(at) == if at == chunk { :nobody } else { before.owner(at) }
+    })
+}
+
+proof fn Arena.joined_layout(self, before: Arena, chunk: Int, low: Int, high: Int) {
+  require before.has_gaps_apart(), before.has_valid_layout(), @is_joined(before, chunk, low, high)
+  claim @has_valid_layout()
+
+  unfold before.has_valid_layout()
+  prove every at in 0..@region.size {
+    @chunk_size(at) == 0 or at + @chunk_size(at) <= low or high <= at
+  }
+
+  prove every at in 0..@region.size { @leads_on(at) } by {
+    unfold before.leads_on(at)
+    unfold @leads_on(at)
+    prove before.leads_on(at)
+  }
+}
+
+proof fn Arena.joined_tags(self, before: Arena, chunk: Int, low: Int, high: Int) {
+  require before.has_gaps_apart(), before.has_valid_layout(), before.has_valid_tags()
+  require @is_joined(before, chunk, low, high)
+
+  spec next_tag = word(before.region, high)
+
+  require word(@region, high) == next_tag - next_tag % 4 + next_tag % 2 + 2
+  require every at in 0..@region.size {
+    if @is_tagged(at) and at != high { word(@region, at) == word(before.region, at) }
+  }
+
+  claim @has_valid_tags()
+
+  unfold before.has_valid_tags()
+  prove @gap_size(low) == high - low
+  prove @follows_gap(high)
+  prove before.chunk_size(high) % alignment == 0
+  prove every at in 0..@region.size {
+    at == chunk or at == high or @follows_gap(at) == before.follows_gap(at)
+  }
+}
+
+proof fn Arena.was_joined(
+  self,
+  before: Arena,
+  cleared: Arena,
+  resized: Arena,
+  chunk: Int,
+  low: Int,
+  high: Int,
+) {
+  require before.is_valid(), resized.has_valid_gaps(), @is_joined(before, chunk, low, high)
+  require cleared.only_gaps_differ(before),
+    resized.only_gaps_differ(cleared),
+    @only_tags_differ(resized, high, high)
+  require every at: Int { cleared.gap_size(at) <= @gap_size(at) }
+  require chunk < before.chunk_sizes.size, @chunk_sizes == before.chunk_sizes.with_item_at(chunk, 0)
+  require @free_bytes == before.free_bytes + before.chunk_size(chunk)
+
+  spec next_tag = word(resized.region, high)
+
+  require word(@region, high) == next_tag - next_tag % 4 + next_tag % 2 + 2
+
+  claim @is_valid() and @changed_only(before, chunk)
+
+  prove before.has_valid_gaps() and before.has_valid_layout() and before.has_valid_tags()
+  prove before.has_gaps_apart()
+  @joined_layout(before, chunk, low, high)
+  prove @is_tagged(high)
+  @spares_gaps(resized, high, high)
+  prove @has_gaps_apart()
+  prove resized.only_gaps_differ(before)
+  prove @only_marks_differ(before, high, high)
+  @spares_chunks(before, high, high)
+  prove same_between(resized.region, before.region, high, high + 4) by {
+    unfold @has_valid_layout()
+  }
+
+  prove next_tag == word(before.region, high)
+  @joined_tags(before, chunk, low, high)
+}
+
+// An owner may write anything after its chunk's tag, and the pages may write the reserved bytes.
+pub proof fn Arena.was_written(self, before: Arena, from: Int, to: Int, chunk: Int) {
+  require before.is_valid(), identical(self, Arena { ..before, region: @region })
+  require same_outside(@region, before.region, from, to)
+  require if chunk == nowhere {
+    to <= @start
+  } else {
+    chunk + tag_size <= from and to <= chunk + @chunk_size(chunk)
+  }
+
+  claim @is_valid() and (chunk == nowhere or @keeps_reserved(before))
+  claim every at in 0..@region.size { at == chunk or @keeps(before, at) }
+
+  prove before.has_valid_gaps() and before.has_valid_layout() and before.has_valid_tags()
+  prove before.has_gaps_apart()
+
+  unfold before.has_valid_layout()
+  @gaps_are_kept(before)
+  prove every at in 0..@region.size { @leads_on(at) } by { prove before.leads_on(at) }
+  prove @has_valid_layout()
+  prove every at in 0..@region.size {
+    if @is_tagged(at) { same_between(@region, before.region, at, at + 4) }
+  }
+
+  prove @has_valid_tags()
+}
