@@ -131,7 +131,7 @@ pub fn TwinHeap.allocate(edit self, kind: Kind, size: Size) -> Handle fails OutO
 
   block = blocks.create(edit @arena, kind.number, size) else fail OutOfRoom {}
   handle = @first_handle(block)
-  blocks.bytes(edit @arena, block).fill(0)
+  blocks.zero(edit @arena, block)
   handle
 }
 
@@ -154,7 +154,7 @@ pub fn TwinHeap.store(edit self, kind: Kind, content: [u8]) -> Handle fails OutO
 
   block = blocks.create(edit @arena, kind.number, content.size) else fail OutOfRoom {}
   handle = @first_handle(block)
-  blocks.bytes(edit @arena, block).copy_from(content)
+  blocks.write(edit @arena, block, content)
   @seal_alone(block, search)
   handle
 }
@@ -176,7 +176,8 @@ pub fn TwinHeap.is_sealed(self, handle: Handle) -> Bool fails FreedHandle {
 // copied first, and only that needs room.
 pub fn TwinHeap.writable(edit self, handle: Handle) -> edit [u8] fails FreedHandle | OutOfRoom {
   block = @make_private(handle)
-  blocks.bytes(edit @arena, block)
+  span = blocks.span(@arena, block)
+  @arena.region[span.start..span.end]
 }
 
 // Edits all or nothing. `change` works on a copy, which replaces the handle's block only if it
@@ -185,8 +186,9 @@ pub fn TwinHeap.revise<E>(edit self, handle: Handle, change: fn(edit [u8]) fails
     fails FreedHandle | OutOfRoom | E {
   block = @block_of(handle)
   draft = blocks.duplicate(edit @arena, block) else fail OutOfRoom {}
-  change(edit blocks.bytes(edit @arena, draft)) catch failure {
-    @arena.free(draft)
+  span = blocks.span(@arena, draft)
+  change(edit @arena.region[span.start..span.end]) catch failure {
+    blocks.destroy(edit @arena, draft)
     fail failure
   }
 
@@ -259,7 +261,7 @@ fn TwinHeap.search(self, kind: u16, content: [u8]) -> Search {
 // Gives a new block its handle, or frees the block if there's no room for one.
 fn TwinHeap.first_handle(edit self, block: Address) -> Handle {
   @handles.add(edit @arena, block) else {
-    @arena.free(block)
+    blocks.destroy(edit @arena, block)
     fail OutOfRoom {}
   }
 }
@@ -281,7 +283,7 @@ fn TwinHeap.seal_alone(edit self, block: Address, search: Search) {
 fn TwinHeap.share(edit self, twin: Address) {
   blocks.set_holders(edit @arena, twin, blocks.holders(@arena, twin) + 1)
   edit state = @kinds[blocks.kind(@arena, twin)]
-  state.ledger.saved += @arena.size_of(twin)
+  state.ledger.saved += blocks.footprint_of(@arena, twin)
   state.merges += 1
   state.end_search(edit @arena)
 }
@@ -312,10 +314,10 @@ fn TwinHeap.release(edit self, block: Address) {
   holders = blocks.holders(@arena, block)
   if holders > 1 {
     blocks.set_holders(edit @arena, block, holders - 1)
-    @kinds[blocks.kind(@arena, block)].ledger.saved -= @arena.size_of(block)
+    @kinds[blocks.kind(@arena, block)].ledger.saved -= blocks.footprint_of(@arena, block)
   } else {
     @unseal(block)
-    @arena.free(block)
+    blocks.destroy(edit @arena, block)
   }
 }
 

@@ -12,7 +12,7 @@ part proofs/arena
 
 import ./bins { Bins, Class }
 import ./links { Address, nowhere }
-import ./memory { item_at, same_between, same_outside, word }
+import ./memory { item_at, same_between, same_outside, word, zeros }
 
 // Every chunk's address and size is a multiple of this.
 pub const alignment = 8
@@ -29,7 +29,7 @@ pub type RegionSize = Int where 1024 <= it <= 1 << 32
 type ChunkSize = Int where 0 <= it < 1 << 32
 
 // What a chunk is used for. Only proofs keep track of that. The reserved bytes go with the pages.
-pub type Owner = nobody | blocks | pages | index(Int)
+pub type Owner = nobody | blocks | pages | index(u16)
 
 pub type Arena {
   pub region: List<u8>,
@@ -81,6 +81,25 @@ pub spec fn Arena.changed_only(self, before: Arena, chunk: Int) -> Bool {
   @has_shape_of(before)
     and @keeps_reserved(before)
     and every at in 0..@region.size { at == chunk or @keeps(before, at) }
+}
+
+// Whatever the other owners had is as it was, and they have nothing new.
+pub spec fn Arena.changed_only_for(self, before: Arena, owner: Owner) -> Bool {
+  opaque
+  @has_shape_of(before)
+    and (owner == :pages or @keeps_reserved(before))
+    and every at in 0..@region.size {
+      @keeps(before, at) or (@is_open_to(owner, at) and before.is_open_to(owner, at))
+    }
+}
+
+pub spec fn Arena.is_open_to(self, owner: Owner, at: Int) -> Bool {
+  @owner(at) == owner or @owner(at) == :nobody
+}
+
+// Only the region's bytes differ.
+pub spec fn Arena.has_layout_of(self, before: Arena) -> Bool {
+  @region.size == before.region.size and identical(self, Arena { ..before, region: @region })
 }
 
 // The first `reserved` bytes are left to the caller.

@@ -2,7 +2,7 @@ import random
 
 fn block_of(edit arena: Arena, content: [u8]) -> Address {
   block = blocks.create(edit arena, 0, content.size) else panic("the test's region is too small")
-  blocks.bytes(edit arena, block).copy_from(content)
+  blocks.write(edit arena, block, content)
   block
 }
 

@@ -5,6 +5,10 @@ pub spec fn word(region: [u8], at: Int) -> Int {
   if 0 <= at <= region.size - 4 and region.size <= 1 << 32 { region.load_le32(at) } else { 0 }
 }
 
+pub spec fn long_word(region: [u8], at: Int) -> u64 {
+  if 0 <= at <= region.size - 8 and region.size <= 1 << 32 { region.load_le64(at) } else { 0 }
+}
+
 pub spec fn same_between(region: [u8], before: [u8], from: Int, to: Int) -> Bool {
   region.size == before.size and every i in 0..region.size {
     if from <= i < to { region[i] == before[i] }
@@ -21,3 +25,5 @@ pub spec fn same_outside(region: [u8], before: [u8], from: Int, to: Int) -> Bool
 pub spec fn item_at(items: [Int], position: Int) -> Int {
   if 0 <= position < items.size { items[position] } else { 0 }
 }
+
+pub spec fn zeros(size: Int) -> [Int] { range_list(0, size).map(_ => 0) }
