@@ -70,7 +70,7 @@ TooManyKinds is Shown {
 
 type KindState {
   ledger: Ledger,
-  index: Index = Index(),
+  index: Index,
   searches: Int = 0,
   merges: Int = 0,
   left_out: Int = 0,
@@ -91,7 +91,7 @@ pub fn TwinHeap.new(size: RegionSize, seed: u64 = 0) -> TwinHeap {
 pub fn TwinHeap.add_kind(edit self, patience: Patience = default_patience) -> Kind
     fails TooManyKinds {
   number = u16.of(@kinds.size) else fail TooManyKinds {}
-  @kinds.push(KindState { ledger: Ledger(patience) })
+  @kinds.push(KindState { ledger: Ledger(patience), index: Index(number) })
   Kind { number }
 }
 

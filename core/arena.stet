@@ -56,6 +56,12 @@ pub spec fn Arena.owner(self, at: Int) -> Owner {
 
 pub spec fn Arena.gap_size(self, at: Int) -> Int { item_at(@gap_sizes, at) }
 
+// The room that an owner's chunks take up.
+pub spec fn Arena.used_by(self, owner: Owner) -> Int {
+  opaque
+  range_list(0, @region.size).sum(at => if @owner(at) == owner { @chunk_size(at) } else { 0 })
+}
+
 pub spec fn Arena.has_room(self, size: Int) -> Bool {
   any gap in 0..@region.size { @gap_size(gap) >= size }
 }

@@ -5,9 +5,13 @@
 //
 // An entry has the hash, so a search only visits a block that's almost sure to match, and resizing
 // visits none. The table shrinks as well as grows, since its size is held against its kind.
-import ./arena { Arena }
+
+part proofs/index
+
+import ./arena { Arena, Owner }
 import ./blocks
 import ./links { Address, nowhere }
+import ./memory { long_word, same_between, same_outside }
 
 const entries_offset = 8
 const entry_size = 8
@@ -16,9 +20,30 @@ const min_capacity = 8
 // A power of two, or 0 while there's no table.
 type Capacity = Int where 0 <= it <= 1 << 29
 
-pub type Index { table: Address = nowhere, capacity: Capacity = 0, count: Size = 0 }
+pub type Index {
+  pub readonly kind: u16,
+  table: Address = nowhere,
+  capacity: Capacity = 0,
+  count: Size = 0,
+  // What the table holds.
+  entries: ProofOnly<List<u64>> = proof_only([]),
+}
 
-pub fn Index.new() -> Index { Index {} }
+pub spec fn Index.has(self, entry: u64) -> Bool { entry != 0 and @entries.count_of(entry) > 0 }
+
+pub spec fn Index.is_empty(self) -> Bool {
+  every entry: u64 { not @has(entry) }
+}
+
+// It's valid, and nothing outside it has changed.
+pub spec fn Index.is_after(self, arena: Arena, before: Index, was: Arena) -> Bool {
+  arena.is_valid()
+    and @is_valid(arena)
+    and @kind == before.kind
+    and arena.changed_only_for(was, :index(@kind))
+}
+
+pub fn Index.new(kind: u16) -> Index { Index { kind } }
 
 // How much of the region it takes up.
 pub fn Index.footprint(self) -> Size {
@@ -26,13 +51,49 @@ pub fn Index.footprint(self) -> Size {
 }
 
 pub fn Index.find(self, arena: Arena, hash: u32, content: [u8]) -> Address? {
-  claim if result is some(found) { blocks.bytes(arena, found) == content }
+  proved require arena.is_valid(), @is_valid(arena)
+  proved require every entry: u64 {
+    if @has(entry) { blocks.is_block(arena, block_in(entry)) }
+  }
 
+  claim if result is some(found) {
+    blocks.content(arena, found) == content
+      and any entry: u64 { @has(entry) and block_in(entry) == found }
+  }
+
+  // No block with this hash and these bytes is missed.
+  claim if result is none {
+    every entry: u64 {
+      if @has(entry) and hash_in(entry) == hash {
+        blocks.content(arena, block_in(entry)) != content
+      }
+    }
+  }
+
+  proof @is_searchable(arena)
   if @count == 0 { return none }
   var position = @home(hash)
+  spec start = position
+  spec vacancy = a_vacancy(@entries)
   loop {
+    invariant 0 <= position < @capacity
+    invariant every passed in 0..@capacity {
+      if is_between(passed, start, position) {
+        @entries[passed] != 0
+          and (hash_in(@entries[passed]) != hash
+            or blocks.content(arena, block_in(@entries[passed])) != content)
+      }
+    }
+
+    decreases steps(position, vacancy, @capacity)
+
     entry = @entry(arena.region, position)
-    if entry == 0 { return none }
+    if entry == 0 {
+      proof search_is_over(@entries, hash, position)
+      return none
+    }
+
+    prove @has(entry)
     block = block_in(entry)
     if hash_in(entry) == hash and blocks.bytes(arena, block) == content { return block }
     position = @after(position)
@@ -41,69 +102,207 @@ pub fn Index.find(self, arena: Arena, hash: u32, content: [u8]) -> Address? {
 
 // Returns false if the table is full, and the region has no room for a larger one.
 pub fn Index.add(edit self, edit arena: Arena, hash: u32, block: Address) -> Bool {
+  proved require arena.is_valid(), @is_valid(arena), block != nowhere
+  proved require every entry: u64 {
+    if @has(entry) { block_in(entry) != block }
+  }
+
+  claim @is_after(arena, old self, old arena)
+  claim every entry: u64 {
+    @has(entry)
+      == ((old self).has(entry) or (result and block_in(entry) == block and hash_in(entry) == hash))
+  }
+
+  proof @is_searchable(arena)
+  proof arena.is_unchanged(:index(@kind))
   is_full = @count >= @capacity / 4 * 3
   if is_full and not @resize(edit arena, max(@capacity * 2, min_capacity)) { return false }
-  @place(edit arena.region, (u64(hash) << 32) | u64(block))
+  spec (roomy, was) = (self, arena)
+  proof @is_searchable(arena)
+  @place(edit arena.region, entry_for(hash, block))
+  proof @was_edited(arena, roomy, was)
+  proof arena.changed_twice(was, old arena, :index(@kind))
   true
 }
 
 // Does nothing if the block isn't in the index.
 pub fn Index.remove(edit self, edit arena: Arena, hash: u32, block: Address) {
-  if @count == 0 { return }
-  var position = @home(hash)
-  loop {
-    entry = @entry(arena.region, position)
-    if entry == 0 { return }
-    if block_in(entry) == block { break }
-    position = @after(position)
+  proved require arena.is_valid(), @is_valid(arena)
+  proved require every entry: u64 {
+    if @has(entry) and block_in(entry) == block { hash_in(entry) == hash }
   }
 
+  claim @is_after(arena, old self, old arena)
+  claim every entry: u64 {
+    @has(entry) == ((old self).has(entry) and block_in(entry) != block)
+  }
+
+  proof @is_searchable(arena)
+  proof arena.is_unchanged(:index(@kind))
+  if @count == 0 { return }
+  position = @position_of(arena.region, hash, block) else return
+  prove @has(@entries[position])
+  proof entries_differ(@entries[position])
   @vacate(edit arena.region, position)
+  proof @was_edited(arena, old self, old arena)
+  spec vacated = arena
+  proof arena.is_unchanged(:index(@kind))
   if @count == 0 {
     @clear(edit arena)
   } else if @count <= @capacity / 8 and @capacity > min_capacity {
     // If there's no room to move to, the next removal tries again.
     _ = @resize(edit arena, @capacity / 2)
   }
+
+  proof arena.changed_twice(vacated, old arena, :index(@kind))
 }
 
 // Forgets every block, and gives the table back.
 pub fn Index.clear(edit self, edit arena: Arena) {
+  proved require arena.is_valid(), @is_placed(arena)
+  claim @is_after(arena, old self, old arena) and @is_empty() and @footprint() == 0
+
   if @capacity > 0 { arena.free(@table) }
-  self = Index {}
+  self = Index { kind: @kind }
+  proof @was_cleared(arena, old self, old arena)
 }
 
 fn table_size(capacity: Capacity) -> Size { entries_offset + capacity * entry_size }
 
 // No block is at address 0, so an entry of 0 is vacant.
-fn block_in(entry: u64) -> Address { u32.wrap(entry) }
-fn hash_in(entry: u64) -> u32 { u32(entry >> 32) }
+pub fn block_in(entry: u64) -> Address { u32.wrap(entry) }
+pub fn hash_in(entry: u64) -> u32 { u32(entry >> 32) }
 
-fn Index.home(self, hash: u32) -> Int { Int(hash) & (@capacity - 1) }
-fn Index.after(self, position: Int) -> Int { (position + 1) & (@capacity - 1) }
-fn Index.distance(self, start: Int, end: Int) -> Int { (end - start) & (@capacity - 1) }
+fn entry_for(hash: u32, block: Address) -> u64 {
+  claim every entry: u64 {
+    (entry == result) == (block_in(entry) == block and hash_in(entry) == hash)
+  }
 
-fn Index.entry(self, region: [u8], position: Int) -> u64 {
+  (u64(hash) << 32) | u64(block)
+}
+
+fn Index.home(self, hash: u32) -> Size {
+  proved require @capacity.is_power_of_two()
+  claim result == home_in(@capacity, hash) and result < @capacity
+
+  Int(hash) & (@capacity - 1)
+}
+
+fn Index.after(self, position: Size) -> Size {
+  proved require @capacity.is_power_of_two(), position < @capacity
+  claim result == if position + 1 == @capacity { 0 } else { position + 1 }
+
+  (position + 1) & (@capacity - 1)
+}
+
+fn Index.distance(self, start: Size, end: Size) -> Size {
+  proved require @capacity.is_power_of_two(), start < @capacity, end < @capacity
+  claim result == steps(start, end, @capacity)
+
+  (end - start) & (@capacity - 1)
+}
+
+fn Index.entry(self, region: [u8], position: Size) -> u64 {
+  proved require @is_stored_in(region), position < @capacity
+  claim result == @entries[position]
+
   region.load_le64(@table + entries_offset + position * entry_size)
 }
 
-fn Index.set_entry(self, edit region: [u8], position: Int, entry: u64) {
+fn Index.set_entry(edit self, edit region: [u8], position: Size, entry: u64) {
+  proved require @is_stored_in(region), position < @capacity
+  claim @is_stored_in(region) and @only_entries_differ(region, old self, old region)
+  claim @entries == (old @entries).with_item_at(position, entry) and @count == old @count
+
   region.store_le64(@table + entries_offset + position * entry_size, entry)
+  @entries = proof_only(@entries.with_item_at(position, entry))
+}
+
+fn Index.position_of(self, region: [u8], hash: u32, block: Address) -> Size? {
+  proved require @is_table(region)
+  proved require every entry: u64 {
+    if @has(entry) and block_in(entry) == block { hash_in(entry) == hash }
+  }
+
+  claim match result {
+    some(found) => found < @capacity and @entries[found] != 0 and block_in(@entries[found]) == block
+    none => every entry: u64 {
+      if @has(entry) { block_in(entry) != block }
+    }
+  }
+
+  var position = @home(hash)
+  spec start = position
+  spec vacancy = a_vacancy(@entries)
+  loop {
+    invariant 0 <= position < @capacity
+    invariant every passed in 0..@capacity {
+      if is_between(passed, start, position) {
+        @entries[passed] != 0 and block_in(@entries[passed]) != block
+      }
+    }
+
+    decreases steps(position, vacancy, @capacity)
+
+    entry = @entry(region, position)
+    if entry == 0 {
+      proof search_is_over(@entries, hash, position)
+      return none
+    }
+
+    if block_in(entry) == block { return position }
+    position = @after(position)
+  }
 }
 
 fn Index.place(edit self, edit region: [u8], entry: u64) {
+  proved require @is_table(region), @count < @capacity / 4 * 3, entry != 0, not @has(entry)
+  claim @is_table(region) and @only_entries_differ(region, old self, old region)
+  claim @count == old @count + 1
+  claim every other: u64 { @has(other) == ((old self).has(other) or other == entry) }
+
   var position = @home(hash_in(entry))
-  while @entry(region, position) != 0 { position = @after(position) }
+  spec start = position
+  spec vacancy = a_vacancy(@entries)
+  while @entry(region, position) != 0 {
+    invariant 0 <= position < @capacity
+    invariant every passed in 0..@capacity {
+      if is_between(passed, start, position) { @entries[passed] != 0 }
+    }
+
+    decreases steps(position, vacancy, @capacity)
+
+    position = @after(position)
+  }
+
+  proof was_placed(@entries, position, entry)
   @set_entry(edit region, position, entry)
   @count += 1
 }
 
 // A search ends at a vacant entry, so each later one whose search passes here has to move back.
-fn Index.vacate(edit self, edit region: [u8], position: Int) {
+fn Index.vacate(edit self, edit region: [u8], position: Size) {
+  proved require @is_table(region), position < @capacity, @entries[position] != 0
+  claim @is_table(region) and @only_entries_differ(region, old self, old region)
+  claim every other: u64 {
+    @has(other) == ((old self).has(other) and other != (old @entries)[position])
+  }
+
+  spec wanted = @entries.with_item_at(position, 0)
+  spec vacancy = a_vacancy(@entries)
   var hole = position, later = @after(position)
+  proof starts_closing(@entries, position, vacancy)
   loop {
+    invariant @is_stored_in(region)
+      and @only_entries_differ(region, old self, old region)
+      and @count == old @count
+    invariant 0 <= hole < @capacity and 0 <= later < @capacity
+    invariant is_closing(@entries, wanted, hole, later, vacancy)
+    decreases steps(later, vacancy, @capacity)
+
     entry = @entry(region, later)
     if entry == 0 { break }
+    proof keeps_closing(@entries, wanted, hole, later, vacancy)
     if @distance(@home(hash_in(entry)), later) >= @distance(hole, later) {
       @set_entry(edit region, hole, entry)
       hole = later
@@ -112,20 +311,73 @@ fn Index.vacate(edit self, edit region: [u8], position: Int) {
     later = @after(later)
   }
 
+  proof has_closed(@entries, wanted, hole, later, vacancy)
   @set_entry(edit region, hole, 0)
+  proof was_removed(@entries, old @entries, position)
   @count -= 1
 }
 
-fn Index.resize(edit self, edit arena: Arena, capacity: Capacity) -> Bool {
-  table = arena.allocate(table_size(capacity), :index(0)) else return false
-  arena.region[table + entries_offset..table + table_size(capacity)].fill(0)
-  var resized = Index { table, capacity }
-  for position in 0..@capacity {
-    entry = @entry(arena.region, position)
-    if entry != 0 { resized.place(edit arena.region, entry) }
+// Fills this empty table from another.
+fn Index.place_all(edit self, edit region: [u8], source: Index) {
+  proved require @is_table(region), @count == 0, @is_empty(), source.count <= @capacity / 4 * 3
+  proved require source.capacity == 0
+    or (source.is_table(region) and (source.end() <= @table or @end() <= source.table))
+  proved require source.entries.size == source.capacity, source.capacity > 0 or source.count == 0
+  claim @is_table(region)
+    and @only_entries_differ(region, old self, old region)
+    and @count == source.count
+  claim every entry: u64 { @has(entry) == source.has(entry) }
+
+  for position in 0..source.capacity {
+    invariant @is_table(region) and @only_entries_differ(region, old self, old region)
+    invariant @count == position - source.entries[..position].count_of(0)
+    invariant every entry: u64 {
+      @has(entry) == (entry != 0 and source.entries[..position].count_of(entry) > 0)
+    }
+
+    proof source.stays_stored(region, old region)
+    proof counts_one_more(source.entries, position)
+    entry = source.entry(region, position)
+    if entry != 0 { @place(edit region, entry) }
   }
 
-  @clear(edit arena)
+  prove source.entries[..source.capacity] == source.entries
+}
+
+fn Index.resize(edit self, edit arena: Arena, capacity: Capacity) -> Bool {
+  proved require arena.is_valid(), @is_placed(arena)
+  proved require capacity.is_power_of_two(), capacity >= min_capacity, @count <= capacity / 4 * 3
+  claim result == (old arena).has_room(table_size(capacity))
+  claim if result {
+    arena.is_valid()
+      and @is_placed(arena)
+      and arena.changed_only_for(old arena, :index(@kind))
+      and @kind == old @kind
+      and @capacity == capacity
+      and @count == old @count
+      and every entry: u64 { @has(entry) == (old self).has(entry) }
+  } else {
+    identical(self, old self) and identical(arena, old arena)
+  }
+
+  table = arena.allocate(table_size(capacity), :index(@kind)) else return false
+  spec allocated = arena
+  proof arena.holds(table)
+  arena.region[table + entries_offset..table + table_size(capacity)].fill(0)
+  var resized = Index {
+    kind: @kind,
+    table,
+    capacity,
+    entries: proof_only(vacant_entries(capacity)),
+  }
+
+  proof resized.starts_empty(arena.region)
+  proof @is_beside(arena.region, allocated, old arena, table)
+  resized.place_all(edit arena.region, self)
+  spec filled = arena
+  proof arena.wrote_in(allocated, table)
+  if @capacity > 0 { arena.free(@table) }
+  proof resized.has_replaced(arena, self, old arena, allocated, filled)
   self = resized
   true
 }

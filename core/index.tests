@@ -7,7 +7,7 @@ fn block_of(edit arena: Arena, content: [u8]) -> Address {
 }
 
 test "a block with the same hash is only found if its bytes are equal" {
-  var arena = Arena.new(1024, 8), index = Index()
+  var arena = Arena.new(1024, 8), index = Index(0)
   block = block_of(edit arena, "size M")
   expect index.add(edit arena, 5, block)
   expect index.find(arena, 5, "size M") == block
@@ -18,7 +18,7 @@ test "a block with the same hash is only found if its bytes are equal" {
 fn crowded_hash(number: Int) -> u32 { u32.wrap(3 - number % 11) }
 
 test "it finds what a Map finds, as it grows and shrinks" (seed: u32) {
-  var rng = random.new(seed), arena = Arena.new(8192, 8), index = Index()
+  var rng = random.new(seed), arena = Arena.new(8192, 8), index = Index(0)
   var model = Map<Int, Address>()
   addresses = List.filled_by(60, number => block_of(edit arena, "{number}"))
   room = arena.free_bytes
@@ -42,7 +42,7 @@ test "it finds what a Map finds, as it grows and shrinks" (seed: u32) {
 }
 
 test "a table with no room to grow refuses a block, and keeps the others" {
-  var arena = Arena.new(1024, 8), index = Index()
+  var arena = Arena.new(1024, 8), index = Index(0)
   addresses = List.filled_by(7, number => block_of(edit arena, "{number}"))
   for number in 0..6 { expect index.add(edit arena, u32(number), addresses[number]) }
   _ = try arena.allocate(arena.free_bytes, :blocks)
@@ -53,7 +53,7 @@ test "a table with no room to grow refuses a block, and keeps the others" {
 }
 
 test "a table with no room to shrink still gives its chunk back once it's empty" {
-  var arena = Arena.new(1024, 8), index = Index()
+  var arena = Arena.new(1024, 8), index = Index(0)
   addresses = List.filled_by(7, number => block_of(edit arena, "{number}"))
   for number, block in addresses { expect index.add(edit arena, u32(number), block) }
   while arena.allocate(16, :blocks) is not none {}

@@ -27,3 +27,11 @@ pub spec fn item_at(items: [Int], position: Int) -> Int {
 }
 
 pub spec fn zeros(size: Int) -> [Int] { range_list(0, size).map(_ => 0) }
+
+pub proof fn sums_differ_at(size: Int, at: Int, term: fn(Int) -> Int, other: fn(Int) -> Int) {
+  require size >= 0, every i in 0..size { i == at or term(i) == other(i) }
+  claim range_list(0, size).sum(term) - range_list(0, size).sum(other)
+    == if 0 <= at < size { term(at) - other(at) } else { 0 }
+
+  if size > 0 { sums_differ_at(size - 1, at, term, other) }
+}

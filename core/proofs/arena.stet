@@ -663,6 +663,43 @@ pub proof fn Arena.wrote_in_pages(self, before: Arena) {
   prove every at in 0..@region.size { before.owner(at) == :pages or @keeps(before, at) }
 }
 
+pub proof fn Arena.changed_one(self, before: Arena, chunk: Int, owner: Owner) {
+  require @is_valid(), before.is_valid(), @changed_only(before, chunk)
+  require @is_open_to(owner, chunk), before.is_open_to(owner, chunk)
+  claim @changed_only_for(before, owner)
+  claim every at: Int { at == chunk or @owner(at) == before.owner(at) }
+
+  @keeps_chunks_apart()
+  before.keeps_chunks_apart()
+}
+
+pub proof fn Arena.keeps_other(self, before: Arena, changed: Owner, other: Owner) {
+  require @is_valid(), before.is_valid(), @changed_only_for(before, changed)
+  require other != changed, other != :nobody
+  claim @has_shape_of(before) and (changed == :pages or @keeps_reserved(before))
+  claim every at: Int { (@owner(at) == other) == (before.owner(at) == other) }
+  claim every at: Int {
+    if before.owner(at) == other { @keeps(before, at) }
+  }
+
+  @keeps_chunks_apart()
+  before.keeps_chunks_apart()
+  unfold @changed_only_for(before, changed)
+}
+
+pub proof fn Arena.uses_one(self, owner: Owner, chunk: Int) {
+  require @is_valid(), owner != :nobody, every at: Int { at == chunk or @owner(at) != owner }
+  claim @used_by(owner) == if @owner(chunk) == owner { @chunk_size(chunk) } else { 0 }
+
+  @keeps_chunks_apart()
+  memory.sums_differ_at(
+    @region.size,
+    chunk,
+    at => if @owner(at) == owner { @chunk_size(at) } else { 0 },
+    _ => 0,
+  )
+}
+
 pub proof fn Arena.changed_twice(self, middle: Arena, before: Arena, owner: Owner) {
   require middle.changed_only_for(before, owner), @changed_only_for(middle, owner)
   claim @changed_only_for(before, owner)
