@@ -305,7 +305,7 @@ fn KindState.end_search(edit self, edit arena: Arena) {
 
 // The caller counts the handle among the new block's holders.
 fn TwinHeap.move_handle(edit self, handle: Handle, old_block: Address, new_block: Address) {
-  handles.redirect(edit @arena, handle, new_block)
+  @handles.redirect(edit @arena, handle, new_block)
   @release(old_block)
 }
 

@@ -39,7 +39,14 @@ pub fn lowest_bit(bits: u64) -> Position {
   bits.trailing_zeros()
 }
 
-pub proof fn no_bits(position: Int) { claim not has_bit(0, position) }
+pub fn without_lowest_bit(bits: u64) -> u64 {
+  proved require bits != 0
+  claim every other in 0..64 {
+    has_bit(result, other) == (has_bit(bits, other) and other != lowest_bit(bits))
+  }
+
+  bits & (bits - 1)
+}
 
 pub proof fn all_bits(bits: u64) {
   claim (bits == u64.max_value()) == every position in 0..64 { has_bit(bits, position) }

@@ -6,17 +6,22 @@
 //     slot        | block | serial |
 //
 // The directory is at the start of the region, and has an entry for every page that could fit.
-import ./arena { Arena, RegionSize }
-import ./links { Address, nowhere }
+
+part proofs/handles
+
+import ./arena { Arena, Owner, RegionSize }
+import ./bits { Position, has_bit, lowest_bit, with_bit, without_lowest_bit }
+import ./links { Address, is_list, links_end, nowhere }
+import ./memory { item_at, long_word, same_between, same_outside, word, zeros }
 
 const slots_per_page = 64
 const slot_size = 12
 const serial_offset = 4
 
-const number_offset = links.links_end
+const number_offset = links_end
 const vacant_offset = 16
 const slots_offset = 24
-const page_size = slots_offset + slots_per_page * slot_size
+pub const page_size = slots_offset + slots_per_page * slot_size
 
 const entry_size = 4
 
@@ -32,10 +37,48 @@ pub type Handles {
   last_serial: u64 = 0,
   // The head of the list of pages that have a vacant slot.
   open_page: u32 = nowhere,
-  open_pages: links.Members = proof_only([]),
   // How many entries have ever been used. The list of vacant entries ends at this number.
   entry_count: u32 = 0,
   vacant_entry: u32 = 0,
+  // What the region holds: the two lists, each entry's page, and each slot's block and serial.
+  open_pages: links.Members = proof_only([]),
+  vacant_entries: ProofOnly<List<Int>> = proof_only([]),
+  pages: ProofOnly<List<Int>> = proof_only([]),
+  targets: ProofOnly<List<Int>> = proof_only([]),
+  serials: ProofOnly<List<u64>> = proof_only([]),
+}
+
+// The block that a handle leads to, or nowhere.
+pub spec fn Handles.target(self, handle: Handle) -> Int {
+  opaque
+  if @serial_at(handle.index) == handle.serial { item_at(@targets, handle.index) } else { nowhere }
+}
+
+// How many handles lead to a block.
+pub spec fn Handles.holders(self, block: Int) -> Int {
+  opaque
+  if block == nowhere { 0 } else { @targets.count_of(block) }
+}
+
+// A handle that's new is never one for which this was true.
+pub spec fn Handles.has_given(self, handle: Handle) -> Bool { handle.serial <= @last_serial }
+
+pub spec fn Handles.needs_page(self) -> Bool { @open_page == nowhere }
+
+// Nothing has changed but where this handle leads.
+pub spec fn Handles.moved_only(self, before: Handles, handle: Handle, to: Int) -> Bool {
+  from = before.target(handle)
+  @target(handle) == to
+    and (every other: Handle { other == handle or @target(other) == before.target(other) })
+    and (every other: Handle { @has_given(other) or not before.has_given(other) })
+    and every block: Int {
+      block == nowhere
+        or @holders(block) == before.holders(block) + Int(block == to) - Int(block == from)
+    }
+}
+
+pub spec fn Handles.is_valid_after(self, arena: Arena, was: Arena) -> Bool {
+  arena.is_valid() and @is_valid(arena) and arena.changed_only_for(was, :pages)
 }
 
 pub fn Handles.new() -> Handles { Handles {} }
@@ -44,26 +87,35 @@ pub fn directory_size(region_size: RegionSize) -> Size { region_size / page_size
 
 // Returns none if it needs a new page, and there's no room for one.
 pub fn Handles.add(edit self, edit arena: Arena, block: Address) -> Handle? {
-  page: Address = if @open_page == nowhere { try @add_page(edit arena) } else { @open_page }
-  edit region = arena.region[..]
-  vacant = region.load_le64(page + vacant_offset)
-  position = vacant.trailing_zeros()
-  still_vacant = vacant & (vacant - 1)
-  region.store_le64(page + vacant_offset, still_vacant)
-  if still_vacant == 0 {
-    @open_pages = links.remove(edit region, edit @open_page, @open_pages, page)
+  proved require arena.is_valid(), @is_valid(arena), block != nowhere
+  claim (result is none) == ((old self).needs_page() and not (old arena).has_room(page_size))
+  claim if result is some(handle) {
+    @is_valid_after(arena, old arena)
+      and @moved_only(old self, handle, block)
+      and (old self).target(handle) == nowhere
+      and not (old self).has_given(handle)
+  } else {
+    identical(self, old self) and identical(arena, old arena)
   }
 
-  @last_serial += 1
-  slot = slot_in(page, position)
-  region.store_le32(slot, u32(block))
-  region.store_le64(slot + serial_offset, @last_serial)
-  number: Int = region.load_le32(page + number_offset)
-  Handle { serial: @last_serial, index: u32(number * slots_per_page + position) }
+  proof arena.is_unchanged(:pages)
+  if @open_page == nowhere and not @add_page(edit arena) { return none }
+  spec (opened, was) = (self, arena)
+  handle = @fill_slot(edit arena, block)
+  proof arena.changed_twice(was, old arena, :pages)
+  proof @was_added(opened, old self, was, old arena, handle, block)
+  handle
 }
 
 // Returns none if the handle has been removed.
 pub fn Handles.block_of(self, arena: Arena, handle: Handle) -> Address? {
+  proved require arena.is_valid(), @is_valid(arena)
+  claim match result {
+    some(block) => block == @target(handle) and block != nowhere
+    none => @target(handle) == nowhere
+  }
+
+  proof @can_look_up(arena, handle)
   region = arena.region[..]
   if handle.index / slots_per_page >= @entry_count { return none }
   page = page_of(arena, handle)
@@ -73,60 +125,185 @@ pub fn Handles.block_of(self, arena: Arena, handle: Handle) -> Address? {
   region.load_le32(slot)
 }
 
-// The handle has to be one that `block_of` finds.
-pub fn redirect(edit arena: Arena, handle: Handle, block: Address) {
+pub fn Handles.redirect(edit self, edit arena: Arena, handle: Handle, block: Address) {
+  proved require arena.is_valid(), @is_valid(arena), @target(handle) != nowhere, block != nowhere
+  claim @is_valid_after(arena, old arena) and @moved_only(old self, handle, block)
+
+  proof @can_look_up(arena, handle)
   slot = slot_in(page_of(arena, handle), handle.index % slots_per_page)
   arena.region.store_le32(slot, u32(block))
+  @targets = proof_only(@targets.with_item_at(handle.index, block))
+  proof @changed_slot(arena, old self, old arena, (old arena).region, handle.index)
+  proof @was_moved(old self, old arena, handle, block)
+  proof @keeps_pages_in_use(old self, handle.index)
 }
 
-// The handle has to be one that `block_of` finds.
 pub fn Handles.remove(edit self, edit arena: Arena, handle: Handle) {
-  page: Address = page_of(arena, handle)
-  edit region = arena.region[..]
-  position: Int = handle.index % slots_per_page
-  region.store_le64(slot_in(page, position) + serial_offset, 0)
+  proved require arena.is_valid(), @is_valid(arena), @target(handle) != nowhere
+  claim @is_valid_after(arena, old arena) and @moved_only(old self, handle, nowhere)
 
+  proof @can_look_up(arena, handle)
+  page: Address = page_of(arena, handle)
+  is_empty = @vacate_slot(edit arena, page, handle.index)
+  spec (vacated, was) = (self, arena)
+  proof @was_moved(old self, old arena, handle, nowhere)
+  proof @keeps_pages_in_use(old self, handle.index)
+  proof @can_tell_if_in_use(arena, handle.index / slots_per_page)
+  if is_empty {
+    @remove_page(edit arena, page, handle.index / slots_per_page)
+    proof arena.changed_twice(was, old arena, :pages)
+    proof @has_same_handles(vacated)
+  }
+}
+
+fn page_of(arena: Arena, handle: Handle) -> u32 {
+  proved require handle.index / slots_per_page * entry_size + entry_size
+    <= arena.region.size
+    <= 1 << 32
+  claim result == word(arena.region, handle.index / slots_per_page * entry_size)
+
+  arena.region.load_le32(handle.index / slots_per_page * entry_size)
+}
+
+fn slot_in(page: Address, position: Position) -> Size { page + slots_offset + position * slot_size }
+
+// Takes the first vacant slot of the first open page.
+fn Handles.fill_slot(edit self, edit arena: Arena, block: Address) -> Handle {
+  proved require arena.is_valid(), @is_stored_in(arena), @open_page != nowhere, block != nowhere
+  claim arena.is_valid() and @is_stored_in(arena) and arena.changed_only_for(old arena, :pages)
+  claim @has_new_slot(old self, result.index, block, result.serial)
+    and (old self).serial_at(result.index) == 0
+  claim result.serial == @last_serial and @last_serial > old @last_serial
+  claim item_at(@pages, result.index / slots_per_page) == old @open_page
+
+  page: Address = @open_page
+  proof @has_open_page(arena)
+  edit region = arena.region[..]
+  number: Int = region.load_le32(page + number_offset)
+  vacant = region.load_le64(page + vacant_offset)
+  position = lowest_bit(vacant)
+  index = u32(number * slots_per_page + position)
+  proof @has_slot(old arena, index)
+  still_vacant = without_lowest_bit(vacant)
+  if still_vacant == 0 {
+    @open_pages = links.remove(edit region, edit @open_page, @open_pages, page)
+  }
+
+  spec linked = region
+
+  @last_serial += 1
+  slot = slot_in(page, position)
+  region.store_le64(page + vacant_offset, still_vacant)
+  region.store_le32(slot, u32(block))
+  region.store_le64(slot + serial_offset, @last_serial)
+  @targets = proof_only(@targets.with_item_at(index, block))
+  @serials = proof_only(@serials.with_item_at(index, @last_serial))
+  proof @changed_slot(arena, old self, old arena, linked, index)
+  Handle { serial: @last_serial, index }
+}
+
+// Returns true if that leaves the page empty.
+fn Handles.vacate_slot(edit self, edit arena: Arena, page: Address, index: u32) -> Bool {
+  proved require arena.is_valid(), @is_stored_in(arena), @serial_at(index) != 0
+  proved require page == item_at(@pages, index / slots_per_page)
+  claim arena.is_valid() and @is_stored_in(arena) and arena.changed_only_for(old arena, :pages)
+  claim @has_new_slot(old self, index, nowhere, 0) and @last_serial == old @last_serial
+  claim result == (vacancies(arena.region, page) == u64.max_value())
+
+  proof @has_slot(arena, index)
+  proof @can_open(arena, page)
+  edit region = arena.region[..]
+  position: Position = index % slots_per_page
   was_vacant = region.load_le64(page + vacant_offset)
-  vacant = was_vacant | (u64(1) << position)
-  region.store_le64(page + vacant_offset, vacant)
   if was_vacant == 0 {
     @open_pages = links.push(edit region, edit @open_page, @open_pages, page)
   }
 
-  if vacant == u64.max_value() { @remove_page(edit arena, page) }
+  spec linked = region
+
+  vacant = with_bit(was_vacant, position)
+  region.store_le64(page + vacant_offset, vacant)
+  region.store_le64(slot_in(page, position) + serial_offset, 0)
+  @targets = proof_only(@targets.with_item_at(index, nowhere))
+  @serials = proof_only(@serials.with_item_at(index, 0))
+  proof @changed_slot(arena, old self, old arena, linked, index)
+  vacant == u64.max_value()
 }
 
-fn page_of(arena: Arena, handle: Handle) -> u32 {
-  arena.region.load_le32(handle.index / slots_per_page * entry_size)
-}
+// Returns false if there's no room for it.
+fn Handles.add_page(edit self, edit arena: Arena) -> Bool {
+  proved require arena.is_valid(), @is_stored_in(arena), @open_page == nowhere
+  claim result == (old arena).has_room(page_size)
+  claim if result {
+    arena.is_valid()
+      and @is_stored_in(arena)
+      and arena.changed_only_for(old arena, :pages)
+      and @has_slots_of(old self)
+      and @open_page != nowhere
+      and every other: Int {
+        item_at(@pages, other) == item_at(old @pages, other) or item_at(@pages, other) == @open_page
+      }
+  } else {
+    identical(self, old self) and identical(arena, old arena)
+  }
 
-fn slot_in(page: Address, position: Int) -> Int { page + slots_offset + position * slot_size }
-
-fn Handles.add_page(edit self, edit arena: Arena) -> Address? {
-  page = try arena.allocate(page_size, :pages)
+  page = arena.allocate(page_size, :pages) else return false
+  spec allocated = arena
+  proof @can_add_page(allocated, old arena, page)
   edit region = arena.region[..]
   number = @vacant_entry
   if number == @entry_count {
     @entry_count += 1
     @vacant_entry = @entry_count
+    @pages = proof_only(@pages + [Int(page)])
+    @targets = proof_only(@targets + zeros(slots_per_page))
+    @serials = proof_only(@serials + vacant_serials())
   } else {
     @vacant_entry = region.load_le32(number * entry_size) >> 1
+    @vacant_entries = proof_only(@vacant_entries[1..])
+    @pages = proof_only(@pages.with_item_at(number, page))
   }
 
+  @open_pages = links.push(edit region, edit @open_page, @open_pages, page)
+  spec linked = region
   region.store_le32(number * entry_size, u32(page))
+  start_page(edit region, page, number)
+  proof @page_was_added(arena, old self, old arena, allocated, linked, page)
+  true
+}
+
+fn start_page(edit region: [u8], page: Address, number: u32) {
+  proved require page + page_size <= region.size <= 1 << 32
+  claim is_new_page(region, page, number)
+    and same_outside(region, old region, page + links_end, page + page_size)
+
   region.store_le32(page + number_offset, number)
   region.store_le64(page + vacant_offset, u64.max_value())
 
   // What a block left here could otherwise pass for a removed handle's serial.
   region[page + slots_offset..page + page_size].fill(0)
-  @open_pages = links.push(edit region, edit @open_page, @open_pages, page)
-  page
 }
 
-fn Handles.remove_page(edit self, edit arena: Arena, page: Address) {
+fn Handles.remove_page(edit self, edit arena: Arena, page: Address, number: u32) {
+  proved require arena.is_valid(),
+    @is_stored_in(arena),
+    page != nowhere,
+    page == item_at(@pages, number)
+  proved require vacancies(arena.region, page) == u64.max_value(), not @is_in_use(number)
+  claim arena.is_valid() and @is_stored_in(arena) and arena.changed_only_for(old arena, :pages)
+  claim @has_slots_of(old self) and every other: Int {
+    item_at(@pages, other) == if other == number { nowhere } else { item_at(old @pages, other) }
+  }
+
+  proof @has_entry(arena, number)
   @open_pages = links.remove(edit arena.region, edit @open_page, @open_pages, page)
-  number = arena.region.load_le32(page + number_offset)
+  spec linked = arena.region
   arena.region.store_le32(number * entry_size, (@vacant_entry << 1) | vacant_entry_flag)
   @vacant_entry = number
+  @vacant_entries = proof_only([Int(number)] + @vacant_entries)
+  @pages = proof_only(@pages.with_item_at(number, nowhere))
+  spec unlisted = arena
+  proof only_wrote_to_pages(unlisted, old self, old arena, linked, @open_pages, page, number)
   arena.free(page)
+  proof @page_was_removed(arena, old self, old arena, unlisted, linked, page)
 }

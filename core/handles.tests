@@ -40,7 +40,7 @@ test "redirecting a handle leaves its neighbor alone" {
   var arena = new_arena(1024), table = Handles {}
   moved = try table.add(edit arena, 8)
   neighbor = try table.add(edit arena, 8)
-  redirect(edit arena, moved, 16)
+  table.redirect(edit arena, moved, 16)
   expect table.block_of(arena, moved) == 16 and table.block_of(arena, neighbor) == 8
 }
 
