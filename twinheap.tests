@@ -36,7 +36,9 @@ fn footprint(content: [u8]) -> Int { 16 + content.size.round_up(8) }
 
 // The model doesn't choose addresses, so it reads the pages and the gaps from the region's bytes.
 // It doesn't use the lists that the heap finds them by.
-fn TwinHeap.directory(self) -> [u8] { @arena.region[..@arena.region.size / page_size * 4] }
+fn TwinHeap.directory(self) -> [u8] {
+  @state.arena.region[..@state.arena.region.size / page_size * 4]
+}
 
 fn TwinHeap.page_count(self) -> Int {
   @directory().chunks(4).filter(entry => entry.load_le32(0) != 0 and entry[0] % 2 == 0).size
@@ -45,7 +47,7 @@ fn TwinHeap.page_count(self) -> Int {
 fn TwinHeap.gap_sizes(self) -> List<Int> {
   var sizes = List<Int>(), at = @directory().size.round_up(8)
   loop {
-    tag: Int = @arena.region.load_le32(at)
+    tag: Int = @state.arena.region.load_le32(at)
     size = tag / 8 * 8
     if size == 0 { return sizes }
     if tag % 2 == 1 { sizes.push(size) }
