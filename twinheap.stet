@@ -7,15 +7,16 @@
 
 pub module
 
-part core/state
+part core/state, core/proofs/state
 
 import xxh
-import ./core/arena { Arena }
-import ./core/blocks
+import ./core/arena { Arena, Owner }
+import ./core/blocks { Header }
 import ./core/handles { Handles }
-import ./core/index { Index }
+import ./core/index { Index, block_in, hash_in }
 import ./core/ledger { Ledger }
-import ./core/links { Address }
+import ./core/links { Address, nowhere }
+import ./core/memory
 
 // From 1 KiB, which holds one page of handles and a few blocks, to 4 GiB.
 pub type RegionSize = arena.RegionSize
@@ -71,16 +72,20 @@ TooManyKinds is Shown {
 }
 
 pub type TwinHeap { state: State }
+  claim @state.is_sound()
 
 // The seed is for the index's hash. It can change how long a search takes, but not what it finds.
 pub fn TwinHeap.new(size: RegionSize, seed: u64 = 0) -> TwinHeap {
-  TwinHeap { state: State { arena: Arena.new(size, reserved: handles.directory_size(size)), seed } }
+  state = State { arena: Arena.new(size, reserved: handles.directory_size(size)), seed }
+  proof state.starts_valid()
+  TwinHeap { state }
 }
 
 pub fn TwinHeap.add_kind(edit self, patience: Patience = default_patience) -> Kind
     fails TooManyKinds {
   number = u16.of(@state.kinds.size) else fail TooManyKinds {}
   @state.kinds.push(KindState { ledger: Ledger(patience), index: Index(number) })
+  proof @state.added_kind(old @state, number)
   Kind { number }
 }
 
@@ -109,7 +114,10 @@ pub fn TwinHeap.report(self, kind: Kind) -> Report {
 pub fn TwinHeap.resume(edit self, kind: Kind) {
   require @has_kind(kind)
 
+  proof @state.knows_kind(kind.number)
+  proof @state.arena.is_unchanged(:index(kind.number))
   @state.kinds[kind.number].ledger.resume()
+  proof @state.changed_index(old @state, kind.number)
 }
 
 // Returns a handle to a new, unsealed block of zeros.
@@ -118,9 +126,10 @@ pub fn TwinHeap.allocate(edit self, kind: Kind, size: Size) -> Handle fails OutO
 
   claim never allocates
 
-  block = blocks.create(edit @state.arena, kind.number, size) else fail OutOfRoom {}
-  handle = @state.first_handle(block)
+  (block, handle) = @state.create(kind.number, size)
+  spec created = @state
   blocks.zero(edit @state.arena, block)
+  proof @state.wrote_through(created, handle)
   handle
 }
 
@@ -136,14 +145,16 @@ pub fn TwinHeap.store(edit self, kind: Kind, content: [u8]) -> Handle fails OutO
 
   search = @state.search(kind.number, content)
   if search is :found(twin) {
-    handle = @state.handles.add(edit @state.arena, twin) else fail OutOfRoom {}
+    proof @state.has_few_holders()
+    handle = @state.add_handle(twin) else fail OutOfRoom {}
     @state.share(twin)
     return handle
   }
 
-  block = blocks.create(edit @state.arena, kind.number, content.size) else fail OutOfRoom {}
-  handle = @state.first_handle(block)
+  (block, handle) = @state.create(kind.number, content.size)
+  spec created = @state
   blocks.write(edit @state.arena, block, content)
+  proof @state.wrote_through(created, handle)
   @state.seal_alone(block, search)
   handle
 }
@@ -164,9 +175,21 @@ pub fn TwinHeap.is_sealed(self, handle: Handle) -> Bool fails FreedHandle {
 // Returns the block's bytes, to fill or change in place, and leaves it unsealed. A shared block is
 // copied first, and only that needs room.
 pub fn TwinHeap.writable(edit self, handle: Handle) -> edit [u8] fails FreedHandle | OutOfRoom {
+  span = @lend(handle)
+  @state.arena.region[span.start..span.end]
+}
+
+// Says where the bytes are that `writable` hands out.
+fn TwinHeap.lend(edit self, handle: Handle) -> blocks.Span {
+  claim if succeeds {
+    @state.has_lent(result.start, result.end)
+      and result.start <= result.end <= @state.arena.region.size
+  }
+
   block = @state.make_private(handle)
   span = blocks.span(@state.arena, block)
-  @state.arena.region[span.start..span.end]
+  proof @state.can_lend(handle, span)
+  span
 }
 
 // Edits all or nothing. `change` works on a copy, which replaces the handle's block only if it
@@ -174,14 +197,20 @@ pub fn TwinHeap.writable(edit self, handle: Handle) -> edit [u8] fails FreedHand
 pub fn TwinHeap.revise<E>(edit self, handle: Handle, change: fn(edit [u8]) fails E)
     fails FreedHandle | OutOfRoom | E {
   block = @state.block_of(handle)
-  draft = blocks.duplicate(edit @state.arena, block) else fail OutOfRoom {}
+  draft = @state.duplicate(block)
+  spec copied = @state
   span = blocks.span(@state.arena, draft)
   change(edit @state.arena.region[span.start..span.end]) catch failure {
-    blocks.destroy(edit @state.arena, draft)
+    proof blocks.wrote_bytes(@state.arena, copied.arena, draft)
+    proof @state.wrote_bytes(copied, draft)
+    @state.discard(draft)
     fail failure
   }
 
+  proof blocks.wrote_bytes(@state.arena, copied.arena, draft)
+  proof @state.wrote_bytes(copied, draft)
   @state.move_handle(handle, block, draft)
+  proof @state.was_replaced(old @state, handle, draft)
 }
 
 // Says that the block is finished, so that it can be shared. It needs no room, and does nothing to
@@ -196,10 +225,13 @@ pub fn TwinHeap.seal(edit self, handle: Handle) fails FreedHandle {
 
   block = @state.block_of(handle)
   if blocks.is_sealed(@state.arena, block) { return }
+  proof @state.knows(block)
+  proof @state.has_few_holders()
   search = @state.search(blocks.kind(@state.arena, block), blocks.bytes(@state.arena, block))
   if search is :found(twin) {
     @state.move_handle(handle, block, twin)
     @state.share(twin)
+    proof @state.was_replaced(old @state, handle, twin)
   } else {
     @state.seal_alone(block, search)
   }
@@ -210,6 +242,9 @@ pub fn TwinHeap.free(edit self, handle: Handle) fails FreedHandle {
   claim never allocates
 
   block = @state.block_of(handle)
+  proof @state.knows(block)
   @state.handles.remove(edit @state.arena, handle)
+  proof @state.changed_handles(old @state)
   @state.release(block)
+  proof @state.was_replaced(old @state, handle, nowhere)
 }

@@ -152,6 +152,11 @@ pub fn Arena.allocate(edit self, size: Size, owner: Owner) -> Address? {
       and @changed_only(old self, chunk)
   }
 
+  claim @free_bytes == old @free_bytes - if result is none { 0 } else { size }
+  claim every rest: Size {
+    if (old self).has_room(size + rest) { @has_room(rest) }
+  }
+
   proof @is_bounded()
   gap = try @find_gap(try ChunkSize.of(size))
   proof @gap_is_valid(gap)
@@ -174,6 +179,7 @@ pub fn Arena.allocate(edit self, size: Size, owner: Owner) -> Address? {
 pub fn Arena.free(edit self, chunk: Address) {
   proved require @is_valid(), @owner(chunk) != :nobody
   claim @is_valid() and @owner(chunk) == :nobody and @changed_only(old self, chunk)
+  claim @free_bytes == old @free_bytes + (old self).chunk_size(chunk)
 
   spec low = @joined_start(chunk)
   proof @has_neighbors(chunk, low)

@@ -88,6 +88,7 @@ pub spec fn has_new_header(arena: Arena, before: Arena, block: Int, expected: He
 pub spec fn has_new_bytes(arena: Arena, before: Arena, block: Int) -> Bool {
   changed_only(arena, before, block)
     and header(arena, block) == header(before, block)
+    and arena.free_bytes == before.free_bytes
     and content(arena, block).size == header(arena, block).size()
 }
 
@@ -96,6 +97,7 @@ pub spec fn was_created(arena: Arena, before: Arena, block: Int, kind: Int, size
   made = header(arena, block)
   changed_only(arena, before, block)
     and header(before, block) == Header {}
+    and arena.free_bytes == before.free_bytes - made.footprint
     and made.is_block()
     and made.size() == size
     and made.kind == kind
@@ -111,6 +113,10 @@ pub fn footprint(size: Size) -> Int { header_size + size.round_up(alignment) }
 pub fn create(edit arena: Arena, kind: u16, size: Size) -> Address? {
   proved require arena.is_valid()
   claim (result is not none) == (old arena).has_room(footprint(size))
+  claim every rest: Size {
+    if (old arena).has_room(footprint(size) + rest) { arena.has_room(rest) }
+  }
+
   claim if result is some(block) {
     was_created(arena, old arena, block, kind, size)
   } else {
@@ -164,6 +170,7 @@ pub fn duplicate(edit arena: Arena, original: Address) -> Address? {
 pub fn destroy(edit arena: Arena, block: Address) {
   proved require is_block(arena, block)
   claim changed_only(arena, old arena, block) and header(arena, block) == Header {}
+  claim arena.free_bytes == old arena.free_bytes + header(old arena, block).footprint
 
   proof is_in_bounds(arena, block)
   arena.free(block)

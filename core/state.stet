@@ -13,22 +13,35 @@ type KindState {
 type State { arena: Arena, seed: u64, handles: Handles = Handles(), kinds: List<KindState> = [] }
 
 fn State.block_of(self, handle: Handle) -> Address {
+  proved require @is_valid()
+  claim fails == (@target(handle) == nowhere)
+  claim if succeeds { result == @target(handle) and @has_block(result) }
+
+  proof @leads_to_block(handle)
   @handles.block_of(@arena, handle) else fail FreedHandle {}
 }
 
 // Returns an unsealed block that only this handle holds.
 fn State.make_private(edit self, handle: Handle) -> Address {
+  proved require @is_valid()
+  spec was = (old self).header((old self).target(handle))
   claim never allocates
   claim if fails { identical(self, old self) }
+  claim (fails FreedHandle(_)) == ((old self).target(handle) == nowhere)
+  claim (fails OutOfRoom(_)) == (was.holders > 1 and not (old @arena).has_room(was.footprint))
+  claim @is_valid() and @follows(old self) and @has_verdicts_of(old self) and @reads_as(old self)
+  claim if succeeds { result == @target(handle) and @is_private(result) }
 
   block = @block_of(handle)
+  proof @knows(block)
   if blocks.holders(@arena, block) == 1 {
     @unseal(block)
     return block
   }
 
-  private = blocks.duplicate(edit @arena, block) else fail OutOfRoom {}
+  private = @duplicate(block)
   @move_handle(handle, block, private)
+  proof @was_replaced(old self, handle, private)
   private
 }
 
@@ -36,83 +49,224 @@ fn State.make_private(edit self, handle: Handle) -> Address {
 type Search = found(Address) | missed(u32) | skipped
 
 fn State.search(self, kind: u16, content: [u8]) -> Search {
-  claim (result is :skipped) == (@kinds[kind].ledger.stopped_at is not none)
-  claim if result is :found(found) { blocks.bytes(@arena, found) == content }
+  proved require @is_consistent(), kind < @kinds.size
+  claim (result is :skipped) == (@stopped_at(kind) is not none)
+  claim if result is :found(found) {
+    @content(found) == content
+      and @has_block(found)
+      and @header(found).is_sealed
+      and @header(found).kind == kind
+  }
 
+  proof @knows_kind(kind)
   state = @kinds[kind]
   if not state.ledger.is_searching() { return :skipped }
   hash = u32.wrap(xxh.xxh64(content, @seed))
   if state.index.find(@arena, hash, content) is some(twin) { :found(twin) } else { :missed(hash) }
 }
 
-// Gives a new block its handle, or frees the block if there's no room for one.
-fn State.first_handle(edit self, block: Address) -> Handle {
-  @handles.add(edit @arena, block) else {
-    blocks.destroy(edit @arena, block)
+// Makes a block and its handle, or neither. The caller has to overwrite all of its bytes.
+fn State.create(edit self, kind: u16, size: Size) -> (Address, Handle) {
+  proved require @is_valid(), kind < @kinds.size
+  claim @is_valid() and @follows(old self) and @has_verdicts_of(old self)
+  claim if fails {
+    @looks_like(old self) and not (old @arena).has_room((old self).room_needed(size))
+  }
+
+  claim if succeeds {
+    (block, handle) = result
+    @gave(old self, handle)
+      and @target(handle) == block
+      and @is_private(block)
+      and @header(block).size() == size
+      and @header(block).kind == kind
+  }
+
+  proof @knows_kind(kind)
+  block = blocks.create(edit @arena, kind, size) else fail OutOfRoom {}
+  proof @changed_block(old self, block)
+  handle = @add_handle(block) else {
+    @discard(block)
     fail OutOfRoom {}
   }
+
+  proof @was_created(old self, handle, block)
+  (block, handle)
+}
+
+// The caller gives the copy its handle, or discards it.
+fn State.duplicate(edit self, original: Address) -> Address {
+  proved require @is_consistent(), @has_block(original)
+  spec was = (old self).header(original)
+  claim fails == not (old @arena).has_room(was.footprint)
+  claim if fails {
+    identical(self, old self)
+  } else {
+    @changed_only(old self, result)
+      and identical(@kinds, old @kinds)
+      and blocks.was_created(@arena, old @arena, result, was.kind, was.size())
+      and @content(result) == (old self).content(original)
+  }
+
+  proof @knows(original)
+  block = blocks.duplicate(edit @arena, original) else fail OutOfRoom {}
+  proof @changed_block(old self, block)
+  block
+}
+
+// Frees a block that no handle or index leads to.
+fn State.discard(edit self, block: Address) {
+  proved require @is_consistent(), @is_private(block)
+  claim @changed_only(old self, block)
+    and @header(block) == Header {}
+    and identical(@kinds, old @kinds)
+  claim @arena.free_bytes == old @arena.free_bytes + (old self).header(block).footprint
+
+  proof @knows(block)
+  blocks.destroy(edit @arena, block)
+  proof @changed_block(old self, block)
+}
+
+// The caller counts the handle among the block's holders.
+fn State.add_handle(edit self, block: Address) -> Handle? {
+  proved require @is_consistent(), @has_block(block)
+  claim (result is none)
+    == ((old @handles).needs_page() and not (old @arena).has_room(handles.page_size))
+  claim if result is some(handle) {
+    @follows(old self)
+      and @has_blocks_of(old self)
+      and identical(@kinds, old @kinds)
+      and @handles.moved_only(old @handles, handle, block)
+      and (old self).target(handle) == nowhere
+      and not (old @handles).has_given(handle)
+  } else {
+    identical(self, old self)
+  }
+
+  proof @knows(block)
+  handle = try @handles.add(edit @arena, block)
+  proof @changed_handles(old self)
+  handle
 }
 
 // Seals a block that has no twin. If its kind is searched, later blocks can then find it.
 fn State.seal_alone(edit self, block: Address, search: Search) {
+  proved require @is_consistent(), @is_private(block)
+  proved require search is not :missed(_) or @stopped_at(@header(block).kind) is none
+  claim @follows(old self) and identical(@handles, old @handles) and @judged_fairly(old self)
+  claim @has_same_sharing(old self) and @header(block).is_sealed
+
+  proof @knows(block)
   :missed(hash) = search else {
     blocks.seal(edit @arena, block, 0)
+    proof @changed_block(old self, block)
     return
   }
 
   blocks.seal(edit @arena, block, hash)
-  edit state = @kinds[blocks.kind(@arena, block)]
+  proof @changed_block(old self, block)
+  spec sealed = self
+  proof @knows(block)
+  kind = blocks.kind(@arena, block)
+  edit state = @kinds[kind]
   if not state.index.add(edit @arena, hash, block) { state.left_out += 1 }
-  state.end_search(edit @arena)
+  proof @changed_index(sealed, kind)
+  @end_search(kind)
 }
 
 // Counts one more holder of the block that a search found.
 fn State.share(edit self, twin: Address) {
+  proved require @is_consistent(),
+    @has_block(twin),
+    @header(twin).is_sealed,
+    @header(twin).holders < 1 << 29
+  proved require @stopped_at(@header(twin).kind) is none
+  spec was = (old self).header(twin)
+  claim @follows(old self) and identical(@handles, old @handles) and @judged_fairly(old self)
+  claim @has_blocks_but(old self, twin) and @content(twin) == (old self).content(twin)
+  claim @header(twin) == Header { ..was, holders: was.holders + 1 }
+
+  proof @knows(twin)
+  kind = blocks.kind(@arena, twin)
   blocks.set_holders(edit @arena, twin, blocks.holders(@arena, twin) + 1)
-  edit state = @kinds[blocks.kind(@arena, twin)]
+  edit state = @kinds[kind]
   state.ledger.saved += blocks.footprint_of(@arena, twin)
   state.merges += 1
-  state.end_search(edit @arena)
+  proof @changed_block(old self, twin)
+  @end_search(kind)
 }
 
 // A kind that stops gives its index back to the region. Its shared blocks stay shared.
-fn KindState.end_search(edit self, edit arena: Arena) {
-  // It's judged by the index that it really has, and keeps that index unless it falls short.
-  claim match @ledger.stopped_at {
-    none => identical(@index, old @index)
-    some(balance) => balance.saved == old @ledger.saved
-      and balance.overhead == (old @index).footprint()
+fn State.end_search(edit self, kind: u16) {
+  proved require @is_consistent(), kind < @kinds.size, @stopped_at(kind) is none
+  claim @follows(old self) and identical(@handles, old @handles) and @has_blocks_of(old self)
+  claim @judged_fairly(old self)
+
+  // It's judged by what it really saves and by the room that its index really has, and it keeps
+  // that index unless it falls short.
+  claim match @stopped_at(kind) {
+    none => identical(@kinds[kind].index, (old @kinds)[kind].index)
+    some(balance) => balance.saved == (old self).savings(kind)
+      and balance.overhead == (old @arena).used_by(:index(kind))
       and balance.saved < balance.overhead
   }
 
-  @searches += 1
-  @ledger.weigh(@index.footprint())
-  if not @ledger.is_searching() { @index.clear(edit arena) }
+  proof @knows_kind(kind)
+  edit state = @kinds[kind]
+  state.searches += 1
+  state.ledger.weigh(state.index.footprint())
+  proof @arena.is_unchanged(:index(kind))
+  if not state.ledger.is_searching() { state.index.clear(edit @arena) }
+  proof @changed_index(old self, kind)
+  proof @knows_kind(kind)
 }
 
 // The caller counts the handle among the new block's holders.
 fn State.move_handle(edit self, handle: Handle, old_block: Address, new_block: Address) {
+  proved require @is_consistent(),
+    @target(handle) == old_block,
+    @has_block(old_block),
+    @has_block(new_block)
+  claim @released(old self, old_block) and @handles.moved_only(old @handles, handle, new_block)
+
+  proof @knows(old_block)
+  proof @knows(new_block)
   @handles.redirect(edit @arena, handle, new_block)
+  proof @changed_handles(old self)
   @release(old_block)
 }
 
 // Counts one holder fewer, and frees the block if that was its last.
 fn State.release(edit self, block: Address) {
+  proved require @is_consistent(), @has_block(block)
+  claim @released(old self, block) and identical(@handles, old @handles)
+
+  proof @knows(block)
   holders = blocks.holders(@arena, block)
   if holders > 1 {
     blocks.set_holders(edit @arena, block, holders - 1)
     @kinds[blocks.kind(@arena, block)].ledger.saved -= blocks.footprint_of(@arena, block)
+    proof @changed_block(old self, block)
   } else {
     @unseal(block)
-    blocks.destroy(edit @arena, block)
+    @discard(block)
   }
 }
 
 // Takes a block with one holder out of its index, so that nothing merges with it as it changes.
 fn State.unseal(edit self, block: Address) {
+  proved require @is_consistent(), @has_block(block), @header(block).holders == 1
+  claim @changed_only(old self, block)
+    and @is_private(block)
+    and @content(block) == (old self).content(block)
+
+  proof @knows(block)
   if not blocks.is_sealed(@arena, block) { return }
-  blocks.unseal(edit @arena, block)
   kind = blocks.kind(@arena, block)
   hash = blocks.hash(@arena, block)
   @kinds[kind].index.remove(edit @arena, hash, block)
+  proof @changed_index(old self, kind)
+  spec removed = self
+  blocks.unseal(edit @arena, block)
+  proof @changed_block(removed, block)
 }

@@ -1,0 +1,543 @@
+// What makes a heap valid, and the lemmas about that.
+part of twinheap
+
+// Each block's count of holders is the number of handles that lead to it.
+spec fn State.is_valid(self) -> Bool {
+  @is_consistent() and every at: Int { @header(at).holders == @handles.holders(at) }
+}
+
+// All the rest, which also holds between the steps of a call.
+spec fn State.is_consistent(self) -> Bool {
+  opaque
+  @has_valid_parts() and @has_valid_blocks() and @has_valid_entries() and @has_true_savings()
+}
+
+spec fn State.has_valid_parts(self) -> Bool {
+  @arena.is_valid()
+    and @handles.is_valid(@arena)
+    and (every kind in 0..@kinds.size {
+      @kinds[kind].index.kind == kind and @kinds[kind].index.is_valid(@arena)
+    })
+    and every at: Int {
+      if @arena.owner(at) is :index(kind) { kind < @kinds.size }
+    }
+}
+
+spec fn State.has_valid_blocks(self) -> Bool {
+  opaque
+  every at: Int { @allows(@header(at)) }
+}
+
+// Only a sealed block is shared.
+spec fn State.allows(self, header: Header) -> Bool {
+  header == Header {}
+    or (header.is_block()
+      and 0 <= header.kind < @kinds.size
+      and (header.holders == 1 or (header.holders > 1 and header.is_sealed)))
+}
+
+// An index only has sealed blocks of its own kind, and has none once that kind has stopped.
+spec fn State.has_valid_entries(self) -> Bool {
+  opaque
+  every kind in 0..@kinds.size {
+    every entry: u64 {
+      if @kinds[kind].index.has(entry) { @may_index(kind, entry) }
+    }
+  }
+}
+
+spec fn State.may_index(self, kind: Int, entry: u64) -> Bool {
+  header = @header(block_in(entry))
+  header.is_block()
+    and header.is_sealed
+    and header.kind == kind
+    and header.hash == hash_in(entry)
+    and @stopped_at(kind) is none
+}
+
+spec fn State.has_true_savings(self) -> Bool {
+  opaque
+  every kind in 0..@kinds.size { @kinds[kind].ledger.saved == @savings(kind) }
+}
+
+// The room that a kind's duplicates would take up, if each had a block of its own.
+spec fn State.savings(self, kind: Int) -> Int {
+  opaque
+  range_list(0, @arena.region.size).sum(at => saving(@header(at), kind))
+}
+
+spec fn saving(header: Header, kind: Int) -> Int {
+  if header.kind == kind and header.holders > 1 {
+    (header.holders - 1) * header.footprint
+  } else {
+    0
+  }
+}
+
+spec fn State.header(self, at: Int) -> Header { blocks.header(@arena, at) }
+spec fn State.content(self, at: Int) -> [u8] { blocks.content(@arena, at) }
+spec fn State.target(self, handle: Handle) -> Int { @handles.target(handle) }
+spec fn State.has_block(self, at: Int) -> Bool { blocks.is_block(@arena, at) }
+
+spec fn State.is_private(self, at: Int) -> Bool {
+  @has_block(at) and @header(at).holders == 1 and not @header(at).is_sealed
+}
+
+spec fn State.stopped_at(self, kind: Int) -> Balance? {
+  if 0 <= kind < @kinds.size { @kinds[kind].ledger.stopped_at } else { none }
+}
+
+// A new block takes this much, with the page for its handle if it needs one.
+spec fn State.room_needed(self, size: Size) -> Int {
+  blocks.footprint(size) + if @handles.needs_page() { handles.page_size } else { 0 }
+}
+
+// What every step keeps to.
+spec fn State.follows(self, before: State) -> Bool {
+  @is_consistent()
+    and @arena.has_shape_of(before.arena)
+    and @kinds.size == before.kinds.size
+    and every handle: Handle {
+      if before.handles.has_given(handle) {
+        @handles.has_given(handle)
+          and (before.target(handle) != nowhere or @target(handle) == nowhere)
+      }
+    }
+}
+
+spec fn State.has_blocks_of(self, before: State) -> Bool {
+  every at: Int { blocks.is_same(@arena, before.arena, at) }
+}
+
+spec fn State.has_blocks_but(self, before: State, block: Int) -> Bool {
+  every at: Int { at == block or blocks.is_same(@arena, before.arena, at) }
+}
+
+spec fn State.has_same_sharing(self, before: State) -> Bool {
+  every at: Int {
+    @header(at).holders == before.header(at).holders and @content(at) == before.content(at)
+  }
+}
+
+spec fn State.has_verdicts_of(self, before: State) -> Bool {
+  every kind in 0..@kinds.size { @stopped_at(kind) == before.stopped_at(kind) }
+}
+
+// Any kind that has stopped since then did so with what it saves now, which was below its overhead.
+spec fn State.judged_fairly(self, before: State) -> Bool {
+  every kind in 0..@kinds.size {
+    if before.stopped_at(kind) is none and @stopped_at(kind) is some(balance) {
+      balance.saved == @savings(kind) and balance.saved < balance.overhead
+    }
+  }
+}
+
+spec fn State.changed_only(self, before: State, block: Int) -> Bool {
+  @follows(before)
+    and @has_blocks_but(before, block)
+    and @has_verdicts_of(before)
+    and identical(@handles, before.handles)
+    and block > 0
+}
+
+spec fn State.released(self, before: State, block: Int) -> Bool {
+  was = before.header(block)
+  @follows(before)
+    and @has_blocks_but(before, block)
+    and @has_verdicts_of(before)
+    and if was.holders == 1 {
+      @header(block) == Header {}
+    } else {
+      @header(block) == Header { ..was, holders: was.holders - 1 }
+        and @content(block) == before.content(block)
+    }
+}
+
+spec fn State.reads_same(self, before: State, handle: Handle) -> Bool {
+  (@target(handle) == nowhere) == (before.target(handle) == nowhere)
+    and (@target(handle) == nowhere
+      or @content(@target(handle)) == before.content(before.target(handle)))
+}
+
+spec fn State.reads_as(self, before: State) -> Bool {
+  every handle: Handle { @reads_same(before, handle) }
+}
+
+spec fn State.others_read_as(self, before: State, handle: Handle) -> Bool {
+  every other: Handle { other == handle or @reads_same(before, other) }
+}
+
+// The handle is new, and the others read what they did.
+spec fn State.gave(self, before: State, handle: Handle) -> Bool {
+  before.target(handle) == nowhere
+    and not before.handles.has_given(handle)
+    and @others_read_as(before, handle)
+}
+
+// Nothing differs but the bytes in gaps, and the order of the gaps in their lists.
+spec fn State.looks_like(self, before: State) -> Bool {
+  @has_blocks_of(before)
+    and identical(@handles, before.handles)
+    and identical(@kinds, before.kinds)
+    and @arena.free_bytes == before.arena.free_bytes
+}
+
+proof fn State.knows_kind(self, kind: u16) {
+  require @is_consistent(), kind < @kinds.size
+
+  spec state = @kinds[kind]
+  claim @arena.is_valid()
+    and @handles.is_valid(@arena)
+    and state.index.is_valid(@arena)
+    and state.index.kind == kind
+  claim every entry: u64 {
+    if state.index.has(entry) { @may_index(kind, entry) }
+  }
+
+  claim state.ledger.saved == @savings(kind)
+    and state.index.footprint() == @arena.used_by(:index(kind))
+
+  prove @has_valid_parts() and @has_valid_entries() and @has_true_savings()
+  state.index.is_accounted_for(@arena)
+}
+
+proof fn State.knows(self, block: Int) {
+  require @is_consistent(), @has_block(block)
+
+  spec header = @header(block)
+  claim block > 0
+    and @allows(header)
+    and 0 <= header.kind < @kinds.size
+    and @handles.is_valid(@arena)
+  claim @kinds[header.kind].index.is_valid(@arena) and @kinds[header.kind].index.kind == header.kind
+  claim every entry: u64 {
+    if @kinds[header.kind].index.has(entry) { @may_index(header.kind, entry) }
+  }
+
+  prove @has_valid_parts() and @has_valid_blocks() and @has_valid_entries()
+  prove @allows(header)
+  blocks.is_in_bounds(@arena, block)
+}
+
+proof fn State.leads_to_block(self, handle: Handle) {
+  require @is_valid()
+
+  spec block = @target(handle)
+  claim @arena.is_valid() and @handles.is_valid(@arena)
+  claim if block == nowhere {
+    @header(block) == Header {}
+  } else {
+    @has_block(block)
+      and @handles.has_given(handle)
+      and 1 <= @header(block).holders < 1 << 29
+      and every other: Handle {
+        if other != handle and @target(other) == block { @header(block).holders > 1 }
+      }
+  }
+
+  prove @has_valid_parts() and @has_valid_blocks()
+  prove @allows(@header(block))
+  @handles.has_few_holders(@arena)
+  if block != nowhere {
+    @handles.counts(@arena, handle)
+  } else {
+    prove @handles.holders(block) == 0
+  }
+}
+
+proof fn State.has_few_holders(self) {
+  require @is_valid()
+  claim every at: Int { @header(at).holders < 1 << 29 } and @handles.holders(nowhere) == 0
+
+  prove @has_valid_parts()
+
+  @handles.has_few_holders(@arena)
+}
+
+proof fn State.keeps_savings(self, before: State, block: Int) {
+  require @arena.region.size == before.arena.region.size, @arena.region.size <= 1 << 32
+  require every at: Int { at == block or @header(at) == before.header(at) }
+  claim every kind: Int {
+    @savings(kind) - before.savings(kind)
+      == if 0 <= block < @arena.region.size {
+        saving(@header(block), kind) - saving(before.header(block), kind)
+      } else {
+        0
+      }
+  } by {
+    unfold @savings(kind)
+    unfold before.savings(kind)
+    memory.sums_differ_at(
+      @arena.region.size,
+      block,
+      at => saving(@header(at), kind),
+      at => saving(before.header(at), kind),
+    )
+  }
+}
+
+// The parts that weren't changed are still valid.
+proof fn State.keeps_parts(self, before: State, owner: Owner) {
+  require before.has_valid_parts(),
+    @arena.is_valid(),
+    @arena.changed_only_for(before.arena, owner),
+    @kinds.size == before.kinds.size
+  require if owner == :pages {
+    @handles.is_valid(@arena)
+  } else {
+    identical(@handles, before.handles)
+  }
+
+  require if owner is :index(kind) { kind < @kinds.size }
+  require every kind in 0..@kinds.size {
+    index = @kinds[kind].index
+    if owner is :index(changed) and changed == kind {
+      index.kind == kind and index.is_valid(@arena)
+    } else {
+      identical(index, before.kinds[kind].index)
+    }
+  }
+
+  claim @has_valid_parts() and @arena.has_shape_of(before.arena) and @arena.region.size <= 1 << 32
+
+  @arena.is_bounded()
+  prove @arena.has_shape_of(before.arena)
+  if owner != :pages { before.handles.is_kept(@arena, before.arena, owner) }
+  prove every kind in 0..@kinds.size { @kinds[kind].index.is_valid(@arena) } by {
+    if owner != :index(before.kinds[kind].index.kind) {
+      before.kinds[kind].index.is_kept(@arena, before.arena, owner)
+    }
+  }
+
+  prove every at: Int {
+    if @arena.owner(at) is :index(kind) { kind < @kinds.size }
+  } by {
+    if @arena.owner(at) != owner { @arena.keeps_other(before.arena, owner, @arena.owner(at)) }
+  }
+}
+
+proof fn State.changed_block(self, before: State, block: Int) {
+  spec (now, was) = (@header(block), before.header(block))
+
+  require before.is_consistent(),
+    blocks.changed_only(@arena, before.arena, block),
+    now.is_block() or was.is_block()
+  require identical(@handles, before.handles), @kinds.size == before.kinds.size, @allows(now)
+  require every kind in 0..@kinds.size {
+    identical(@kinds[kind].index, before.kinds[kind].index)
+      and @stopped_at(kind) == before.stopped_at(kind)
+      and @kinds[kind].ledger.saved - before.kinds[kind].ledger.saved
+        == saving(now, kind) - saving(was, kind)
+  }
+
+  require not was.is_sealed
+    or (now.is_sealed and now.kind == was.kind and now.hash == was.hash)
+    or (0 <= was.kind < @kinds.size and every entry: u64 {
+      if @kinds[was.kind].index.has(entry) { block_in(entry) != block }
+    })
+
+  claim @changed_only(before, block)
+
+  prove before.has_valid_parts()
+    and before.has_valid_blocks()
+    and before.has_valid_entries()
+    and before.has_true_savings()
+  @keeps_parts(before, :blocks)
+  if now.is_block() {
+    blocks.is_in_bounds(@arena, block)
+  } else {
+    blocks.is_in_bounds(before.arena, block)
+  }
+
+  @keeps_savings(before, block)
+  prove @has_valid_blocks()
+  prove @has_valid_entries()
+  prove @has_true_savings()
+}
+
+proof fn State.changed_handles(self, before: State) {
+  require before.is_consistent(),
+    @handles.is_valid_after(@arena, before.arena),
+    identical(@kinds, before.kinds)
+  claim @is_consistent() and @has_blocks_of(before) and @arena.has_shape_of(before.arena)
+
+  prove before.has_valid_parts()
+    and before.has_valid_blocks()
+    and before.has_valid_entries()
+    and before.has_true_savings()
+
+  @keeps_parts(before, :pages)
+  blocks.are_kept(@arena, before.arena, :pages)
+  @keeps_savings(before, -1)
+  prove @has_valid_blocks()
+  prove @has_valid_entries()
+  prove @has_true_savings()
+}
+
+proof fn State.changed_index(self, before: State, kind: u16) {
+  require before.is_consistent(),
+    identical(@handles, before.handles),
+    kind < @kinds.size,
+    @kinds.size == before.kinds.size
+  require every other in 0..@kinds.size {
+    other == kind or identical(@kinds[other], before.kinds[other])
+  }
+
+  require @kinds[kind].index.is_after(@arena, before.kinds[kind].index, before.arena)
+  require @kinds[kind].ledger.saved == before.kinds[kind].ledger.saved
+  require every entry: u64 {
+    if @kinds[kind].index.has(entry) { before.may_index(kind, entry) and @stopped_at(kind) is none }
+  }
+
+  claim @follows(before) and @has_blocks_of(before)
+
+  prove before.has_valid_parts()
+    and before.has_valid_blocks()
+    and before.has_valid_entries()
+    and before.has_true_savings()
+
+  @keeps_parts(before, :index(kind))
+  blocks.are_kept(@arena, before.arena, :index(kind))
+  @keeps_savings(before, -1)
+  prove @has_valid_blocks()
+  prove @has_valid_entries()
+  prove @has_true_savings()
+}
+
+proof fn State.was_created(self, before: State, handle: Handle, block: Int) {
+  require before.is_valid(), @is_consistent(), @has_blocks_but(before, block), block > 0
+  require before.header(block) == Header {}, @header(block).holders == 1
+  require before.target(handle) == nowhere, @handles.moved_only(before.handles, handle, block)
+  claim @is_valid() and @others_read_as(before, handle)
+
+  before.leads_to_block(handle)
+  prove @handles.holders(nowhere) == 0 and before.handles.holders(nowhere) == 0
+  prove every other: Handle { other == handle or @reads_same(before, other) } by {
+    before.leads_to_block(other)
+  }
+}
+
+// A handle has left its block for a new one, or for none.
+proof fn State.was_replaced(self, before: State, handle: Handle, block: Int) {
+  spec left = before.target(handle)
+  spec was = before.header(left)
+
+  require before.is_valid(), @is_consistent(), left != nowhere, block != left
+  require @handles.moved_only(before.handles, handle, block)
+  require every at: Int {
+    at == block or at == left or blocks.is_same(@arena, before.arena, at)
+  }
+
+  require @header(left).holders == was.holders - 1,
+    was.holders == 1 or @content(left) == before.content(left)
+  require @header(block).holders == before.header(block).holders + Int(block != nowhere)
+  require not before.has_block(block) or @content(block) == before.content(block)
+
+  claim @is_valid() and @others_read_as(before, handle)
+
+  before.leads_to_block(handle)
+  prove @handles.holders(nowhere) == 0 and before.handles.holders(nowhere) == 0
+  prove every other: Handle { other == handle or @reads_same(before, other) } by {
+    before.leads_to_block(other)
+  }
+}
+
+// Whatever is written in a private block, the heap stays consistent.
+proof fn State.wrote_bytes(self, before: State, block: Int) {
+  require before.is_consistent(),
+    before.has_block(block),
+    blocks.has_new_bytes(@arena, before.arena, block)
+  require identical(@handles, before.handles), identical(@kinds, before.kinds)
+  claim @changed_only(before, block)
+
+  before.knows(block)
+  @changed_block(before, block)
+}
+
+// No other handle sees a write to a block that has one holder.
+proof fn State.wrote_through(self, before: State, handle: Handle) {
+  spec block = before.target(handle)
+
+  require before.is_valid(),
+    before.is_private(block),
+    blocks.has_new_bytes(@arena, before.arena, block)
+  require identical(@handles, before.handles), identical(@kinds, before.kinds)
+
+  claim @is_valid() and @changed_only(before, block) and @others_read_as(before, handle)
+
+  before.leads_to_block(handle)
+  @wrote_bytes(before, block)
+}
+
+spec fn State.is_sound(self) -> Bool {
+  opaque
+  @is_valid()
+}
+
+spec fn State.differs_only_in(self, before: State, start: Int, end: Int) -> Bool {
+  @arena.has_layout_of(before.arena)
+    and identical(@handles, before.handles)
+    and identical(@kinds, before.kinds)
+    and memory.same_outside(@arena.region, before.arena.region, start, end)
+}
+
+spec fn State.has_lent(self, start: Int, end: Int) -> Bool {
+  every after: State {
+    if after.differs_only_in(self, start, end) { after.is_sound() }
+  }
+}
+
+proof fn State.can_lend(self, handle: Handle, span: blocks.Span) {
+  require @is_valid(),
+    @is_private(@target(handle)),
+    blocks.is_span_of(span, @arena, @target(handle))
+  claim @has_lent(span.start, span.end)
+
+  prove every after: State {
+    if after.differs_only_in(self, span.start, span.end) { after.is_sound() }
+  } by {
+    blocks.wrote_bytes(after.arena, @arena, @target(handle))
+    after.wrote_through(self, handle)
+  }
+}
+
+proof fn State.starts_valid(self) {
+  require @arena.is_valid(), every at: Int { @arena.owner(at) == :nobody }
+  require @arena.region.size / handles.page_size * 4 <= @arena.start
+  require identical(@handles, Handles.new()), @kinds.size == 0
+  claim @is_valid() and every handle: Handle { @target(handle) == nowhere }
+
+  @arena.is_bounded()
+  handles.starts_valid(@arena)
+  prove every at: Int { @header(at) == Header {} }
+}
+
+proof fn State.added_kind(self, before: State, kind: u16) {
+  require before.is_consistent(),
+    identical(@arena, before.arena),
+    identical(@handles, before.handles)
+  require before.kinds.size == kind,
+    @kinds.size == kind + 1,
+    every other in 0..kind { identical(@kinds[other], before.kinds[other]) }
+  require identical(@kinds[kind].index, Index.new(kind)), @kinds[kind].ledger.saved == 0
+  claim @is_consistent()
+
+  prove before.has_valid_parts()
+    and before.has_valid_blocks()
+    and before.has_valid_entries()
+    and before.has_true_savings()
+
+  index.starts_valid(@arena, kind)
+  @arena.is_bounded()
+  @keeps_savings(before, -1)
+  prove @savings(kind) == 0 by {
+    unfold @savings(kind)
+    prove every at: Int { before.allows(@header(at)) }
+    memory.sums_differ_at(@arena.region.size, -1, at => saving(@header(at), kind), _ => 0)
+  }
+
+  prove @has_valid_parts()
+  prove @has_valid_blocks()
+  prove @has_valid_entries()
+  prove @has_true_savings()
+}
