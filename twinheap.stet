@@ -7,6 +7,8 @@
 
 pub module
 
+must only panic explicitly
+
 part core/state, core/proofs/state
 
 import xxh
@@ -181,14 +183,16 @@ pub fn TwinHeap.writable(edit self, handle: Handle) -> edit [u8] fails FreedHand
 
 // Says where the bytes are that `writable` hands out.
 fn TwinHeap.lend(edit self, handle: Handle) -> blocks.Span {
-  claim if succeeds {
-    @state.has_lent(result.start, result.end)
-      and result.start <= result.end <= @state.arena.region.size
-  }
+  claim if succeeds { result.start <= result.end <= @state.arena.region.size }
+  claim if succeeds { @state.has_lent(result.start, result.end) }
 
   block = @state.make_private(handle)
   span = blocks.span(@state.arena, block)
   proof @state.can_lend(handle, span)
+
+  // `writable` is expanded in its callers, where its guard can only use a claim that's quick to
+  // prove. Taking the same range here makes the first one so.
+  _ = @state.arena.region[span.start..span.end].size
   span
 }
 

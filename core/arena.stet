@@ -182,6 +182,7 @@ pub fn Arena.free(edit self, chunk: Address) {
   claim @free_bytes == old @free_bytes + (old self).chunk_size(chunk)
 
   spec low = @joined_start(chunk)
+  proof @is_bounded()
   proof @has_neighbors(chunk, low)
   size = @size_of(chunk)
   var end = chunk + size
@@ -213,7 +214,11 @@ pub fn Arena.size_of(self, chunk: Address) -> ChunkSize {
   @tag(chunk) & ~u32(alignment - 1)
 }
 
-fn Arena.tag(self, chunk: Address) -> u32 { @region.load_le32(chunk) }
+fn Arena.tag(self, chunk: Address) -> u32 {
+  proved require chunk + tag_size <= @region.size
+
+  @region.load_le32(chunk)
+}
 
 // Each size below 256 has its own class. From there on, each doubling has 16.
 fn class_of(size: ChunkSize) -> Class {
@@ -259,16 +264,8 @@ inline fn Arena.resize_gap(edit self, gap: Address, old_size: ChunkSize, new_siz
   proved require @has_valid_gaps(), @gap_size(gap) == old_size, @can_be_gap(gap, new_size)
   claim @has_valid_gaps() and @resized(old self, gap, new_size)
 
-  old_class = class_of(old_size)
-  new_class = class_of(new_size)
-  proof @can_relist(gap, new_size)
-  if old_class != new_class {
-    if old_size >= min_listed_size { @bins.remove(edit @region, gap, old_class) }
-    if new_size >= min_listed_size { @bins.add(edit @region, gap, new_class) }
-  }
-
+  @relist(gap, old_size, new_size)
   spec listed = self
-  prove @bins.only_links_differ(@region, old @region)
   if new_size > 0 {
     @region.store_le32(gap, u32(new_size) | is_gap_flag)
     @region.store_le32(gap + new_size - 4, u32(new_size))
@@ -276,4 +273,27 @@ inline fn Arena.resize_gap(edit self, gap: Address, old_size: ChunkSize, new_siz
 
   @gap_sizes = proof_only(@gap_sizes.with_item_at(gap, new_size))
   proof @relisted(old self, listed, gap, new_size)
+}
+
+// Moves a gap to the list for its new size.
+inline fn Arena.relist(edit self, gap: Address, old_size: ChunkSize, new_size: ChunkSize) {
+  proved require @has_valid_gaps(), @gap_size(gap) == old_size, @can_be_gap(gap, new_size)
+  claim @bins.is_valid(@region) and @bins.only_links_differ(@region, old @region)
+  claim every class in 0..bins.class_count {
+    every at: Int {
+      @bins.has(class, at)
+        == if at == gap { is_listed_in(new_size, class) } else { (old @bins).has(class, at) }
+    }
+  }
+
+  proof @can_relist(gap, new_size)
+  old_class = class_of(old_size)
+  new_class = class_of(new_size)
+  if old_class == new_class { return }
+  if old_size >= min_listed_size { @bins.remove(edit @region, gap, old_class) }
+  if new_size >= min_listed_size {
+    spec (unlisted, region) = (@bins, @region)
+    @bins.add(edit @region, gap, new_class)
+    proof @bins.relinked_twice(@region, unlisted, region, old @region)
+  }
 }

@@ -27,6 +27,7 @@ pub spec fn Bins.list(self, class: Int) -> [Int] {
 pub spec fn Bins.has(self, class: Int, gap: Int) -> Bool { @list(class).has(gap) }
 
 pub spec fn Bins.only_links_differ(self, region: [u8], before: [u8]) -> Bool {
+  opaque
   region.size == before.size and every i in 0..region.size {
     region[i] == before[i] or any class in 0..class_count {
       any gap in @list(class) { is_in_links(gap, i) }

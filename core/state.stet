@@ -188,6 +188,7 @@ fn State.share(edit self, twin: Address) {
 
   proof @knows(twin)
   kind = blocks.kind(@arena, twin)
+  proof @saves_little(kind)
   blocks.set_holders(edit @arena, twin, blocks.holders(@arena, twin) + 1)
   edit state = @kinds[kind]
   state.ledger.saved += blocks.footprint_of(@arena, twin)
@@ -244,6 +245,7 @@ fn State.release(edit self, block: Address) {
   proof @knows(block)
   holders = blocks.holders(@arena, block)
   if holders > 1 {
+    proof @saves_little(@header(block).kind)
     blocks.set_holders(edit @arena, block, holders - 1)
     @kinds[blocks.kind(@arena, block)].ledger.saved -= blocks.footprint_of(@arena, block)
     proof @changed_block(old self, block)

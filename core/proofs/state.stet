@@ -33,7 +33,7 @@ spec fn State.allows(self, header: Header) -> Bool {
   header == Header {}
     or (header.is_block()
       and 0 <= header.kind < @kinds.size
-      and (header.holders == 1 or (header.holders > 1 and header.is_sealed)))
+      and (header.holders == 1 or (1 < header.holders <= 1 << 29 and header.is_sealed)))
 }
 
 // An index only has sealed blocks of its own kind, and has none once that kind has stopped.
@@ -252,6 +252,32 @@ proof fn State.has_few_holders(self) {
   prove @has_valid_parts()
 
   @handles.has_few_holders(@arena)
+}
+
+proof fn State.saves_little(self, kind: Int) {
+  require @is_consistent(), 0 <= kind < @kinds.size
+  claim 0 <= @kinds[kind].ledger.saved <= 1 << 61
+
+  prove @has_valid_parts() and @has_valid_blocks() and @has_true_savings()
+
+  @arena.is_bounded()
+  @saves_little_below(kind, @arena.region.size)
+  prove @arena.chunk_sizes[..@arena.region.size] == @arena.chunk_sizes
+  unfold @savings(kind)
+}
+
+proof fn State.saves_little_below(self, kind: Int, end: Int) {
+  require @arena.is_valid(), @has_valid_blocks(), 0 <= end <= @arena.chunk_sizes.size <= 1 << 32
+  claim 0
+    <= range_list(0, end).sum(at => saving(@header(at), kind))
+    <= (1 << 29) * @arena.chunk_sizes[..end].sum()
+
+  if end > 0 {
+    @saves_little_below(kind, end - 1)
+    @arena.keeps_chunks_apart()
+    prove @allows(@header(end - 1))
+    prove 0 <= saving(@header(end - 1), kind) <= (1 << 29) * @arena.chunk_size(end - 1)
+  }
 }
 
 proof fn State.keeps_savings(self, before: State, block: Int) {
