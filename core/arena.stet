@@ -233,6 +233,7 @@ fn Arena.find_gap(self, size: ChunkSize) -> Address? {
 
   class = class_of(size)
   spec list = @bins.list(class)
+  proof @bins.has_members(@region)
   proof @bins.leads_through(@region, class, 0)
   var gap = @bins.first(class)
   if gap != nowhere and @size_of(gap) >= size { return gap }
@@ -279,12 +280,7 @@ inline fn Arena.resize_gap(edit self, gap: Address, old_size: ChunkSize, new_siz
 inline fn Arena.relist(edit self, gap: Address, old_size: ChunkSize, new_size: ChunkSize) {
   proved require @has_valid_gaps(), @gap_size(gap) == old_size, @can_be_gap(gap, new_size)
   claim @bins.is_valid(@region) and @bins.only_links_differ(@region, old @region)
-  claim every class in 0..bins.class_count {
-    every at: Int {
-      @bins.has(class, at)
-        == if at == gap { is_listed_in(new_size, class) } else { (old @bins).has(class, at) }
-    }
-  }
+  claim is_relisted(@bins, old @bins, gap, new_size)
 
   proof @can_relist(gap, new_size)
   old_class = class_of(old_size)

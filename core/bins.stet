@@ -24,19 +24,27 @@ pub spec fn Bins.list(self, class: Int) -> [Int] {
   if 0 <= class < @lists.size { @lists[class] } else { [] }
 }
 
-pub spec fn Bins.has(self, class: Int, gap: Int) -> Bool { @list(class).has(gap) }
-
-pub spec fn Bins.only_links_differ(self, region: [u8], before: [u8]) -> Bool {
+pub spec fn Bins.has(self, class: Int, gap: Int) -> Bool {
   opaque
-  region.size == before.size and every i in 0..region.size {
-    region[i] == before[i] or any class in 0..class_count {
-      any gap in @list(class) { is_in_links(gap, i) }
-    }
+  @list(class).has(gap)
+}
+
+pub spec fn Bins.is_link(self, at: Int) -> Bool {
+  opaque
+  any class: Int {
+    any gap: Int { @has(class, gap) and is_in_links(gap, at) }
   }
 }
 
+pub spec fn Bins.only_links_differ(self, region: [u8], before: [u8]) -> Bool {
+  region.size == before.size and every i in 0..region.size { region[i] == before[i] or @is_link(i) }
+}
+
 pub fn Bins.new() -> Bins {
-  claim every class: Int { result.list(class).size == 0 }
+  claim every class: Int {
+    every gap: Int { not result.has(class, gap) }
+  }
+
   claim every region: List<u8> {
     if region.size <= 1 << 32 { result.is_valid(region) }
   }
@@ -58,15 +66,21 @@ pub fn Bins.first_class_above(self, class: Class) -> Class? {
   if classes != 0 { return word * 64 + lowest_bit(classes) }
 
   words = bits_above(@word_bits, word)
-  if words == 0 { return none }
+  if words == 0 {
+    proof @has_none_above(class)
+    return none
+  }
+
   next_word = lowest_bit(words)
   next_word * 64 + lowest_bit(@class_bits[next_word])
 }
 
 pub fn Bins.add(edit self, edit region: [u8], gap: Address, class: Class) {
   proved require @is_valid(region), nowhere < gap <= region.size - links.links_end
-  proved require every other in 0..class_count {
-    every listed in @list(other) { are_apart(listed, gap) }
+  proved require every other: Int {
+    every listed: Int {
+      if @has(other, listed) { are_apart(listed, gap) }
+    }
   }
 
   claim @is_valid(region) and @only_links_differ(region, old region)
@@ -76,6 +90,7 @@ pub fn Bins.add(edit self, edit region: [u8], gap: Address, class: Class) {
     }
   }
 
+  proof @has_members(region)
   members = links.push(edit region, edit @heads[class], proof_only(@list(class)), gap)
   @lists = proof_only(@lists.with_item_at(class, members))
   @class_bits[class / 64] = with_bit(@class_bits[class / 64], class % 64)
@@ -92,11 +107,16 @@ pub fn Bins.remove(edit self, edit region: [u8], gap: Address, class: Class) {
     }
   }
 
+  proof @has_once(region, gap, class)
   members = links.remove(edit region, edit @heads[class], proof_only(@list(class)), gap)
   @lists = proof_only(@lists.with_item_at(class, members))
   if @heads[class] == nowhere {
     @class_bits[class / 64] = without_bit(@class_bits[class / 64], class % 64)
     if @class_bits[class / 64] == 0 { @word_bits = without_bit(@word_bits, class / 64) }
+  }
+
+  prove marks_lists(@heads, @class_bits, @word_bits) by {
+    unfold marks_lists(old @heads, old @class_bits, old @word_bits)
   }
 
   proof @changed_one_list(region, old self, old region, class)

@@ -1,6 +1,9 @@
 // Doubly linked lists whose links are stored in the region, in the chunks that they join.
 //
 // Each list's owner keeps its members in order for the proofs, and passes them to these functions.
+
+part proofs/links
+
 import ./memory { item_at, word }
 
 // An offset into the region. It's stored in four bytes, which limits a region to 4 GiB.
@@ -83,7 +86,7 @@ pub fn remove(edit region: [u8], edit head: u32, members: Members, chunk: Addres
   spec position = members.find_where(member => member == chunk) else never
   following = region.load_le32(chunk + next_offset)
   previous = region.load_le32(chunk + previous_offset)
-  prove following == item_at(members, position + 1), previous == item_at(members, position - 1)
+  proof has_neighbors(region, head, members, position)
   if following != nowhere {
     region.store_le32(Int(following) + previous_offset, previous)
   }
@@ -94,31 +97,6 @@ pub fn remove(edit region: [u8], edit head: u32, members: Members, chunk: Addres
     region.store_le32(Int(previous) + next_offset, following)
   }
 
+  proof was_unlinked(region, head, old region, old head, members, position)
   proof_only(members.without(position))
-}
-
-pub proof fn list_is_kept(region: [u8], before: [u8], head: Int, members: [Int]) {
-  require is_list(before, head, members), region.size == before.size
-  require every member in members {
-    memory.same_between(region, before, member + next_offset, member + links_end)
-  }
-
-  claim is_list(region, head, members)
-}
-
-pub proof fn other_list_is_kept(
-  region: [u8],
-  before: [u8],
-  changed: [Int],
-  head: Int,
-  members: [Int],
-) {
-  require is_list(before, head, members), only_links_differ(region, before, changed)
-  require every one in changed {
-    every other in members { are_apart(one, other) }
-  }
-
-  claim is_list(region, head, members)
-
-  list_is_kept(region, before, head, members)
 }

@@ -17,7 +17,7 @@ spec fn Arena.has_valid_gaps(self) -> Bool {
     and @gap_sizes.size == @region.size
     and @bins.is_valid(@region)
     and (every gap in 0..@region.size { @has_marks(gap) })
-    and (every class in 0..bins.class_count {
+    and (every class: Int {
       every gap: Int { @bins.has(class, gap) == is_listed_in(@gap_size(gap), class) }
     })
 }
@@ -128,7 +128,24 @@ spec fn Arena.resized(self, before: Arena, gap: Int, size: Int) -> Bool {
 proof fn classes_rise(size: ChunkSize, larger: ChunkSize) {
   require size <= larger
   claim class_of(size) <= class_of(larger)
-  claim if size < min_listed_size <= larger { class_of(size) < class_of(larger) }
+
+  shift = ((size / alignment) | 16).bit_width() - 5
+  larger_shift = ((larger / alignment) | 16).bit_width() - 5
+  has_shift(size, shift)
+  has_shift(larger, larger_shift)
+  prove shift <= larger_shift
+  if shift == larger_shift {
+    prove (size / alignment) >> shift <= (larger / alignment) >> shift
+  }
+}
+
+proof fn has_shift(size: ChunkSize, shift: Int) {
+  spec units = size / alignment
+
+  require shift == (units | 16).bit_width() - 5
+
+  claim 0 <= shift <= 24 and units >> shift < 32 and (shift == 0 or units >> shift >= 16)
+  claim class_of(size) == shift * 16 + (units >> shift)
 }
 
 proof fn Arena.first_is_larger(self, size: ChunkSize, class: Class) {
@@ -169,17 +186,24 @@ proof fn Arena.gaps_are_kept(self, before: Arena) {
   @bins.is_kept(@region, before.region)
 }
 
+spec fn is_relisted(now: Bins, before: Bins, gap: Int, size: Int) -> Bool {
+  every class: Int {
+    every at: Int {
+      now.has(class, at)
+        == if at == gap { is_listed_in(size, class) } else { before.has(class, at) }
+    }
+  }
+}
+
 proof fn Arena.can_relist(self, gap: Int, size: Int) {
   require @has_valid_gaps(), @can_be_gap(gap, size)
   claim @has_valid_bounds() and @gap_sizes.size == @region.size and @bins.is_valid(@region)
-  claim every class in 0..bins.class_count {
+  claim every class: Int {
     every at: Int { @bins.has(class, at) == is_listed_in(@gap_size(at), class) }
   }
 
-  claim every class in 0..bins.class_count {
-    every at in @bins.list(class) {
-      at == gap or size < min_listed_size or links.are_apart(at, gap)
-    }
+  claim every at: Int {
+    at == gap or min(size, @gap_size(at)) < min_listed_size or links.are_apart(at, gap)
   }
 
   claim every small: ChunkSize {
@@ -195,9 +219,7 @@ proof fn Arena.relisted(self, before: Arena, listed: Arena, gap: Int, size: Int)
   require before.has_valid_gaps(), before.can_be_gap(gap, size), @has_shape_of(before)
   require gap < before.gap_sizes.size, @gap_sizes == before.gap_sizes.with_item_at(gap, size)
   require @bins.is_valid(listed.region), @bins.only_links_differ(listed.region, before.region)
-  require every class in 0..bins.class_count {
-    every at: Int { @bins.has(class, at) == is_listed_in(@gap_size(at), class) }
-  }
+  require is_relisted(@bins, before.bins, gap, size)
 
   require listed.region.size == @region.size
   require every i in 0..@region.size {
@@ -210,9 +232,12 @@ proof fn Arena.relisted(self, before: Arena, listed: Arena, gap: Int, size: Int)
   claim @has_valid_gaps() and @only_gaps_differ(before)
 
   unfold before.has_valid_gaps()
-  unfold @bins.only_links_differ(listed.region, before.region)
   prove every at: Int {
     @gap_size(at) == if at == gap { size } else { before.gap_size(at) }
+  }
+
+  prove every class: Int {
+    every at: Int { @bins.has(class, at) == is_listed_in(@gap_size(at), class) }
   }
 
   prove @has_gaps_apart()
