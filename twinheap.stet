@@ -75,9 +75,57 @@ TooManyKinds is Shown {
 
 pub type TwinHeap { state: State }
   claim @state.is_sound()
+  // This also covers any method that's added later. `writable` lends a place, so it can't have
+  // claims, and proved.stet has them instead.
+  claim every pub method except [writable] { @keeps_rules_since(old self) }
+
+// The words that the claims use. The claims on `bytes`, `holders` and `report` tie them to what a
+// caller sees.
+pub spec fn TwinHeap.is_live(self, handle: Handle) -> Bool { @state.target(handle) != nowhere }
+
+pub spec fn TwinHeap.was_freed(self, handle: Handle) -> Bool {
+  @state.handles.has_given(handle) and not @is_live(handle)
+}
+
+pub spec fn TwinHeap.content(self, handle: Handle) -> [u8] { @state.content(@state.target(handle)) }
+
+// A handle reads what it did before, or it finds nothing, as it did before.
+pub spec fn TwinHeap.reads_same(self, before: TwinHeap, handle: Handle) -> Bool {
+  @is_live(handle) == before.is_live(handle)
+    and (not @is_live(handle) or @content(handle) == before.content(handle))
+}
+
+pub spec fn TwinHeap.all_read_same(self, before: TwinHeap) -> Bool {
+  every handle: Handle { @reads_same(before, handle) }
+}
+
+pub spec fn TwinHeap.others_read_same(self, before: TwinHeap, handle: Handle) -> Bool {
+  every other: Handle { other == handle or @reads_same(before, other) }
+}
+
+pub spec fn TwinHeap.has_added(self, before: TwinHeap, handle: Handle) -> Bool {
+  @is_live(handle)
+    and not before.is_live(handle)
+    and not before.was_freed(handle)
+    and @others_read_same(before, handle)
+}
+
+// Every handle leads to the block that it did, and every block, index, report and count is as it
+// was.
+pub spec fn TwinHeap.is_unchanged(self, before: TwinHeap) -> Bool {
+  @state.looks_like(before.state)
+}
+
+pub spec fn TwinHeap.keeps_rules_since(self, before: TwinHeap) -> Bool {
+  every handle: Handle {
+    if before.was_freed(handle) { @was_freed(handle) }
+  }
+}
 
 // The seed is for the index's hash. It can change how long a search takes, but not what it finds.
 pub fn TwinHeap.new(size: RegionSize, seed: u64 = 0) -> TwinHeap {
+  claim every handle: Handle { not result.is_live(handle) }
+
   state = State { arena: Arena.new(size, reserved: handles.directory_size(size)), seed }
   proof state.starts_valid()
   TwinHeap { state }
@@ -85,6 +133,9 @@ pub fn TwinHeap.new(size: RegionSize, seed: u64 = 0) -> TwinHeap {
 
 pub fn TwinHeap.add_kind(edit self, patience: Patience = default_patience) -> Kind
     fails TooManyKinds {
+  claim @all_read_same(old self)
+  claim if succeeds { @has_kind(result) and not (old self).has_kind(result) }
+
   number = u16.of(@state.kinds.size) else fail TooManyKinds {}
   @state.kinds.push(KindState { ledger: Ledger(patience), index: Index(number) })
   proof @state.added_kind(old @state, number)
@@ -116,6 +167,8 @@ pub fn TwinHeap.report(self, kind: Kind) -> Report {
 pub fn TwinHeap.resume(edit self, kind: Kind) {
   require @has_kind(kind)
 
+  claim @all_read_same(old self)
+
   proof @state.knows_kind(kind.number)
   proof @state.arena.is_unchanged(:index(kind.number))
   @state.kinds[kind.number].ledger.resume()
@@ -127,6 +180,10 @@ pub fn TwinHeap.allocate(edit self, kind: Kind, size: Size) -> Handle fails OutO
   require @has_kind(kind)
 
   claim never allocates
+  claim if succeeds { @has_added(old self, result) } else { @is_unchanged(old self) }
+  claim if succeeds {
+    @content(result).size == size and @content(result).all(byte => byte == 0)
+  }
 
   (block, handle) = @state.create(kind.number, size)
   spec created = @state
@@ -141,6 +198,8 @@ pub fn TwinHeap.store(edit self, kind: Kind, content: [u8]) -> Handle fails OutO
   require @has_kind(kind)
 
   claim never allocates
+  claim if succeeds { @has_added(old self, result) } else { @is_unchanged(old self) }
+  claim if succeeds { @content(result) == content }
 
   // The handle only joins a block that has these very bytes.
   claim before State.share(_, twin) { blocks.content(old @state.arena, twin) == content }
@@ -150,6 +209,7 @@ pub fn TwinHeap.store(edit self, kind: Kind, content: [u8]) -> Handle fails OutO
     proof @state.has_few_holders()
     handle = @state.add_handle(twin) else fail OutOfRoom {}
     @state.share(twin)
+    proof @state.was_added(old @state, handle, twin)
     return handle
   }
 
@@ -162,15 +222,23 @@ pub fn TwinHeap.store(edit self, kind: Kind, content: [u8]) -> Handle fails OutO
 }
 
 pub fn TwinHeap.bytes(self, handle: Handle) -> [u8] fails FreedHandle {
+  claim succeeds == @is_live(handle)
+  claim if succeeds { result == @content(handle) }
+
   blocks.bytes(@state.arena, @state.block_of(handle))
 }
 
 // How many handles share this one's block, counting itself.
 pub fn TwinHeap.holders(self, handle: Handle) -> Int fails FreedHandle {
+  claim succeeds == @is_live(handle)
+  claim if succeeds { result == @state.handles.holders(@state.target(handle)) }
+
   blocks.holders(@state.arena, @state.block_of(handle))
 }
 
 pub fn TwinHeap.is_sealed(self, handle: Handle) -> Bool fails FreedHandle {
+  claim succeeds == @is_live(handle)
+
   blocks.is_sealed(@state.arena, @state.block_of(handle))
 }
 
@@ -184,15 +252,18 @@ pub fn TwinHeap.writable(edit self, handle: Handle) -> edit [u8] fails FreedHand
 // Says where the bytes are that `writable` hands out.
 fn TwinHeap.lend(edit self, handle: Handle) -> blocks.Span {
   claim if succeeds { result.start <= result.end <= @state.arena.region.size }
-  claim if succeeds { @state.has_lent(result.start, result.end) }
+  claim if succeeds { @state.has_lent(handle, result.start, result.end) }
+  claim if succeeds {
+    @is_live(handle) and @state.arena.region[result.start..result.end] == @content(handle)
+  }
+
+  claim @all_read_same(old self) and @keeps_rules_since(old self)
+  claim (fails FreedHandle(_)) == not (old self).is_live(handle)
+  claim if fails { identical(self, old self) }
 
   block = @state.make_private(handle)
   span = blocks.span(@state.arena, block)
   proof @state.can_lend(handle, span)
-
-  // `writable` is expanded in its callers, where its guard can only use a claim that's quick to
-  // prove. Taking the same range here makes the first one so.
-  _ = @state.arena.region[span.start..span.end].size
   span
 }
 
@@ -200,6 +271,13 @@ fn TwinHeap.lend(edit self, handle: Handle) -> blocks.Span {
 // succeeds, and is then unsealed. So this needs room even if the block isn't shared.
 pub fn TwinHeap.revise<E>(edit self, handle: Handle, change: fn(edit [u8]) fails E)
     fails FreedHandle | OutOfRoom | E {
+  claim @others_read_same(old self, handle)
+  claim if fails { @is_unchanged(old self) }
+  claim (fails FreedHandle(_)) == not (old self).is_live(handle)
+  claim if succeeds {
+    @is_live(handle) and @content(handle).size == (old self).content(handle).size
+  }
+
   block = @state.block_of(handle)
   draft = @state.duplicate(block)
   spec copied = @state
@@ -208,6 +286,7 @@ pub fn TwinHeap.revise<E>(edit self, handle: Handle, change: fn(edit [u8]) fails
     proof blocks.wrote_bytes(@state.arena, copied.arena, draft)
     proof @state.wrote_bytes(copied, draft)
     @state.discard(draft)
+    prove @state.looks_like(old @state)
     fail failure
   }
 
@@ -221,6 +300,8 @@ pub fn TwinHeap.revise<E>(edit self, handle: Handle, change: fn(edit [u8]) fails
 // a block that's already sealed.
 pub fn TwinHeap.seal(edit self, handle: Handle) fails FreedHandle {
   claim never allocates
+  claim succeeds == (old self).is_live(handle)
+  claim @all_read_same(old self)
 
   // The handle only moves to a block that has the bytes that it reads now.
   claim before State.move_handle(state, moved, _, twin) {
@@ -244,8 +325,15 @@ pub fn TwinHeap.seal(edit self, handle: Handle) fails FreedHandle {
 // The block's memory comes back once its last holder is freed.
 pub fn TwinHeap.free(edit self, handle: Handle) fails FreedHandle {
   claim never allocates
+  claim succeeds == (old self).is_live(handle)
+  claim if succeeds {
+    @was_freed(handle) and @others_read_same(old self, handle)
+  } else {
+    identical(self, old self)
+  }
 
   block = @state.block_of(handle)
+  proof @state.leads_to_block(handle)
   proof @state.knows(block)
   @state.handles.remove(edit @state.arena, handle)
   proof @state.changed_handles(old @state)

@@ -190,10 +190,15 @@ pub spec fn is_span_of(span: Span, arena: Arena, block: Int) -> Bool {
 pub fn span(arena: Arena, block: Address) -> Span {
   proved require is_block(arena, block)
   claim is_span_of(result, arena, block)
+  claim result.start <= result.end <= arena.region.size
 
   proof is_in_bounds(arena, block)
   end = block + arena.size_of(block) - arena.region[block + padding_offset]
-  Span { start: block + header_size, end }
+
+  // Guards that end up in an importer's code can only use a claim that's quick to prove. Taking the
+  // size from the range itself makes the second claim so.
+  start = block + header_size
+  Span { start, end: start + arena.region[start..end].size }
 }
 
 pub fn bytes(arena: Arena, block: Address) -> [u8] {

@@ -90,7 +90,7 @@ fn State.create(edit self, kind: u16, size: Size) -> (Address, Handle) {
     fail OutOfRoom {}
   }
 
-  proof @was_created(old self, handle, block)
+  proof @was_added(old self, handle, block)
   (block, handle)
 }
 

@@ -9,7 +9,12 @@ pub spec fn Handles.is_valid(self, arena: Arena) -> Bool {
 
 spec fn Handles.is_in_use(self, number: Int) -> Bool {
   opaque
-  any index: Int { @serial_at(index) != 0 and index / slots_per_page == number }
+  any index: Int { @is_taken(index) and index / slots_per_page == number }
+}
+
+spec fn Handles.is_taken(self, index: Int) -> Bool {
+  opaque
+  @serial_at(index) != 0
 }
 
 spec fn Handles.serial_at(self, index: Int) -> Int {
@@ -908,16 +913,19 @@ proof fn Handles.can_tell_if_in_use(self, arena: Arena, number: Int) {
   }
 }
 
-proof fn Handles.keeps_pages_in_use(self, before: Handles, index: Int) {
+proof fn Handles.keeps_pages_in_use(self, before: Handles, index: u32) {
   require every other: Int {
     other == index or @serial_at(other) == before.serial_at(other)
-  },
-    index >= 0
-  claim every number: Int {
-    number == index / slots_per_page or @is_in_use(number) == before.is_in_use(number)
   }
 
-  claim @serial_at(index) == 0 or @is_in_use(index / slots_per_page)
+  claim every number: Int {
+    if before.is_in_use(number) and number != index / slots_per_page { @is_in_use(number) }
+  }
+
+  claim if @serial_at(index) != 0 { @is_in_use(index / slots_per_page) }
+
+  prove every other: Int { other == index or @is_taken(other) == before.is_taken(other) }
+  prove @is_taken(index) == (@serial_at(index) != 0)
 }
 
 proof fn Handles.has_same_handles(self, before: Handles) {
@@ -925,6 +933,8 @@ proof fn Handles.has_same_handles(self, before: Handles) {
   claim every handle: Handle { @target(handle) == before.target(handle) }
   claim every block: Int { @holders(block) == before.holders(block) }
   claim every number: Int { @is_in_use(number) == before.is_in_use(number) }
+
+  prove every index: Int { @is_taken(index) == before.is_taken(index) }
 }
 
 proof fn Handles.was_moved(self, before: Handles, was: Arena, handle: Handle, block: Int) {

@@ -430,9 +430,10 @@ proof fn State.changed_index(self, before: State, kind: u16) {
   prove @has_true_savings()
 }
 
-proof fn State.was_created(self, before: State, handle: Handle, block: Int) {
+proof fn State.was_added(self, before: State, handle: Handle, block: Int) {
   require before.is_valid(), @is_consistent(), @has_blocks_but(before, block), block > 0
-  require before.header(block) == Header {}, @header(block).holders == 1
+  require @header(block).holders == before.header(block).holders + 1
+  require not before.has_block(block) or @content(block) == before.content(block)
   require before.target(handle) == nowhere, @handles.moved_only(before.handles, handle, block)
   claim @is_valid() and @others_read_as(before, handle)
 
@@ -507,9 +508,15 @@ spec fn State.differs_only_in(self, before: State, start: Int, end: Int) -> Bool
     and memory.same_outside(@arena.region, before.arena.region, start, end)
 }
 
-spec fn State.has_lent(self, start: Int, end: Int) -> Bool {
+// Whatever a caller writes in this range, the heap is still valid.
+// The handle then reads what was written, and the others read what they did.
+spec fn State.has_lent(self, handle: Handle, start: Int, end: Int) -> Bool {
   every after: State {
-    if after.differs_only_in(self, start, end) { after.is_sound() }
+    if after.differs_only_in(self, start, end) and 0 <= start <= end <= @arena.region.size {
+      after.is_sound()
+        and after.others_read_as(self, handle)
+        and after.content(@target(handle)) == after.arena.region[start..end]
+    }
   }
 }
 
@@ -517,10 +524,14 @@ proof fn State.can_lend(self, handle: Handle, span: blocks.Span) {
   require @is_valid(),
     @is_private(@target(handle)),
     blocks.is_span_of(span, @arena, @target(handle))
-  claim @has_lent(span.start, span.end)
+  claim @has_lent(handle, span.start, span.end)
 
   prove every after: State {
-    if after.differs_only_in(self, span.start, span.end) { after.is_sound() }
+    if after.differs_only_in(self, span.start, span.end) {
+      after.is_sound()
+        and after.others_read_as(self, handle)
+        and after.content(@target(handle)) == after.arena.region[span.start..span.end]
+    }
   } by {
     blocks.wrote_bytes(after.arena, @arena, @target(handle))
     after.wrote_through(self, handle)

@@ -1,0 +1,40 @@
+// The rules that take more than one call to state. Nothing needs to call these functions.
+import ./twinheap { FreedHandle, Handle, OutOfRoom, TwinHeap }
+
+// Whatever is written through `writable`, that handle then reads it, and no other handle's bytes
+// change. If `writable` fails, the whole heap is as it was.
+pub fn overwrite(edit heap: TwinHeap, handle: Handle, content: [u8]) fails FreedHandle | OutOfRoom {
+  proved require content.size == heap.content(handle).size
+  claim heap.others_read_same(old heap, handle) and heap.keeps_rules_since(old heap)
+  claim if succeeds {
+    heap.is_live(handle) and heap.content(handle) == content
+  } else {
+    identical(heap, old heap)
+  }
+
+  claim (fails FreedHandle(_)) == not (old heap).is_live(handle)
+
+  heap.writable(handle).copy_from(content)
+}
+
+// An edit starts from the bytes that the handle read.
+pub fn bytes_to_edit(edit heap: TwinHeap, handle: Handle) -> List<u8>
+    fails FreedHandle | OutOfRoom {
+  claim if succeeds { result == (old heap).content(handle) }
+  claim heap.all_read_same(old heap)
+
+  copy heap.writable(handle)
+}
+
+pub data GaveUp {}
+
+// Whatever a revision has written when it gives up, nothing has changed.
+pub fn abandon(edit heap: TwinHeap, handle: Handle, draft: [u8])
+    fails FreedHandle | OutOfRoom | GaveUp {
+  claim if fails { heap.is_unchanged(old heap) }
+
+  heap.revise(handle, (edit bytes) => {
+    if draft.size == bytes.size { bytes.copy_from(draft) }
+    fail GaveUp {}
+  })
+}
