@@ -13,6 +13,8 @@ pub fn overwrite(edit heap: TwinHeap, handle: Handle, content: [u8]) fails Freed
   }
 
   claim (fails FreedHandle(_)) == not (old heap).is_live(handle)
+  claim (fails OutOfRoom(_))
+    == ((old heap).is_shared(handle) and not (old heap).has_room_for_copy(handle))
 
   heap.writable(handle).copy_from(content)
 }
@@ -24,17 +26,4 @@ pub fn bytes_to_edit(edit heap: TwinHeap, handle: Handle) -> List<u8>
   claim heap.all_read_same(old heap)
 
   copy heap.writable(handle)
-}
-
-pub data GaveUp {}
-
-// Whatever a revision has written when it gives up, nothing has changed.
-pub fn abandon(edit heap: TwinHeap, handle: Handle, draft: [u8])
-    fails FreedHandle | OutOfRoom | GaveUp {
-  claim if fails { heap.is_unchanged(old heap) }
-
-  heap.revise(handle, (edit bytes) => {
-    if draft.size == bytes.size { bytes.copy_from(draft) }
-    fail GaveUp {}
-  })
 }

@@ -116,15 +116,43 @@ pub spec fn TwinHeap.is_unchanged(self, before: TwinHeap) -> Bool {
   @state.looks_like(before.state)
 }
 
+// The room that an empty heap has, which is all but its directory of handles and its last tag.
+pub spec fn TwinHeap.capacity(self) -> Int { @state.arena.capacity() }
+
+// Some run of free bytes is this long.
+pub spec fn TwinHeap.has_room(self, size: Int) -> Bool { @state.arena.has_room(size) }
+
+// The room that a block of this size takes, with a page for its handle if all the others are full.
+pub spec fn TwinHeap.room_needed(self, size: Size) -> Int { @state.room_needed(size) }
+
+pub spec fn TwinHeap.is_shared(self, handle: Handle) -> Bool {
+  @state.handles.holders(@state.target(handle)) > 1
+}
+
+pub spec fn TwinHeap.has_room_for_copy(self, handle: Handle) -> Bool {
+  @has_room(@state.header(@state.target(handle)).footprint)
+}
+
 pub spec fn TwinHeap.keeps_rules_since(self, before: TwinHeap) -> Bool {
-  every handle: Handle {
-    if before.was_freed(handle) { @was_freed(handle) }
-  }
+  @capacity() == before.capacity()
+    and (every handle: Handle {
+      if before.was_freed(handle) { @was_freed(handle) }
+    })
+    and @state.judged_fairly(before.state)
+}
+
+// Once every handle has been freed, all of the room is back, in one run.
+pub proof fn TwinHeap.loses_no_room(self) {
+  require every handle: Handle { not @is_live(handle) }
+  claim @free_bytes() == @capacity() and @has_room(@capacity())
+
+  @state.is_empty_without_handles()
 }
 
 // The seed is for the index's hash. It can change how long a search takes, but not what it finds.
 pub fn TwinHeap.new(size: RegionSize, seed: u64 = 0) -> TwinHeap {
   claim every handle: Handle { not result.is_live(handle) }
+  claim result.capacity() == size / 8 * 8 - 8 - (size / 792 * 4).round_up(8)
 
   state = State { arena: Arena.new(size, reserved: handles.directory_size(size)), seed }
   proof state.starts_valid()
@@ -134,6 +162,7 @@ pub fn TwinHeap.new(size: RegionSize, seed: u64 = 0) -> TwinHeap {
 pub fn TwinHeap.add_kind(edit self, patience: Patience = default_patience) -> Kind
     fails TooManyKinds {
   claim @all_read_same(old self)
+  claim fails == (old @state.kinds.size >= 65_536)
   claim if succeeds { @has_kind(result) and not (old self).has_kind(result) }
 
   number = u16.of(@state.kinds.size) else fail TooManyKinds {}
@@ -151,7 +180,13 @@ pub fn TwinHeap.report(self, kind: Kind) -> Report {
   require @has_kind(kind)
 
   claim if result.stopped_at is some(balance) { balance.saved < balance.overhead }
+  claim result.stopped_at == @state.stopped_at(kind.number)
 
+  // The figures are what the kind's blocks really save, and what its index really takes up.
+  claim result.balance.saved == @state.savings(kind.number)
+  claim result.balance.overhead == @state.arena.used_by(:index(kind.number))
+
+  proof @state.knows_kind(kind.number)
   found = @state.kinds[kind.number]
   Report {
     balance: Balance { saved: found.ledger.saved, overhead: found.index.footprint() },
@@ -180,10 +215,13 @@ pub fn TwinHeap.allocate(edit self, kind: Kind, size: Size) -> Handle fails OutO
   require @has_kind(kind)
 
   claim never allocates
+  claim terminates
   claim if succeeds { @has_added(old self, result) } else { @is_unchanged(old self) }
   claim if succeeds {
     @content(result).size == size and @content(result).all(byte => byte == 0)
   }
+
+  claim if (old self).has_room((old self).room_needed(size)) { succeeds }
 
   (block, handle) = @state.create(kind.number, size)
   spec created = @state
@@ -198,8 +236,10 @@ pub fn TwinHeap.store(edit self, kind: Kind, content: [u8]) -> Handle fails OutO
   require @has_kind(kind)
 
   claim never allocates
+  claim terminates
   claim if succeeds { @has_added(old self, result) } else { @is_unchanged(old self) }
   claim if succeeds { @content(result) == content }
+  claim if (old self).has_room((old self).room_needed(content.size)) { succeeds }
 
   // The handle only joins a block that has these very bytes.
   claim before State.share(_, twin) { blocks.content(old @state.arena, twin) == content }
@@ -257,8 +297,11 @@ fn TwinHeap.lend(edit self, handle: Handle) -> blocks.Span {
     @is_live(handle) and @state.arena.region[result.start..result.end] == @content(handle)
   }
 
+  claim terminates
   claim @all_read_same(old self) and @keeps_rules_since(old self)
   claim (fails FreedHandle(_)) == not (old self).is_live(handle)
+  claim (fails OutOfRoom(_))
+    == ((old self).is_shared(handle) and not (old self).has_room_for_copy(handle))
   claim if fails { identical(self, old self) }
 
   block = @state.make_private(handle)
@@ -273,6 +316,8 @@ pub fn TwinHeap.revise<E>(edit self, handle: Handle, change: fn(edit [u8]) fails
     fails FreedHandle | OutOfRoom | E {
   claim @others_read_same(old self, handle)
   claim if fails { @is_unchanged(old self) }
+  claim (fails OutOfRoom(_))
+    == ((old self).is_live(handle) and not (old self).has_room_for_copy(handle))
   claim (fails FreedHandle(_)) == not (old self).is_live(handle)
   claim if succeeds {
     @is_live(handle) and @content(handle).size == (old self).content(handle).size
@@ -286,7 +331,7 @@ pub fn TwinHeap.revise<E>(edit self, handle: Handle, change: fn(edit [u8]) fails
     proof blocks.wrote_bytes(@state.arena, copied.arena, draft)
     proof @state.wrote_bytes(copied, draft)
     @state.discard(draft)
-    prove @state.looks_like(old @state)
+    proof @state.was_restored(old @state)
     fail failure
   }
 
@@ -300,6 +345,7 @@ pub fn TwinHeap.revise<E>(edit self, handle: Handle, change: fn(edit [u8]) fails
 // a block that's already sealed.
 pub fn TwinHeap.seal(edit self, handle: Handle) fails FreedHandle {
   claim never allocates
+  claim terminates
   claim succeeds == (old self).is_live(handle)
   claim @all_read_same(old self)
 
@@ -325,6 +371,7 @@ pub fn TwinHeap.seal(edit self, handle: Handle) fails FreedHandle {
 // The block's memory comes back once its last holder is freed.
 pub fn TwinHeap.free(edit self, handle: Handle) fails FreedHandle {
   claim never allocates
+  claim terminates
   claim succeeds == (old self).is_live(handle)
   claim if succeeds {
     @was_freed(handle) and @others_read_same(old self, handle)

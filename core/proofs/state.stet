@@ -538,6 +538,33 @@ proof fn State.can_lend(self, handle: Handle, span: blocks.Span) {
   }
 }
 
+proof fn State.was_restored(self, before: State) {
+  require before.is_valid(), @is_consistent(), @looks_like(before)
+  claim @is_valid() and @reads_as(before)
+}
+
+proof fn State.is_empty_without_handles(self) {
+  require @is_valid(), every handle: Handle { @target(handle) == nowhere }
+  claim @arena.free_bytes == @arena.capacity() and @arena.has_room(@arena.capacity())
+
+  prove @has_valid_parts() and @has_valid_blocks()
+
+  @handles.is_empty_without_handles(@arena)
+  prove every at: Int { @header(at) == Header {} } by { prove @allows(@header(at)) }
+  @arena.is_bounded()
+  prove every at in 0..@arena.region.size { @arena.owner(at) == :nobody } by {
+    @arena.holds(at)
+    prove @header(at) == Header {}
+    unfold blocks.header(@arena, at)
+    if @arena.owner(at) is :index(kind) {
+      @knows_kind(kind)
+      @kinds[kind].index.is_accounted_for(@arena)
+    }
+  }
+
+  @arena.is_whole()
+}
+
 proof fn State.starts_valid(self) {
   require @arena.is_valid(), every at: Int { @arena.owner(at) == :nobody }
   require @arena.region.size / handles.page_size * 4 <= @arena.start
