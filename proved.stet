@@ -2,14 +2,14 @@
 import ./twinheap { FreedHandle, Handle, OutOfRoom, TwinHeap }
 
 // Whatever is written through `writable`, that handle then reads it, and no other handle's bytes
-// change. If `writable` fails, the whole heap is as it was.
+// change. If `writable` fails, the heap is as it was.
 pub fn overwrite(edit heap: TwinHeap, handle: Handle, content: [u8]) fails FreedHandle | OutOfRoom {
   proved require content.size == heap.content(handle).size
   claim heap.others_read_same(old heap, handle) and heap.keeps_rules_since(old heap)
   claim if succeeds {
     heap.is_live(handle) and heap.content(handle) == content
   } else {
-    identical(heap, old heap)
+    heap.is_unchanged(old heap)
   }
 
   claim (fails FreedHandle(_)) == not (old heap).is_live(handle)
@@ -17,6 +17,7 @@ pub fn overwrite(edit heap: TwinHeap, handle: Handle, content: [u8]) fails Freed
     == ((old heap).is_shared(handle) and not (old heap).has_room_for_copy(handle))
 
   heap.writable(handle).copy_from(content)
+  proof heap.shows_what_was_written()
 }
 
 // An edit starts from the bytes that the handle read.

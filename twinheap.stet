@@ -73,11 +73,279 @@ TooManyKinds is Shown {
   fn text(self) -> Text { "a heap can have at most 65,536 kinds" }
 }
 
-pub type TwinHeap { state: State }
-  claim @state.is_sound()
+pub type TwinHeap {
+  state: State,
+  // What `writable` lent, if it was the last call to change the heap. It's only for proofs.
+  loan: ProofOnly<Loan?> = proof_only(none),
+}
+  claim if @loan is none { @state.is_valid() }
+  // Code that writes through `writable` has to prove the heap's claims, in whatever program it is.
+  // So it's only asked to show that nothing else changed, which needs no help even in a loop.
+  claim if @loan is some(loan) { loan.is_safe() and @state.differs_only_in(loan) }
   // This also covers any method that's added later. `writable` lends a place, so it can't have
   // claims, and proved.stet has them instead.
   claim every pub method except [writable] { @keeps_rules_since(old self) }
+
+// The seed is for the index's hash. It can change how long a search takes, but not what it finds.
+pub fn TwinHeap.new(size: RegionSize, seed: u64 = 0) -> TwinHeap {
+  claim every handle: Handle { not result.is_live(handle) }
+  claim result.capacity() == size / 8 * 8 - 8 - (size / 792 * 4).round_up(8)
+
+  state = State { arena: Arena.new(size, reserved: handles.directory_size(size)), seed }
+  proof state.starts_valid()
+  TwinHeap { state }
+}
+
+pub fn TwinHeap.add_kind(edit self, patience: Patience = default_patience) -> Kind
+    fails TooManyKinds {
+  claim @all_read_same(old self)
+  claim fails == (old @state.kinds.size >= 65_536)
+  claim if succeeds { @has_kind(result) and not (old self).has_kind(result) }
+
+  @end_loan()
+  number = u16.of(@state.kinds.size) else fail TooManyKinds {}
+  @state.kinds.push(KindState { ledger: Ledger(patience), index: Index(number) })
+  proof @state.added_kind(old @state, number)
+  Kind { number }
+}
+
+// The free bytes may not all be in one run.
+pub fn TwinHeap.free_bytes(self) -> Int { @state.arena.free_bytes }
+
+pub fn TwinHeap.has_kind(self, kind: Kind) -> Bool { kind.number < @state.kinds.size }
+
+pub fn TwinHeap.report(self, kind: Kind) -> Report {
+  require @has_kind(kind)
+
+  claim if result.stopped_at is some(balance) { balance.saved < balance.overhead }
+  claim result.stopped_at == @state.stopped_at(kind.number)
+
+  // The figures are what the kind's blocks really save, and what its index really takes up.
+  claim result.balance.saved == @state.savings(kind.number)
+  claim result.balance.overhead == @state.arena.used_by(:index(kind.number))
+
+  proof @has_valid_state()
+  proof @state.knows_kind(kind.number)
+  found = @state.kinds[kind.number]
+  Report {
+    balance: Balance { saved: found.ledger.saved, overhead: found.index.footprint() },
+    stopped_at: found.ledger.stopped_at,
+    searches: found.searches,
+    merges: found.merges,
+    left_out: found.left_out,
+  }
+}
+
+// Has a stopped kind searched again, as when its data has changed. Its index starts out empty, so
+// new blocks won't merge with those that are already sealed.
+pub fn TwinHeap.resume(edit self, kind: Kind) {
+  require @has_kind(kind)
+
+  claim @all_read_same(old self)
+
+  @end_loan()
+  proof @state.knows_kind(kind.number)
+  proof @state.arena.is_unchanged(:index(kind.number))
+  @state.kinds[kind.number].ledger.resume()
+  proof @state.changed_index(old @state, kind.number)
+}
+
+// Returns a handle to a new, unsealed block of zeros.
+pub fn TwinHeap.allocate(edit self, kind: Kind, size: Size) -> Handle fails OutOfRoom {
+  require @has_kind(kind)
+
+  claim never allocates
+  claim terminates
+  claim if succeeds { @has_added(old self, result) } else { @is_unchanged(old self) }
+  claim if succeeds {
+    @content(result).size == size and @content(result).all(byte => byte == 0)
+  }
+
+  claim if (old self).has_room((old self).room_needed(size)) { succeeds }
+
+  @end_loan()
+  (block, handle) = @state.create(kind.number, size)
+  spec created = @state
+  blocks.zero(edit @state.arena, block)
+  proof @state.wrote_through(created, handle)
+  handle
+}
+
+// Allocates a block, fills it and seals it. A duplicate is never written to the region, so it only
+// needs room for its handle.
+pub fn TwinHeap.store(edit self, kind: Kind, content: [u8]) -> Handle fails OutOfRoom {
+  require @has_kind(kind)
+
+  claim never allocates
+  claim terminates
+  claim if succeeds { @has_added(old self, result) } else { @is_unchanged(old self) }
+  claim if succeeds { @content(result) == content }
+  claim if (old self).has_room((old self).room_needed(content.size)) { succeeds }
+
+  // The handle only joins a block that has these very bytes.
+  claim before State.share(_, twin) { blocks.content(old @state.arena, twin) == content }
+
+  @end_loan()
+  search = @state.search(kind.number, content)
+  if search is :found(twin) {
+    proof @state.has_few_holders()
+    handle = @state.add_handle(twin) else fail OutOfRoom {}
+    @state.share(twin)
+    proof @state.was_added(old @state, handle, twin)
+    return handle
+  }
+
+  (block, handle) = @state.create(kind.number, content.size)
+  spec created = @state
+  blocks.write(edit @state.arena, block, content)
+  proof @state.wrote_through(created, handle)
+  @state.seal_alone(block, search)
+  handle
+}
+
+pub fn TwinHeap.bytes(self, handle: Handle) -> [u8] fails FreedHandle {
+  claim succeeds == @is_live(handle)
+  claim if succeeds { result == @content(handle) }
+
+  proof @has_valid_state()
+  blocks.bytes(@state.arena, @state.block_of(handle))
+}
+
+// How many handles share this one's block, counting itself.
+pub fn TwinHeap.holders(self, handle: Handle) -> Int fails FreedHandle {
+  claim succeeds == @is_live(handle)
+  claim if succeeds { result == @state.handles.holders(@state.target(handle)) }
+
+  proof @has_valid_state()
+  blocks.holders(@state.arena, @state.block_of(handle))
+}
+
+pub fn TwinHeap.is_sealed(self, handle: Handle) -> Bool fails FreedHandle {
+  claim succeeds == @is_live(handle)
+
+  proof @has_valid_state()
+  blocks.is_sealed(@state.arena, @state.block_of(handle))
+}
+
+// Returns the block's bytes, to fill or change in place, and leaves it unsealed. A shared block is
+// copied first, and only that needs room.
+pub fn TwinHeap.writable(edit self, handle: Handle) -> edit [u8] fails FreedHandle | OutOfRoom {
+  span = @lend(handle)
+  @state.arena.region[span.start..span.end]
+}
+
+// Says where the bytes are that `writable` hands out.
+fn TwinHeap.lend(edit self, handle: Handle) -> blocks.Span {
+  claim if succeeds { result.start <= result.end <= @state.arena.region.size }
+  claim if succeeds {
+    identical(@loan, some(Loan { state: @state, handle, span: result }))
+  }
+
+  claim if succeeds {
+    @is_live(handle) and @state.arena.region[result.start..result.end] == @content(handle)
+  }
+
+  claim terminates
+  claim @all_read_same(old self) and @keeps_rules_since(old self)
+  claim (fails FreedHandle(_)) == not (old self).is_live(handle)
+  claim (fails OutOfRoom(_))
+    == ((old self).is_shared(handle) and not (old self).has_room_for_copy(handle))
+  claim if fails { @is_unchanged(old self) }
+
+  @end_loan()
+  block = @state.make_private(handle)
+  span = blocks.span(@state.arena, block)
+  @loan = proof_only(some(Loan { state: @state, handle, span }))
+  span
+}
+
+fn TwinHeap.end_loan(edit self) {
+  claim @loan is none and identical(@state, old @state) and @state.is_valid()
+
+  proof @has_valid_state()
+  @loan = proof_only(none)
+}
+
+// Edits all or nothing. `change` works on a copy, which replaces the handle's block only if it
+// succeeds, and is then unsealed. So this needs room even if the block isn't shared.
+pub fn TwinHeap.revise<E>(edit self, handle: Handle, change: fn(edit [u8]) fails E)
+    fails FreedHandle | OutOfRoom | E {
+  claim @others_read_same(old self, handle)
+  claim if fails { @is_unchanged(old self) }
+  claim (fails OutOfRoom(_))
+    == ((old self).is_live(handle) and not (old self).has_room_for_copy(handle))
+  claim (fails FreedHandle(_)) == not (old self).is_live(handle)
+  claim if succeeds {
+    @is_live(handle) and @content(handle).size == (old self).content(handle).size
+  }
+
+  @end_loan()
+  block = @state.block_of(handle)
+  draft = @state.duplicate(block)
+  spec copied = @state
+  span = blocks.span(@state.arena, draft)
+  change(edit @state.arena.region[span.start..span.end]) catch failure {
+    proof blocks.wrote_bytes(@state.arena, copied.arena, draft)
+    proof @state.wrote_bytes(copied, draft)
+    @state.discard(draft)
+    proof @state.was_restored(old @state)
+    fail failure
+  }
+
+  proof blocks.wrote_bytes(@state.arena, copied.arena, draft)
+  proof @state.wrote_bytes(copied, draft)
+  @state.move_handle(handle, block, draft)
+  proof @state.was_replaced(old @state, handle, draft)
+}
+
+// Says that the block is finished, so that it can be shared. It needs no room, and does nothing to
+// a block that's already sealed.
+pub fn TwinHeap.seal(edit self, handle: Handle) fails FreedHandle {
+  claim never allocates
+  claim terminates
+  claim succeeds == (old self).is_live(handle)
+  claim @all_read_same(old self)
+
+  // The handle only moves to a block that has the bytes that it reads now.
+  claim before State.move_handle(state, moved, _, twin) {
+    blocks.content(state.arena, twin) == blocks.content(state.arena, state.handles.target(moved))
+  }
+
+  @end_loan()
+  block = @state.block_of(handle)
+  if blocks.is_sealed(@state.arena, block) { return }
+  proof @state.knows(block)
+  proof @state.has_few_holders()
+  search = @state.search(blocks.kind(@state.arena, block), blocks.bytes(@state.arena, block))
+  if search is :found(twin) {
+    @state.move_handle(handle, block, twin)
+    @state.share(twin)
+    proof @state.was_replaced(old @state, handle, twin)
+  } else {
+    @state.seal_alone(block, search)
+  }
+}
+
+// The block's memory comes back once its last holder is freed.
+pub fn TwinHeap.free(edit self, handle: Handle) fails FreedHandle {
+  claim never allocates
+  claim terminates
+  claim succeeds == (old self).is_live(handle)
+  claim if succeeds {
+    @was_freed(handle) and @others_read_same(old self, handle)
+  } else {
+    @is_unchanged(old self)
+  }
+
+  @end_loan()
+  block = @state.block_of(handle)
+  proof @state.leads_to_block(handle)
+  proof @state.knows(block)
+  @state.handles.remove(edit @state.arena, handle)
+  proof @state.changed_handles(old @state)
+  @state.release(block)
+  proof @state.was_replaced(old @state, handle, nowhere)
+}
 
 // The words that the claims use. The claims on `bytes`, `holders` and `report` tie them to what a
 // caller sees.
@@ -146,244 +414,6 @@ pub proof fn TwinHeap.loses_no_room(self) {
   require every handle: Handle { not @is_live(handle) }
   claim @free_bytes() == @capacity() and @has_room(@capacity())
 
+  @has_valid_state()
   @state.is_empty_without_handles()
-}
-
-// The seed is for the index's hash. It can change how long a search takes, but not what it finds.
-pub fn TwinHeap.new(size: RegionSize, seed: u64 = 0) -> TwinHeap {
-  claim every handle: Handle { not result.is_live(handle) }
-  claim result.capacity() == size / 8 * 8 - 8 - (size / 792 * 4).round_up(8)
-
-  state = State { arena: Arena.new(size, reserved: handles.directory_size(size)), seed }
-  proof state.starts_valid()
-  TwinHeap { state }
-}
-
-pub fn TwinHeap.add_kind(edit self, patience: Patience = default_patience) -> Kind
-    fails TooManyKinds {
-  claim @all_read_same(old self)
-  claim fails == (old @state.kinds.size >= 65_536)
-  claim if succeeds { @has_kind(result) and not (old self).has_kind(result) }
-
-  number = u16.of(@state.kinds.size) else fail TooManyKinds {}
-  @state.kinds.push(KindState { ledger: Ledger(patience), index: Index(number) })
-  proof @state.added_kind(old @state, number)
-  Kind { number }
-}
-
-// The free bytes may not all be in one run.
-pub fn TwinHeap.free_bytes(self) -> Int { @state.arena.free_bytes }
-
-pub fn TwinHeap.has_kind(self, kind: Kind) -> Bool { kind.number < @state.kinds.size }
-
-pub fn TwinHeap.report(self, kind: Kind) -> Report {
-  require @has_kind(kind)
-
-  claim if result.stopped_at is some(balance) { balance.saved < balance.overhead }
-  claim result.stopped_at == @state.stopped_at(kind.number)
-
-  // The figures are what the kind's blocks really save, and what its index really takes up.
-  claim result.balance.saved == @state.savings(kind.number)
-  claim result.balance.overhead == @state.arena.used_by(:index(kind.number))
-
-  proof @state.knows_kind(kind.number)
-  found = @state.kinds[kind.number]
-  Report {
-    balance: Balance { saved: found.ledger.saved, overhead: found.index.footprint() },
-    stopped_at: found.ledger.stopped_at,
-    searches: found.searches,
-    merges: found.merges,
-    left_out: found.left_out,
-  }
-}
-
-// Has a stopped kind searched again, as when its data has changed. Its index starts out empty, so
-// new blocks won't merge with those that are already sealed.
-pub fn TwinHeap.resume(edit self, kind: Kind) {
-  require @has_kind(kind)
-
-  claim @all_read_same(old self)
-
-  proof @state.knows_kind(kind.number)
-  proof @state.arena.is_unchanged(:index(kind.number))
-  @state.kinds[kind.number].ledger.resume()
-  proof @state.changed_index(old @state, kind.number)
-}
-
-// Returns a handle to a new, unsealed block of zeros.
-pub fn TwinHeap.allocate(edit self, kind: Kind, size: Size) -> Handle fails OutOfRoom {
-  require @has_kind(kind)
-
-  claim never allocates
-  claim terminates
-  claim if succeeds { @has_added(old self, result) } else { @is_unchanged(old self) }
-  claim if succeeds {
-    @content(result).size == size and @content(result).all(byte => byte == 0)
-  }
-
-  claim if (old self).has_room((old self).room_needed(size)) { succeeds }
-
-  (block, handle) = @state.create(kind.number, size)
-  spec created = @state
-  blocks.zero(edit @state.arena, block)
-  proof @state.wrote_through(created, handle)
-  handle
-}
-
-// Allocates a block, fills it and seals it. A duplicate is never written to the region, so it only
-// needs room for its handle.
-pub fn TwinHeap.store(edit self, kind: Kind, content: [u8]) -> Handle fails OutOfRoom {
-  require @has_kind(kind)
-
-  claim never allocates
-  claim terminates
-  claim if succeeds { @has_added(old self, result) } else { @is_unchanged(old self) }
-  claim if succeeds { @content(result) == content }
-  claim if (old self).has_room((old self).room_needed(content.size)) { succeeds }
-
-  // The handle only joins a block that has these very bytes.
-  claim before State.share(_, twin) { blocks.content(old @state.arena, twin) == content }
-
-  search = @state.search(kind.number, content)
-  if search is :found(twin) {
-    proof @state.has_few_holders()
-    handle = @state.add_handle(twin) else fail OutOfRoom {}
-    @state.share(twin)
-    proof @state.was_added(old @state, handle, twin)
-    return handle
-  }
-
-  (block, handle) = @state.create(kind.number, content.size)
-  spec created = @state
-  blocks.write(edit @state.arena, block, content)
-  proof @state.wrote_through(created, handle)
-  @state.seal_alone(block, search)
-  handle
-}
-
-pub fn TwinHeap.bytes(self, handle: Handle) -> [u8] fails FreedHandle {
-  claim succeeds == @is_live(handle)
-  claim if succeeds { result == @content(handle) }
-
-  blocks.bytes(@state.arena, @state.block_of(handle))
-}
-
-// How many handles share this one's block, counting itself.
-pub fn TwinHeap.holders(self, handle: Handle) -> Int fails FreedHandle {
-  claim succeeds == @is_live(handle)
-  claim if succeeds { result == @state.handles.holders(@state.target(handle)) }
-
-  blocks.holders(@state.arena, @state.block_of(handle))
-}
-
-pub fn TwinHeap.is_sealed(self, handle: Handle) -> Bool fails FreedHandle {
-  claim succeeds == @is_live(handle)
-
-  blocks.is_sealed(@state.arena, @state.block_of(handle))
-}
-
-// Returns the block's bytes, to fill or change in place, and leaves it unsealed. A shared block is
-// copied first, and only that needs room.
-pub fn TwinHeap.writable(edit self, handle: Handle) -> edit [u8] fails FreedHandle | OutOfRoom {
-  span = @lend(handle)
-  @state.arena.region[span.start..span.end]
-}
-
-// Says where the bytes are that `writable` hands out.
-fn TwinHeap.lend(edit self, handle: Handle) -> blocks.Span {
-  claim if succeeds { result.start <= result.end <= @state.arena.region.size }
-  claim if succeeds { @state.has_lent(handle, result.start, result.end) }
-  claim if succeeds {
-    @is_live(handle) and @state.arena.region[result.start..result.end] == @content(handle)
-  }
-
-  claim terminates
-  claim @all_read_same(old self) and @keeps_rules_since(old self)
-  claim (fails FreedHandle(_)) == not (old self).is_live(handle)
-  claim (fails OutOfRoom(_))
-    == ((old self).is_shared(handle) and not (old self).has_room_for_copy(handle))
-  claim if fails { identical(self, old self) }
-
-  block = @state.make_private(handle)
-  span = blocks.span(@state.arena, block)
-  proof @state.can_lend(handle, span)
-  span
-}
-
-// Edits all or nothing. `change` works on a copy, which replaces the handle's block only if it
-// succeeds, and is then unsealed. So this needs room even if the block isn't shared.
-pub fn TwinHeap.revise<E>(edit self, handle: Handle, change: fn(edit [u8]) fails E)
-    fails FreedHandle | OutOfRoom | E {
-  claim @others_read_same(old self, handle)
-  claim if fails { @is_unchanged(old self) }
-  claim (fails OutOfRoom(_))
-    == ((old self).is_live(handle) and not (old self).has_room_for_copy(handle))
-  claim (fails FreedHandle(_)) == not (old self).is_live(handle)
-  claim if succeeds {
-    @is_live(handle) and @content(handle).size == (old self).content(handle).size
-  }
-
-  block = @state.block_of(handle)
-  draft = @state.duplicate(block)
-  spec copied = @state
-  span = blocks.span(@state.arena, draft)
-  change(edit @state.arena.region[span.start..span.end]) catch failure {
-    proof blocks.wrote_bytes(@state.arena, copied.arena, draft)
-    proof @state.wrote_bytes(copied, draft)
-    @state.discard(draft)
-    proof @state.was_restored(old @state)
-    fail failure
-  }
-
-  proof blocks.wrote_bytes(@state.arena, copied.arena, draft)
-  proof @state.wrote_bytes(copied, draft)
-  @state.move_handle(handle, block, draft)
-  proof @state.was_replaced(old @state, handle, draft)
-}
-
-// Says that the block is finished, so that it can be shared. It needs no room, and does nothing to
-// a block that's already sealed.
-pub fn TwinHeap.seal(edit self, handle: Handle) fails FreedHandle {
-  claim never allocates
-  claim terminates
-  claim succeeds == (old self).is_live(handle)
-  claim @all_read_same(old self)
-
-  // The handle only moves to a block that has the bytes that it reads now.
-  claim before State.move_handle(state, moved, _, twin) {
-    blocks.content(state.arena, twin) == blocks.content(state.arena, state.handles.target(moved))
-  }
-
-  block = @state.block_of(handle)
-  if blocks.is_sealed(@state.arena, block) { return }
-  proof @state.knows(block)
-  proof @state.has_few_holders()
-  search = @state.search(blocks.kind(@state.arena, block), blocks.bytes(@state.arena, block))
-  if search is :found(twin) {
-    @state.move_handle(handle, block, twin)
-    @state.share(twin)
-    proof @state.was_replaced(old @state, handle, twin)
-  } else {
-    @state.seal_alone(block, search)
-  }
-}
-
-// The block's memory comes back once its last holder is freed.
-pub fn TwinHeap.free(edit self, handle: Handle) fails FreedHandle {
-  claim never allocates
-  claim terminates
-  claim succeeds == (old self).is_live(handle)
-  claim if succeeds {
-    @was_freed(handle) and @others_read_same(old self, handle)
-  } else {
-    identical(self, old self)
-  }
-
-  block = @state.block_of(handle)
-  proof @state.leads_to_block(handle)
-  proof @state.knows(block)
-  @state.handles.remove(edit @state.arena, handle)
-  proof @state.changed_handles(old @state)
-  @state.release(block)
-  proof @state.was_replaced(old @state, handle, nowhere)
 }

@@ -496,46 +496,42 @@ proof fn State.wrote_through(self, before: State, handle: Handle) {
   @wrote_bytes(before, block)
 }
 
-spec fn State.is_sound(self) -> Bool {
+// The state as it was when `writable` handed out these bytes.
+spec data Loan { state: State, handle: Handle, span: blocks.Span }
+
+spec fn Loan.is_safe(self) -> Bool {
   opaque
-  @is_valid()
+  block = @state.target(@handle)
+  @state.is_valid() and @state.is_private(block) and blocks.is_span_of(@span, @state.arena, block)
 }
 
-spec fn State.differs_only_in(self, before: State, start: Int, end: Int) -> Bool {
-  @arena.has_layout_of(before.arena)
-    and identical(@handles, before.handles)
-    and identical(@kinds, before.kinds)
-    and memory.same_outside(@arena.region, before.arena.region, start, end)
+spec fn State.differs_only_in(self, loan: Loan) -> Bool {
+  @arena.has_layout_of(loan.state.arena)
+    and identical(@handles, loan.state.handles)
+    and identical(@kinds, loan.state.kinds)
+    and memory.same_outside(@arena.region, loan.state.arena.region, loan.span.start, loan.span.end)
 }
 
-// Whatever a caller writes in this range, the heap is still valid.
-// The handle then reads what was written, and the others read what they did.
-spec fn State.has_lent(self, handle: Handle, start: Int, end: Int) -> Bool {
-  every after: State {
-    if after.differs_only_in(self, start, end) and 0 <= start <= end <= @arena.region.size {
-      after.is_sound()
-        and after.others_read_as(self, handle)
-        and after.content(@target(handle)) == after.arena.region[start..end]
-    }
+// Whatever was written to a loan, its handle reads that, and the others read what they did.
+pub proof fn TwinHeap.shows_what_was_written(self) {
+  claim if @loan is some(loan) {
+    @state.is_valid()
+      and @state.others_read_as(loan.state, loan.handle)
+      and loan.span.start <= loan.span.end <= @state.arena.region.size
+      and @content(loan.handle) == @state.arena.region[loan.span.start..loan.span.end]
+  }
+
+  if @loan is some(loan) {
+    unfold loan.is_safe()
+    blocks.wrote_bytes(@state.arena, loan.state.arena, loan.state.target(loan.handle))
+    @state.wrote_through(loan.state, loan.handle)
   }
 }
 
-proof fn State.can_lend(self, handle: Handle, span: blocks.Span) {
-  require @is_valid(),
-    @is_private(@target(handle)),
-    blocks.is_span_of(span, @arena, @target(handle))
-  claim @has_lent(handle, span.start, span.end)
+proof fn TwinHeap.has_valid_state(self) {
+  claim @state.is_valid()
 
-  prove every after: State {
-    if after.differs_only_in(self, span.start, span.end) {
-      after.is_sound()
-        and after.others_read_as(self, handle)
-        and after.content(@target(handle)) == after.arena.region[span.start..span.end]
-    }
-  } by {
-    blocks.wrote_bytes(after.arena, @arena, @target(handle))
-    after.wrote_through(self, handle)
-  }
+  @shows_what_was_written()
 }
 
 proof fn State.was_restored(self, before: State) {
