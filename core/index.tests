@@ -2,7 +2,8 @@ import random
 
 fn block_of(edit arena: Arena, content: [u8]) -> Address {
   block = blocks.create(edit arena, 0, content.size) else panic("the test's region is too small")
-  blocks.write(edit arena, block, content)
+  span = blocks.span(arena, block)
+  arena.region[span.start..span.end].copy_from(content)
   block
 }
 
