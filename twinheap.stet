@@ -145,9 +145,7 @@ pub fn TwinHeap.resume(edit self, kind: Kind) {
 
   @end_loan()
   proof @state.knows_kind(kind.number)
-  proof @state.arena.is_unchanged(:index(kind.number))
   @state.kinds[kind.number].ledger.resume()
-  proof @state.changed_index(old @state, kind.number)
 }
 
 // Returns a handle to a new, unsealed block of zeros.
@@ -339,8 +337,6 @@ pub fn TwinHeap.free(edit self, handle: Handle) fails FreedHandle {
 
   @end_loan()
   block = @state.block_of(handle)
-  proof @state.leads_to_block(handle)
-  proof @state.knows(block)
   @state.handles.remove(edit @state.arena, handle)
   proof @state.changed_handles(old @state)
   @state.release(block)
@@ -414,6 +410,5 @@ pub proof fn TwinHeap.loses_no_room(self) {
   require every handle: Handle { not @is_live(handle) }
   claim @free_bytes() == @capacity() and @has_room(@capacity())
 
-  @has_valid_state()
   @state.is_empty_without_handles()
 }

@@ -255,7 +255,6 @@ fn Arena.find_gap(self, size: ChunkSize) -> Address? {
     spec passed += 1
   }
 
-  proof @bins.leads_through(@region, class, passed)
   proof @lacks_room(size)
   none
 }
@@ -287,9 +286,5 @@ inline fn Arena.relist(edit self, gap: Address, old_size: ChunkSize, new_size: C
   new_class = class_of(new_size)
   if old_class == new_class { return }
   if old_size >= min_listed_size { @bins.remove(edit @region, gap, old_class) }
-  if new_size >= min_listed_size {
-    spec (unlisted, region) = (@bins, @region)
-    @bins.add(edit @region, gap, new_class)
-    proof @bins.relinked_twice(@region, unlisted, region, old @region)
-  }
+  if new_size >= min_listed_size { @bins.add(edit @region, gap, new_class) }
 }

@@ -16,6 +16,7 @@ pub type Bins {
   // A bit for each class that has a gap, and then a bit for each of those words that isn't 0.
   class_bits: [u64; word_count] = [0; word_count],
   word_bits: u64 = 0,
+  // Each class's gaps, in the order of their links.
   lists: ProofOnly<List<List<Int>>>,
 }
   claim marks_lists(@heads, @class_bits, @word_bits)

@@ -123,7 +123,6 @@ pub fn create(edit arena: Arena, kind: u16, size: Size) -> Address? {
     identical(arena, old arena)
   }
 
-  proof arena.is_bounded()
   chunk_size = try Size.of(footprint(size))
   block = try arena.allocate(chunk_size, :blocks)
   spec allocated = arena
@@ -137,7 +136,6 @@ pub fn create(edit arena: Arena, kind: u16, size: Size) -> Address? {
     others_are_kept(allocated, old arena, block)
     wrote_in(arena, allocated, block)
     arena.changed_twice(allocated, old arena, :blocks)
-    unfold header(arena, block)
   }
 
   block
@@ -160,7 +158,6 @@ pub fn duplicate(edit arena: Arena, original: Address) -> Address? {
   block = try create(edit arena, kind(arena, original), size)
   spec created = arena
   proof is_in_bounds(arena, original)
-  proof is_in_bounds(arena, block)
   arena.region.copy_items(original + header_size, block + header_size, size)
   proof wrote_bytes(arena, created, block)
   proof arena.changed_twice(created, old arena, :blocks)
@@ -192,7 +189,6 @@ pub fn span(arena: Arena, block: Address) -> Span {
   claim is_span_of(result, arena, block)
   claim result.start <= result.end <= arena.region.size
 
-  proof is_in_bounds(arena, block)
   end = block + arena.size_of(block) - arena.region[block + padding_offset]
 
   // Guards that end up in an importer's code can only use a claim that's quick to prove. Taking the
@@ -231,7 +227,6 @@ pub fn footprint_of(arena: Arena, block: Address) -> Size {
   proved require is_block(arena, block)
   claim result == header(arena, block).footprint
 
-  proof is_in_bounds(arena, block)
   arena.size_of(block)
 }
 
@@ -246,7 +241,6 @@ pub fn holders(arena: Arena, block: Address) -> u32 {
   proved require is_block(arena, block)
   claim result == header(arena, block).holders
 
-  proof is_in_bounds(arena, block)
   arena.region.load_le32(block + holders_offset)
 }
 
@@ -291,7 +285,6 @@ pub fn unseal(edit arena: Arena, block: Address) {
     is_sealed: false,
   })
 
-  proof is_in_bounds(arena, block)
   arena.region[block + sealed_offset] = 0
   proof wrote_header(arena, old arena, block)
 }
@@ -301,6 +294,5 @@ pub fn hash(arena: Arena, block: Address) -> u32 {
   proved require is_block(arena, block)
   claim result == header(arena, block).hash
 
-  proof is_in_bounds(arena, block)
   arena.region.load_le32(block + hash_offset)
 }

@@ -98,7 +98,6 @@ pub fn Handles.add(edit self, edit arena: Arena, block: Address) -> Handle? {
     identical(self, old self) and identical(arena, old arena)
   }
 
-  proof arena.is_unchanged(:pages)
   if @open_page == nowhere and not @add_page(edit arena) { return none }
   spec (opened, was) = (self, arena)
   handle = @fill_slot(edit arena, block)
@@ -151,7 +150,6 @@ pub fn Handles.remove(edit self, edit arena: Arena, handle: Handle) {
   proof @can_tell_if_in_use(arena, handle.index / slots_per_page)
   if is_empty {
     @remove_page(edit arena, page, handle.index / slots_per_page)
-    proof arena.changed_twice(was, old arena, :pages)
     proof @has_same_handles(vacated)
   }
 }
@@ -295,7 +293,6 @@ fn Handles.remove_page(edit self, edit arena: Arena, page: Address, number: u32)
     item_at(@pages, other) == if other == number { nowhere } else { item_at(old @pages, other) }
   }
 
-  proof @has_entry(arena, number)
   @open_pages = links.remove(edit arena.region, edit @open_page, @open_pages, page)
   spec linked = arena.region
   arena.region.store_le32(number * entry_size, (@vacant_entry << 1) | vacant_entry_flag)

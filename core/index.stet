@@ -70,13 +70,11 @@ pub fn Index.find(self, arena: Arena, hash: u32, content: [u8]) -> Address? {
     }
   }
 
-  proof @is_searchable(arena)
   if @count == 0 { return none }
   var position = @home(hash)
   spec start = position
   spec vacancy = a_vacancy(@entries)
   loop {
-    invariant 0 <= position < @capacity
     invariant every passed in 0..@capacity {
       if is_between(passed, start, position) {
         @entries[passed] != 0
@@ -114,11 +112,9 @@ pub fn Index.add(edit self, edit arena: Arena, hash: u32, block: Address) -> Boo
   }
 
   proof @is_searchable(arena)
-  proof arena.is_unchanged(:index(@kind))
   is_full = @count >= @capacity / 4 * 3
   if is_full and not @resize(edit arena, max(@capacity * 2, min_capacity)) { return false }
   spec (roomy, was) = (self, arena)
-  proof @is_searchable(arena)
   @place(edit arena.region, entry_for(hash, block))
   proof @was_edited(arena, roomy, was)
   proof arena.changed_twice(was, old arena, :index(@kind))
@@ -235,7 +231,6 @@ fn Index.position_of(self, region: [u8], hash: u32, block: Address) -> Size? {
   spec start = position
   spec vacancy = a_vacancy(@entries)
   loop {
-    invariant 0 <= position < @capacity
     invariant every passed in 0..@capacity {
       if is_between(passed, start, position) {
         @entries[passed] != 0 and block_in(@entries[passed]) != block
@@ -245,10 +240,7 @@ fn Index.position_of(self, region: [u8], hash: u32, block: Address) -> Size? {
     decreases steps(position, vacancy, @capacity)
 
     entry = @entry(region, position)
-    if entry == 0 {
-      proof search_is_over(@entries, hash, position)
-      return none
-    }
+    if entry == 0 { return none }
 
     if block_in(entry) == block { return position }
     position = @after(position)
@@ -265,7 +257,7 @@ fn Index.place(edit self, edit region: [u8], entry: u64) {
   spec start = position
   spec vacancy = a_vacancy(@entries)
   while @entry(region, position) != 0 {
-    invariant 0 <= position < @capacity
+    // A later search for this entry will meet no vacancy on its way here.
     invariant every passed in 0..@capacity {
       if is_between(passed, start, position) { @entries[passed] != 0 }
     }
@@ -291,12 +283,10 @@ fn Index.vacate(edit self, edit region: [u8], position: Size) {
   spec wanted = @entries.with_item_at(position, 0)
   spec vacancy = a_vacancy(@entries)
   var hole = position, later = @after(position)
-  proof starts_closing(@entries, position, vacancy)
   loop {
     invariant @is_stored_in(region)
       and @only_entries_differ(region, old self, old region)
       and @count == old @count
-    invariant 0 <= hole < @capacity and 0 <= later < @capacity
     invariant is_closing(@entries, wanted, hole, later, vacancy)
     decreases steps(later, vacancy, @capacity)
 
@@ -340,8 +330,6 @@ fn Index.place_all(edit self, edit region: [u8], source: Index) {
     entry = source.entry(region, position)
     if entry != 0 { @place(edit region, entry) }
   }
-
-  prove source.entries[..source.capacity] == source.entries
 }
 
 fn Index.resize(edit self, edit arena: Arena, capacity: Capacity) -> Bool {
@@ -362,7 +350,6 @@ fn Index.resize(edit self, edit arena: Arena, capacity: Capacity) -> Bool {
 
   table = arena.allocate(table_size(capacity), :index(@kind)) else return false
   spec allocated = arena
-  proof arena.holds(table)
   arena.region[table + entries_offset..table + table_size(capacity)].fill(0)
   var resized = Index {
     kind: @kind,

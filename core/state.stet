@@ -82,7 +82,6 @@ fn State.create(edit self, kind: u16, size: Size) -> (Address, Handle) {
       and @header(block).kind == kind
   }
 
-  proof @knows_kind(kind)
   block = blocks.create(edit @arena, kind, size) else fail OutOfRoom {}
   proof @changed_block(old self, block)
   handle = @add_handle(block) else {
@@ -108,7 +107,6 @@ fn State.duplicate(edit self, original: Address) -> Address {
       and @content(result) == (old self).content(original)
   }
 
-  proof @knows(original)
   block = blocks.duplicate(edit @arena, original) else fail OutOfRoom {}
   proof @changed_block(old self, block)
   block
@@ -122,7 +120,6 @@ fn State.discard(edit self, block: Address) {
     and identical(@kinds, old @kinds)
   claim @arena.free_bytes == old @arena.free_bytes + (old self).header(block).footprint
 
-  proof @knows(block)
   blocks.destroy(edit @arena, block)
   proof @changed_block(old self, block)
 }
@@ -143,7 +140,6 @@ fn State.add_handle(edit self, block: Address) -> Handle? {
     identical(self, old self)
   }
 
-  proof @knows(block)
   handle = try @handles.add(edit @arena, block)
   proof @changed_handles(old self)
   handle
@@ -156,7 +152,6 @@ fn State.seal_alone(edit self, block: Address, search: Search) {
   claim @follows(old self) and identical(@handles, old @handles) and @judged_fairly(old self)
   claim @has_same_sharing(old self) and @header(block).is_sealed
 
-  proof @knows(block)
   :missed(hash) = search else {
     blocks.seal(edit @arena, block, 0)
     proof @changed_block(old self, block)
@@ -166,7 +161,6 @@ fn State.seal_alone(edit self, block: Address, search: Search) {
   blocks.seal(edit @arena, block, hash)
   proof @changed_block(old self, block)
   spec sealed = self
-  proof @knows(block)
   kind = blocks.kind(@arena, block)
   edit state = @kinds[kind]
   if not state.index.add(edit @arena, hash, block) { state.left_out += 1 }
@@ -216,10 +210,8 @@ fn State.end_search(edit self, kind: u16) {
   edit state = @kinds[kind]
   state.searches += 1
   state.ledger.weigh(state.index.footprint())
-  proof @arena.is_unchanged(:index(kind))
   if not state.ledger.is_searching() { state.index.clear(edit @arena) }
   proof @changed_index(old self, kind)
-  proof @knows_kind(kind)
 }
 
 // The caller counts the handle among the new block's holders.

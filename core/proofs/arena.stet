@@ -130,13 +130,7 @@ proof fn classes_rise(size: ChunkSize, larger: ChunkSize) {
   claim class_of(size) <= class_of(larger)
 
   shift = ((size / alignment) | 16).bit_width() - 5
-  larger_shift = ((larger / alignment) | 16).bit_width() - 5
   has_shift(size, shift)
-  has_shift(larger, larger_shift)
-  prove shift <= larger_shift
-  if shift == larger_shift {
-    prove (size / alignment) >> shift <= (larger / alignment) >> shift
-  }
 }
 
 proof fn has_shift(size: ChunkSize, shift: Int) {
@@ -152,7 +146,6 @@ proof fn Arena.first_is_larger(self, size: ChunkSize, class: Class) {
   require @has_valid_gaps(), class > class_of(size), @bins.first(class) != nowhere
   claim @gap_size(@bins.first(class)) >= size
 
-  @bins.leads_through(@region, class, 0)
   spec first = @bins.first(class)
   prove @bins.has(class, first)
   if @gap_size(first) < size { classes_rise(@gap_size(first), size) }
@@ -165,11 +158,9 @@ proof fn Arena.lacks_room(self, size: ChunkSize) {
   claim not @has_room(size)
 
   prove every gap in 0..@region.size { @gap_size(gap) < size } by {
-    prove @gap_size(gap) < 1 << 32
     spec class = class_of(@gap_size(gap))
     classes_rise(size, @gap_size(gap))
     prove @bins.has(class, gap)
-    @bins.leads_through(@region, class, 0)
   }
 }
 
@@ -182,7 +173,6 @@ proof fn Arena.gaps_are_kept(self, before: Arena) {
 
   claim @has_valid_gaps()
 
-  unfold before.has_valid_gaps()
   @bins.is_kept(@region, before.region)
 }
 
@@ -211,8 +201,6 @@ proof fn Arena.can_relist(self, gap: Int, size: Int) {
       if small < min_listed_size <= large { class_of(small) != class_of(large) }
     }
   }
-
-  unfold @has_valid_gaps()
 }
 
 proof fn Arena.relisted(self, before: Arena, listed: Arena, gap: Int, size: Int) {
@@ -231,13 +219,8 @@ proof fn Arena.relisted(self, before: Arena, listed: Arena, gap: Int, size: Int)
     or (word(@region, gap) == size + is_gap_flag and word(@region, gap + size - 4) == size)
   claim @has_valid_gaps() and @only_gaps_differ(before)
 
-  unfold before.has_valid_gaps()
   prove every at: Int {
     @gap_size(at) == if at == gap { size } else { before.gap_size(at) }
-  }
-
-  prove every class: Int {
-    every at: Int { @bins.has(class, at) == is_listed_in(@gap_size(at), class) }
   }
 
   prove @has_gaps_apart()
@@ -248,11 +231,7 @@ proof fn Arena.relisted(self, before: Arena, listed: Arena, gap: Int, size: Int)
   }
 
   prove every at in 0..@region.size { @has_marks(at) } by {
-    if at != gap and @gap_size(at) != 0 {
-      prove before.has_marks(at)
-      prove same_between(@region, before.region, at, at + 4)
-      prove same_between(@region, before.region, at + @gap_size(at) - 4, at + @gap_size(at))
-    }
+    if at != gap and @gap_size(at) != 0 { prove before.has_marks(at) }
   }
 
   @bins.is_kept(@region, listed.region)
@@ -264,8 +243,6 @@ pub proof fn Arena.holds(self, chunk: Int) {
   claim 0 < @start <= chunk and chunk + @chunk_size(chunk) + alignment <= @region.size <= 1 << 32
   claim chunk % alignment == 0 and @chunk_size(chunk) >= min_listed_size
   claim word(@region, chunk) / alignment * alignment == @chunk_size(chunk)
-
-  prove @has_valid_gaps() and @has_valid_layout() and @has_valid_tags()
 }
 
 pub proof fn Arena.is_bounded(self) {
@@ -275,7 +252,6 @@ pub proof fn Arena.is_bounded(self) {
     and @chunk_sizes.sum() < 1 << 32
     and @chunk_sizes.size == @region.size
 
-  prove @has_valid_gaps() and @has_valid_layout()
   prove every at in 0..@gap_sizes.size { @gap_sizes[at] >= 0 } by { prove @gap_size(at) >= 0 }
   prove every at in 0..@chunk_sizes.size { @chunk_sizes[at] >= 0 } by { prove @chunk_size(at) >= 0 }
 }
@@ -287,8 +263,6 @@ proof fn Arena.gap_is_valid(self, gap: Int) {
   claim every size in 0..=@gap_size(gap) {
     if size % alignment == 0 { @can_be_gap(gap, size) }
   }
-
-  prove @has_valid_gaps() and @has_valid_layout()
 }
 
 spec fn Arena.only_marks_differ(self, before: Arena, one: Int, other: Int) -> Bool {
@@ -314,8 +288,6 @@ proof fn Arena.spares_chunks(self, before: Arena, one: Int, other: Int) {
     if @is_tagged(at) and at != one and at != other { word(@region, at) == word(before.region, at) }
   }
 
-  unfold @only_marks_differ(before, one, other)
-  unfold @has_valid_layout()
   prove every at in 0..@region.size {
     if @is_tagged(at) and at != one and at != other {
       same_between(@region, before.region, at, at + 4)
@@ -337,9 +309,6 @@ proof fn Arena.spares_gaps(self, before: Arena, one: Int, other: Int) {
   require @is_tagged(one), @is_tagged(other)
   claim @has_valid_gaps()
 
-  prove @has_gaps_apart()
-
-  unfold @has_valid_layout()
   @gaps_are_kept(before)
 }
 
@@ -371,15 +340,7 @@ proof fn Arena.cut_layout(self, before: Arena, gap: Int, chunk: Int, size: Int, 
   claim @has_valid_layout() and before.owner(chunk) == :nobody and before.chunk_size(chunk) == 0
   claim before.is_tagged(chunk + size)
 
-  unfold before.has_valid_layout()
-  prove before.chunk_size(chunk) == 0
   prove before.leads_on(gap)
-  prove before.is_tagged(chunk + size)
-  prove every at in 0..@region.size { @leads_on(at) } by {
-    unfold before.leads_on(at)
-    unfold @leads_on(at)
-    prove before.leads_on(at)
-  }
 }
 
 proof fn Arena.was_cut(
@@ -404,18 +365,11 @@ proof fn Arena.was_cut(
 
   claim @is_valid() and @changed_only(before, chunk) and before.owner(chunk) == :nobody
 
-  prove before.has_valid_gaps() and before.has_valid_layout() and before.has_valid_tags()
-  prove before.has_gaps_apart()
   @cut_layout(before, gap, chunk, size, owner)
   @spares_gaps(resized, chunk, chunk + size)
-  prove @has_gaps_apart()
-  prove @only_marks_differ(before, chunk, chunk + size)
   @spares_chunks(before, chunk, chunk + size)
-  prove same_between(resized.region, before.region, chunk + size, chunk + size + 4) by {
-    unfold @has_valid_layout()
-  }
+  prove same_between(resized.region, before.region, chunk + size, chunk + size + 4)
 
-  prove next_tag == word(before.region, chunk + size)
   @cut_tags(before, gap, chunk, size, owner)
 }
 
@@ -437,13 +391,8 @@ proof fn Arena.cut_tags(self, before: Arena, gap: Int, chunk: Int, size: Int, ow
 
   claim @has_valid_tags()
 
-  unfold before.has_valid_tags()
   prove @follows_gap(chunk) == (chunk > gap)
   prove not @follows_gap(chunk + size) and before.follows_gap(chunk + size)
-  prove before.chunk_size(chunk + size) % alignment == 0
-  prove every at in 0..@region.size {
-    at == chunk or at == chunk + size or @follows_gap(at) == before.follows_gap(at)
-  }
 }
 
 // Where the gap that a freed chunk becomes part of would start.
@@ -489,21 +438,11 @@ proof fn Arena.has_neighbors(self, chunk: Int, low: Int) {
 
   prove @has_valid_gaps() and @has_valid_layout() and @has_valid_tags()
   prove @has_gaps_apart()
-  unfold @has_valid_layout()
-  unfold @joined_start(chunk)
   prove @leads_on(chunk) and @leads_on(after)
-  prove every gap in 0..@region.size { @has_marks(gap) }
   prove @gap_size(chunk) == 0 and @is_boundary(after)
-  prove every gap in 0..@region.size {
-    if @gap_size(gap) != 0 and gap + @gap_size(gap) == chunk { gap == low }
-  } by {
-    prove @has_marks(gap)
-  }
 
-  prove low + @gap_size(low) == chunk
   prove @has_marks(after) and @has_marks(low)
   prove @is_tagged(after + @gap_size(after))
-  prove @chunk_size(after) % alignment == 0
 }
 
 // Ending the gap after a chunk leaves what `free` reads next as it was.
@@ -520,9 +459,6 @@ proof fn Arena.can_join(self, before: Arena, chunk: Int, low: Int, high: Int) {
   claim word(@region, chunk) == word(before.region, chunk)
   claim if low < chunk { word(@region, chunk - 4) == chunk - low }
   claim @can_be_gap(low, high - low)
-
-  prove @has_marks(low)
-  prove same_between(@region, before.region, chunk, chunk + 4)
 }
 
 // The layout is `before`'s, with this chunk and the gaps beside it made into one gap.
@@ -548,16 +484,7 @@ proof fn Arena.joined_layout(self, before: Arena, chunk: Int, low: Int, high: In
   require before.has_gaps_apart(), before.has_valid_layout(), @is_joined(before, chunk, low, high)
   claim @has_valid_layout()
 
-  unfold before.has_valid_layout()
-  prove every at in 0..@region.size {
-    @chunk_size(at) == 0 or at + @chunk_size(at) <= low or high <= at
-  }
-
-  prove every at in 0..@region.size { @leads_on(at) } by {
-    unfold before.leads_on(at)
-    unfold @leads_on(at)
-    prove before.leads_on(at)
-  }
+  prove every at in 0..@region.size { @leads_on(at) }
 }
 
 proof fn Arena.joined_tags(self, before: Arena, chunk: Int, low: Int, high: Int) {
@@ -573,13 +500,8 @@ proof fn Arena.joined_tags(self, before: Arena, chunk: Int, low: Int, high: Int)
 
   claim @has_valid_tags()
 
-  unfold before.has_valid_tags()
   prove @gap_size(low) == high - low
-  prove @follows_gap(high)
   prove before.chunk_size(high) % alignment == 0
-  prove every at in 0..@region.size {
-    at == chunk or at == high or @follows_gap(at) == before.follows_gap(at)
-  }
 }
 
 proof fn Arena.was_joined(
@@ -606,20 +528,12 @@ proof fn Arena.was_joined(
 
   claim @is_valid() and @changed_only(before, chunk)
 
-  prove before.has_valid_gaps() and before.has_valid_layout() and before.has_valid_tags()
-  prove before.has_gaps_apart()
   @joined_layout(before, chunk, low, high)
-  prove @is_tagged(high)
   @spares_gaps(resized, high, high)
-  prove @has_gaps_apart()
   prove resized.only_gaps_differ(before)
-  prove @only_marks_differ(before, high, high)
   @spares_chunks(before, high, high)
-  prove same_between(resized.region, before.region, high, high + 4) by {
-    unfold @has_valid_layout()
-  }
+  prove same_between(resized.region, before.region, high, high + 4)
 
-  prove next_tag == word(before.region, high)
   @joined_tags(before, chunk, low, high)
 }
 
@@ -635,8 +549,6 @@ pub proof fn Arena.keeps_chunks_apart(self) {
       @owner(later) == :nobody or at + @chunk_size(at) <= later
     }
   }
-
-  prove @has_valid_layout()
 }
 
 pub spec fn Arena.is_inside(self, chunk: Int, at: Int) -> Bool {
@@ -656,9 +568,7 @@ proof fn Arena.survives_writes(self, before: Arena) {
   prove before.has_valid_gaps() and before.has_valid_layout() and before.has_valid_tags()
   prove before.has_gaps_apart()
 
-  unfold before.has_valid_layout()
   @gaps_are_kept(before)
-  prove every at in 0..@region.size { @leads_on(at) } by { prove before.leads_on(at) }
   prove @has_valid_layout()
   prove every at in 0..@region.size {
     if @is_tagged(at) { same_between(@region, before.region, at, at + 4) }
@@ -675,9 +585,7 @@ pub proof fn Arena.wrote_in(self, before: Arena, chunk: Int) {
     and @changed_only(before, chunk)
     and @changed_only_for(before, before.owner(chunk))
 
-  before.keeps_chunks_apart()
   @survives_writes(before)
-  prove @changed_only(before, chunk)
 }
 
 // The pages may write to any of their chunks, and to the reserved bytes.
@@ -691,9 +599,7 @@ pub proof fn Arena.wrote_in_pages(self, before: Arena) {
 
   claim @is_valid() and @changed_only_for(before, :pages)
 
-  before.keeps_chunks_apart()
   @survives_writes(before)
-  prove every at in 0..@region.size { before.owner(at) == :pages or @keeps(before, at) }
 }
 
 pub proof fn Arena.changed_one(self, before: Arena, chunk: Int, owner: Owner) {
@@ -701,9 +607,6 @@ pub proof fn Arena.changed_one(self, before: Arena, chunk: Int, owner: Owner) {
   require @is_open_to(owner, chunk), before.is_open_to(owner, chunk)
   claim @changed_only_for(before, owner)
   claim every at: Int { at == chunk or @owner(at) == before.owner(at) }
-
-  @keeps_chunks_apart()
-  before.keeps_chunks_apart()
 }
 
 pub proof fn Arena.keeps_other(self, before: Arena, changed: Owner, other: Owner) {
@@ -714,17 +617,12 @@ pub proof fn Arena.keeps_other(self, before: Arena, changed: Owner, other: Owner
   claim every at: Int {
     if before.owner(at) == other { @keeps(before, at) }
   }
-
-  @keeps_chunks_apart()
-  before.keeps_chunks_apart()
-  unfold @changed_only_for(before, changed)
 }
 
 pub proof fn Arena.uses_one(self, owner: Owner, chunk: Int) {
   require @is_valid(), owner != :nobody, every at: Int { at == chunk or @owner(at) != owner }
   claim @used_by(owner) == if @owner(chunk) == owner { @chunk_size(chunk) } else { 0 }
 
-  @keeps_chunks_apart()
   memory.sums_differ_at(
     @region.size,
     chunk,
@@ -736,18 +634,6 @@ pub proof fn Arena.uses_one(self, owner: Owner, chunk: Int) {
 pub proof fn Arena.changed_twice(self, middle: Arena, before: Arena, owner: Owner) {
   require middle.changed_only_for(before, owner), @changed_only_for(middle, owner)
   claim @changed_only_for(before, owner)
-
-  prove every at in 0..@region.size {
-    if middle.keeps(before, at) and @keeps(middle, at) { @keeps(before, at) }
-  }
-
-  prove every at in 0..@region.size {
-    if middle.keeps(before, at) { middle.owner(at) == before.owner(at) }
-  }
-
-  prove every at in 0..@region.size {
-    if @keeps(middle, at) { @owner(at) == middle.owner(at) }
-  }
 }
 
 pub proof fn Arena.is_unchanged(self, owner: Owner) { claim @changed_only_for(self, owner) }
@@ -762,6 +648,4 @@ pub proof fn Arena.is_whole(self) {
 
   unfold @has_valid_layout()
   prove every at in 0..@region.size { @chunk_sizes[at] == 0 } by { prove @chunk_size(at) == 0 }
-  prove @leads_on(@start)
-  prove @gap_size(@start) == @capacity()
 }

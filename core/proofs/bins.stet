@@ -39,9 +39,7 @@ proof fn Bins.has_none_above(self, class: Class) {
   require every bit in class % 64 + 1..64 { not has_bit(@class_bits[class / 64], bit) }
   require every word in class / 64 + 1..64 { not has_bit(@word_bits, word) }
   claim every above in class + 1..class_count { @heads[above] == nowhere } by {
-    unfold marks_lists(@heads, @class_bits, @word_bits)
     prove has_bit(@word_bits, above / 64) == (@class_bits[above / 64] != 0)
-    prove has_bit(@class_bits[above / 64], above % 64) == (@heads[above] != nowhere)
   }
 }
 
@@ -50,8 +48,6 @@ pub proof fn Bins.has_members(self, region: [u8]) {
   claim @lists.size == class_count
   claim every class in 0..class_count {
     every gap in @list(class) { 0 < gap < 1 << 32 and @has(class, gap) }
-  } by {
-    prove is_list(region, @heads[class], @list(class))
   }
 
   claim every class: Int {
@@ -90,7 +86,6 @@ proof fn Bins.changed_one_list(self, region: [u8], before: Bins, was: [u8], clas
     }
   }
 
-  unfold before.is_valid(was)
   prove every gap in @list(class) { 0 < gap < 1 << 32 and @has(class, gap) }
   prove every other in 0..class_count { is_list(region, @heads[other], @list(other)) } by {
     if other != class {
@@ -109,10 +104,6 @@ pub proof fn Bins.relinked_twice(self, region: [u8], before: Bins, middle: [u8],
   }
 
   claim @only_links_differ(region, first)
-
-  prove every at: Int {
-    if before.is_link(at) { @is_link(at) }
-  }
 }
 
 pub proof fn Bins.is_kept(self, region: [u8], before: [u8]) {
@@ -144,6 +135,4 @@ pub proof fn Bins.leads_through(self, region: [u8], class: Class, position: Int)
       and memory.word(region, list[position] + links.next_offset)
         == memory.item_at(list, position + 1)
   }
-
-  prove is_list(region, @heads[class], list)
 }

@@ -11,32 +11,12 @@ pub proof fn is_in_bounds(arena: Arena, block: Int) {
   claim found.footprint % alignment == 0
     and word(arena.region, block) / alignment * alignment == found.footprint
   claim content(arena, block) == arena.region[start..start + found.size()]
-
-  arena.holds(block)
-}
-
-proof fn is_kept(arena: Arena, before: Arena, at: Int) {
-  require arena.keeps(before, at) or (arena.owner(at) != :blocks and before.owner(at) != :blocks)
-  claim is_same(arena, before, at)
-
-  unfold arena.keeps(before, at)
-  unfold header(arena, at)
-  unfold header(before, at)
-  prove header(arena, at) == header(before, at)
-  unfold content(arena, at)
-  unfold content(before, at)
 }
 
 proof fn others_are_kept(arena: Arena, before: Arena, block: Int) {
   require arena.is_valid(), before.is_valid(), arena.changed_only(before, block)
   require arena.is_open_to(:blocks, block), before.is_open_to(:blocks, block)
   claim changed_only(arena, before, block)
-
-  arena.keeps_chunks_apart()
-  before.keeps_chunks_apart()
-  prove every at: Int { at == block or is_same(arena, before, at) } by {
-    is_kept(arena, before, at)
-  }
 }
 
 // What the pages and the indexes do never reaches a block.
@@ -48,9 +28,7 @@ pub proof fn are_kept(arena: Arena, before: Arena, owner: Owner) {
   claim every at: Int { is_same(arena, before, at) }
 
   arena.keeps_chunks_apart()
-  before.keeps_chunks_apart()
   unfold arena.changed_only_for(before, owner)
-  prove every at: Int { is_same(arena, before, at) } by { is_kept(arena, before, at) }
 }
 
 proof fn wrote_in(arena: Arena, before: Arena, block: Int) {
@@ -64,7 +42,6 @@ proof fn wrote_in(arena: Arena, before: Arena, block: Int) {
   claim changed_only(arena, before, block)
 
   arena.wrote_in(before, block)
-  others_are_kept(arena, before, block)
 }
 
 proof fn wrote_header(arena: Arena, before: Arena, block: Int) {
@@ -73,10 +50,7 @@ proof fn wrote_header(arena: Arena, before: Arena, block: Int) {
   require header(arena, block).padding == header(before, block).padding
   claim changed_only(arena, before, block) and content(arena, block) == content(before, block)
 
-  is_in_bounds(before, block)
   wrote_in(arena, before, block)
-  prove header(arena, block).footprint == header(before, block).footprint
-  is_in_bounds(arena, block)
 }
 
 // Nothing differs but the block's bytes, as after a write through `bytes`.
@@ -94,10 +68,5 @@ pub proof fn wrote_bytes(arena: Arena, before: Arena, block: Int) {
   claim has_new_bytes(arena, before, block)
   claim 0 <= start <= end <= arena.region.size and content(arena, block) == arena.region[start..end]
 
-  is_in_bounds(before, block)
   wrote_in(arena, before, block)
-  unfold header(arena, block)
-  unfold header(before, block)
-  prove header(arena, block) == header(before, block)
-  is_in_bounds(arena, block)
 }

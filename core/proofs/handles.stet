@@ -158,9 +158,7 @@ proof fn Handles.has_entry(self, arena: Arena, number: Int) {
   }
 
   unfold @is_stored_in(arena)
-  unfold @has_directory(arena.region)
   unfold @has_page(arena, number)
-  arena.is_bounded()
   if page != nowhere { arena.holds(page) }
 }
 
@@ -179,9 +177,7 @@ proof fn Handles.has_slot(self, arena: Arena, index: Int) {
       and @has_slot_in(arena.region, page, index, index % slots_per_page)
   }
 
-  unfold @is_stored_in(arena)
   @has_entry(arena, index / slots_per_page)
-  unfold @has_page(arena, index / slots_per_page)
 }
 
 proof fn Handles.can_look_up(self, arena: Arena, handle: Handle) {
@@ -207,8 +203,6 @@ proof fn Handles.can_look_up(self, arena: Arena, handle: Handle) {
       }
   }
 
-  prove @fits(arena)
-  unfold @target(handle)
   if number < @entry_count {
     @has_entry(arena, number)
     @has_slot(arena, handle.index)
@@ -234,8 +228,6 @@ proof fn Handles.can_open(self, arena: Arena, page: Int) {
   require arena.is_valid(), @is_stored_in(arena), @pages.has(page), page != nowhere
   claim every other in @open_pages { other == page or links.are_apart(other, page) }
 
-  unfold @is_stored_in(arena)
-  @has_entry(arena, @pages.find_where(other => other == page) else never)
   arena.keeps_chunks_apart()
 }
 
@@ -259,15 +251,6 @@ proof fn Handles.pages_are_apart(self, arena: Arena) {
   }
 
   unfold @is_stored_in(arena)
-  prove every page: Int {
-    if arena.owner(page) == :pages {
-      arena.chunk_size(page) == page_size
-        and arena.start <= page
-        and page + page_size <= arena.region.size
-    }
-  } by {
-    @has_entry(arena, @pages.find_where(other => other == page) else 0)
-  }
 
   arena.keeps_chunks_apart()
 }
@@ -286,16 +269,6 @@ proof fn Handles.page_is_kept(self, arena: Arena, before: Handles, was: Arena, n
     or (keeps_page(arena, was, page) and @open_pages.has(page) == before.open_pages.has(page))
 
   claim @has_page(arena, number)
-
-  unfold before.has_page(was, number)
-  if page != nowhere {
-    prove vacancies(arena.region, page) == vacancies(was.region, page)
-    prove every index in first..first + slots_per_page {
-      @has_slot_in(arena.region, page, index, index - first)
-    } by {
-      @slot_is_kept(arena.region, before, was.region, page, index, index - first)
-    }
-  }
 }
 
 spec fn keeps_page(arena: Arena, was: Arena, page: Int) -> Bool {
@@ -366,10 +339,8 @@ proof fn Handles.changed_entry(
   require page != nowhere, arena.owner(page) == :pages or not @open_pages.has(page)
   claim @is_stored_in(arena)
 
-  unfold before.is_stored_in(was)
   prove every other in 0..@entry_count { @has_page(arena, other) } by {
     if other != number {
-      before.has_entry(was, other)
       if number < before.entry_count { before.has_entry(was, number) }
       @page_is_kept(arena, before, was, other)
     }
@@ -377,14 +348,6 @@ proof fn Handles.changed_entry(
 
   prove every other: Int {
     if arena.owner(other) == :pages { @pages.has(other) }
-  } by {
-    spec found = if other == page {
-      number
-    } else {
-      before.pages.find_where(each => each == other) else 0
-    }
-
-    prove item_at(@pages, found) == other
   }
 }
 
@@ -452,7 +415,6 @@ proof fn only_wrote_to_pages(
   claim arena.is_valid() and arena.owner(page) == :pages
 
   before.has_entry(was, number)
-  before.pages_are_apart(was)
   wrote_to_pages(arena, was, linked, open, page, number)
 }
 
@@ -461,12 +423,6 @@ proof fn Handles.directory_is_kept(self, region: [u8], before: Handles, was: [u8
   require @pages == before.pages, @vacant_entries == before.vacant_entries
   require @vacant_entry == before.vacant_entry, @entry_count == before.entry_count
   claim @has_directory(region)
-
-  prove every number in 0..@entry_count {
-    word(region, number * entry_size) == word(was, number * entry_size)
-  }
-
-  unfold before.has_directory(was)
 }
 
 proof fn Handles.changed_slot(
@@ -516,13 +472,7 @@ proof fn Handles.changed_slot(
   before.pages_are_apart(was)
   wrote_to_pages(arena, was, linked, @open_pages, page, number)
   links.list_is_kept(arena.region, linked, @open_page, @open_pages)
-  prove before.has_directory(was.region) and before.has_valid_slots()
   @directory_is_kept(arena.region, before, was.region)
-  prove every other: Int {
-    other == index
-      or (@serial_at(other) == before.serial_at(other)
-        and item_at(@targets, other) == item_at(before.targets, other))
-  }
 
   @changed_page(arena, before, was, index, page)
   @changed_entry(arena, before, was, number, page)
@@ -562,7 +512,6 @@ proof fn Handles.changed_page(
 
   claim @has_page(arena, number)
 
-  unfold before.has_page(was, number)
   prove every other in first..first + slots_per_page {
     @has_slot_in(arena.region, page, other, other - first)
   } by {
@@ -582,8 +531,6 @@ proof fn Handles.has_spare_entry(self, arena: Arena, was: Arena, page: Int) {
   require every number in 0..@entry_count { item_at(@pages, number) != nowhere }
   claim @entry_count < arena.region.size / page_size
 
-  prove @fits(was)
-
   spec all = @pages + [page]
   prove every number in 0..@entry_count {
     other = item_at(@pages, number)
@@ -592,21 +539,7 @@ proof fn Handles.has_spare_entry(self, arena: Arena, was: Arena, page: Int) {
       and arena.chunk_size(other) == page_size
       and word(was.region, other + number_offset) == number
   } by {
-    @has_entry(was, number)
     prove arena.keeps(was, item_at(@pages, number))
-  }
-
-  arena.holds(page)
-  prove every number in 0..all.size {
-    arena.owner(all[number]) == :pages and arena.chunk_size(all[number]) == page_size
-  } by {
-    if number < @entry_count { prove all[number] == item_at(@pages, number) }
-  }
-
-  prove every later in 0..all.size {
-    every number in 0..later { all[number] != all[later] }
-  } by {
-    prove every other in 0..@entry_count { all[other] == item_at(@pages, other) }
   }
 
   pages_fit(arena, all)
@@ -623,17 +556,6 @@ proof fn pages_fit(arena: Arena, pages: [Int]) {
   }
 
   claim pages.size <= arena.region.size / page_size
-
-  arena.keeps_chunks_apart()
-  prove every page in pages { 0 <= page and page + page_size <= arena.region.size } by {
-    arena.holds(page)
-  }
-
-  prove every later in 0..pages.size {
-    every number in 0..later {
-      pages[number] + page_size <= pages[later] or pages[later] + page_size <= pages[number]
-    }
-  }
 
   pigeonhole_in_range(pages, page => page / page_size, 0, arena.region.size / page_size)
 }
@@ -656,10 +578,7 @@ proof fn Handles.can_add_page(self, arena: Arena, was: Arena, page: Int) {
   }
 
   unfold @is_stored_in(was)
-  unfold @has_directory(was.region)
-  unfold arena.keeps_reserved(was)
   arena.holds(page)
-  prove @open_pages.size == 0 by { unfold is_list(was.region, @open_page, @open_pages) }
   if @vacant_entry == @entry_count { @has_spare_entry(arena, was, page) }
 }
 
@@ -702,23 +621,6 @@ proof fn Handles.entry_was_taken(self, region: [u8], before: Handles, was: [u8],
   claim every other: Int {
     item_at(@pages, other) == if other == number { page } else { item_at(before.pages, other) }
   }
-
-  unfold before.has_directory(was)
-  prove every other in 0..@entry_count {
-    other == number or word(region, other * entry_size) == word(was, other * entry_size)
-  }
-
-  prove every other: Int {
-    item_at(@pages, other) == if other == number { page } else { item_at(before.pages, other) }
-  }
-}
-
-proof fn Handles.slots_were_added(self, before: Handles, page: Int) {
-  require @took_entry(before, page)
-  claim @has_slots_of(before)
-
-  prove every target in zeros(slots_per_page) { target == 0 }
-  prove every serial in vacant_serials() { serial == 0 }
 }
 
 proof fn Handles.page_was_added(
@@ -762,9 +664,7 @@ proof fn Handles.page_was_added(
   arena.changed_twice(allocated, was, :pages)
   links.list_is_kept(arena.region, linked, @open_page, @open_pages)
   prove before.has_directory(was.region) and before.has_valid_slots()
-  unfold allocated.keeps_reserved(was)
   @entry_was_taken(arena.region, before, was.region, page)
-  @slots_were_added(before, page)
   prove every index in first..first + slots_per_page { before.serial_at(index) == 0 } by {
     if number < before.entry_count { before.has_slot(was, index) }
   }
@@ -772,10 +672,6 @@ proof fn Handles.page_was_added(
   @has_new_page(arena, number, page)
   prove every other: Int {
     if other != page and was.owner(other) == :pages { keeps_page(arena, was, other) }
-  } by {
-    prove allocated.keeps(was, other)
-    prove keeps_page(allocated, was, other)
-    prove keeps_page(arena, allocated, other)
   }
 
   @changed_entry(arena, before, was, number, page)
@@ -792,11 +688,6 @@ proof fn Handles.has_new_page(self, arena: Arena, number: Int, page: Int) {
     every index in first..first + slots_per_page { @serial_at(index) == 0 }
 
   claim @has_page(arena, number)
-
-  bits.all_bits(u64.max_value())
-  prove every index in first..first + slots_per_page {
-    @has_slot_in(arena.region, page, index, index - first)
-  }
 }
 
 // It's `before` with one entry made the first vacant one.
@@ -822,15 +713,6 @@ proof fn Handles.entry_was_given_up(self, region: [u8], before: Handles, was: [u
   require same_between(region, was, (number + 1) * entry_size, @entry_count * entry_size)
 
   claim @has_directory(region)
-
-  unfold before.has_directory(was)
-  prove every other in 0..@entry_count {
-    other == number or word(region, other * entry_size) == word(was, other * entry_size)
-  }
-
-  prove every other: Int {
-    item_at(@pages, other) == if other == number { nowhere } else { item_at(before.pages, other) }
-  }
 }
 
 proof fn Handles.page_was_removed(
@@ -876,18 +758,12 @@ proof fn Handles.page_was_removed(
           other + links_end,
         )
     }
-  } by {
-    prove arena.keeps(unlisted, other)
-    prove keeps_page(unlisted, was, other)
   }
 
-  links.list_is_kept(unlisted.region, linked, @open_page, @open_pages)
   links.list_is_kept(arena.region, unlisted.region, @open_page, @open_pages)
-  prove before.has_directory(was.region) and before.has_valid_slots()
   unfold arena.keeps_reserved(unlisted)
   @entry_was_given_up(unlisted.region, before, was.region)
-  @directory_is_kept(arena.region, self, unlisted.region)
-  prove @has_page(arena, number) by { unfold before.is_in_use(number) }
+  prove @has_page(arena, number)
   @changed_entry(arena, before, was, number, page)
 }
 
@@ -899,17 +775,9 @@ proof fn Handles.can_tell_if_in_use(self, arena: Arena, number: Int) {
   claim @is_in_use(number) == (vacancies(arena.region, page) != u64.max_value())
 
   @has_entry(arena, number)
-  unfold @has_page(arena, number)
-  unfold @is_in_use(number)
   bits.all_bits(vacancies(arena.region, page))
   prove every index in first..first + slots_per_page {
     has_bit(vacancies(arena.region, page), index - first) == (@serial_at(index) == 0)
-  } by {
-    prove @has_slot_in(arena.region, page, index, index - first)
-  }
-
-  prove every position in 0..slots_per_page {
-    has_bit(vacancies(arena.region, page), position) == (@serial_at(first + position) == 0)
   }
 }
 
@@ -923,9 +791,6 @@ proof fn Handles.keeps_pages_in_use(self, before: Handles, index: u32) {
   }
 
   claim if @serial_at(index) != 0 { @is_in_use(index / slots_per_page) }
-
-  prove every other: Int { other == index or @is_taken(other) == before.is_taken(other) }
-  prove @is_taken(index) == (@serial_at(index) != 0)
 }
 
 proof fn Handles.has_same_handles(self, before: Handles) {
@@ -933,8 +798,6 @@ proof fn Handles.has_same_handles(self, before: Handles) {
   claim every handle: Handle { @target(handle) == before.target(handle) }
   claim every block: Int { @holders(block) == before.holders(block) }
   claim every number: Int { @is_in_use(number) == before.is_in_use(number) }
-
-  prove every index: Int { @is_taken(index) == before.is_taken(index) }
 }
 
 proof fn Handles.was_moved(self, before: Handles, was: Arena, handle: Handle, block: Int) {
@@ -947,9 +810,6 @@ proof fn Handles.was_moved(self, before: Handles, was: Arena, handle: Handle, bl
   )
   require before.serial_at(handle.index) == handle.serial or before.serial_at(handle.index) == 0
   claim @moved_only(before, handle, block)
-
-  prove before.has_valid_slots()
-  prove before.target(handle) == before.targets[handle.index]
 }
 
 proof fn Handles.was_added(
@@ -979,7 +839,6 @@ proof fn Handles.was_added(
   claim every number: Int { item_at(@pages, number) == nowhere or @is_in_use(number) }
 
   opened.has_same_handles(before)
-  @was_moved(opened, arena, handle, block)
   @keeps_pages_in_use(opened, handle.index)
   prove every number: Int {
     number == handle.index / slots_per_page or item_at(@pages, number) != opened.open_page
@@ -998,23 +857,11 @@ pub proof fn Handles.is_kept(self, arena: Arena, was: Arena, owner: Owner) {
     owner != :pages
   claim @is_valid(arena)
 
-  unfold @is_stored_in(was)
   arena.keeps_other(was, owner, :pages)
-  @pages_are_apart(was)
-  unfold arena.keeps_reserved(was)
   @directory_is_kept(arena.region, self, was.region)
-  prove every page: Int {
-    if was.owner(page) == :pages {
-      keeps_page(arena, was, page)
-        and same_between(arena.region, was.region, page + links.next_offset, page + links_end)
-    }
-  } by {
-    prove arena.keeps(was, page)
-  }
 
   links.list_is_kept(arena.region, was.region, @open_page, @open_pages)
   prove every number in 0..@entry_count { @has_page(arena, number) } by {
-    @has_entry(was, number)
     @page_is_kept(arena, self, was, number)
   }
 }
@@ -1028,24 +875,11 @@ pub proof fn Handles.counts(self, arena: Arena, handle: Handle) {
   claim every other: Handle {
     if other != handle and @target(other) == block { @holders(block) >= 2 }
   }
-
-  prove @has_valid_slots()
-  unfold @target(handle)
-  prove @targets.with_item_at(handle.index, nowhere).count_of(block) == @holders(block) - 1
-  prove every other: Handle {
-    if other != handle and @target(other) == block { @holders(block) >= 2 }
-  } by {
-    unfold @target(other)
-    prove other.index < @targets.size
-      and @targets.with_item_at(handle.index, nowhere)[other.index] == block
-  }
 }
 
 pub proof fn Handles.has_few_holders(self, arena: Arena) {
   require @is_valid(arena)
   claim every block: Int { 0 <= @holders(block) < 1 << 29 }
-
-  prove @fits(arena)
 }
 
 pub proof fn Handles.is_empty_without_handles(self, arena: Arena) {
@@ -1053,22 +887,11 @@ pub proof fn Handles.is_empty_without_handles(self, arena: Arena) {
   claim every block: Int { @holders(block) == 0 }
   claim every at: Int { arena.owner(at) != :pages }
 
-  unfold @is_stored_in(arena)
   prove every index in 0..@serials.size { @serial_at(index) == 0 } by {
     prove @target(Handle { serial: @serials[index], index: u32(index) }) == item_at(@targets, index)
   }
 
-  prove every index in 0..@targets.size { @targets[index] == nowhere } by {
-    prove item_at(@targets, index) == nowhere
-  }
-
   prove every number: Int { not @is_in_use(number) }
-  prove every number in 0..@pages.size { @pages[number] == nowhere } by {
-    prove item_at(@pages, number) == nowhere
-  }
-
-  arena.keeps_chunks_apart()
-  arena.is_bounded()
 }
 
 pub proof fn starts_valid(arena: Arena) {

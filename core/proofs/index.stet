@@ -103,12 +103,7 @@ proof fn has_an_entry(entries: [u64]) {
   claim any entry: u64 { entry != 0 and entries.count_of(entry) > 0 }
 
   last = entries.size - 1
-  prove entries == entries[..last] + [entries[last]]
-  if entries[last] == 0 {
-    has_an_entry(entries[..last])
-  } else {
-    prove entries.count_of(entries[last]) > 0
-  }
+  if entries[last] == 0 { has_an_entry(entries[..last]) }
 }
 
 proof fn search_is_over(entries: [u64], hash: u32, position: Int) {
@@ -120,8 +115,6 @@ proof fn search_is_over(entries: [u64], hash: u32, position: Int) {
       }
     }
   }
-
-  prove every at in 0..entries.size { not is_passed_by(entries, position, at) }
 }
 
 proof fn entries_differ(entry: u64) {
@@ -166,18 +159,6 @@ spec fn next_position(position: Int, capacity: Int) -> Int {
   if position + 1 == capacity { 0 } else { position + 1 }
 }
 
-proof fn starts_closing(entries: [u64], hole: Int, vacancy: Int) {
-  require can_be_found(entries), 0 <= hole < entries.size, 0 <= vacancy < entries.size
-  require entries[hole] != 0, entries[vacancy] == 0
-  claim is_closing(
-    entries,
-    entries.with_item_at(hole, 0),
-    hole,
-    next_position(hole, entries.size),
-    vacancy,
-  )
-}
-
 proof fn keeps_closing(entries: [u64], wanted: [u64], hole: Int, later: Int, vacancy: Int) {
   require is_closing(entries, wanted, hole, later, vacancy),
     0 <= hole < entries.size,
@@ -193,18 +174,6 @@ proof fn keeps_closing(entries: [u64], wanted: [u64], hole: Int, later: Int, vac
   } else {
     is_closing(entries, wanted, hole, next, vacancy)
   }
-
-  unfold is_closing(entries, wanted, hole, later, vacancy)
-  if steps(home, later, entries.size) >= steps(hole, later, entries.size) {
-    prove every position in 0..entries.size {
-      if is_passed_by(moved, position, hole) { is_passed_by(entries, position, later) }
-    }
-
-    prove can_be_found(moved)
-    prove every entry: u64 {
-      moved.with_item_at(later, 0).count_of(entry) == entries.with_item_at(hole, 0).count_of(entry)
-    }
-  }
 }
 
 proof fn has_closed(entries: [u64], wanted: [u64], hole: Int, later: Int, vacancy: Int) {
@@ -216,10 +185,6 @@ proof fn has_closed(entries: [u64], wanted: [u64], hole: Int, later: Int, vacanc
   spec closed = entries.with_item_at(hole, 0)
   claim can_be_found(closed)
     and every entry: u64 { closed.count_of(entry) == wanted.count_of(entry) }
-
-  unfold is_closing(entries, wanted, hole, later, vacancy)
-  prove every at in 0..entries.size { not is_passed_by(entries, later, at) }
-  prove every at in 0..entries.size { not is_passed_by(entries, hole, at) }
 }
 
 proof fn was_removed(entries: [u64], before: [u64], position: Int) {
@@ -245,9 +210,6 @@ proof fn counts_one_more(entries: [u64], position: Int) {
 
   claim entries[..position + 1].count_of(entries[position]) <= entries.count_of(entries[position])
   claim position + 1 - entries[..position + 1].count_of(0) <= entries.size - entries.count_of(0)
-
-  prove entries == entries[..position + 1] + entries[position + 1..]
-  prove entries[..position + 1] == entries[..position] + [entries[position]]
 }
 
 proof fn Index.is_searchable(self, arena: Arena) {
@@ -259,9 +221,6 @@ proof fn Index.is_searchable(self, arena: Arena) {
   }
 
   claim @count > 0 or @is_empty()
-
-  unfold @is_placed(arena)
-  if @capacity > 0 { arena.holds(@table) }
 }
 
 proof fn Index.stays_stored(self, region: [u8], was: [u8]) {
@@ -274,10 +233,6 @@ proof fn Index.starts_empty(self, region: [u8]) {
   require @count == 0, @entries == vacant_entries(@capacity)
   require every i in @table + entries_offset..@end() { region[i] == 0 }
   claim @is_table(region) and @is_empty()
-
-  prove @entries.size == @capacity and every entry in @entries { entry == 0 }
-  prove @entries.count_of(0) == @capacity
-  prove @is_empty()
 }
 
 proof fn Index.was_edited(self, arena: Arena, before: Index, was: Arena) {
@@ -285,7 +240,6 @@ proof fn Index.was_edited(self, arena: Arena, before: Index, was: Arena) {
   require @is_table(arena.region), @only_entries_differ(arena.region, before, was.region)
   claim arena.is_valid() and @is_placed(arena) and arena.changed_only_for(was, :index(@kind))
 
-  unfold before.is_placed(was)
   arena.wrote_in(was, @table)
 }
 
@@ -299,13 +253,6 @@ proof fn Index.was_cleared(self, arena: Arena, before: Index, was: Arena) {
   }
 
   claim @is_placed(arena) and arena.changed_only_for(was, :index(@kind))
-
-  unfold before.is_placed(was)
-  if before.capacity == 0 {
-    was.is_unchanged(:index(@kind))
-  } else {
-    arena.changed_one(was, before.table, :index(@kind))
-  }
 }
 
 // Making another table doesn't disturb this one.
@@ -324,12 +271,9 @@ proof fn Index.is_beside(self, region: [u8], allocated: Arena, was: Arena, table
       and allocated.owner(@table) == :index(@kind)
   }
 
-  unfold @is_placed(was)
   if @capacity > 0 {
-    was.holds(@table)
     prove allocated.keeps(was, @table)
     allocated.keeps_chunks_apart()
-    prove @end() <= table or end <= @table
     @stays_stored(region, was.region)
   }
 }
@@ -356,13 +300,10 @@ proof fn Index.has_replaced(
 
   claim @is_placed(arena) and arena.changed_only_for(was, :index(@kind))
 
-  unfold before.is_placed(was)
   allocated.changed_one(was, @table, :index(@kind))
   filled.changed_twice(allocated, was, :index(@kind))
-  prove every at: Int { filled.owner(at) == allocated.owner(at) }
   if before.capacity > 0 {
     arena.changed_one(filled, before.table, :index(@kind))
-    arena.changed_twice(filled, was, :index(@kind))
     prove arena.keeps(filled, @table)
     @stays_stored(arena.region, filled.region)
   }
@@ -379,10 +320,7 @@ pub proof fn Index.is_kept(self, arena: Arena, was: Arena, owner: Owner) {
 
   unfold @is_placed(was)
   arena.keeps_other(was, owner, :index(@kind))
-  if @capacity > 0 {
-    prove arena.keeps(was, @table)
-    @stays_stored(arena.region, was.region)
-  }
+  if @capacity > 0 { prove arena.keeps(was, @table) }
 }
 
 // Its footprint is the size of the one chunk that it has, and with no entries it has none.
@@ -395,7 +333,6 @@ pub proof fn Index.is_accounted_for(self, arena: Arena) {
   claim (@footprint() == 0) == @is_empty()
   claim @footprint() == arena.used_by(:index(@kind))
 
-  unfold @is_placed(arena)
   if @capacity > 0 { has_an_entry(@entries) }
   arena.uses_one(:index(@kind), if @capacity > 0 { @table } else { -1 })
 }

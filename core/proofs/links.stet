@@ -41,7 +41,6 @@ proof fn was_unlinked(
   spec left = members.without(position)
   claim is_list(region, head, left) and only_links_differ(region, before, left)
 
-  unfold is_list(before, old_head, members)
   prove every i in 0..members.size {
     i == position - 1 or word(region, members[i] + next_offset) == item_at(members, i + 1)
   }
@@ -49,13 +48,6 @@ proof fn was_unlinked(
   prove every i in 0..members.size {
     i == position + 1 or word(region, members[i] + previous_offset) == item_at(members, i - 1)
   }
-
-  prove every i in -1..members.size {
-    item_at(left, i) == item_at(members, if i < position { i } else { i + 1 })
-  }
-
-  prove (previous == nowhere or left.has(previous))
-    and (following == nowhere or left.has(following))
 }
 
 pub proof fn list_is_kept(region: [u8], before: [u8], head: Int, members: [Int]) {
@@ -80,6 +72,4 @@ pub proof fn other_list_is_kept(
   }
 
   claim is_list(region, head, members)
-
-  list_is_kept(region, before, head, members)
 }

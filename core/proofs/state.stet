@@ -197,7 +197,6 @@ proof fn State.knows_kind(self, kind: u16) {
   claim state.ledger.saved == @savings(kind)
     and state.index.footprint() == @arena.used_by(:index(kind))
 
-  prove @has_valid_parts() and @has_valid_entries() and @has_true_savings()
   state.index.is_accounted_for(@arena)
 }
 
@@ -213,10 +212,6 @@ proof fn State.knows(self, block: Int) {
   claim every entry: u64 {
     if @kinds[header.kind].index.has(entry) { @may_index(header.kind, entry) }
   }
-
-  prove @has_valid_parts() and @has_valid_blocks() and @has_valid_entries()
-  prove @allows(header)
-  blocks.is_in_bounds(@arena, block)
 }
 
 proof fn State.leads_to_block(self, handle: Handle) {
@@ -235,21 +230,12 @@ proof fn State.leads_to_block(self, handle: Handle) {
       }
   }
 
-  prove @has_valid_parts() and @has_valid_blocks()
   prove @allows(@header(block))
-  @handles.has_few_holders(@arena)
-  if block != nowhere {
-    @handles.counts(@arena, handle)
-  } else {
-    prove @handles.holders(block) == 0
-  }
 }
 
 proof fn State.has_few_holders(self) {
   require @is_valid()
   claim every at: Int { @header(at).holders < 1 << 29 } and @handles.holders(nowhere) == 0
-
-  prove @has_valid_parts()
 
   @handles.has_few_holders(@arena)
 }
@@ -262,8 +248,6 @@ proof fn State.saves_little(self, kind: Int) {
 
   @arena.is_bounded()
   @saves_little_below(kind, @arena.region.size)
-  prove @arena.chunk_sizes[..@arena.region.size] == @arena.chunk_sizes
-  unfold @savings(kind)
 }
 
 proof fn State.saves_little_below(self, kind: Int, end: Int) {
@@ -274,7 +258,6 @@ proof fn State.saves_little_below(self, kind: Int, end: Int) {
 
   if end > 0 {
     @saves_little_below(kind, end - 1)
-    @arena.keeps_chunks_apart()
     prove @allows(@header(end - 1))
     prove 0 <= saving(@header(end - 1), kind) <= (1 << 29) * @arena.chunk_size(end - 1)
   }
@@ -291,8 +274,6 @@ proof fn State.keeps_savings(self, before: State, block: Int) {
         0
       }
   } by {
-    unfold @savings(kind)
-    unfold before.savings(kind)
     memory.sums_differ_at(
       @arena.region.size,
       block,
@@ -334,12 +315,6 @@ proof fn State.keeps_parts(self, before: State, owner: Owner) {
       before.kinds[kind].index.is_kept(@arena, before.arena, owner)
     }
   }
-
-  prove every at: Int {
-    if @arena.owner(at) is :index(kind) { kind < @kinds.size }
-  } by {
-    if @arena.owner(at) != owner { @arena.keeps_other(before.arena, owner, @arena.owner(at)) }
-  }
 }
 
 proof fn State.changed_block(self, before: State, block: Int) {
@@ -378,7 +353,6 @@ proof fn State.changed_block(self, before: State, block: Int) {
   @keeps_savings(before, block)
   prove @has_valid_blocks()
   prove @has_valid_entries()
-  prove @has_true_savings()
 }
 
 proof fn State.changed_handles(self, before: State) {
@@ -387,17 +361,10 @@ proof fn State.changed_handles(self, before: State) {
     identical(@kinds, before.kinds)
   claim @is_consistent() and @has_blocks_of(before) and @arena.has_shape_of(before.arena)
 
-  prove before.has_valid_parts()
-    and before.has_valid_blocks()
-    and before.has_valid_entries()
-    and before.has_true_savings()
-
   @keeps_parts(before, :pages)
   blocks.are_kept(@arena, before.arena, :pages)
   @keeps_savings(before, -1)
-  prove @has_valid_blocks()
   prove @has_valid_entries()
-  prove @has_true_savings()
 }
 
 proof fn State.changed_index(self, before: State, kind: u16) {
@@ -417,17 +384,11 @@ proof fn State.changed_index(self, before: State, kind: u16) {
 
   claim @follows(before) and @has_blocks_of(before)
 
-  prove before.has_valid_parts()
-    and before.has_valid_blocks()
-    and before.has_valid_entries()
-    and before.has_true_savings()
-
   @keeps_parts(before, :index(kind))
   blocks.are_kept(@arena, before.arena, :index(kind))
   @keeps_savings(before, -1)
   prove @has_valid_blocks()
   prove @has_valid_entries()
-  prove @has_true_savings()
 }
 
 proof fn State.was_added(self, before: State, handle: Handle, block: Int) {
@@ -437,8 +398,6 @@ proof fn State.was_added(self, before: State, handle: Handle, block: Int) {
   require before.target(handle) == nowhere, @handles.moved_only(before.handles, handle, block)
   claim @is_valid() and @others_read_as(before, handle)
 
-  before.leads_to_block(handle)
-  prove @handles.holders(nowhere) == 0 and before.handles.holders(nowhere) == 0
   prove every other: Handle { other == handle or @reads_same(before, other) } by {
     before.leads_to_block(other)
   }
@@ -462,8 +421,6 @@ proof fn State.was_replaced(self, before: State, handle: Handle, block: Int) {
 
   claim @is_valid() and @others_read_as(before, handle)
 
-  before.leads_to_block(handle)
-  prove @handles.holders(nowhere) == 0 and before.handles.holders(nowhere) == 0
   prove every other: Handle { other == handle or @reads_same(before, other) } by {
     before.leads_to_block(other)
   }
@@ -477,7 +434,6 @@ proof fn State.wrote_bytes(self, before: State, block: Int) {
   require identical(@handles, before.handles), identical(@kinds, before.kinds)
   claim @changed_only(before, block)
 
-  before.knows(block)
   @changed_block(before, block)
 }
 
@@ -522,7 +478,6 @@ pub proof fn TwinHeap.shows_what_was_written(self) {
   }
 
   if @loan is some(loan) {
-    unfold loan.is_safe()
     blocks.wrote_bytes(@state.arena, loan.state.arena, loan.state.target(loan.handle))
     @state.wrote_through(loan.state, loan.handle)
   }
@@ -543,15 +498,9 @@ proof fn State.is_empty_without_handles(self) {
   require @is_valid(), every handle: Handle { @target(handle) == nowhere }
   claim @arena.free_bytes == @arena.capacity() and @arena.has_room(@arena.capacity())
 
-  prove @has_valid_parts() and @has_valid_blocks()
-
   @handles.is_empty_without_handles(@arena)
   prove every at: Int { @header(at) == Header {} } by { prove @allows(@header(at)) }
-  @arena.is_bounded()
   prove every at in 0..@arena.region.size { @arena.owner(at) == :nobody } by {
-    @arena.holds(at)
-    prove @header(at) == Header {}
-    unfold blocks.header(@arena, at)
     if @arena.owner(at) is :index(kind) {
       @knows_kind(kind)
       @kinds[kind].index.is_accounted_for(@arena)
@@ -567,9 +516,7 @@ proof fn State.starts_valid(self) {
   require identical(@handles, Handles.new()), @kinds.size == 0
   claim @is_valid() and every handle: Handle { @target(handle) == nowhere }
 
-  @arena.is_bounded()
   handles.starts_valid(@arena)
-  prove every at: Int { @header(at) == Header {} }
 }
 
 proof fn State.added_kind(self, before: State, kind: u16) {
@@ -582,22 +529,11 @@ proof fn State.added_kind(self, before: State, kind: u16) {
   require identical(@kinds[kind].index, Index.new(kind)), @kinds[kind].ledger.saved == 0
   claim @is_consistent()
 
-  prove before.has_valid_parts()
-    and before.has_valid_blocks()
-    and before.has_valid_entries()
-    and before.has_true_savings()
-
-  index.starts_valid(@arena, kind)
   @arena.is_bounded()
   @keeps_savings(before, -1)
   prove @savings(kind) == 0 by {
-    unfold @savings(kind)
     prove every at: Int { before.allows(@header(at)) }
-    memory.sums_differ_at(@arena.region.size, -1, at => saving(@header(at), kind), _ => 0)
   }
 
-  prove @has_valid_parts()
-  prove @has_valid_blocks()
   prove @has_valid_entries()
-  prove @has_true_savings()
 }
