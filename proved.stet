@@ -28,3 +28,17 @@ pub fn bytes_to_edit(edit heap: TwinHeap, handle: Handle) -> List<u8>
 
   copy heap.writable(handle)
 }
+
+// An importer has to prove the heap's claims after it writes through `writable`. This one has no
+// claim of its own, and fails to prove if a change makes that need help in a loop.
+pub fn follow_trail(edit heap: TwinHeap, handle: Handle) fails FreedHandle | OutOfRoom {
+  edit bytes = heap.writable(handle)
+  var at = 0
+  while at < bytes.size and bytes[at] != 0 {
+    bytes[at..].reverse()
+    at += Int(bytes[at]) + 1
+    if at == 7 { return }
+  }
+
+  bytes.sort()
+}
