@@ -18,4 +18,5 @@ SPEC.md is a brief, so these were decided here.
 ## Other rules
 - `resume` does nothing to a kind that's still searched.
 - A `store` that fails isn't counted as a search.
+- A new block is placed before its page of handles. So a call that needs both can be refused if the block takes the only gap that the page would fit in.
 - Passing a kind that this heap never made is the caller's mistake. It panics if `has_kind` is false for it.

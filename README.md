@@ -67,17 +67,27 @@ bench/main.stet times a million blocks of 200 bytes. These are rough nanoseconds
 Copying each to a List of its own takes 120 to 210. test/largest_region.stet fills a 4 GiB region with 33 million handles, checks them and frees them, in about 20 seconds.
 
 ## What's proved
-- The block that `seal` or `store` picks to merge with has exactly the same bytes, whatever the hash does. Finding a block's bytes in the region, and pointing the handle at them, are only tested.
-- When `writable` fails to get its private block, the whole heap is as it was.
-- A weighing stops a kind exactly when its recorded savings have been below its index's size `patience` times in a row, and otherwise leaves the index alone. A report never shows a kind stopped by savings that covered its overhead. That the two figures are right is only tested.
-- Allocating, storing, sealing, freeing and taking a private copy allocate no memory outside the region.
+These hold for every region size and every sequence of calls. The proofs go down to the region's bytes, through the allocator, the handle table and the indexes, and assume nothing of the hash.
+- **One handle never reaches another.** Editing or freeing through one handle never changes what another reads, and nor does any other call.
+- **A handle reads the right bytes.** That's zeros after `allocate`, the given bytes after `store`, and whatever was written through `writable`, which starts from the bytes that the handle had. `seal` changes no handle's bytes. A handle only joins a block whose bytes are equal.
+- **A failed call changes nothing.** After a `writable`, `revise`, `allocate` or `store` that fails, every handle leads to the same block, and all the bytes, holders, reports and `free_bytes()` are as they were.
+- **A freed handle stays freed.** Every call on it fails with `FreedHandle`, and it's never given out again.
+- **The figures are true.** `holders` is the number of handles that lead to the block. A report's savings are the room that the kind's duplicates would take, and its overhead is the room that its index has.
+- **A kind only stops if those savings are below that overhead.** A weighing stops it exactly when it's the `patience`th in a row to find that. That there's one weighing for each search is only tested.
+- **No room is lost.** Once every handle is freed, all the room that a new heap has is free, in one run.
+- **`OutOfRoom` means it.** `writable` is refused exactly when its block is shared and no run of free bytes would hold a copy, and `revise` exactly when no run would. `allocate` and `store` succeed if one run would hold the block, along with a page if the handle needs one. `seal` and `free` always succeed on a live handle.
+- **Nothing in the package panics,** apart from a kind that the heap doesn't have, your own code, and six counters of 64 bits that could in theory overflow. Accesses to the region are proved to be in bounds, and most are still checked at run time.
+- Allocating, storing, sealing, freeing and taking a private copy always end, and allocate no memory outside the region.
+
+The claims are in twinheap.stet, and those on `writable` are in proved.stet. core/proofs/ says what makes each part valid, and has the lemmas. `revise` is generic, so it's proved for any closure, but with Int standing for your type of failure.
+
+If your program calls `writable` or `revise`, its first `stet prove` or release proves part of this again, which takes about half a minute. `stet add` doesn't use the claims, so it still counts five loops that "may not terminate", beside the six counters. `stet prove deps` proves that they end.
 
 ## What's only tested
-Random calls are compared with a model in which each handle has its own bytes, in roomy and crowded regions. That checks that:
-- editing or freeing through one handle never changes what another reads
-- a failed `revise` changes nothing
-- equal blocks do merge
-- a freed handle finds nothing
-- the reported figures add up to the room that's really used, and all of it comes back
+Random calls are compared with a model in which each handle has its own bytes. It has roomy and crowded regions, several pages of handles, three kinds and blocks of up to 1,100 bytes. Besides the rules above, it checks that:
+- equal blocks of one kind do merge, and those of different kinds don't
+- a stored duplicate needs room only for its handle, and a block is only left out of an index that has no room to grow
+- a `revise` that succeeds keeps what `change` wrote
+- `is_sealed` is right, and a kind stops and resumes at the right search
 
-The allocator, the handle table and the index each have a model of their own, and the index's uses hashes that collide. Accesses to the region are checked against its bounds at run time.
+Examples check a report's `searches` and `merges`, a block with 65,538 holders, the 65,536th kind and blocks of 64 KiB. test/largest_region.stet needs about 4.6 GB of memory, and `stet test --scripts` runs it. The allocator, the handle table and the index each have a model of their own too, and the index's uses hashes that collide. The times under Costs are only measured.
