@@ -294,3 +294,28 @@ test "it agrees with large blocks, as pages of handles come and go" (seed: u32, 
 
   world.finish()
 }
+
+// The second stripe undoes what the first did to xxHash's state, whatever its seed was.
+fn made_to_collide(number: u64) -> [u8; 64] {
+  prime_1: u64 = 0x9e37_79b1_85eb_ca87
+  inverse_of_prime_2: u64 = 0x0ba7_9078_168d_4baf
+  var content = [u8(0); 64]
+  content.store_le64(0, (number << 33) *% inverse_of_prime_2)
+  content.store_le64(32, (u64(0) -% number *% prime_1) *% inverse_of_prime_2)
+  content
+}
+
+fn TwinHeap.stored_hash(edit self, kind: Kind, content: [u8]) -> u32 {
+  handle = @store(kind, content)
+  blocks.hash(@state.arena, @state.block_of(handle))
+}
+
+test "someone who doesn't know the seed can't pile blocks onto one place in the index" {
+  seed: u64 = each(0, 1, 0x5eed_1234_abcd_9876)
+  contents = List.filled_by(200, number => made_to_collide(u64(number)))
+  expect Set.of(contents.map(content => xxh.xxh64(content, seed))).size == 1
+
+  var heap = TwinHeap.new(1 << 16, seed)
+  kind = heap.add_kind()
+  expect Set.of(contents.map(content => heap.stored_hash(kind, content))).size == 200
+}
