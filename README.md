@@ -54,7 +54,9 @@ If an index has no room to grow, the block is still sealed, but later ones can't
 ## Costs
 A block takes its size, rounded up to 8, and a header of 16 bytes. Handles come in pages of 64, at 792 bytes each, and 0.5% of the region is set aside to list those pages. An index has 8 bytes for each entry, and is normally from an eighth to three quarters full. Outside the region there are 2 KB of free lists, and a record for each kind.
 
-Apart from the work on a block's bytes, calls take constant time on average. The exception is a request that only the region's largest gaps could hold, which may look through all the gaps of about its size. The index hashes with xxHash, so bytes that were made to collide can slow it down. A random `seed` for `TwinHeap.new` makes that harder.
+Apart from the work on a block's bytes, calls take constant time on average. The exception is a request that only the region's largest gaps could hold, which may look through all the gaps of about its size.
+
+**If other people choose the bytes, pass a random `seed`,** as in `TwinHeap.new(size, Random.bytes(8).load_le64(0))`, and keep it secret. The index then hashes with SipHash, which adds about 50 ns for a block of 200 bytes. With no seed it uses xxHash, and 80,000 blocks that were made to collide take over half a minute to store.
 
 bench/main.stet times a million blocks of 200 bytes. These are rough nanoseconds for each, on a shared Xeon:
 

@@ -11,6 +11,7 @@ must only panic explicitly
 
 part core/state, core/proofs/state
 
+import siphash
 import xxh
 import ./core/arena { Arena, Owner }
 import ./core/blocks { Header }
@@ -89,8 +90,9 @@ pub type TwinHeap {
   // claims, and proved.stet has them instead.
   claim every pub method except [writable] { @keeps_rules_since(old self) }
 
-// The seed is for the index's hash. It can change how long a search takes, but not what it finds.
-pub fn TwinHeap.new(size: RegionSize, seed: u64 = 0) -> TwinHeap {
+// If other people choose the blocks' bytes, pass a random seed and keep it secret. The indexes then
+// use a slower hash, for which they can't make blocks collide.
+pub fn TwinHeap.new(size: RegionSize, seed: u64? = none) -> TwinHeap {
   claim every handle: Handle { not result.is_live(handle) }
   claim result.capacity() == size / 8 * 8 - 8 - (size / 792 * 4).round_up(8)
 

@@ -256,7 +256,7 @@ fn World.finish(edit self) {
 
 // The first and last kinds' numbers only differ in their high byte.
 fn World.new(edit rng: Rng, size: RegionSize, max_handles: Int, take sizes: List<Size>) -> World {
-  var heap = TwinHeap.new(size, u64(rng.below(1 << 32)))
+  var heap = TwinHeap.new(size, if rng.chance(0.5) { rng.next() } else { none })
   patiences = List.filled_by(257, number => if number == 0 { 1 + rng.below(8) } else { 1000 })
   all = patiences.map(patience => Account { kind: heap.add_kind(patience), patience })
   World { room: heap.free_bytes(), heap, accounts: [all[0], all[1], all[256]], max_handles, sizes }
@@ -318,4 +318,8 @@ test "someone who doesn't know the seed can't pile blocks onto one place in the 
   var heap = TwinHeap.new(1 << 16, seed)
   kind = heap.add_kind()
   expect Set.of(contents.map(content => heap.stored_hash(kind, content))).size == 200
+}
+
+test "every bit of the seed changes the hash" {
+  expect hash_of("size M", u64(1) << each(0..64)) != hash_of("size M", 0)
 }

@@ -10,7 +10,7 @@ type KindState {
   left_out: Int = 0,
 }
 
-type State { arena: Arena, seed: u64, handles: Handles = Handles(), kinds: List<KindState> = [] }
+type State { arena: Arena, seed: u64?, handles: Handles = Handles(), kinds: List<KindState> = [] }
 
 fn State.block_of(self, handle: Handle) -> Address {
   proved require @is_valid()
@@ -45,6 +45,14 @@ fn State.make_private(edit self, handle: Handle) -> Address {
   private
 }
 
+// xxHash is faster, but it has collisions that hold for every seed.
+fn hash_of(content: [u8], seed: u64?) -> u32 {
+  secret = seed else return u32.wrap(xxh.xxh64(content))
+  var key = [u8(0); 16]
+  key.store_le64(0, secret)
+  u32.wrap(siphash.siphash13(key, 0, content))
+}
+
 // A search that misses keeps the hash, for the index's new entry.
 type Search = found(Address) | missed(u32) | skipped
 
@@ -61,7 +69,7 @@ fn State.search(self, kind: u16, content: [u8]) -> Search {
   proof @knows_kind(kind)
   state = @kinds[kind]
   if not state.ledger.is_searching() { return :skipped }
-  hash = u32.wrap(xxh.xxh64(content, @seed))
+  hash = hash_of(content, @seed)
   if state.index.find(@arena, hash, content) is some(twin) { :found(twin) } else { :missed(hash) }
 }
 
