@@ -182,7 +182,7 @@ pub fn TwinHeap.store(edit self, kind: Kind, content: [u8]) -> Handle fails OutO
   claim never allocates
   claim terminates
   claim if succeeds { @has_added(old self, result) } else { @is_unchanged(old self) }
-  claim if succeeds { @content(result) == content }
+  claim if succeeds { @content(result) == content and @is_indexed_if_due(result) }
   claim if (old self).has_room((old self).room_needed(content.size)) { succeeds }
 
   // The handle only joins a block that has these very bytes.
@@ -308,6 +308,9 @@ pub fn TwinHeap.seal(edit self, handle: Handle) fails FreedHandle {
   claim terminates
   claim succeeds == (old self).is_live(handle)
   claim @all_read_same(old self)
+  claim if succeeds and not (old @state).header((old @state).target(handle)).is_sealed {
+    @is_indexed_if_due(handle)
+  }
 
   // The handle only moves to a block that has the bytes that it reads now.
   claim before State.move_handle(state, moved, _, twin) {
@@ -400,6 +403,12 @@ pub spec fn TwinHeap.is_shared(self, handle: Handle) -> Bool {
 
 pub spec fn TwinHeap.has_room_for_copy(self, handle: Handle) -> Bool {
   @has_room(@state.header(@state.target(handle)).footprint)
+}
+
+// The handle's block is in its kind's index, unless that kind has stopped, or has no index at all
+// and no room for the smallest.
+pub spec fn TwinHeap.is_indexed_if_due(self, handle: Handle) -> Bool {
+  @state.is_indexed_if_due(@state.target(handle))
 }
 
 pub spec fn TwinHeap.keeps_rules_since(self, before: TwinHeap) -> Bool {

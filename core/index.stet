@@ -31,6 +31,15 @@ pub type Index {
 
 pub spec fn Index.has(self, entry: u64) -> Bool { entry != 0 and @entries.count_of(entry) > 0 }
 
+pub spec fn Index.has_block(self, block: Int) -> Bool {
+  any entry: u64 { @has(entry) and block_in(entry) == block }
+}
+
+// It has no table, and no gap would hold the smallest.
+pub spec fn Index.cannot_start(self, arena: Arena) -> Bool {
+  @footprint() == 0 and not arena.has_room(72)
+}
+
 pub spec fn Index.is_empty(self) -> Bool {
   every entry: u64 { not @has(entry) }
 }
@@ -57,8 +66,7 @@ pub fn Index.find(self, arena: Arena, hash: u32, content: [u8]) -> Address? {
   }
 
   claim if result is some(found) {
-    blocks.content(arena, found) == content
-      and any entry: u64 { @has(entry) and block_in(entry) == found }
+    blocks.content(arena, found) == content and @has_block(found)
   }
 
   // No block with this hash and these bytes is missed.
@@ -106,6 +114,7 @@ pub fn Index.add(edit self, edit arena: Arena, hash: u32, block: Address) -> Boo
   }
 
   claim @is_after(arena, old self, old arena)
+  claim @has_block(block) or @cannot_start(arena)
   claim every entry: u64 {
     @has(entry)
       == ((old self).has(entry) or (result and block_in(entry) == block and hash_in(entry) == hash))

@@ -64,6 +64,7 @@ fn State.search(self, kind: u16, content: [u8]) -> Search {
       and @has_block(found)
       and @header(found).is_sealed
       and @header(found).kind == kind
+      and @kinds[kind].index.has_block(found)
   }
 
   proof @knows_kind(kind)
@@ -156,9 +157,9 @@ fn State.add_handle(edit self, block: Address) -> Handle? {
 // Seals a block that has no twin. If its kind is searched, later blocks can then find it.
 fn State.seal_alone(edit self, block: Address, search: Search) {
   proved require @is_consistent(), @is_private(block)
-  proved require search is not :missed(_) or @stopped_at(@header(block).kind) is none
+  proved require (search is :missed(_)) == (@stopped_at(@header(block).kind) is none)
   claim @follows(old self) and identical(@handles, old @handles) and @judged_fairly(old self)
-  claim @has_same_sharing(old self) and @header(block).is_sealed
+  claim @has_same_sharing(old self) and @header(block).is_sealed and @is_indexed_if_due(block)
 
   :missed(hash) = search else {
     blocks.seal(edit @arena, block, 0)
@@ -187,6 +188,7 @@ fn State.share(edit self, twin: Address) {
   claim @follows(old self) and identical(@handles, old @handles) and @judged_fairly(old self)
   claim @has_blocks_but(old self, twin) and @content(twin) == (old self).content(twin)
   claim @header(twin) == Header { ..was, holders: was.holders + 1 }
+  claim if (old @kinds)[was.kind].index.has_block(twin) { @is_indexed_if_due(twin) }
 
   proof @knows(twin)
   kind = blocks.kind(@arena, twin)
@@ -208,7 +210,8 @@ fn State.end_search(edit self, kind: u16) {
   // It's judged by what it really saves and by the room that its index really has, and it keeps
   // that index unless it falls short.
   claim match @stopped_at(kind) {
-    none => identical(@kinds[kind].index, (old @kinds)[kind].index)
+    none =>
+      identical(@kinds[kind].index, (old @kinds)[kind].index) and identical(@arena, old @arena)
     some(balance) => balance.saved == (old self).savings(kind)
       and balance.overhead == (old @arena).used_by(:index(kind))
       and balance.saved < balance.overhead
@@ -229,6 +232,7 @@ fn State.move_handle(edit self, handle: Handle, old_block: Address, new_block: A
     @has_block(old_block),
     @has_block(new_block)
   claim @released(old self, old_block) and @handles.moved_only(old @handles, handle, new_block)
+  claim if (old self).is_private(old_block) { identical(@kinds, old @kinds) }
 
   proof @knows(old_block)
   proof @knows(new_block)
@@ -241,6 +245,7 @@ fn State.move_handle(edit self, handle: Handle, old_block: Address, new_block: A
 fn State.release(edit self, block: Address) {
   proved require @is_consistent(), @has_block(block)
   claim @released(old self, block) and identical(@handles, old @handles)
+  claim if (old self).is_private(block) { identical(@kinds, old @kinds) }
 
   proof @knows(block)
   holders = blocks.holders(@arena, block)
@@ -261,6 +266,7 @@ fn State.unseal(edit self, block: Address) {
   claim @changed_only(old self, block)
     and @is_private(block)
     and @content(block) == (old self).content(block)
+  claim if (old self).is_private(block) { identical(self, old self) }
 
   proof @knows(block)
   if not blocks.is_sealed(@arena, block) { return }

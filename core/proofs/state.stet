@@ -87,6 +87,14 @@ spec fn State.stopped_at(self, kind: Int) -> Balance? {
   if 0 <= kind < @kinds.size { @kinds[kind].ledger.stopped_at } else { none }
 }
 
+spec fn State.is_indexed_if_due(self, block: Int) -> Bool {
+  kind = @header(block).kind
+  0 <= kind < @kinds.size
+    and (@stopped_at(kind) is not none
+      or @kinds[kind].index.has_block(block)
+      or @kinds[kind].index.cannot_start(@arena))
+}
+
 // A new block takes this much, with the page for its handle if it needs one.
 spec fn State.room_needed(self, size: Size) -> Int {
   blocks.footprint(size) + if @handles.needs_page() { handles.page_size } else { 0 }
