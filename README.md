@@ -49,7 +49,7 @@ A call fails with `OutOfRoom` if no run of free bytes is long enough, and with `
 ## When a kind stops being searched
 A kind's **savings** are the room that its duplicates would take up right now, if each had a block of its own. Its **overhead** is the room that its index takes up. The heap compares them after each search. Once the savings have been the smaller 1,024 times in a row, the kind stops: its index is freed, its new blocks are sealed without being hashed, and what it already shares stays shared. The report's `stopped_at` keeps the two figures that decided it. If your repeats only begin after a long run of different blocks, pass a larger `patience` than 1,024 to `add_kind`.
 
-If an index has no room to grow, the block is still sealed, but later ones can't find it. The report counts those as `left_out`.
+If an index is full and has no room to grow, each new block takes the place of an older one, the least shared of the eight that are near it. That one stays sealed and shared, but later blocks can't find it. A new block only goes without a place if its kind has no index yet, and there's no run of 72 bytes to start one in. The report counts both as `left_out`.
 
 ## Costs
 A block takes its size, rounded up to 8, and a header of 16 bytes. Handles come in pages of 64, at 792 bytes each, and 0.5% of the region is set aside to list those pages. An index has 8 bytes for each entry, and is normally from an eighth to three quarters full. Outside the region there are 2 KB of free lists, and a record for each kind.
@@ -76,6 +76,7 @@ These hold for every region size and every sequence of calls. The proofs go down
 - **A freed handle stays freed.** Every call on it fails with `FreedHandle`, and it's never given out again.
 - **The figures are true.** `holders` is the number of handles that lead to the block. A report's savings are the room that the kind's duplicates would take, and its overhead is the room that its index has.
 - **A kind only stops if those savings are below that overhead.** A weighing stops it exactly when it's the `patience`th in a row to find that. That there's one weighing for each search is only tested.
+- **Until it stops, a kind goes on being indexed.** A block that `seal` or `store` has just sealed is in its kind's index, unless there's no room to start one. Adding a block to an index pushes out at most one other, and only if the index has no room to grow. That a block otherwise stays there until it's edited or freed, or its kind stops, is only tested.
 - **No room is lost.** Once every handle is freed, all the room that a new heap has is free, in one run.
 - **`OutOfRoom` means it.** `writable` is refused exactly when its block is shared and no run of free bytes would hold a copy, and `revise` exactly when no run would. `allocate` and `store` succeed if one run would hold the block, along with a page if the handle needs one. `seal` and `free` always succeed on a live handle.
 - **Nothing in the package panics,** apart from a kind that the heap doesn't have, your own code, and six counters of 64 bits that could in theory overflow. Accesses to the region are proved to be in bounds, and most are still checked at run time.
@@ -83,13 +84,13 @@ These hold for every region size and every sequence of calls. The proofs go down
 
 The claims are in twinheap.stet, and those on `writable` are in proved.stet. core/proofs/ says what makes each part valid, and has the lemmas. `revise` is generic, so it's proved for any closure, but with Int standing for your type of failure.
 
-If your program calls `writable` or `revise`, its first `stet prove` or release proves part of this again, which takes about half a minute. `stet add` doesn't use the claims, so it still counts five loops that "may not terminate", beside the six counters. `stet prove deps` proves that they end.
+If your program calls `writable` or `revise`, its first `stet prove` or release proves part of this again, which takes about half a minute. `stet add` doesn't use the claims, so it still counts six loops that "may not terminate", beside the six counters. `stet prove deps` proves that they end.
 
 ## What's only tested
 Random calls are compared with a model in which each handle has its own bytes. It has roomy and crowded regions, several pages of handles, three kinds and blocks of up to 1,100 bytes. Besides the rules above, it checks that:
 - equal blocks of one kind do merge, and those of different kinds don't
-- a stored duplicate needs room only for its handle, and a block is only left out of an index that has no room to grow
+- a stored duplicate needs room only for its handle
 - a `revise` that succeeds keeps what `change` wrote
 - `is_sealed` is right, and a kind stops and resumes at the right search
 
-Examples check a report's `searches` and `merges`, a block with 65,538 holders, the 65,536th kind and blocks of 64 KiB. test/largest_region.stet needs about 4.6 GB of memory, and `stet test --scripts` runs it. The allocator, the handle table and the index each have a model of their own too, and the index's uses hashes that collide. The times under Costs are only measured.
+Examples check which block a full index gives up, that a seed defeats xxHash's collisions, a report's `searches` and `merges`, a block with 65,538 holders, the 65,536th kind and blocks of 64 KiB. test/largest_region.stet needs about 4.6 GB of memory, and `stet test --scripts` runs it. The allocator, the handle table and the index each have a model of their own too, and the index's uses hashes that collide. The times under Costs are only measured.

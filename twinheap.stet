@@ -50,7 +50,7 @@ pub data Report {
   // The balance that stopped the kind, if it has stopped.
   stopped_at: Balance?,
   // Since the kind was added: the blocks that were looked up, those of them that found a twin, and
-  // those that can't be found by later ones, because the index had no room to grow.
+  // the times that a block lost its place in the index or got none, because it had no room to grow.
   searches: Int,
   merges: Int,
   left_out: Int,

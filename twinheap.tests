@@ -115,6 +115,19 @@ fn World.holders(self, at: Int) -> Int {
   @entries.count(other => other.group == @entries[at].group)
 }
 
+// The heap chooses which block makes way for a new one, but it has to be just one.
+fn World.give_up_one(edit self, kind: Int) {
+  number = @accounts[kind].kind.number
+  var lost = Set<Int>()
+  for edit entry in @entries {
+    if entry.kind != kind or not entry.is_findable { continue }
+    entry.is_findable = @heap.state.search(number, entry.content) is :found(_)
+    if not entry.is_findable { lost.add(entry.group) }
+  }
+
+  expect lost.size == 1
+}
+
 // The heap tells the model whether the index had room, and how large it is. `compare` checks that
 // size against the region.
 fn World.sealed(edit self, at: Int) {
@@ -126,12 +139,14 @@ fn World.sealed(edit self, at: Int) {
   report = @heap.report(@accounts[entry.kind].kind)
   twin = @twin(entry.kind, entry.content)
   if twin is some(found) { @entries[at].group = @entries[found].group }
-  @entries[at].is_findable = twin is not none or report.left_out == @accounts[entry.kind].left_out
-
   balance = report.stopped_at else report.balance
-  if not @entries[at].is_findable and report.is_worth_searching() {
-    expect may_refuse(@heap.gap_sizes(), [max(2 * balance.overhead - 8, 72)])
+  lacked_room = report.left_out != @accounts[entry.kind].left_out
+  if lacked_room and report.is_worth_searching() {
+    expect twin is none and may_refuse(@heap.gap_sizes(), [max(2 * balance.overhead - 8, 72)])
+    if balance.overhead > 0 { @give_up_one(entry.kind) }
   }
+
+  @entries[at].is_findable = not lacked_room or balance.overhead > 0
 
   saved = @saved(entry.kind)
   expect balance.saved == saved

@@ -17,6 +17,9 @@ const entries_offset = 8
 const entry_size = 8
 const min_capacity = 8
 
+// How many entries are compared when one has to be given up.
+const candidate_count = 8
+
 // A power of two, or 0 while there's no table.
 type Capacity = Int where 0 <= it <= 1 << 29
 
@@ -35,13 +38,31 @@ pub spec fn Index.has_block(self, block: Int) -> Bool {
   any entry: u64 { @has(entry) and block_in(entry) == block }
 }
 
-// It has no table, and no gap would hold the smallest.
+pub spec fn Index.has_only_blocks(self, arena: Arena) -> Bool {
+  every entry: u64 {
+    if @has(entry) { blocks.is_block(arena, block_in(entry)) }
+  }
+}
+
+// It has no table, and no gap would hold the smallest, which takes 72 bytes.
 pub spec fn Index.cannot_start(self, arena: Arena) -> Bool {
   @footprint() == 0 and not arena.has_room(72)
 }
 
 pub spec fn Index.is_empty(self) -> Bool {
   every entry: u64 { not @has(entry) }
+}
+
+pub spec fn Index.has_lost(self, before: Index, entry: u64) -> Bool {
+  before.has(entry) and not @has(entry)
+}
+
+pub spec fn Index.has_lost_at_most_one(self, before: Index) -> Bool {
+  every one: u64 {
+    every other: u64 {
+      if @has_lost(before, one) and @has_lost(before, other) { one == other }
+    }
+  }
 }
 
 // It's valid, and nothing outside it has changed.
@@ -60,11 +81,7 @@ pub fn Index.footprint(self) -> Size {
 }
 
 pub fn Index.find(self, arena: Arena, hash: u32, content: [u8]) -> Address? {
-  proved require arena.is_valid(), @is_valid(arena)
-  proved require every entry: u64 {
-    if @has(entry) { blocks.is_block(arena, block_in(entry)) }
-  }
-
+  proved require arena.is_valid(), @is_valid(arena), @has_only_blocks(arena)
   claim if result is some(found) {
     blocks.content(arena, found) == content and @has_block(found)
   }
@@ -106,9 +123,10 @@ pub fn Index.find(self, arena: Arena, hash: u32, content: [u8]) -> Address? {
   }
 }
 
-// Returns false if the table is full, and the region has no room for a larger one.
+// If the table is full and has no room to grow, the block takes the place of another. Returns false
+// if that happens, or if the block is left out because there's no room for a table at all.
 pub fn Index.add(edit self, edit arena: Arena, hash: u32, block: Address) -> Bool {
-  proved require arena.is_valid(), @is_valid(arena), block != nowhere
+  proved require arena.is_valid(), @is_valid(arena), @has_only_blocks(arena), block != nowhere
   proved require every entry: u64 {
     if @has(entry) { block_in(entry) != block }
   }
@@ -116,18 +134,32 @@ pub fn Index.add(edit self, edit arena: Arena, hash: u32, block: Address) -> Boo
   claim @is_after(arena, old self, old arena)
   claim @has_block(block) or @cannot_start(arena)
   claim every entry: u64 {
-    @has(entry)
-      == ((old self).has(entry) or (result and block_in(entry) == block and hash_in(entry) == hash))
+    if @has(entry) {
+      (old self).has(entry) or (block_in(entry) == block and hash_in(entry) == hash)
+    }
+  }
+
+  claim if result {
+    @has_block(block) and every entry: u64 { not @has_lost(old self, entry) }
+  } else {
+    not (old arena).has_room(entries_offset + max(old @capacity * 2, min_capacity) * entry_size)
+      and @has_lost_at_most_one(old self)
   }
 
   proof @is_searchable(arena)
   is_full = @count >= @capacity / 4 * 3
-  if is_full and not @resize(edit arena, max(@capacity * 2, min_capacity)) { return false }
-  spec (roomy, was) = (self, arena)
+  fits = not is_full or @resize(edit arena, max(@capacity * 2, min_capacity))
+  if @capacity == 0 { return false }
+  spec (sized, was) = (self, arena)
+  if not fits {
+    position = @position_to_give_up(arena, hash, block)
+    @vacate(edit arena.region, position)
+  }
+
   @place(edit arena.region, entry_for(hash, block))
-  proof @was_edited(arena, roomy, was)
+  proof @was_edited(arena, sized, was)
   proof arena.changed_twice(was, old arena, :index(@kind))
-  true
+  fits
 }
 
 // Does nothing if the block isn't in the index.
@@ -256,6 +288,52 @@ fn Index.position_of(self, region: [u8], hash: u32, block: Address) -> Size? {
   }
 }
 
+// Picks the least shared of the few entries near where a block will go. Staying near keeps the
+// table evenly filled. The start also depends on the block's address, or two blocks with the same
+// home could go on replacing each other.
+fn Index.position_to_give_up(self, arena: Arena, hash: u32, block: Address) -> Size {
+  proved require @is_table(arena.region), @count > 0, @has_only_blocks(arena)
+  claim result < @capacity and @entries[result] != 0
+
+  offset = (u32(block) *% 0x9e37_79b1) >> 29
+  var position = @next_taken(arena.region, @home(hash +% offset))
+  var least = position
+  for _ in 1..candidate_count {
+    invariant position < @capacity and least < @capacity and @entries[least] != 0
+
+    position = @next_taken(arena.region, @after(position))
+    if @holders_at(arena, position) < @holders_at(arena, least) { least = position }
+  }
+
+  least
+}
+
+fn Index.next_taken(self, region: [u8], start: Size) -> Size {
+  proved require @is_table(region), @count > 0, start < @capacity
+  claim result < @capacity and @entries[result] != 0
+
+  var position = start
+  spec taken = a_taken_position(@entries)
+  while @entry(region, position) == 0 {
+    decreases steps(position, taken, @capacity)
+
+    position = @after(position)
+  }
+
+  position
+}
+
+fn Index.holders_at(self, arena: Arena, position: Size) -> u32 {
+  proved require @is_stored_in(arena.region), @has_only_blocks(arena)
+  proved require position < @capacity, @entries[position] != 0
+
+  claim result == blocks.header(arena, block_in(@entries[position])).holders
+
+  entry = @entry(arena.region, position)
+  prove @has(entry)
+  blocks.holders(arena, block_in(entry))
+}
+
 fn Index.place(edit self, edit region: [u8], entry: u64) {
   proved require @is_table(region), @count < @capacity / 4 * 3, entry != 0, not @has(entry)
   claim @is_table(region) and @only_entries_differ(region, old self, old region)
@@ -285,6 +363,7 @@ fn Index.place(edit self, edit region: [u8], entry: u64) {
 fn Index.vacate(edit self, edit region: [u8], position: Size) {
   proved require @is_table(region), position < @capacity, @entries[position] != 0
   claim @is_table(region) and @only_entries_differ(region, old self, old region)
+  claim @count == old @count - 1
   claim every other: u64 {
     @has(other) == ((old self).has(other) and other != (old @entries)[position])
   }

@@ -42,15 +42,39 @@ test "it finds what a Map finds, as it grows and shrinks" (seed: u32) {
   }
 }
 
-test "a table with no room to grow refuses a block, and keeps the others" {
+test "a table with no room to grow gives up one block for each new one" {
   var arena = Arena.new(1024, 8), index = Index(0)
-  addresses = List.filled_by(7, number => block_of(edit arena, "{number}"))
-  for number in 0..6 { expect index.add(edit arena, u32(number), addresses[number]) }
-  _ = try arena.allocate(arena.free_bytes, :blocks)
-  expect not index.add(edit arena, 6, addresses[6])
+  addresses = List.filled_by(30, number => block_of(edit arena, "{number}"))
   for number in 0..6 {
-    expect index.find(arena, u32(number), "{number}") == addresses[number]
+    expect index.add(edit arena, crowded_hash(number), addresses[number])
   }
+
+  _ = try arena.allocate(arena.free_bytes, :blocks)
+  for newest in 6..30 {
+    expect not index.add(edit arena, crowded_hash(newest), addresses[newest])
+    found = List.filled_by(30, number => index.find(arena, crowded_hash(number), "{number}"))
+    expect found[newest] == addresses[newest] and found.count(block => block is not none) == 6
+  }
+}
+
+test "two blocks with the same home don't go on replacing each other" {
+  var arena = Arena.new(4096, 8), index = Index(0)
+  for number in 0..6 {
+    block = block_of(edit arena, "{number}")
+    expect index.add(edit arena, u32(number), block)
+  }
+
+  contents = ["S", "M"]
+  copies = List.filled_by(20, number => block_of(edit arena, contents[number % 2]))
+  _ = try arena.allocate(arena.free_bytes, :blocks)
+  hash = u32(each(0..8))
+  for number, block in copies {
+    if index.find(arena, hash, contents[number % 2]) is none {
+      _ = index.add(edit arena, hash, block)
+    }
+  }
+
+  expect contents.all(content => index.find(arena, hash, content) is not none)
 }
 
 test "a table with no room to shrink still gives its chunk back once it's empty" {

@@ -87,22 +87,40 @@ test "a lack of room for the index is reported, and doesn't stop the kind" {
   expect heap.report(kind).left_out == 1 and heap.report(kind).is_worth_searching()
 }
 
-test "a kind that pays is still indexed when its index has no room to grow" {
-  var heap = TwinHeap.new(1 << 16)
-  notices = heap.add_kind()
+// Leaves a third of the region free, but in runs too short for an index of 256 entries.
+fn break_up(edit heap: TwinHeap) {
   scratch = heap.add_kind()
-  for number in 0..96 {
-    for _ in 0..2 { _ = heap.store(notices, "{number}: {notice}") }
-  }
-
-  // That index is now full. A third of the region is free, but in runs too short for a larger one.
   others = List.filled_by(heap.free_bytes() / 1016 - 2, _ => heap.allocate(scratch, 1000))
   _ = fill_up(edit heap, scratch)
   for at in 0..others.size by 2 { heap.free(others[at]) }
   expect heap.free_bytes() > 20_000
+}
 
+test "a kind that pays is still indexed when its index has no room to grow" {
+  var heap = TwinHeap.new(1 << 16)
+  notices = heap.add_kind()
+  for number in 0..96 {
+    for _ in 0..2 { _ = heap.store(notices, "{number}: {notice}") }
+  }
+
+  break_up(edit heap)
   copies = List.filled_by(100, _ => heap.store(notices, notice))
   report = heap.report(notices)
   expect report.is_worth_searching() and report.balance.overhead == 8 + 128 * 8
   expect heap.holders(copies[0]) == 100 and report.left_out == 1
+}
+
+test "blocks that never repeat don't push a shared one out of a full index" {
+  var heap = TwinHeap.new(1 << 16)
+  kind = heap.add_kind()
+  table = notice.repeat(30)
+  for _ in 0..2 { _ = heap.store(kind, table) }
+  for number in 1..96 { _ = heap.store(kind, "Item {number}") }
+  break_up(edit heap)
+  for number in 96..496 { _ = heap.store(kind, "Item {number}") }
+  expect heap.report(kind).left_out == 400
+
+  // No run would hold another copy.
+  third = heap.store(kind, table)
+  expect heap.holders(third) == 3
 }

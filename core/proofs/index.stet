@@ -96,6 +96,16 @@ spec fn a_vacancy(entries: [u64]) -> Int {
   entries.find_where(entry => entry == 0) else 0
 }
 
+spec fn a_taken_position(entries: [u64]) -> Int {
+  opaque
+
+  claim if entries.count_of(0) < entries.size {
+    0 <= result < entries.size and entries[result] != 0
+  }
+
+  entries.find_where(entry => entry != 0) else 0
+}
+
 spec fn vacant_entries(capacity: Int) -> [u64] { range_list(0, capacity).map(_ => u64(0)) }
 
 proof fn has_an_entry(entries: [u64]) {
