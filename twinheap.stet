@@ -106,6 +106,7 @@ pub fn TwinHeap.add_kind(edit self, patience: Patience = default_patience) -> Ki
   claim @all_read_same(old self)
   claim fails == (old @state.kinds.size >= 65_536)
   claim if succeeds { @has_kind(result) and not (old self).has_kind(result) }
+  claim if succeeds { @is_searched(result) and @searches_left(result) == patience }
 
   @end_loan()
   number = u16.of(@state.kinds.size) else fail TooManyKinds {}
@@ -124,6 +125,7 @@ pub fn TwinHeap.report(self, kind: Kind) -> Report {
 
   claim if result.stopped_at is some(balance) { balance.saved < balance.overhead }
   claim result.stopped_at == @state.stopped_at(kind.number)
+  claim result.is_worth_searching() == @is_searched(kind)
 
   // The figures are what the kind's blocks really save, and what its index really takes up.
   claim result.balance.saved == @state.savings(kind.number)
@@ -146,7 +148,13 @@ pub fn TwinHeap.report(self, kind: Kind) -> Report {
 pub fn TwinHeap.resume(edit self, kind: Kind) {
   require @has_kind(kind)
 
-  claim @all_read_same(old self)
+  claim @all_read_same(old self) and @is_searched(kind)
+  claim @searches_left(kind)
+    == if (old self).is_searched(kind) {
+      (old self).searches_left(kind)
+    } else {
+      (old @state.kinds)[kind.number].ledger.patience
+    }
 
   @end_loan()
   proof @state.knows_kind(kind.number)
@@ -403,6 +411,17 @@ pub spec fn TwinHeap.is_shared(self, handle: Handle) -> Bool {
 
 pub spec fn TwinHeap.has_room_for_copy(self, handle: Handle) -> Bool {
   @has_room(@state.header(@state.target(handle)).footprint)
+}
+
+pub spec fn TwinHeap.is_searched(self, kind: Kind) -> Bool {
+  @state.stopped_at(kind.number) is none
+}
+
+// The kind stops if this many more searches in a row leave its savings below its overhead.
+pub spec fn TwinHeap.searches_left(self, kind: Kind) -> Int {
+  if not @has_kind(kind) { return 0 }
+  found = @state.kinds[kind.number].ledger
+  found.patience - found.losing_streak
 }
 
 // The handle's block is in its kind's index, unless that kind has stopped, or has no index at all

@@ -19,6 +19,7 @@ pub type Ledger {
 
 pub fn Ledger.new(patience: Patience) -> Ledger {
   claim result.is_searching() and result.saved == 0 and result.losing_streak == 0
+  claim result.patience == patience
 
   Ledger { patience }
 }
@@ -47,7 +48,8 @@ pub fn Ledger.weigh(edit self, overhead: Int) {
 }
 
 pub fn Ledger.resume(edit self) {
-  claim @is_searching() and @saved == old @saved
+  claim @is_searching() and @saved == old @saved and @patience == old @patience
+  claim @losing_streak == if (old self).is_searching() { old @losing_streak } else { 0 }
 
   if @is_searching() { return }
   @stopped_at = none
