@@ -74,7 +74,7 @@ These hold for every region size and every sequence of calls. The proofs go down
 - **A handle reads the right bytes.** That's zeros after `allocate`, the given bytes after `store`, and whatever was written through `writable`, which starts from the bytes that the handle had. `seal` changes no handle's bytes. A handle only joins a block whose bytes are equal.
 - **A failed call changes nothing.** After a `writable`, `revise`, `allocate` or `store` that fails, every handle leads to the same block, and all the bytes, holders, reports and `free_bytes()` are as they were.
 - **A freed handle stays freed.** Every call on it fails with `FreedHandle`, and it's never given out again.
-- **The figures are true.** `holders` is the number of handles that lead to the block. A report's savings are the room that the kind's duplicates would take, and its overhead is the room that its index has.
+- **The figures are true.** A handle's block is always of the kind that it was made with. `holders` is the number of handles that lead to the block. A report's savings are the room that the kind's duplicates would take, and its overhead is the room that its index has.
 - **A kind only stops if those savings are below that overhead.** A weighing stops it exactly when it's the `patience`th in a row to find that. That there's one weighing for each search is only tested.
 - **Until it stops, a kind goes on being indexed.** A block that `seal` or `store` has just sealed is in its kind's index, unless there's no room to start one. Adding a block to an index pushes out at most one other, and only if the index has no room to grow. That a block otherwise stays there until it's edited or freed, or its kind stops, is only tested.
 - **No room is lost.** Once every handle is freed, all the room that a new heap has is free, in one run.

@@ -167,7 +167,12 @@ pub fn TwinHeap.allocate(edit self, kind: Kind, size: Size) -> Handle fails OutO
 
   claim never allocates
   claim terminates
-  claim if succeeds { @has_added(old self, result) } else { @is_unchanged(old self) }
+  claim if succeeds {
+    @has_added(old self, result) and @is_of_kind(result, kind)
+  } else {
+    @is_unchanged(old self)
+  }
+
   claim if succeeds {
     @content(result).size == size and @content(result).all(byte => byte == 0)
   }
@@ -189,7 +194,12 @@ pub fn TwinHeap.store(edit self, kind: Kind, content: [u8]) -> Handle fails OutO
 
   claim never allocates
   claim terminates
-  claim if succeeds { @has_added(old self, result) } else { @is_unchanged(old self) }
+  claim if succeeds {
+    @has_added(old self, result) and @is_of_kind(result, kind)
+  } else {
+    @is_unchanged(old self)
+  }
+
   claim if succeeds { @content(result) == content and @is_indexed_if_due(result) }
   claim if (old self).has_room((old self).room_needed(content.size)) { succeeds }
 
@@ -210,7 +220,9 @@ pub fn TwinHeap.store(edit self, kind: Kind, content: [u8]) -> Handle fails OutO
   spec created = @state
   blocks.write(edit @state.arena, block, content)
   proof @state.wrote_through(created, handle)
+  spec filled = @state
   @state.seal_alone(block, search)
+  proof @state.still_gave(filled, old @state, handle)
   handle
 }
 
@@ -369,6 +381,10 @@ pub spec fn TwinHeap.was_freed(self, handle: Handle) -> Bool {
 
 pub spec fn TwinHeap.content(self, handle: Handle) -> [u8] { @state.content(@state.target(handle)) }
 
+pub spec fn TwinHeap.is_of_kind(self, handle: Handle, kind: Kind) -> Bool {
+  @state.kind_of(handle) == kind.number
+}
+
 // A handle reads what it did before, or it finds nothing, as it did before.
 pub spec fn TwinHeap.reads_same(self, before: TwinHeap, handle: Handle) -> Bool {
   @is_live(handle) == before.is_live(handle)
@@ -435,6 +451,7 @@ pub spec fn TwinHeap.keeps_rules_since(self, before: TwinHeap) -> Bool {
     and (every handle: Handle {
       if before.was_freed(handle) { @was_freed(handle) }
     })
+    and @state.keeps_kinds(before.state)
     and @state.judged_fairly(before.state)
 }
 

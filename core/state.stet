@@ -263,9 +263,7 @@ fn State.release(edit self, block: Address) {
 // Takes a block with one holder out of its index, so that nothing merges with it as it changes.
 fn State.unseal(edit self, block: Address) {
   proved require @is_consistent(), @has_block(block), @header(block).holders == 1
-  claim @changed_only(old self, block)
-    and @is_private(block)
-    and @content(block) == (old self).content(block)
+  claim @changed_only(old self, block) and @is_private(block) and @keeps_block(old self, block)
   claim if (old self).is_private(block) { identical(self, old self) }
 
   proof @knows(block)

@@ -77,6 +77,7 @@ spec fn saving(header: Header, kind: Int) -> Int {
 spec fn State.header(self, at: Int) -> Header { blocks.header(@arena, at) }
 spec fn State.content(self, at: Int) -> [u8] { blocks.content(@arena, at) }
 spec fn State.target(self, handle: Handle) -> Int { @handles.target(handle) }
+spec fn State.kind_of(self, handle: Handle) -> Int { @header(@target(handle)).kind }
 spec fn State.has_block(self, at: Int) -> Bool { blocks.is_block(@arena, at) }
 
 spec fn State.is_private(self, at: Int) -> Bool {
@@ -121,9 +122,13 @@ spec fn State.has_blocks_but(self, before: State, block: Int) -> Bool {
   every at: Int { at == block or blocks.is_same(@arena, before.arena, at) }
 }
 
+spec fn State.keeps_block(self, before: State, at: Int) -> Bool {
+  @content(at) == before.content(at) and @header(at).kind == before.header(at).kind
+}
+
 spec fn State.has_same_sharing(self, before: State) -> Bool {
   every at: Int {
-    @header(at).holders == before.header(at).holders and @content(at) == before.content(at)
+    @header(at).holders == before.header(at).holders and @keeps_block(before, at)
   }
 }
 
@@ -164,7 +169,8 @@ spec fn State.released(self, before: State, block: Int) -> Bool {
 spec fn State.reads_same(self, before: State, handle: Handle) -> Bool {
   (@target(handle) == nowhere) == (before.target(handle) == nowhere)
     and (@target(handle) == nowhere
-      or @content(@target(handle)) == before.content(before.target(handle)))
+      or (@content(@target(handle)) == before.content(before.target(handle))
+        and @kind_of(handle) == before.kind_of(handle)))
 }
 
 spec fn State.reads_as(self, before: State) -> Bool {
@@ -173,6 +179,14 @@ spec fn State.reads_as(self, before: State) -> Bool {
 
 spec fn State.others_read_as(self, before: State, handle: Handle) -> Bool {
   every other: Handle { other == handle or @reads_same(before, other) }
+}
+
+spec fn State.keeps_kinds(self, before: State) -> Bool {
+  every handle: Handle {
+    if @target(handle) != nowhere and before.target(handle) != nowhere {
+      @kind_of(handle) == before.kind_of(handle)
+    }
+  }
 }
 
 // The handle is new, and the others read what they did.
@@ -402,13 +416,20 @@ proof fn State.changed_index(self, before: State, kind: u16) {
 proof fn State.was_added(self, before: State, handle: Handle, block: Int) {
   require before.is_valid(), @is_consistent(), @has_blocks_but(before, block), block > 0
   require @header(block).holders == before.header(block).holders + 1
-  require not before.has_block(block) or @content(block) == before.content(block)
+  require not before.has_block(block) or @keeps_block(before, block)
   require before.target(handle) == nowhere, @handles.moved_only(before.handles, handle, block)
   claim @is_valid() and @others_read_as(before, handle)
 
   prove every other: Handle { other == handle or @reads_same(before, other) } by {
     before.leads_to_block(other)
   }
+}
+
+proof fn State.still_gave(self, middle: State, before: State, handle: Handle) {
+  require middle.gave(before, handle),
+    identical(@handles, middle.handles),
+    @has_same_sharing(middle)
+  claim @gave(before, handle) and @keeps_kinds(before)
 }
 
 // A handle has left its block for a new one, or for none.
@@ -422,10 +443,9 @@ proof fn State.was_replaced(self, before: State, handle: Handle, block: Int) {
     at == block or at == left or blocks.is_same(@arena, before.arena, at)
   }
 
-  require @header(left).holders == was.holders - 1,
-    was.holders == 1 or @content(left) == before.content(left)
+  require @header(left).holders == was.holders - 1, was.holders == 1 or @keeps_block(before, left)
   require @header(block).holders == before.header(block).holders + Int(block != nowhere)
-  require not before.has_block(block) or @content(block) == before.content(block)
+  require not before.has_block(block) or @keeps_block(before, block)
 
   claim @is_valid() and @others_read_as(before, handle)
 
