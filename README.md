@@ -44,7 +44,9 @@ demo/main.stet keeps a listing of 10,000 products. Build it with `stet build dem
 | `resume(kind)` | Has a stopped kind searched again, starting from an empty index. |
 | `holders(handle)`, `is_sealed(handle)`, `free_bytes()` | Say how things stand. |
 
-A call fails with `OutOfRoom` if no run of free bytes is long enough, and with `FreedHandle` if its handle has been freed. Blocks aren't moved to close gaps. Use a handle or a kind only with the heap that it came from, since another heap may take it for one of its own.
+A call fails with `OutOfRoom` if no run of free bytes is long enough, and with `FreedHandle` if its handle has been freed. Blocks aren't moved to close gaps. `revise` also passes on whatever `change` fails with, which may be one of those two if it uses another heap.
+
+Use a handle or a kind only with the heap that it came from. Every heap numbers them the same way, so another is likely to take it for one of its own, and to read, edit or free the wrong block.
 
 ## When a kind stops being searched
 A kind's **savings** are the room that its duplicates would take up right now, if each had a block of its own. Its **overhead** is the room that its index takes up. The heap compares them after each search. Once the savings have been the smaller 1,024 times in a row, the kind stops: its index is freed, its new blocks are sealed without being hashed, and what it already shares stays shared. The report's `stopped_at` keeps the two figures that decided it. If your repeats only begin after a long run of different blocks, pass a larger `patience` than 1,024 to `add_kind`.
@@ -54,7 +56,7 @@ If an index is full and has no room to grow, each new block takes the place of a
 ## Costs
 A block takes its size, rounded up to 8, and a header of 16 bytes. Handles come in pages of 64, at 792 bytes each, and 0.5% of the region is set aside to list those pages. An index has 8 bytes for each entry, and is normally from an eighth to three quarters full. Outside the region there are 2 KB of free lists, and a record for each kind.
 
-Apart from the work on a block's bytes, calls take constant time on average. The exception is a request that only the region's largest gaps could hold, which may look through all the gaps of about its size.
+Apart from the work on a block's bytes, calls take constant time on average. The exception is a request that only the region's largest gaps could hold, which may look through all the gaps of about its size, even to be refused. That took 50 ms for each call in a region of 256 MiB with 650,000 gaps that were all just too short.
 
 **If other people choose the bytes, pass a random `seed`,** as in `TwinHeap.new(size, Random.bytes(8).load_le64(0))`, and keep it secret. The index then hashes with SipHash, which adds about 50 ns for a block of 200 bytes. With no seed it uses xxHash, and 80,000 blocks that were made to collide take over half a minute to store.
 
@@ -69,7 +71,7 @@ bench/main.stet times a million blocks of 200 bytes. These are rough nanoseconds
 Copying each to a List of its own takes 120 to 210. test/largest_region.stet fills a 4 GiB region with 33 million handles, checks them and frees them, in about 20 seconds.
 
 ## What's proved
-These hold for every region size and every sequence of calls. The proofs go down to the region's bytes, through the allocator, the handle table and the indexes, and assume nothing of the hash.
+These hold for every region size and every sequence of calls on one heap, with its own handles and kinds. The proofs go down to the region's bytes, through the allocator, the handle table and the indexes, and assume nothing of the hash.
 - **One handle never reaches another.** Editing or freeing through one handle never changes what another reads, and nor does any other call.
 - **A handle reads the right bytes.** That's zeros after `allocate`, the given bytes after `store`, and whatever was written through `writable`, which starts from the bytes that the handle had. `seal` changes no handle's bytes. A handle only joins a block whose bytes are equal.
 - **A failed call changes nothing.** After a `writable`, `revise`, `allocate` or `store` that fails, every handle leads to the same block, and all the bytes, holders, reports and `free_bytes()` are as they were.
@@ -78,9 +80,9 @@ These hold for every region size and every sequence of calls. The proofs go down
 - **A kind only stops if those savings are below that overhead.** A weighing stops it exactly when it's the `patience`th in a row to find that. That there's one weighing for each search is only tested.
 - **Until it stops, a kind goes on being indexed.** A block that `seal` or `store` has just sealed is in its kind's index, unless there's no room to start one. Adding a block to an index pushes out at most one other, and only if the index has no room to grow. That a block otherwise stays there until it's edited or freed, or its kind stops, is only tested.
 - **No room is lost.** Once every handle is freed, all the room that a new heap has is free, in one run.
-- **`OutOfRoom` means it.** `writable` is refused exactly when its block is shared and no run of free bytes would hold a copy, and `revise` exactly when no run would. `allocate` and `store` succeed if one run would hold the block, along with a page if the handle needs one. `seal` and `free` always succeed on a live handle.
+- **`OutOfRoom` means it.** `writable` is refused exactly when its block is shared and no run of free bytes would hold a copy, and `revise` exactly when no run would, unless `change` fails. `allocate` and `store` succeed if one run would hold the block, along with a page if the handle needs one. `seal` and `free` always succeed on a live handle.
 - **Nothing in the package panics,** apart from a kind that the heap doesn't have, your own code, and six counters of 64 bits that could in theory overflow. Accesses to the region are proved to be in bounds, and most are still checked at run time.
-- Allocating, storing, sealing, freeing and taking a private copy always end, and allocate no memory outside the region.
+- `allocate`, `store`, `seal`, `free` and the copying that `writable` does always end, and allocate no memory outside the region.
 
 The claims are in twinheap.stet, and those on `writable` are in proved.stet. core/proofs/ says what makes each part valid, and has the lemmas. `revise` is generic, so it's proved for any closure, but with Int standing for your type of failure.
 
@@ -90,7 +92,7 @@ If your program calls `writable` or `revise`, its first `stet prove` or release 
 Random calls are compared with a model in which each handle has its own bytes. It has roomy and crowded regions, several pages of handles, three kinds and blocks of up to 1,100 bytes. Besides the rules above, it checks that:
 - equal blocks of one kind do merge, and those of different kinds don't
 - a stored duplicate needs room only for its handle
-- a `revise` that succeeds keeps what `change` wrote
+- `revise` gives `change` the handle's bytes, and keeps what it wrote if it succeeds
 - `is_sealed` is right, and a kind stops and resumes at the right search
 
 Examples check which block a full index gives up, that a seed defeats xxHash's collisions, a report's `searches` and `merges`, a block with 65,538 holders, the 65,536th kind and blocks of 64 KiB. test/largest_region.stet needs about 4.6 GB of memory, and `stet test --scripts` runs it. The allocator, the handle table and the index each have a model of their own too, and the index's uses hashes that collide. The times under Costs are only measured.
