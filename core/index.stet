@@ -174,16 +174,12 @@ pub fn Index.remove(edit self, edit arena: Arena, hash: u32, block: Address) {
     @has(entry) == ((old self).has(entry) and block_in(entry) != block)
   }
 
-  proof @is_searchable(arena)
-  proof arena.is_unchanged(:index(@kind))
   if @count == 0 { return }
   position = @position_of(arena.region, hash, block) else return
   prove @has(@entries[position])
-  proof entries_differ(@entries[position])
   @vacate(edit arena.region, position)
   proof @was_edited(arena, old self, old arena)
   spec vacated = arena
-  proof arena.is_unchanged(:index(@kind))
   if @count == 0 {
     @clear(edit arena)
   } else if @count <= @capacity / 8 and @capacity > min_capacity {
@@ -299,8 +295,6 @@ fn Index.position_to_give_up(self, arena: Arena, hash: u32, block: Address) -> S
   var position = @next_taken(arena.region, @home(hash +% offset))
   var least = position
   for _ in 1..candidate_count {
-    invariant position < @capacity and least < @capacity and @entries[least] != 0
-
     position = @next_taken(arena.region, @after(position))
     if @holders_at(arena, position) < @holders_at(arena, least) { least = position }
   }
@@ -330,7 +324,6 @@ fn Index.holders_at(self, arena: Arena, position: Size) -> u32 {
   claim result == blocks.header(arena, block_in(@entries[position])).holders
 
   entry = @entry(arena.region, position)
-  prove @has(entry)
   blocks.holders(arena, block_in(entry))
 }
 

@@ -67,7 +67,6 @@ fn State.search(self, kind: u16, content: [u8]) -> Search {
       and @kinds[kind].index.has_block(found)
   }
 
-  proof @knows_kind(kind)
   state = @kinds[kind]
   if not state.ledger.is_searching() { return :skipped }
   hash = hash_of(content, @seed)

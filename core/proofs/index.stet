@@ -127,12 +127,6 @@ proof fn search_is_over(entries: [u64], hash: u32, position: Int) {
   }
 }
 
-proof fn entries_differ(entry: u64) {
-  claim every other: u64 {
-    other == entry or block_in(other) != block_in(entry) or hash_in(other) != hash_in(entry)
-  }
-}
-
 proof fn was_placed(entries: [u64], position: Int, entry: u64) {
   require can_be_found(entries), 0 <= position < entries.size, entries[position] == 0, entry != 0
   require every passed in 0..entries.size {

@@ -386,7 +386,6 @@ proof fn State.changed_handles(self, before: State) {
   @keeps_parts(before, :pages)
   blocks.are_kept(@arena, before.arena, :pages)
   @keeps_savings(before, -1)
-  prove @has_valid_entries()
 }
 
 proof fn State.changed_index(self, before: State, kind: u16) {
@@ -419,10 +418,6 @@ proof fn State.was_added(self, before: State, handle: Handle, block: Int) {
   require not before.has_block(block) or @keeps_block(before, block)
   require before.target(handle) == nowhere, @handles.moved_only(before.handles, handle, block)
   claim @is_valid() and @others_read_as(before, handle)
-
-  prove every other: Handle { other == handle or @reads_same(before, other) } by {
-    before.leads_to_block(other)
-  }
 }
 
 proof fn State.still_gave(self, middle: State, before: State, handle: Handle) {
@@ -449,9 +444,7 @@ proof fn State.was_replaced(self, before: State, handle: Handle, block: Int) {
 
   claim @is_valid() and @others_read_as(before, handle)
 
-  prove every other: Handle { other == handle or @reads_same(before, other) } by {
-    before.leads_to_block(other)
-  }
+  prove every other: Handle { other == handle or @reads_same(before, other) }
 }
 
 // Whatever is written in a private block, the heap stays consistent.
