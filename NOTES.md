@@ -6,7 +6,7 @@ SPEC.md is a brief, so these were decided here.
 - **Are savings counted over all time?** No. Both sides are bytes of the region right now, so a duplicate that was freed no longer counts. The time spent hashing isn't weighed.
 - **Do equal blocks of different kinds merge?** No. Each kind has an index of its own, so that its overhead is exact and comes back when it stops.
 - **What is a failed edit?** Both one that finds no room for its copy, and one that the caller's own code gives up halfway.
-- **What if an index has no room to grow?** A kind that pays mustn't stop being indexed, so each new block takes the place of a little-shared older one. Keeping every old block findable as well would take an index that doesn't need one run of bytes.
+- **What if an index has no room to grow?** A kind that pays mustn't stop being indexed, so each new block takes the place of a little-shared older one. If all those near it are shared, two new blocks that arrive by turns can keep replacing each other, and not merge. Keeping every old block findable as well would take an index that doesn't need one run of bytes.
 - **Should a heap refuse another heap's handle?** It doesn't, and it often takes it for one of its own. Refusing would need an identity for each heap, either from the caller or from the Random port.
 - **Should a heap resist colliding bytes by default?** It only does if it's given a secret seed. Drawing one itself would need the Random port, and would make `store` up to half as slow again.
 - **May a refusal be slow?** Today `OutOfRoom` is exact, at the price of looking through every gap of about the right size. Giving up after a few would take constant time, but refuse some blocks that fit.
