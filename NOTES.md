@@ -7,10 +7,8 @@ SPEC.md is a brief, so these were decided here.
 - **Do equal blocks of different kinds merge?** No. Each kind has an index of its own, so that its overhead is exact and comes back when it stops.
 - **What is a failed edit?** Both one that finds no room for its copy, and one that the caller's own code gives up halfway.
 - **What if an index has no room to grow?** A kind that pays mustn't stop being indexed, so each new block takes the place of a little-shared older one. If all those near it are shared, two new blocks that arrive by turns can keep replacing each other, and not merge. Keeping every old block findable as well would take an index that doesn't need one run of bytes.
-- **Should a heap refuse another heap's handle?** It doesn't, and it often takes it for one of its own. Refusing would need an identity for each heap, either from the caller or from the Random port.
-- **Should a heap resist colliding bytes by default?** It only does if it's given a secret seed. Drawing one itself would need the Random port, and would make `store` up to half as slow again.
-- **May a refusal be slow?** Today `OutOfRoom` is exact, at the price of looking through every gap of about the right size. Giving up after a few would take constant time, but refuse some blocks that fit.
-- **May a call be refused when its block and its page of handles would each fit?** Today it can be, since the block is placed first and may take the only gap that fits the page. With gaps of 776 and 792 bytes, a block of 8 bytes can be refused. Placing the larger one first would make room for up to 64 more handles.
+- **Which blocks does a sweep index, when there's no room for them all?** The most shared, since those are the likeliest to come again.
+- **Does a sweep shrink an index that's larger than it needs?** No. The ticket only has it grow one, so a sweep that finds nothing to merge or index leaves the report as it was.
 
 ## Rules that must always hold
 1. Editing or freeing through one handle never changes what another reads.
@@ -19,8 +17,18 @@ SPEC.md is a brief, so these were decided here.
 4. A failed edit leaves the sharing intact.
 5. A freed handle never reaches a block again.
 6. No room is lost: once every block is freed, the whole region can be used again.
+7. A sweep never changes what any handle reads, and afterward no two sealed blocks of that kind have equal bytes.
+8. A survey changes nothing, and says exactly what a sweep would then return.
 
 ## Other rules
 - `resume` does nothing to a kind that's still searched.
 - A `store` that fails isn't counted as a search.
 - Passing a kind that this heap never made is the caller's mistake. It panics if `has_kind` is false for it.
+- A sweep merges all of a kind's equal sealed blocks, even if the kind has stopped or the region is full. It can't fail, it isn't counted as a search, and the heap never starts one by itself.
+- A sweep has a stopped kind searched again, with all of its patience, if it has sealed blocks and its savings are at least the room that an index of them all would take. A kind that's still searched keeps the patience that it had left.
+- After a sweep, a searched kind's index holds all of its sealed blocks, or as many as there's room for. Each sweep adds the others to `left_out`, even those that were counted before.
+- A report's `unindexed` is the number of the kind's sealed blocks that aren't in its index right now.
+- The owner has decided that another heap's handle is the caller's mistake. A heap needn't refuse one.
+- The owner has decided that resisting colliding bytes takes a secret seed. A heap doesn't draw one itself.
+- The owner has decided that `OutOfRoom` is exact, even where that's slow.
+- The owner has decided that a block is placed before its page of handles. So it may take the only gap that fits the page, and be refused though each would fit.
