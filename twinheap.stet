@@ -54,6 +54,8 @@ pub data Report {
   searches: Int,
   merges: Int,
   left_out: Int,
+  // The kind's sealed blocks that aren't in its index now. A shared block counts once.
+  unindexed: Int,
 }
 
 pub fn Report.is_worth_searching(self) -> Bool { @stopped_at is none }
@@ -140,6 +142,7 @@ pub fn TwinHeap.report(self, kind: Kind) -> Report {
     searches: found.searches,
     merges: found.merges,
     left_out: found.left_out,
+    unindexed: found.sealed - found.index.count,
   }
 }
 

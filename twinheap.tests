@@ -105,6 +105,12 @@ fn World.saved(self, kind: Int) -> Int {
   total
 }
 
+fn World.unindexed(self, kind: Int) -> Int {
+  missed =
+    @entries.filter(entry => entry.kind == kind and entry.is_sealed and not entry.is_findable)
+  Set.of(missed.map(entry => entry.group)).size
+}
+
 fn World.twin(self, kind: Int, content: [u8]) -> Int? {
   @entries.find_where(
     other => other.is_findable and other.kind == kind and other.content == content
@@ -254,7 +260,7 @@ fn World.compare(self) {
   for number, account in @accounts {
     report = @heap.report(account.kind)
     expect report.is_worth_searching() == not account.is_stopped()
-    expect report.balance.saved == @saved(number)
+    expect report.balance.saved == @saved(number) and report.unindexed == @unindexed(number)
     used += report.balance.overhead - report.balance.saved
   }
 

@@ -27,7 +27,7 @@ pub type Index {
   pub readonly kind: u16,
   table: Address = nowhere,
   capacity: Capacity = 0,
-  count: Size = 0,
+  pub readonly count: Size = 0,
   // What the table holds.
   entries: ProofOnly<List<u64>> = proof_only([]),
 }

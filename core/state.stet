@@ -5,6 +5,8 @@ part of twinheap
 type KindState {
   ledger: Ledger,
   index: Index,
+  // How many sealed blocks it has, in its index or not.
+  sealed: Int = 0,
   searches: Int = 0,
   merges: Int = 0,
   left_out: Int = 0,
@@ -160,6 +162,8 @@ fn State.seal_alone(edit self, block: Address, search: Search) {
   claim @follows(old self) and identical(@handles, old @handles) and @judged_fairly(old self)
   claim @has_same_sharing(old self) and @header(block).is_sealed and @is_indexed_if_due(block)
 
+  kind = blocks.kind(@arena, block)
+  @kinds[kind].sealed += 1
   :missed(hash) = search else {
     blocks.seal(edit @arena, block, 0)
     proof @changed_block(old self, block)
@@ -169,7 +173,6 @@ fn State.seal_alone(edit self, block: Address, search: Search) {
   blocks.seal(edit @arena, block, hash)
   proof @changed_block(old self, block)
   spec sealed = self
-  kind = blocks.kind(@arena, block)
   edit state = @kinds[kind]
   if not state.index.add(edit @arena, hash, block) { state.left_out += 1 }
   proof @changed_index(sealed, kind)
@@ -273,5 +276,6 @@ fn State.unseal(edit self, block: Address) {
   proof @changed_index(old self, kind)
   spec removed = self
   blocks.unseal(edit @arena, block)
+  @kinds[kind].sealed -= 1
   proof @changed_block(removed, block)
 }

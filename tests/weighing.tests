@@ -17,7 +17,7 @@ test "the report gives the room that's really saved and spent" {
   copies = [heap.store(kind, notice), heap.store(kind, notice)]
   balance = Balance { saved: 208, overhead: 72 }
   expect heap.report(kind)
-    == Report { balance, stopped_at: none, searches: 3, merges: 2, left_out: 0 }
+    == Report { balance, stopped_at: none, searches: 3, merges: 2, left_out: 0, unindexed: 0 }
 
   _ = heap.writable(copies[0]).size
   expect heap.report(kind).balance.saved == 104 and heap.free_bytes() == room - 72 - 104
@@ -75,6 +75,25 @@ test "a stopped kind keeps what it shares, and merges nothing more until it's re
   heap.free(first)
   again = heap.store(kind, notice)
   expect heap.holders(again) == 2 and heap.report(kind).is_worth_searching()
+}
+
+test "the report counts each sealed block that isn't in the index once" {
+  var heap = TwinHeap.new(4096)
+  kind = heap.add_kind(patience: 3)
+  shared = [heap.store(kind, "S"), heap.store(kind, "S")]
+  _ = heap.allocate(kind, 1)
+  expect heap.report(kind).unindexed == 0
+
+  // This stops the kind, so both of its sealed blocks lose their places.
+  alone = heap.store(kind, "M")
+  expect heap.report(kind).unindexed == 2
+  heap.resume(kind)
+  _ = heap.store(kind, "L")
+  heap.free(shared[0])
+  expect heap.report(kind).unindexed == 2
+  heap.free(shared[1])
+  heap.writable(alone)[0] = 'X'
+  expect heap.report(kind).unindexed == 0
 }
 
 test "a lack of room for the index is reported, and doesn't stop the kind" {
