@@ -124,6 +124,26 @@ pub fn Handles.block_of(self, arena: Arena, handle: Handle) -> Address? {
   region.load_le32(slot)
 }
 
+// Returns every handle that hasn't been removed.
+pub fn Handles.list(self, arena: Arena) -> List<Handle> {
+  proved require arena.is_valid(), @is_valid(arena)
+  claim every handle: Handle { result.has(handle) == (@target(handle) != nowhere) }
+
+  var found = List<Handle>()
+  for number in 0..Int(@entry_count) {
+    page = arena.region.load_le32(number * entry_size)
+    if (page & vacant_entry_flag) != 0 { continue }
+    for position in 0..slots_per_page {
+      serial = arena.region.load_le64(slot_in(page, position) + serial_offset)
+      if serial != 0 {
+        found.push(Handle { serial, index: u32(number * slots_per_page + position) })
+      }
+    }
+  }
+
+  found
+}
+
 pub fn Handles.redirect(edit self, edit arena: Arena, handle: Handle, block: Address) {
   proved require arena.is_valid(), @is_valid(arena), @target(handle) != nowhere, block != nowhere
   claim @is_valid_after(arena, old arena) and @moved_only(old self, handle, block)

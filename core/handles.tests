@@ -22,6 +22,7 @@ test "a handle finds its block until it's removed, and nothing afterward" (seed:
 
     expect live.all(((handle, block)) => table.block_of(arena, handle) == block)
     expect removed.all(handle => table.block_of(arena, handle) is none)
+    expect table.list(arena) == live.map(((handle, _)) => handle).sorted_by(handle => handle.index)
   }
 
   expect arena.free_bytes == room
