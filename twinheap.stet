@@ -9,7 +9,7 @@ pub module
 
 must only panic explicitly
 
-part core/state, core/proofs/state
+part core/state, core/sweep, core/proofs/state
 
 import siphash
 import xxh
@@ -59,6 +59,15 @@ pub data Report {
 }
 
 pub fn Report.is_worth_searching(self) -> Bool { @stopped_at is none }
+
+// What a sweep did, or what a survey found that one would do.
+pub data SweepOutcome {
+  // The blocks that were merged into others, and the bytes of the region that they took up.
+  freed_blocks: Int,
+  freed_room: Int,
+  // Whether the kind is searched afterward.
+  is_searched: Bool,
+}
 
 // No run of free bytes in the region is long enough.
 pub data OutOfRoom {}
@@ -162,6 +171,14 @@ pub fn TwinHeap.resume(edit self, kind: Kind) {
   @end_loan()
   proof @state.knows_kind(kind.number)
   @state.kinds[kind.number].ledger.resume()
+}
+
+// Returns what `sweep` would return now, and changes nothing.
+pub fn TwinHeap.survey(self, kind: Kind) -> SweepOutcome {
+  require @has_kind(kind)
+
+  proof @has_valid_state()
+  @state.outcome_of(@state.plan_sweep(kind.number), kind.number)
 }
 
 // Returns a handle to a new, unsealed block of zeros.

@@ -26,7 +26,7 @@ data World {
   sizes: List<Size>,
 }
 
-type Step = allocate | store | seal | write | revise | give_up | free | resume
+type Step = allocate | store | seal | write | revise | give_up | free | resume | survey
 data GaveUp {}
 
 const page_size = 792
@@ -115,6 +115,37 @@ fn World.twin(self, kind: Int, content: [u8]) -> Int? {
   @entries.find_where(
     other => other.is_findable and other.kind == kind and other.content == content
   )
+}
+
+// The groups that a sweep would merge into an earlier one, and the number that it would leave.
+fn World.duplicates(self, kind: Int) -> (Map<Int, Entry>, Int) {
+  var merged = Map<Int, Entry>(), kept = List<Entry>()
+  for entry in @entries {
+    if entry.kind != kind or not entry.is_sealed { continue }
+    match kept.find_where(other => other.content == entry.content) {
+      none => kept.push(entry)
+      some(at) => if kept[at].group != entry.group { merged[entry.group] = kept[at] }
+    }
+  }
+
+  (merged, kept.size)
+}
+
+// The most blocks that a table of this size holds. It has 8 bytes for each entry, and 8 more.
+fn blocks_held_by(size: Int) -> Int { size / 32 * 3 }
+
+fn index_size_for(count: Int) -> Int {
+  var size = 72
+  while blocks_held_by(size) < count { size = 2 * size - 8 }
+  size
+}
+
+fn World.outcome(self, kind: Int) -> SweepOutcome {
+  (merged, kept) = @duplicates(kind)
+  freed_room = merged.values().sum(entry => footprint(entry.content))
+  pays = kept > 0 and @saved(kind) + freed_room >= index_size_for(kept)
+  is_searched = pays or not @accounts[kind].is_stopped()
+  SweepOutcome { freed_blocks: merged.size, freed_room, is_searched }
 }
 
 fn World.holders(self, at: Int) -> Int {
@@ -241,6 +272,7 @@ fn World.take_step(edit self, step: Step, edit rng: Rng) {
       @heap.resume(account.kind)
       if account.is_stopped() { account.was_behind.clear() }
     }
+    :survey => { expect @heap.survey(@accounts[kind].kind) == @outcome(kind) }
   }
 }
 

@@ -23,6 +23,9 @@ const candidate_count = 8
 // A power of two, or 0 while there's no table.
 type Capacity = Int where 0 <= it <= 1 << 29
 
+// A block takes at least 16 bytes, so a region has no more than this.
+pub type BlockCount = Int where 0 <= it <= 1 << 28
+
 pub type Index {
   pub readonly kind: u16,
   table: Address = nowhere,
@@ -79,6 +82,9 @@ pub fn Index.new(kind: u16) -> Index { Index { kind } }
 pub fn Index.footprint(self) -> Size {
   if @capacity == 0 { 0 } else { table_size(@capacity) }
 }
+
+// How much a new index takes up, once it has grown to hold this many blocks.
+pub fn footprint_for(count: BlockCount) -> Size { table_size(capacity_for(count)) }
 
 pub fn Index.find(self, arena: Arena, hash: u32, content: [u8]) -> Address? {
   proved require arena.is_valid(), @is_valid(arena), @has_only_blocks(arena)
@@ -201,6 +207,12 @@ pub fn Index.clear(edit self, edit arena: Arena) {
 }
 
 fn table_size(capacity: Capacity) -> Size { entries_offset + capacity * entry_size }
+
+fn capacity_for(count: BlockCount) -> Capacity {
+  var capacity = min_capacity
+  while capacity / 4 * 3 < count { capacity *= 2 }
+  capacity
+}
 
 // No block is at address 0, so an entry of 0 is vacant.
 pub fn block_in(entry: u64) -> Address { u32.wrap(entry) }

@@ -42,6 +42,14 @@ test "it finds what a Map finds, as it grows and shrinks" (seed: u32) {
   }
 }
 
+test "the footprint that's foretold for a number of blocks is what adding them leads to" {
+  var arena = Arena.new(1 << 14, 8), index = Index(0)
+  for count in 1..=200 {
+    block = block_of(edit arena, "{count}")
+    expect index.add(edit arena, u32(count), block) and index.footprint() == footprint_for(count)
+  }
+}
+
 test "a table with no room to grow gives up one block for each new one" {
   var arena = Arena.new(1024, 8), index = Index(0)
   addresses = List.filled_by(30, number => block_of(edit arena, "{number}"))
