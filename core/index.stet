@@ -86,6 +86,9 @@ pub fn Index.footprint(self) -> Size {
 // How much a new index takes up, once it has grown to hold this many blocks.
 pub fn footprint_for(count: BlockCount) -> Size { table_size(capacity_for(count)) }
 
+// How many blocks it can hold without growing.
+pub fn Index.limit(self) -> Size { @capacity / 4 * 3 }
+
 pub fn Index.find(self, arena: Arena, hash: u32, content: [u8]) -> Address? {
   proved require arena.is_valid(), @is_valid(arena), @has_only_blocks(arena)
   claim if result is some(found) {
@@ -153,7 +156,7 @@ pub fn Index.add(edit self, edit arena: Arena, hash: u32, block: Address) -> Boo
   }
 
   proof @is_searchable(arena)
-  is_full = @count >= @capacity / 4 * 3
+  is_full = @count >= @limit()
   fits = not is_full or @resize(edit arena, max(@capacity * 2, min_capacity))
   if @capacity == 0 { return false }
   spec (sized, was) = (self, arena)
@@ -166,6 +169,36 @@ pub fn Index.add(edit self, edit arena: Arena, hash: u32, block: Address) -> Boo
   proof @was_edited(arena, sized, was)
   proof arena.changed_twice(was, old arena, :index(@kind))
   fits
+}
+
+// Gives an index that has no table one for `planned` blocks, and puts the candidates in it, each
+// under the hash in its header. With no room for that, it takes the largest table that there's room
+// for, and the most shared of them. Adding them one by one would need room for two tables at once,
+// and could look through the gaps again for every block.
+pub fn Index.fill(
+  edit self,
+  edit arena: Arena,
+  take candidates: List<Address>,
+  planned: BlockCount,
+) {
+  proved require arena.is_valid(), @is_valid(arena), @is_empty(), candidates.size <= planned
+
+  if candidates.is_empty() { return }
+  var capacity = capacity_for(planned)
+  while not @resize(edit arena, capacity) {
+    if capacity == min_capacity { return }
+    capacity /= 2
+  }
+
+  if candidates.size > @limit() {
+    candidates.sort_by_int(block => -Int(blocks.holders(arena, block)))
+    candidates.truncate(@limit())
+  }
+
+  for block in candidates {
+    entry = entry_for(blocks.hash(arena, block), block)
+    @place(edit arena.region, entry)
+  }
 }
 
 // Does nothing if the block isn't in the index.

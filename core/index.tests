@@ -94,3 +94,24 @@ test "a table with no room to shrink still gives its chunk back once it's empty"
   for number, block in addresses { index.remove(edit arena, u32(number), block) }
   expect index.footprint() == 0 and arena.free_bytes == room
 }
+
+test "filling takes the largest table that fits, and the most shared blocks" {
+  var arena = Arena.new(4096, 8), index = Index(0)
+  addresses = List.filled_by(20, number => block_of(edit arena, "{number}"))
+  holders = List.filled_by(20, number => 1 + number * 7 % 20)
+  for number, block in addresses {
+    blocks.seal(edit arena, block, crowded_hash(number))
+    blocks.set_holders(edit arena, block, u32(holders[number]))
+  }
+
+  (room, footprint, count) =
+    each((64, 0, 0), (72, 72, 6), (128, 72, 6), (256, 136, 12), (264, 264, 20), (1000, 264, 20))
+  _ = try arena.allocate(arena.free_bytes - room, :blocks)
+  index.fill(edit arena, addresses, planned: 20)
+  expect index.footprint() == footprint and index.count == count
+  expect arena.free_bytes == room - footprint
+  for number in 0..20 {
+    is_found = index.find(arena, crowded_hash(number), "{number}") == addresses[number]
+    expect is_found == (holders[number] > 20 - count)
+  }
+}
