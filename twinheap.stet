@@ -173,6 +173,16 @@ pub fn TwinHeap.resume(edit self, kind: Kind) {
   @state.kinds[kind.number].ledger.resume()
 }
 
+// Merges all of the kind's sealed blocks that have equal bytes, even in a full region. A stopped
+// kind is searched again if its savings would then pay for an index of all its sealed blocks. A
+// kind that's searched has them all indexed, or the most shared if there's no room for more.
+pub fn TwinHeap.sweep(edit self, kind: Kind) -> SweepOutcome {
+  require @has_kind(kind)
+
+  @end_loan()
+  @state.sweep(kind.number)
+}
+
 // Returns what `sweep` would return now, and changes nothing.
 pub fn TwinHeap.survey(self, kind: Kind) -> SweepOutcome {
   require @has_kind(kind)

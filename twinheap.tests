@@ -26,7 +26,7 @@ data World {
   sizes: List<Size>,
 }
 
-type Step = allocate | store | seal | write | revise | give_up | free | resume | survey
+type Step = allocate | store | seal | write | revise | give_up | free | resume | survey | sweep
 data GaveUp {}
 
 const page_size = 792
@@ -197,6 +197,54 @@ fn World.sealed(edit self, at: Int) {
   }
 }
 
+// If the index can't hold every block, the heap chooses among those that are equally shared.
+fn World.sweep(edit self, kind: Int) {
+  real_kind = @accounts[kind].kind
+  before = @heap.report(real_kind)
+  expected = @outcome(kind)
+  (merged, kept) = @duplicates(kind)
+  expect @heap.survey(real_kind) == expected and @heap.sweep(real_kind) == expected
+  for edit entry in @entries {
+    if merged.get(entry.group) is some(keeper) { entry.group = keeper.group }
+  }
+
+  report = @heap.report(real_kind)
+  expect report.searches == before.searches and report.merges == before.merges
+  if not expected.is_searched {
+    expect report.stopped_at == before.stopped_at and report.left_out == before.left_out
+    expect report.balance.overhead == 0
+    return
+  }
+
+  overhead = report.balance.overhead
+  held = min(kept, blocks_held_by(overhead))
+  expect overhead >= before.balance.overhead
+  if held < kept {
+    expect may_refuse(@heap.gap_sizes(), [max(2 * overhead - 8, 72)])
+  } else {
+    expect overhead
+      == if kept == 0 { 0 } else { max(before.balance.overhead, index_size_for(kept)) }
+  }
+
+  var least_held = @entries.size, most_left_out = 0
+  for at in 0..@entries.size {
+    if @entries[at].kind != kind or not @entries[at].is_sealed { continue }
+    is_findable = @heap.state.search(real_kind.number, @entries[at].content) is :found(_)
+    @entries[at].is_findable = is_findable
+    if is_findable {
+      least_held = min(least_held, @holders(at))
+    } else {
+      most_left_out = max(most_left_out, @holders(at))
+    }
+  }
+
+  expect @unindexed(kind) == kept - held and least_held >= most_left_out
+  edit account = @accounts[kind]
+  account.left_out += kept - held
+  expect report.left_out == account.left_out
+  if account.is_stopped() { account.was_behind.clear() }
+}
+
 fn World.edited(edit self, at: Int, byte: u8) {
   group = @new_group()
   edit entry = @entries[at]
@@ -273,6 +321,7 @@ fn World.take_step(edit self, step: Step, edit rng: Rng) {
       if account.is_stopped() { account.was_behind.clear() }
     }
     :survey => { expect @heap.survey(@accounts[kind].kind) == @outcome(kind) }
+    :sweep => @sweep(kind)
   }
 }
 

@@ -194,13 +194,22 @@ fn State.share(edit self, twin: Address) {
 
   proof @knows(twin)
   kind = blocks.kind(@arena, twin)
-  proof @saves_little(kind)
-  blocks.set_holders(edit @arena, twin, blocks.holders(@arena, twin) + 1)
-  edit state = @kinds[kind]
-  state.ledger.saved += blocks.footprint_of(@arena, twin)
-  state.merges += 1
-  proof @changed_block(old self, twin)
+  @kinds[kind].merges += 1
+  @add_holder(twin)
   @end_search(kind)
+}
+
+fn State.add_holder(edit self, block: Address) {
+  proved require @is_consistent(),
+    @has_block(block),
+    @header(block).is_sealed,
+    @header(block).holders < 1 << 29
+
+  proof @knows(block)
+  proof @saves_little(@header(block).kind)
+  blocks.set_holders(edit @arena, block, blocks.holders(@arena, block) + 1)
+  @kinds[blocks.kind(@arena, block)].ledger.saved += blocks.footprint_of(@arena, block)
+  proof @changed_block(old self, block)
 }
 
 // A kind that stops gives its index back to the region. Its shared blocks stay shared.

@@ -16,6 +16,27 @@ type Plan {
 // The keepers, by their hash and by how many earlier ones had that hash too.
 type KeepersByHash = Map<(u32, u32), Address>
 
+fn State.sweep(edit self, kind: u16) -> SweepOutcome {
+  proved require @is_valid(), kind < @kinds.size
+
+  plan = @plan_sweep(kind)
+  outcome = @outcome_of(plan, kind)
+
+  // The index is built again at the end, when there's the most room, and at no less than its size.
+  planned = max(plan.keepers.size, @kinds[kind].index.limit())
+  @kinds[kind].index.clear(edit @arena)
+  @merge(plan)
+  if outcome.is_searched {
+    @kinds[kind].ledger.resume()
+    @rehash(plan.keepers)
+    edit state = @kinds[kind]
+    state.index.fill(edit @arena, plan.keepers, planned)
+    state.left_out += state.sealed - state.index.count
+  }
+
+  outcome
+}
+
 fn State.plan_sweep(self, kind: u16) -> Plan {
   proved require @is_valid(), kind < @kinds.size
 
@@ -64,5 +85,28 @@ fn State.outcome_of(self, plan: Plan, kind: u16) -> SweepOutcome {
     freed_blocks: plan.keeper_of.size - kept,
     freed_room: plan.room,
     is_searched: account.is_searching() or would_pay,
+  }
+}
+
+// Moves every handle to its block's keeper. The other blocks go with their last holders.
+fn State.merge(edit self, plan: Plan) {
+  proved require @is_valid()
+
+  for handle in @handles.list(@arena) {
+    block = @handles.block_of(@arena, handle) else never
+    if plan.keeper_of.get(block) is some(keeper) and keeper != block {
+      @move_handle(handle, block, keeper)
+      @add_holder(keeper)
+    }
+  }
+}
+
+// A block that was sealed while its kind was stopped has no hash yet.
+fn State.rehash(edit self, keepers: [Address]) {
+  proved require @is_valid()
+
+  for block in keepers {
+    hash = hash_of(blocks.bytes(@arena, block), @seed)
+    blocks.seal(edit @arena, block, hash)
   }
 }

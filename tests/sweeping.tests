@@ -1,4 +1,4 @@
-import twinheap { Handle, Kind, SweepOutcome, TwinHeap }
+import twinheap { Balance, FreedHandle, Handle, Kind, Report, SweepOutcome, TwinHeap }
 
 fn outcome(freed_blocks: Int, freed_room: Int, is_searched: Bool) -> SweepOutcome {
   SweepOutcome { freed_blocks, freed_room, is_searched }
@@ -25,11 +25,24 @@ test "a sweep rescues a kind that stopped just as its repeats began" {
   set_time_limit(120s)
   var heap = TwinHeap.new(64 << 20)
   kind = heap.add_kind()
-  _ = store_in_turn(edit heap, kind, size: 400, distinct: 1000, count: 100_000)
+  tables = store_in_turn(edit heap, kind, size: 400, distinct: 1000, count: 100_000)
   (stopped, room) = (heap.report(kind), heap.free_bytes())
   expect not stopped.is_worth_searching() and stopped.unindexed == 99_976
   expect heap.survey(kind) == outcome(98_976, 41_174_016, true)
   expect heap.report(kind) == stopped and heap.free_bytes() == room
+
+  expect heap.sweep(kind) == outcome(98_976, 41_174_016, true)
+  expect heap.free_bytes() == room + 41_157_624
+  for number, handle in tables {
+    expect heap.holders(handle) == 100 and heap.bytes(handle) == numbered(number % 1000, 400)
+  }
+
+  balance = Balance { saved: 41_184_000, overhead: 16_392 }
+  expect heap.report(kind)
+    == Report { balance, stopped_at: none, searches: 1024, merges: 24, left_out: 0, unindexed: 0 }
+
+  again = heap.store(kind, numbered(0, 400))
+  expect heap.holders(again) == 101
 }
 
 test "a stopped kind is weighed against the index that all of its blocks would need" {
@@ -40,4 +53,108 @@ test "a stopped kind is weighed against the index that all of its blocks would n
   room = overhead + each(-8, 0)
   for _ in 0..2 { _ = heap.store(kind, List.filled(room - 16, u8(1))) }
   expect heap.survey(kind) == outcome(1, room, room == overhead)
+}
+
+test "a kind stays stopped until its savings equal its index" {
+  var heap = TwinHeap.new(1 << 16)
+  kind = heap.add_kind(patience: 1)
+  copies = List.filled_by(3, _ => heap.store(kind, "a"))
+  expect heap.sweep(kind) == outcome(2, 48, false)
+  expect copies.all(handle => heap.holders(handle) == 3)
+  report = heap.report(kind)
+  expect report.balance == Balance { saved: 48, overhead: 0 } and report.unindexed == 1
+  expect report.stopped_at == Balance { saved: 0, overhead: 72 }
+
+  fourth = heap.store(kind, "a")
+  expect heap.holders(fourth) == 1 and heap.report(kind).unindexed == 2
+  expect heap.sweep(kind) == outcome(1, 24, true)
+  expect heap.sweep(kind) == outcome(0, 0, true)
+}
+
+test "shared blocks merge too, and unsealed blocks and other kinds don't" {
+  var heap = TwinHeap.new(1 << 16)
+  kind = heap.add_kind(patience: 3)
+  var five = List.filled_by(3, _ => heap.store(kind, "size M"))
+  expect not heap.report(kind).is_worth_searching()
+  heap.resume(kind)
+  for _ in 0..2 { five.push(heap.store(kind, "size M")) }
+  expect five.map(handle => heap.holders(handle)) == [3, 3, 3, 2, 2]
+  expect heap.report(kind).unindexed == 1
+
+  unsealed = heap.allocate(kind, 6)
+  heap.writable(unsealed).copy_from("size M")
+  other_kind = heap.add_kind()
+  other = heap.store(other_kind, "size M")
+  expect heap.sweep(kind) == outcome(1, 24, true)
+  expect five.all(handle => heap.holders(handle) == 5)
+  expect heap.report(kind).balance.saved == 96 and heap.report(kind).unindexed == 0
+  expect heap.holders(unsealed) == 1 and heap.holders(other) == 1 and not heap.is_sealed(unsealed)
+
+  heap.writable(five[0]).copy_from("size L")
+  expect five[1..].all(handle => heap.bytes(handle) == "size M" and heap.holders(handle) == 4)
+}
+
+fn store_until_refused(edit heap: TwinHeap, kind: Kind, size: Size, distinct: Int) -> List<Handle> {
+  var stored = List<Handle>()
+  loop {
+    content = numbered(stored.size % distinct, size)
+    stored.push(heap.store(kind, content) catch _ { return stored })
+  }
+}
+
+test "a sweep merges everything in a full region" {
+  var heap = TwinHeap.new(1 << 20)
+  kind = heap.add_kind(patience: 1)
+  room = heap.free_bytes()
+  var all = store_until_refused(edit heap, kind, size: 400, distinct: 20)
+  expected = outcome(all.size - 20, (all.size - 20) * 416, true)
+  loop {
+    all.push(heap.allocate(kind, 0) catch _ { break })
+  }
+
+  expect heap.survey(kind) == expected and heap.sweep(kind) == expected
+  expect heap.report(kind).balance.overhead == 264 and heap.report(kind).unindexed == 0
+
+  all.push(heap.allocate(kind, 2000))
+  for handle in all { heap.free(handle) }
+  expect heap.free_bytes() == room
+}
+
+test "an index with no room for every block holds as many as it can" {
+  set_time_limit(120s)
+  var heap = TwinHeap.new(1 << 20)
+  kind = heap.add_kind(patience: 1)
+  stored = store_until_refused(edit heap, kind, size: 8, distinct: 2000)
+  expect heap.sweep(kind) == outcome(stored.size - 2000, (stored.size - 2000) * 24, true)
+
+  // The 64 blocks between two pages leave a run of 1,536 bytes, and a table of 1,032 holds 96.
+  report = heap.report(kind)
+  expect report.balance.overhead == 1032 and report.unindexed == 2000 - 96
+  expect report.left_out == report.unindexed
+}
+
+test "a kind with no repeats stays as it is, unless it's been resumed" {
+  var heap = TwinHeap.new(4 << 20)
+  kind = heap.add_kind()
+  stored = store_in_turn(edit heap, kind, size: 400, distinct: 2000, count: 2000)
+  (stopped, room) = (heap.report(kind), heap.free_bytes())
+  expect heap.sweep(kind) == outcome(0, 0, false)
+  expect heap.report(kind) == stopped and stopped.unindexed == 2000 and heap.free_bytes() == room
+
+  heap.free(stored[0])
+  heap.writable(stored[1])[0] = 1
+  expect heap.report(kind).unindexed == 1998
+  heap.resume(kind)
+  expect heap.sweep(kind) == outcome(0, 0, true)
+  expect heap.report(kind).balance.overhead == 32_776 and heap.report(kind).unindexed == 0
+}
+
+test "a sweep of a kind with no blocks doesn't change whether it's searched" {
+  var heap = TwinHeap.new(1024)
+  kind = heap.add_kind(patience: 1)
+  expect heap.sweep(kind) == outcome(0, 0, true)
+  handle = heap.store(kind, "a")
+  heap.free(handle)
+  expect heap.sweep(kind) == outcome(0, 0, false)
+  expect heap.bytes(handle) fails FreedHandle {}
 }
