@@ -422,6 +422,18 @@ test "someone who doesn't know the seed can't pile blocks onto one place in the 
   expect Set.of(contents.map(content => heap.stored_hash(kind, content))).size == 200
 }
 
+test "a sweep only merges blocks with the same hash if their bytes are equal" {
+  var heap = TwinHeap.new(1 << 16)
+  kind = heap.add_kind(patience: 1)
+  contents = List.filled_by(60, number => made_to_collide(u64(number % 20)))
+  expect Set.of(contents.map(content => hash_of(content, none))).size == 1
+  stored = contents.map(content => heap.store(kind, content))
+  expect heap.sweep(kind) == SweepOutcome { freed_blocks: 40, freed_room: 3200, is_searched: true }
+  for at, handle in stored {
+    expect heap.bytes(handle) == contents[at] and heap.holders(handle) == 3
+  }
+}
+
 test "every bit of the seed changes the hash" {
   expect hash_of("size M", u64(1) << each(0..64)) != hash_of("size M", 0)
 }

@@ -1,4 +1,5 @@
-// Fills a region of 4 GiB, where addresses need all of their 32 bits, and then empties it.
+// Fills a region of 4 GiB, where addresses need all of their 32 bits, and then empties it. Then
+// it does the same with a sweep in between.
 import twinheap { Handle, Kind, TwinHeap }
 
 const block_size = 200
@@ -30,6 +31,24 @@ fn try_small_blocks(edit heap: TwinHeap, kind: Kind) {
   }
 }
 
+// The kind stops at once, so each pair has two blocks until the sweep.
+fn try_sweep(edit heap: TwinHeap) {
+  kind = heap.add_kind(patience: 1)
+  listing = fill_with_pairs(edit heap, kind)
+  start = Clock.monotonic()
+  outcome = heap.sweep(kind)
+  time = Clock.monotonic() - start
+  Console.print("{listing.size.with_commas()} handles, {outcome} in {time}, {heap.report(kind)}")
+
+  check(listing.size > 18_000_000, "the region wasn't filled")
+  check(outcome.freed_blocks == listing.size / 2 and outcome.is_searched, "the sweep missed some")
+  check(outcome.freed_room == heap.report(kind).balance.saved, "the savings are wrong")
+  for number, handle in listing {
+    check(heap.bytes(handle).load_le64(block_size - 8) == u64(number / 2), "a block changed")
+    heap.free(handle)
+  }
+}
+
 fn try_one_block(edit heap: TwinHeap, kind: Kind) {
   // That leaves just enough for its header and its page of handles.
   size = heap.free_bytes() - 16 - 792
@@ -46,6 +65,8 @@ fn main() {
   room = heap.free_bytes()
   try_small_blocks(edit heap, kind)
   check(heap.free_bytes() == room, "the small blocks lost room")
+  try_sweep(edit heap)
+  check(heap.free_bytes() == room, "the sweep lost room")
   try_one_block(edit heap, kind)
   check(heap.free_bytes() == room, "the large block lost room")
 }

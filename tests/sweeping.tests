@@ -158,3 +158,30 @@ test "a sweep of a kind with no blocks doesn't change whether it's searched" {
   expect heap.sweep(kind) == outcome(0, 0, false)
   expect heap.bytes(handle) fails FreedHandle {}
 }
+
+test "a rescued kind has all of its patience, and a searched one has what it had left" {
+  var heap = TwinHeap.new(1 << 16)
+  kind = heap.add_kind(patience: 5)
+  is_rescued = each(true, false)
+  _ = store_in_turn(edit heap, kind, size: 8, distinct: 5, count: if is_rescued { 5 } else { 2 })
+  copies = List.filled_by(if is_rescued { 4 } else { 0 }, _ => heap.store(kind, numbered(0, 8)))
+  expect heap.sweep(kind) == outcome(copies.size, 24 * copies.size, true)
+
+  for handle in copies { heap.free(handle) }
+  for number in 0..if is_rescued { 5 } else { 3 } {
+    expect heap.report(kind).is_worth_searching()
+    _ = heap.store(kind, "Item {number}")
+  }
+
+  expect not heap.report(kind).is_worth_searching()
+}
+
+test "a sweep with nothing to do leaves a roomy index at its size" {
+  var heap = TwinHeap.new(1 << 16)
+  kind = heap.add_kind()
+  stored = store_in_turn(edit heap, kind, size: 8, distinct: 13, count: 13)
+  for handle in stored[5..] { heap.free(handle) }
+  (report, room) = (heap.report(kind), heap.free_bytes())
+  expect report.balance.overhead == 264 and heap.sweep(kind) == outcome(0, 0, true)
+  expect heap.report(kind) == report and heap.free_bytes() == room
+}
