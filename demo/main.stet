@@ -1,5 +1,6 @@
 // Keeps a shopping listing in a heap. The shipping notices and size tables repeat, and the titles
-// don't, so the heap stops searching those.
+// don't, so the heap stops searching those. In a second listing the repeats begin too late, and a
+// sweep rescues it.
 import twinheap { Handle, Kind, TwinHeap }
 
 data Product { title: Handle, notice: Handle, sizes: Handle }
@@ -28,7 +29,7 @@ fn print_report(heap: TwinHeap, name: Str, kind: Kind) {
   )
 }
 
-fn main() {
+fn show_sharing() {
   var heap = TwinHeap.new(1 << 20)
   titles = heap.add_kind()
   notices = heap.add_kind()
@@ -52,4 +53,34 @@ fn main() {
     holders = heap.holders(product.notice).with_noun("holder", "holders")
     Console.print("{title}: {promise.utf8_lossy()} ({holders})")
   }
+}
+
+// Each of 1,000 brands has its own size table, so the kind stops just as they begin to repeat.
+fn show_rescue() {
+  var heap = TwinHeap.new(1 << 22)
+  room = heap.free_bytes()
+  brand_tables = heap.add_kind()
+  for number in 0..10_000 {
+    brand = number % 1000
+    _ = heap.store(brand_tables, "Brand {brand}\n{size_table(brand)}")
+  }
+
+  print_report(heap, "Brands' tables", brand_tables)
+  found = heap.survey(brand_tables)
+  Console.print(
+    "{heap.report(brand_tables).unindexed.with_commas()} blocks are unindexed, and a sweep would "
+      + "free {found.freed_blocks.with_commas()} of them, or {found.freed_room.with_commas()} bytes"
+  )
+
+  used = room - heap.free_bytes()
+  _ = heap.sweep(brand_tables)
+  Console.print(
+    "Swept from {used.with_commas()} bytes to {(room - heap.free_bytes()).with_commas()}"
+  )
+  print_report(heap, "Brands' tables", brand_tables)
+}
+
+fn main() {
+  show_sharing()
+  show_rescue()
 }
