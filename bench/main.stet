@@ -57,6 +57,15 @@ fn time_heap(distinct: Int) {
   })
 }
 
+// The kind stops at its first search, so every block is a copy of its own.
+fn time_sweep(distinct: Int) {
+  var heap = TwinHeap.new(1 << 28)
+  kind = heap.add_kind(patience: 1)
+  each_block(distinct, content => { _ = heap.store(kind, content) })
+  time("survey", () => heap.survey(kind).freed_room)
+  time("sweep", () => heap.sweep(kind).freed_room)
+}
+
 fn time_list() {
   var listing = List<List<u8>>()
   listing.reserve(block_count)
@@ -76,6 +85,7 @@ fn main() {
   for distinct in [1000, block_count / 2, block_count] {
     Console.print("The heap, with {distinct.with_commas()} different blocks")
     time_heap(distinct)
+    time_sweep(distinct)
   }
 
   Console.print("A List of Lists")
