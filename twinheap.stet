@@ -141,8 +141,10 @@ pub fn TwinHeap.report(self, kind: Kind) -> Report {
   // The figures are what the kind's blocks really save, and what its index really takes up.
   claim result.balance.saved == @state.savings(kind.number)
   claim result.balance.overhead == @state.arena.used_by(:index(kind.number))
+  claim result.unindexed == @state.unindexed_count(kind.number)
 
   proof @has_valid_state()
+  proof @state.counts_unindexed(kind.number)
   proof @state.knows_kind(kind.number)
   found = @state.kinds[kind.number]
   Report {

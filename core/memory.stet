@@ -35,3 +35,11 @@ pub proof fn sums_differ_at(size: Int, at: Int, term: fn(Int) -> Int, other: fn(
 
   if size > 0 { sums_differ_at(size - 1, at, term, other) }
 }
+
+pub proof fn sums_add(size: Int, one: fn(Int) -> Int, other: fn(Int) -> Int, both: fn(Int) -> Int) {
+  require size >= 0, every i in 0..size { one(i) + other(i) == both(i) }
+  claim range_list(0, size).sum(one) + range_list(0, size).sum(other)
+    == range_list(0, size).sum(both)
+
+  if size > 0 { sums_add(size - 1, one, other, both) }
+}

@@ -162,7 +162,9 @@ fn State.seal_alone(edit self, block: Address, search: Search) {
   claim @follows(old self) and identical(@handles, old @handles) and @judged_fairly(old self)
   claim @has_same_sharing(old self) and @header(block).is_sealed and @is_indexed_if_due(block)
 
+  proof @knows(block)
   kind = blocks.kind(@arena, block)
+  proof @has_few_blocks(kind)
   @kinds[kind].sealed += 1
   :missed(hash) = search else {
     blocks.seal(edit @arena, block, 0)
@@ -194,8 +196,11 @@ fn State.share(edit self, twin: Address) {
 
   proof @knows(twin)
   kind = blocks.kind(@arena, twin)
-  @kinds[kind].merges += 1
   @add_holder(twin)
+  spec held = self
+  @kinds[kind].merges += 1
+  proof @arena.is_unchanged(:index(kind))
+  proof @changed_index(held, kind)
   @end_search(kind)
 }
 
@@ -204,6 +209,10 @@ fn State.add_holder(edit self, block: Address) {
     @has_block(block),
     @header(block).is_sealed,
     @header(block).holders < 1 << 29
+  spec was = (old self).header(block)
+  claim @changed_only(old self, block) and @content(block) == (old self).content(block)
+  claim @header(block) == Header { ..was, holders: was.holders + 1 }
+  claim identical(@kinds[was.kind].index, (old @kinds)[was.kind].index)
 
   proof @knows(block)
   proof @saves_little(@header(block).kind)
@@ -284,6 +293,7 @@ fn State.unseal(edit self, block: Address) {
   @kinds[kind].index.remove(edit @arena, hash, block)
   proof @changed_index(old self, kind)
   spec removed = self
+  proof @has_few_blocks(kind)
   blocks.unseal(edit @arena, block)
   @kinds[kind].sealed -= 1
   proof @changed_block(removed, block)

@@ -341,6 +341,65 @@ pub proof fn Index.is_accounted_for(self, arena: Arena) {
   arena.uses_one(:index(@kind), if @capacity > 0 { @table } else { -1 })
 }
 
+// If no two entries have the same block, its count is the number of blocks that it has.
+pub proof fn Index.counts_blocks(self, arena: Arena) {
+  require arena.is_valid(), @is_valid(arena), are_for_different_blocks(@entries, arena.region.size)
+  claim range_list(0, arena.region.size).sum(at => Int(@has_block(at))) == @count
+
+  @is_searchable(arena)
+  counts_listed_blocks(@entries, arena.region.size)
+  memory.sums_differ_at(
+    arena.region.size,
+    -1,
+    at => Int(@has_block(at)),
+    at => Int(lists_block(@entries, at)),
+  )
+}
+
+spec fn are_for_different_blocks(entries: [u64], size: Int) -> Bool {
+  every one: u64 {
+    if one != 0 and entries.count_of(one) > 0 {
+      block_in(one) < size and every other: u64 {
+        if other != 0 and entries.count_of(other) > 0 and block_in(other) == block_in(one) {
+          hash_in(other) == hash_in(one)
+        }
+      }
+    }
+  }
+}
+
+spec fn lists_block(entries: [u64], block: Int) -> Bool {
+  any entry: u64 {
+    entry != 0 and entries.count_of(entry) > 0 and block_in(entry) == block
+  }
+}
+
+proof fn counts_listed_blocks(entries: [u64], size: Int) {
+  require size >= 0, has_no_repeats(entries), are_for_different_blocks(entries, size)
+  claim range_list(0, size).sum(at => Int(lists_block(entries, at)))
+    == entries.size - entries.count_of(0)
+
+  if entries.size > 0 {
+    last = entries[entries.size - 1]
+    rest = entries[..entries.size - 1]
+    prove every entry: u64 {
+      entries.count_of(entry) == rest.count_of(entry) + Int(entry == last)
+    }
+
+    counts_listed_blocks(rest, size)
+    prove last == 0
+      or (lists_block(entries, block_in(last)) and not lists_block(rest, block_in(last)))
+    memory.sums_differ_at(
+      size,
+      if last == 0 { -1 } else { block_in(last) },
+      at => Int(lists_block(entries, at)),
+      at => Int(lists_block(rest, at)),
+    )
+  } else {
+    memory.sums_differ_at(size, -1, at => Int(lists_block(entries, at)), _ => 0)
+  }
+}
+
 pub proof fn starts_valid(arena: Arena, kind: u16) {
   require every at: Int { arena.owner(at) != :index(kind) }
   claim Index.new(kind).is_valid(arena) and Index.new(kind).is_empty()

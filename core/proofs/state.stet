@@ -9,7 +9,7 @@ spec fn State.is_valid(self) -> Bool {
 // All the rest, which also holds between the steps of a call.
 spec fn State.is_consistent(self) -> Bool {
   opaque
-  @has_valid_parts() and @has_valid_blocks() and @has_valid_entries() and @has_true_savings()
+  @has_valid_parts() and @has_valid_blocks() and @has_valid_entries() and @has_true_totals()
 }
 
 spec fn State.has_valid_parts(self) -> Bool {
@@ -55,9 +55,11 @@ spec fn State.may_index(self, kind: Int, entry: u64) -> Bool {
     and @stopped_at(kind) is none
 }
 
-spec fn State.has_true_savings(self) -> Bool {
+spec fn State.has_true_totals(self) -> Bool {
   opaque
-  every kind in 0..@kinds.size { @kinds[kind].ledger.saved == @savings(kind) }
+  every kind in 0..@kinds.size {
+    @kinds[kind].ledger.saved == @savings(kind) and @kinds[kind].sealed == @sealed_count(kind)
+  }
 }
 
 // The room that a kind's duplicates would take up, if each had a block of its own.
@@ -72,6 +74,24 @@ spec fn saving(header: Header, kind: Int) -> Int {
   } else {
     0
   }
+}
+
+spec fn State.sealed_count(self, kind: Int) -> Int {
+  opaque
+  range_list(0, @arena.region.size).sum(at => Int(is_sealed_in(@header(at), kind)))
+}
+
+spec fn State.unindexed_count(self, kind: Int) -> Int {
+  opaque
+  range_list(0, @arena.region.size).sum(at => Int(@is_unindexed(at, kind)))
+}
+
+spec fn is_sealed_in(header: Header, kind: Int) -> Bool { header.is_sealed and header.kind == kind }
+
+spec fn State.is_unindexed(self, at: Int, kind: Int) -> Bool {
+  0 <= kind < @kinds.size
+    and is_sealed_in(@header(at), kind)
+    and not @kinds[kind].index.has_block(at)
 }
 
 spec fn State.header(self, at: Int) -> Header { blocks.header(@arena, at) }
@@ -217,6 +237,7 @@ proof fn State.knows_kind(self, kind: u16) {
   }
 
   claim state.ledger.saved == @savings(kind)
+    and state.sealed == @sealed_count(kind)
     and state.index.footprint() == @arena.used_by(:index(kind))
 
   state.index.is_accounted_for(@arena)
@@ -266,7 +287,7 @@ proof fn State.saves_little(self, kind: Int) {
   require @is_consistent(), 0 <= kind < @kinds.size
   claim 0 <= @kinds[kind].ledger.saved <= 1 << 61
 
-  prove @has_valid_parts() and @has_valid_blocks() and @has_true_savings()
+  prove @has_valid_parts() and @has_valid_blocks() and @has_true_totals()
 
   @arena.is_bounded()
   @saves_little_below(kind, @arena.region.size)
@@ -285,7 +306,57 @@ proof fn State.saves_little_below(self, kind: Int, end: Int) {
   }
 }
 
-proof fn State.keeps_savings(self, before: State, block: Int) {
+proof fn State.has_few_blocks(self, kind: Int) {
+  require @is_consistent(), 0 <= kind < @kinds.size
+  claim 0 <= @kinds[kind].sealed < 1 << 28 and @kinds[kind].sealed == @sealed_count(kind)
+
+  prove @has_valid_parts() and @has_true_totals()
+
+  @arena.is_bounded()
+  @has_few_blocks_below(kind, @arena.region.size)
+}
+
+proof fn State.has_few_blocks_below(self, kind: Int, end: Int) {
+  require @arena.is_valid(), 0 <= end <= @arena.chunk_sizes.size <= 1 << 32
+  claim 0
+    <= 16 * range_list(0, end).sum(at => Int(is_sealed_in(@header(at), kind)))
+    <= @arena.chunk_sizes[..end].sum()
+
+  if end > 0 {
+    @has_few_blocks_below(kind, end - 1)
+    @arena.keeps_chunks_apart()
+    prove 16 * Int(is_sealed_in(@header(end - 1), kind)) <= @arena.chunk_size(end - 1)
+  }
+}
+
+// Each entry of an index is a different one of the kind's sealed blocks.
+proof fn State.counts_unindexed(self, kind: u16) {
+  require @is_consistent(), kind < @kinds.size
+
+  spec state = @kinds[kind]
+  claim @unindexed_count(kind) == state.sealed - state.index.count and 0 <= state.sealed < 1 << 28
+
+  spec size = @arena.region.size
+  spec table = state.index
+  @knows_kind(kind)
+  @has_few_blocks(kind)
+  @arena.is_bounded()
+  prove every entry: u64 {
+    if state.index.has(entry) { block_in(entry) < size }
+  } by {
+    blocks.is_in_bounds(@arena, block_in(entry))
+  }
+
+  state.index.counts_blocks(@arena)
+  memory.sums_add(
+    size,
+    at => Int(@is_unindexed(at, kind)),
+    at => Int(table.has_block(at)),
+    at => Int(is_sealed_in(@header(at), kind)),
+  )
+}
+
+proof fn State.keeps_totals(self, before: State, block: Int) {
   require @arena.region.size == before.arena.region.size, @arena.region.size <= 1 << 32
   require every at: Int { at == block or @header(at) == before.header(at) }
   claim every kind: Int {
@@ -301,6 +372,22 @@ proof fn State.keeps_savings(self, before: State, block: Int) {
       block,
       at => saving(@header(at), kind),
       at => saving(before.header(at), kind),
+    )
+  }
+
+  claim every kind: Int {
+    @sealed_count(kind) - before.sealed_count(kind)
+      == if 0 <= block < @arena.region.size {
+        Int(is_sealed_in(@header(block), kind)) - Int(is_sealed_in(before.header(block), kind))
+      } else {
+        0
+      }
+  } by {
+    memory.sums_differ_at(
+      @arena.region.size,
+      block,
+      at => Int(is_sealed_in(@header(at), kind)),
+      at => Int(is_sealed_in(before.header(at), kind)),
     )
   }
 }
@@ -351,6 +438,8 @@ proof fn State.changed_block(self, before: State, block: Int) {
       and @stopped_at(kind) == before.stopped_at(kind)
       and @kinds[kind].ledger.saved - before.kinds[kind].ledger.saved
         == saving(now, kind) - saving(was, kind)
+      and @kinds[kind].sealed - before.kinds[kind].sealed
+        == Int(is_sealed_in(now, kind)) - Int(is_sealed_in(was, kind))
   }
 
   require not was.is_sealed
@@ -364,7 +453,7 @@ proof fn State.changed_block(self, before: State, block: Int) {
   prove before.has_valid_parts()
     and before.has_valid_blocks()
     and before.has_valid_entries()
-    and before.has_true_savings()
+    and before.has_true_totals()
   @keeps_parts(before, :blocks)
   if now.is_block() {
     blocks.is_in_bounds(@arena, block)
@@ -372,7 +461,7 @@ proof fn State.changed_block(self, before: State, block: Int) {
     blocks.is_in_bounds(before.arena, block)
   }
 
-  @keeps_savings(before, block)
+  @keeps_totals(before, block)
   prove @has_valid_blocks()
   prove @has_valid_entries()
 }
@@ -385,7 +474,7 @@ proof fn State.changed_handles(self, before: State) {
 
   @keeps_parts(before, :pages)
   blocks.are_kept(@arena, before.arena, :pages)
-  @keeps_savings(before, -1)
+  @keeps_totals(before, -1)
 }
 
 proof fn State.changed_index(self, before: State, kind: u16) {
@@ -399,6 +488,7 @@ proof fn State.changed_index(self, before: State, kind: u16) {
 
   require @kinds[kind].index.is_after(@arena, before.kinds[kind].index, before.arena)
   require @kinds[kind].ledger.saved == before.kinds[kind].ledger.saved
+  require @kinds[kind].sealed == before.kinds[kind].sealed
   require every entry: u64 {
     if @kinds[kind].index.has(entry) { before.may_index(kind, entry) and @stopped_at(kind) is none }
   }
@@ -407,7 +497,7 @@ proof fn State.changed_index(self, before: State, kind: u16) {
 
   @keeps_parts(before, :index(kind))
   blocks.are_kept(@arena, before.arena, :index(kind))
-  @keeps_savings(before, -1)
+  @keeps_totals(before, -1)
   prove @has_valid_blocks()
   prove @has_valid_entries()
 }
@@ -548,11 +638,12 @@ proof fn State.added_kind(self, before: State, kind: u16) {
     @kinds.size == kind + 1,
     every other in 0..kind { identical(@kinds[other], before.kinds[other]) }
   require identical(@kinds[kind].index, Index.new(kind)), @kinds[kind].ledger.saved == 0
+  require @kinds[kind].sealed == 0
   claim @is_consistent()
 
   @arena.is_bounded()
-  @keeps_savings(before, -1)
-  prove @savings(kind) == 0 by {
+  @keeps_totals(before, -1)
+  prove @savings(kind) == 0 and @sealed_count(kind) == 0 by {
     prove every at: Int { before.allows(@header(at)) }
   }
 
