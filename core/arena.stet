@@ -66,6 +66,10 @@ pub spec fn Arena.has_room(self, size: Int) -> Bool {
   any gap in 0..@region.size { @gap_size(gap) >= size }
 }
 
+pub spec fn Arena.has_no_more_room(self, before: Arena) -> Bool {
+  every size: Int { before.has_room(size) or not @has_room(size) }
+}
+
 // The chunk at this address, if any, has the same size, owner and bytes after its tag.
 pub spec fn Arena.keeps(self, before: Arena, at: Int) -> Bool {
   opaque
@@ -153,6 +157,7 @@ pub fn Arena.allocate(edit self, size: Size, owner: Owner) -> Address? {
   }
 
   claim @free_bytes == old @free_bytes - if result is none { 0 } else { size }
+  claim @has_no_more_room(old self)
   claim every rest: Size {
     if (old self).has_room(size + rest) { @has_room(rest) }
   }

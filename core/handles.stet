@@ -131,16 +131,26 @@ pub fn Handles.list(self, arena: Arena) -> List<Handle> {
 
   var found = List<Handle>()
   for number in 0..Int(@entry_count) {
+    invariant @are_listed_below(found, number * slots_per_page)
+
+    proof @has_entry(arena, number)
+    proof @can_skip(arena, found, number)
     page = arena.region.load_le32(number * entry_size)
     if (page & vacant_entry_flag) != 0 { continue }
     for position in 0..slots_per_page {
+      invariant @are_listed_below(found, number * slots_per_page + position)
+
+      index = u32(number * slots_per_page + position)
       serial = arena.region.load_le64(slot_in(page, position) + serial_offset)
-      if serial != 0 {
-        found.push(Handle { serial, index: u32(number * slots_per_page + position) })
-      }
+      proof @has_slot(arena, index)
+      prove serial == @serial_at(index)
+      spec earlier = found
+      if serial != 0 { found.push(Handle { serial, index }) }
+      proof @listed_slot(found, earlier, index)
     }
   }
 
+  proof @listed_all(arena, found)
   found
 }
 

@@ -52,6 +52,19 @@ pub spec fn Index.cannot_start(self, arena: Arena) -> Bool {
   @footprint() == 0 and not arena.has_room(72)
 }
 
+// It's full, and no gap would hold a larger table.
+pub spec fn Index.cannot_take_more(self, arena: Arena) -> Bool {
+  @count == @limit() and not arena.has_room(@next_footprint())
+}
+
+pub spec fn Index.next_footprint(self) -> Int { max(2 * @footprint() - 8, 72) }
+
+pub spec fn are_different_blocks(addresses: [Address], arena: Arena) -> Bool {
+  every at: Address {
+    addresses.count_of(at) <= 1 and (not addresses.has(at) or blocks.is_block(arena, at))
+  }
+}
+
 pub spec fn Index.is_empty(self) -> Bool {
   every entry: u64 { not @has(entry) }
 }
@@ -182,22 +195,50 @@ pub fn Index.fill(
   planned: BlockCount,
 ) {
   proved require arena.is_valid(), @is_valid(arena), @is_empty(), candidates.size <= planned
-
-  if candidates.is_empty() { return }
-  var capacity = capacity_for(planned)
-  while not @resize(edit arena, capacity) {
-    if capacity == min_capacity { return }
-    capacity /= 2
+  proved require are_different_blocks(candidates, arena)
+  claim @is_after(arena, old self, old arena)
+  claim every entry: u64 {
+    if @has(entry) {
+      (old candidates).has(block_in(entry))
+        and hash_in(entry) == blocks.header(old arena, block_in(entry)).hash
+    }
   }
 
+  claim @count == (old candidates).size or @cannot_take_more(arena)
+
+  proof @is_accounted_for(arena)
+  proof @is_searchable(arena)
+  proof arena.is_unchanged(:index(@kind))
+  if candidates.is_empty() or not @start_largest(edit arena, planned) { return }
+  proof blocks.are_kept(arena, old arena, :index(@kind))
   if candidates.size > @limit() {
     candidates.sort_by_int(block => -Int(blocks.holders(arena, block)))
+    proof stay_different(candidates, old candidates, old arena)
     candidates.truncate(@limit())
   }
 
-  for block in candidates {
+  prove are_different_blocks(candidates, old arena)
+  prove every block in candidates { (old candidates).has(block) }
+  spec started = arena
+  for at, block in candidates {
+    invariant arena.is_valid() and @is_placed(arena) and arena.has_layout_of(started)
+    invariant arena.changed_only_for(old arena, :index(@kind))
+    invariant @count == at and candidates.size <= @limit()
+    invariant every entry: u64 {
+      if @has(entry) {
+        candidates[..at].has(block_in(entry))
+          and hash_in(entry) == blocks.header(old arena, block_in(entry)).hash
+      }
+    }
+
+    proof blocks.are_kept(arena, old arena, :index(@kind))
+    proof blocks.is_in_bounds(arena, block)
+    proof @is_searchable(arena)
+    spec (placed, was) = (self, arena)
     entry = entry_for(blocks.hash(arena, block), block)
     @place(edit arena.region, entry)
+    proof @was_edited(arena, placed, was)
+    proof arena.changed_twice(was, old arena, :index(@kind))
   }
 }
 
@@ -242,8 +283,18 @@ pub fn Index.clear(edit self, edit arena: Arena) {
 fn table_size(capacity: Capacity) -> Size { entries_offset + capacity * entry_size }
 
 fn capacity_for(count: BlockCount) -> Capacity {
+  claim result.is_power_of_two() and result >= min_capacity
+  claim count <= result / 4 * 3 and (result == min_capacity or result / 8 * 3 < count)
+
   var capacity = min_capacity
-  while capacity / 4 * 3 < count { capacity *= 2 }
+  while capacity / 4 * 3 < count {
+    invariant capacity.is_power_of_two() and min_capacity <= capacity <= 1 << 29
+    invariant capacity == min_capacity or capacity / 8 * 3 < count
+    decreases (1 << 29) - capacity
+
+    capacity *= 2
+  }
+
   capacity
 }
 
@@ -458,10 +509,34 @@ fn Index.place_all(edit self, edit region: [u8], source: Index) {
   }
 }
 
+// Makes an empty table for this many blocks, or else the largest that there's room for. Returns
+// false if there's no room for any.
+fn Index.start_largest(edit self, edit arena: Arena, planned: BlockCount) -> Bool {
+  proved require arena.is_valid(), @is_placed(arena), @capacity == 0, @count == 0, @is_empty()
+  claim arena.is_valid() and @is_placed(arena) and arena.changed_only_for(old arena, :index(@kind))
+  claim @kind == old @kind and @count == 0 and @is_empty() and result == (@capacity > 0)
+  claim (result and planned <= @limit()) or not arena.has_room(@next_footprint())
+
+  proof arena.is_unchanged(:index(@kind))
+  var capacity = capacity_for(planned)
+  loop {
+    invariant identical(self, old self) and identical(arena, old arena)
+    invariant capacity.is_power_of_two() and min_capacity <= capacity <= 1 << 29
+    invariant planned <= capacity / 4 * 3
+      or not arena.has_room(entries_offset + capacity * 2 * entry_size)
+    decreases capacity
+
+    if @resize(edit arena, capacity) { return true }
+    if capacity == min_capacity { return false }
+    capacity /= 2
+  }
+}
+
 fn Index.resize(edit self, edit arena: Arena, capacity: Capacity) -> Bool {
   proved require arena.is_valid(), @is_placed(arena)
   proved require capacity.is_power_of_two(), capacity >= min_capacity, @count <= capacity / 4 * 3
   claim result == (old arena).has_room(table_size(capacity))
+  claim if old @capacity == 0 { arena.has_no_more_room(old arena) }
   claim if result {
     arena.is_valid()
       and @is_placed(arena)

@@ -842,6 +842,37 @@ proof fn Handles.was_added(
   }
 }
 
+// The list has just the handles in the slots before `end`.
+spec fn Handles.are_listed_below(self, list: [Handle], end: Int) -> Bool {
+  every handle: Handle {
+    list.has(handle) == (handle.index < end and @serial_at(handle.index) == handle.serial)
+  }
+}
+
+proof fn Handles.can_skip(self, arena: Arena, list: [Handle], number: Int) {
+  require @has_page(arena, number), @are_listed_below(list, number * slots_per_page)
+  claim if item_at(@pages, number) == nowhere {
+    @are_listed_below(list, (number + 1) * slots_per_page)
+  }
+}
+
+proof fn Handles.listed_slot(self, list: [Handle], earlier: [Handle], index: u32) {
+  require @are_listed_below(earlier, index)
+  require every handle: Handle {
+    list.has(handle)
+      == (earlier.has(handle) or (handle.index == index and handle.serial == @serial_at(index)))
+  }
+
+  claim @are_listed_below(list, index + 1)
+}
+
+proof fn Handles.listed_all(self, arena: Arena, list: [Handle]) {
+  require @is_stored_in(arena), @are_listed_below(list, @entry_count * slots_per_page)
+  claim every handle: Handle { list.has(handle) == (@target(handle) != nowhere) }
+
+  prove @fits(arena) and @has_valid_slots()
+}
+
 // What the other owners do never reaches the handles.
 pub proof fn Handles.is_kept(self, arena: Arena, was: Arena, owner: Owner) {
   require was.is_valid(),
@@ -869,6 +900,19 @@ pub proof fn Handles.counts(self, arena: Arena, handle: Handle) {
   claim every other: Handle {
     if other != handle and @target(other) == block { @holders(block) >= 2 }
   }
+}
+
+// A block only has holders if some handle leads to it.
+pub proof fn Handles.has_holder(self, arena: Arena, block: Int) {
+  require @is_valid(arena), @holders(block) > 0
+  claim any handle: Handle { @target(handle) == block }
+
+  prove @fits(arena) and @has_valid_slots()
+  prove block != nowhere and @targets.has(block)
+
+  index = @targets.find_where(target => target == block) else never
+  prove @serial_at(index) != 0
+  prove @target(Handle { serial: @serials[index], index: u32(index) }) == block
 }
 
 pub proof fn Handles.has_few_holders(self, arena: Arena) {

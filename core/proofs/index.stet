@@ -247,6 +247,11 @@ proof fn Index.was_edited(self, arena: Arena, before: Index, was: Arena) {
   arena.wrote_in(was, @table)
 }
 
+proof fn stay_different(sorted: [Address], before: [Address], arena: Arena) {
+  require is_permutation(sorted, before), are_different_blocks(before, arena)
+  claim are_different_blocks(sorted, arena) and every block in sorted { before.has(block) }
+}
+
 proof fn Index.was_cleared(self, arena: Arena, before: Index, was: Arena) {
   require was.is_valid(), arena.is_valid(), before.is_placed(was)
   require @kind == before.kind, @capacity == 0, @count == 0, @entries.size == 0
