@@ -9,7 +9,7 @@ pub module
 
 must only panic explicitly
 
-part core/state, core/sweep, core/proofs/state
+part core/state, core/sweep, core/proofs/state, core/proofs/sweep
 
 import siphash
 import xxh
@@ -181,6 +181,12 @@ pub fn TwinHeap.resume(edit self, kind: Kind) {
 pub fn TwinHeap.sweep(edit self, kind: Kind) -> SweepOutcome {
   require @has_kind(kind)
 
+  claim terminates
+  claim result == (old self).survey(kind)
+  claim @all_read_same(old self) and @has_no_duplicates(kind)
+  claim result.is_searched == @is_searched(kind)
+  claim @state.was_swept(old @state, kind.number, result)
+
   @end_loan()
   @state.sweep(kind.number)
 }
@@ -189,8 +195,10 @@ pub fn TwinHeap.sweep(edit self, kind: Kind) -> SweepOutcome {
 pub fn TwinHeap.survey(self, kind: Kind) -> SweepOutcome {
   require @has_kind(kind)
 
+  claim terminates
+
   proof @has_valid_state()
-  @state.outcome_of(@state.plan_sweep(kind.number), kind.number)
+  @state.survey(kind.number)
 }
 
 // Returns a handle to a new, unsealed block of zeros.
@@ -463,6 +471,23 @@ pub spec fn TwinHeap.has_room_for_copy(self, handle: Handle) -> Bool {
 
 pub spec fn TwinHeap.is_searched(self, kind: Kind) -> Bool {
   @state.stopped_at(kind.number) is none
+}
+
+// Sealed handles of this kind that read the same bytes all lead to the same block.
+pub spec fn TwinHeap.has_no_duplicates(self, kind: Kind) -> Bool {
+  every one: Handle {
+    every other: Handle {
+      if @is_sealed_as(one, kind)
+          and @is_sealed_as(other, kind)
+          and @content(one) == @content(other) {
+        @state.target(one) == @state.target(other)
+      }
+    }
+  }
+}
+
+pub spec fn TwinHeap.is_sealed_as(self, handle: Handle, kind: Kind) -> Bool {
+  @is_live(handle) and is_sealed_in(@state.header(@state.target(handle)), kind.number)
 }
 
 // The kind stops if this many more searches in a row leave its savings below its overhead.

@@ -212,7 +212,7 @@ pub fn Index.fill(
   if candidates.is_empty() or not @start_largest(edit arena, planned) { return }
   proof blocks.are_kept(arena, old arena, :index(@kind))
   if candidates.size > @limit() {
-    candidates.sort_by_int(block => -Int(blocks.holders(arena, block)))
+    candidates = most_shared_first(candidates, arena)
     proof stay_different(candidates, old candidates, old arena)
     candidates.truncate(@limit())
   }
@@ -296,6 +296,18 @@ fn capacity_for(count: BlockCount) -> Capacity {
   }
 
   capacity
+}
+
+// The holders are read first. A sort that read them would need a claim that std only assumes.
+fn most_shared_first(addresses: [Address], arena: Arena) -> List<Address> {
+  proved require every block in addresses { blocks.is_block(arena, block) }
+  claim is_permutation(result, addresses)
+
+  var ranked = addresses.map(block => (blocks.holders(arena, block), block))
+  spec unsorted = ranked
+  prove unsorted.map(pair => pair.1) == addresses
+  ranked.sort_by_int(pair => -Int(pair.0))
+  ranked.map(pair => pair.1)
 }
 
 // No block is at address 0, so an entry of 0 is vacant.

@@ -212,6 +212,7 @@ fn State.add_holder(edit self, block: Address) {
   spec was = (old self).header(block)
   claim @changed_only(old self, block) and @content(block) == (old self).content(block)
   claim @header(block) == Header { ..was, holders: was.holders + 1 }
+  claim @keeps_accounts(old self, was.kind)
   claim identical(@kinds[was.kind].index, (old @kinds)[was.kind].index)
 
   proof @knows(block)
@@ -252,6 +253,7 @@ fn State.move_handle(edit self, handle: Handle, old_block: Address, new_block: A
     @has_block(old_block),
     @has_block(new_block)
   claim @released(old self, old_block) and @handles.moved_only(old @handles, handle, new_block)
+  claim @keeps_accounts(old self, (old self).header(old_block).kind)
   claim if (old self).is_private(old_block) { identical(@kinds, old @kinds) }
 
   proof @knows(old_block)
@@ -265,6 +267,7 @@ fn State.move_handle(edit self, handle: Handle, old_block: Address, new_block: A
 fn State.release(edit self, block: Address) {
   proved require @is_consistent(), @has_block(block)
   claim @released(old self, block) and identical(@handles, old @handles)
+  claim @keeps_accounts(old self, (old self).header(block).kind)
   claim if (old self).is_private(block) { identical(@kinds, old @kinds) }
 
   proof @knows(block)
@@ -284,6 +287,7 @@ fn State.release(edit self, block: Address) {
 fn State.unseal(edit self, block: Address) {
   proved require @is_consistent(), @has_block(block), @header(block).holders == 1
   claim @changed_only(old self, block) and @is_private(block) and @keeps_block(old self, block)
+  claim @keeps_accounts(old self, (old self).header(block).kind)
   claim if (old self).is_private(block) { identical(self, old self) }
 
   proof @knows(block)

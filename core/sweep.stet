@@ -16,37 +16,60 @@ type Plan {
 // The keepers, by their hash and by how many earlier ones had that hash too.
 type KeepersByHash = Map<(u32, u32), Address>
 
+fn State.survey(self, kind: u16) -> SweepOutcome {
+  proved require @is_valid(), kind < @kinds.size
+
+  @outcome_of(@plan_sweep(kind), kind)
+}
+
 fn State.sweep(edit self, kind: u16) -> SweepOutcome {
   proved require @is_valid(), kind < @kinds.size
+  claim result == (old self).survey(kind)
+  claim @is_valid() and @follows(old self) and @was_swept(old self, kind, result)
 
   plan = @plan_sweep(kind)
   outcome = @outcome_of(plan, kind)
+  proof @knows_plan(plan, kind)
+  proof @knows_kind(kind)
+  proof @kinds[kind].index.has_small_limit(@arena)
 
-  // The index is built again at the end, when there's the most room, and at no less than its size.
+  // The index is built again at the end, when there's the most room, and no smaller than it was.
   planned = max(plan.keepers.size, @kinds[kind].index.limit())
-  @kinds[kind].index.clear(edit @arena)
-  @merge(plan)
+  @merge(plan, kind)
+  spec merged = self
+  proof @has_merged(old self, plan, kind)
   if outcome.is_searched {
-    @kinds[kind].ledger.resume()
-    @rehash(plan.keepers)
-    edit state = @kinds[kind]
-    state.index.fill(edit @arena, plan.keepers, planned)
-    state.left_out += state.sealed - state.index.count
+    @rehash(plan.keepers, kind)
+    @reindex(plan.keepers, kind, planned)
+    prove @has_only_new_hashes(merged, kind)
   }
 
+  proof @stays_merged(merged, old self, kind)
   outcome
 }
 
 fn State.plan_sweep(self, kind: u16) -> Plan {
   proved require @is_valid(), kind < @kinds.size
+  claim @is_whole_plan(result, kind)
 
   var plan = Plan {}, by_hash = KeepersByHash()
-  for handle in @handles.list(@arena) {
+  proof @starts_plan(plan, kind)
+  proof @knows_kind(kind)
+  all = @handles.list(@arena)
+  for done, handle in all {
+    invariant @is_plan(plan, kind) and @has_keepers_of(by_hash, plan)
+    invariant every earlier in all[..done] { @is_planned(plan, kind, @target(earlier)) }
+
+    prove all.has(handle)
+    proof @knows_plan(plan, kind)
+    proof @leads_to_block(handle)
     block = @handles.block_of(@arena, handle) else never
     if blocks.kind(@arena, block) != kind or not blocks.is_sealed(@arena, block) { continue }
 
     // A block's bytes are only read once, however many holders it has.
     if plan.keeper_of.has(block) { continue }
+    spec before = plan
+    proof blocks.is_in_bounds(@arena, block)
     keeper = @find_keeper(edit by_hash, block)
     plan.keeper_of[block] = keeper
     if keeper == block {
@@ -54,19 +77,43 @@ fn State.plan_sweep(self, kind: u16) -> Plan {
     } else {
       plan.room += blocks.footprint_of(@arena, block)
     }
+
+    proof @extends_plan(plan, before, kind, block, keeper)
   }
 
+  proof @ends_plan(plan, kind, all)
   plan
 }
 
 // Returns the keeper that has this block's bytes. If there's none yet, the block becomes one.
 fn State.find_keeper(self, edit by_hash: KeepersByHash, block: Address) -> Address {
-  proved require @has_block(block)
+  proved require @has_block(block), @is_filed(by_hash), not is_filed_in(by_hash, block)
+  claim @is_filed(by_hash) and is_filed_in(by_hash, result) and @content(result) == @content(block)
+  claim every at: Address {
+    is_filed_in(by_hash, at) == (is_filed_in(old by_hash, at) or at == result)
+  }
+
+  claim if result == block {
+    every at: Address {
+      if is_filed_in(old by_hash, at) { @content(at) != @content(block) }
+    }
+  } else {
+    is_filed_in(old by_hash, result)
+  }
 
   content = blocks.bytes(@arena, block)
   hash = hash_of(content, @seed)
   var passed: u32 = 0
   while by_hash.get((hash, passed)) is some(keeper) {
+    invariant passed <= by_hash.size
+    invariant every earlier: u32 {
+      if earlier < passed {
+        by_hash.get((hash, earlier)) is some(other) and @content(other) != content
+      }
+    }
+
+    decreases by_hash.size - passed
+
     if blocks.bytes(@arena, keeper) == content { return keeper }
     passed += 1
   }
@@ -76,8 +123,15 @@ fn State.find_keeper(self, edit by_hash: KeepersByHash, block: Address) -> Addre
 }
 
 fn State.outcome_of(self, plan: Plan, kind: u16) -> SweepOutcome {
-  proved require kind < @kinds.size
+  proved require @is_valid(), kind < @kinds.size, @is_plan(plan, kind)
+  claim result.freed_blocks == plan.keeper_of.size - plan.keepers.size
+  claim result.freed_room == plan.room
+  claim result.is_searched
+    == (@stopped_at(kind) is none
+      or pays_for(@kinds[kind].ledger.saved + plan.room, plan.keepers.size))
 
+  proof @knows_plan(plan, kind)
+  proof @saves_little(kind)
   account = @kinds[kind].ledger
   kept = plan.keepers.size
   would_pay = kept > 0 and account.saved + plan.room >= index.footprint_for(kept)
@@ -88,25 +142,102 @@ fn State.outcome_of(self, plan: Plan, kind: u16) -> SweepOutcome {
   }
 }
 
-// Moves every handle to its block's keeper. The other blocks go with their last holders.
-fn State.merge(edit self, plan: Plan) {
-  proved require @is_valid()
+// Empties the kind's index, and moves every handle to its block's keeper. The other blocks go with
+// their last holders.
+fn State.merge(edit self, plan: Plan, kind: u16) {
+  proved require @is_valid(), kind < @kinds.size, @is_plan(plan, kind)
+  claim @is_valid() and @follows(old self) and @keeps_accounts(old self, kind)
+  claim @kinds[kind].index.is_empty() and @is_merging(old self, plan, kind)
+  claim every handle: Handle { not plan.frees(@target(handle)) }
 
-  for handle in @handles.list(@arena) {
+  proof @knows_plan(plan, kind)
+  proof @knows_kind(kind)
+  @kinds[kind].index.clear(edit @arena)
+  proof @changed_index(old self, kind)
+  proof @knows_kind(kind)
+  proof @starts_merging(old self, plan, kind)
+  all = @handles.list(@arena)
+  for done, handle in all {
+    invariant @is_valid() and @follows(old self) and @keeps_accounts(old self, kind)
+    invariant @kinds[kind].index.is_empty() and @is_merging(old self, plan, kind)
+    invariant every other: Handle { all.has(other) == (@target(other) != nowhere) }
+    invariant every earlier in all[..done] { not plan.frees(@target(earlier)) }
+
+    prove all.has(handle)
+    proof @leads_to_block(handle)
     block = @handles.block_of(@arena, handle) else never
     if plan.keeper_of.get(block) is some(keeper) and keeper != block {
-      @move_handle(handle, block, keeper)
-      @add_holder(keeper)
+      spec was = self
+      proof @can_join(old self, plan, kind, handle)
+      @join(handle, block, keeper)
+      proof @goes_on_merging(was, old self, plan, kind, handle)
     }
   }
 }
 
+// Moves a handle from its block to an equal one.
+fn State.join(edit self, handle: Handle, block: Address, keeper: Address) {
+  proved require @is_valid(), @target(handle) == block, @are_twins(block, keeper)
+  claim @is_valid() and @follows(old self) and @joined(old self, handle, keeper)
+  claim @keeps_accounts(old self, (old self).header(block).kind)
+
+  proof @has_few_holders()
+  proof @knows(block)
+  proof @knows(keeper)
+  proof blocks.have_one_footprint(@arena, block, keeper)
+  proof blocks.is_in_bounds(@arena, block)
+  proof blocks.is_in_bounds(@arena, keeper)
+  @move_handle(handle, block, keeper)
+  spec moved = self
+  proof @keeps_totals(old self, block)
+  @add_holder(keeper)
+  proof @keeps_totals(moved, keeper)
+  proof saves_what_is_freed(
+    (old self).header(block),
+    moved.header(keeper),
+    moved.header(block),
+    @header(keeper),
+  )
+  proof @was_replaced(old self, handle, keeper)
+}
+
 // A block that was sealed while its kind was stopped has no hash yet.
-fn State.rehash(edit self, keepers: [Address]) {
-  proved require @is_valid()
+fn State.rehash(edit self, keepers: [Address], kind: u16) {
+  proved require @is_consistent(), kind < @kinds.size, @kinds[kind].index.is_empty()
+  proved require every block in keepers { @has_block(block) and is_sealed_in(@header(block), kind) }
+  claim @is_consistent() and @has_only_new_hashes(old self, kind) and identical(@kinds, old @kinds)
 
   for block in keepers {
+    invariant @is_consistent() and @has_only_new_hashes(old self, kind)
+    invariant identical(@kinds, old @kinds)
+
+    spec was = self
+    proof @knows_kind(kind)
+    proof @knows(block)
     hash = hash_of(blocks.bytes(@arena, block), @seed)
     blocks.seal(edit @arena, block, hash)
+    proof @changed_block(was, block)
   }
+}
+
+// Has the kind searched, with an index of as many of its keepers as there's room for.
+fn State.reindex(edit self, keepers: [Address], kind: u16, planned: index.BlockCount) {
+  proved require @is_consistent(), kind < @kinds.size, @kinds[kind].index.is_empty()
+  proved require keepers.size == @kinds[kind].sealed, keepers.size <= planned
+  proved require index.are_different_blocks(keepers, @arena)
+  proved require every block in keepers { is_sealed_in(@header(block), kind) }
+  claim @follows(old self) and @has_blocks_of(old self) and identical(@handles, old @handles)
+  claim @was_reindexed(old self, kind)
+
+  proof @knows_kind(kind)
+  @kinds[kind].ledger.resume()
+  proof @arena.is_unchanged(:index(kind))
+  proof @changed_index(old self, kind)
+  spec resumed = self
+  edit state = @kinds[kind]
+  state.index.fill(edit @arena, keepers, planned)
+  state.left_out = state.left_out.checked_add(keepers.size - state.index.count)
+    else panic("fewer than 2^63 blocks are ever left out")
+  proof @changed_index(resumed, kind)
+  proof @counts_unindexed(kind)
 }

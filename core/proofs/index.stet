@@ -227,6 +227,13 @@ proof fn Index.is_searchable(self, arena: Arena) {
   claim @count > 0 or @is_empty()
 }
 
+pub proof fn Index.has_small_limit(self, arena: Arena) {
+  require arena.is_valid(), @is_valid(arena)
+  claim @limit() <= 1 << 28
+
+  @is_searchable(arena)
+}
+
 proof fn Index.stays_stored(self, region: [u8], was: [u8]) {
   require @is_stored_in(was), same_between(region, was, @table + entries_offset, @end())
   claim @is_stored_in(region)

@@ -156,6 +156,28 @@ spec fn State.has_verdicts_of(self, before: State) -> Bool {
   every kind in 0..@kinds.size { @stopped_at(kind) == before.stopped_at(kind) }
 }
 
+// The other kinds are as they were, and this one has the same patience, searches and merges.
+spec fn State.keeps_counts(self, before: State, kind: Int) -> Bool {
+  0 <= kind < @kinds.size
+    and @kinds.size == before.kinds.size
+    and (every other in 0..@kinds.size {
+      other == kind or identical(@kinds[other], before.kinds[other])
+    })
+    and @kinds[kind].ledger.patience == before.kinds[kind].ledger.patience
+    and @kinds[kind].searches == before.kinds[kind].searches
+    and @kinds[kind].merges == before.kinds[kind].merges
+}
+
+// Nor has the kind been weighed, or had a block added to its index or left out.
+spec fn State.keeps_accounts(self, before: State, kind: Int) -> Bool {
+  if not @keeps_counts(before, kind) { return false }
+  (now, was) = (@kinds[kind], before.kinds[kind])
+  now.ledger.stopped_at == was.ledger.stopped_at
+    and now.ledger.losing_streak == was.ledger.losing_streak
+    and now.left_out == was.left_out
+    and every entry: u64 { was.index.has(entry) or not now.index.has(entry) }
+}
+
 // Any kind that has stopped since then did so with what it saves now, which was below its overhead.
 spec fn State.judged_fairly(self, before: State) -> Bool {
   every kind in 0..@kinds.size {
