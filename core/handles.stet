@@ -144,13 +144,10 @@ pub fn Handles.list(self, arena: Arena) -> List<Handle> {
       serial = arena.region.load_le64(slot_in(page, position) + serial_offset)
       proof @has_slot(arena, index)
       prove serial == @serial_at(index)
-      spec earlier = found
       if serial != 0 { found.push(Handle { serial, index }) }
-      proof @listed_slot(found, earlier, index)
     }
   }
 
-  proof @listed_all(arena, found)
   found
 }
 

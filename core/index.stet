@@ -207,8 +207,6 @@ pub fn Index.fill(
   claim @count == (old candidates).size or @cannot_take_more(arena)
 
   proof @is_accounted_for(arena)
-  proof @is_searchable(arena)
-  proof arena.is_unchanged(:index(@kind))
   if candidates.is_empty() or not @start_largest(edit arena, planned) { return }
   proof blocks.are_kept(arena, old arena, :index(@kind))
   if candidates.size > @limit() {
@@ -219,10 +217,7 @@ pub fn Index.fill(
 
   prove are_different_blocks(candidates, old arena)
   prove every block in candidates { (old candidates).has(block) }
-  spec started = arena
   for at, block in candidates {
-    invariant arena.is_valid() and @is_placed(arena) and arena.has_layout_of(started)
-    invariant arena.changed_only_for(old arena, :index(@kind))
     invariant @count == at and candidates.size <= @limit()
     invariant every entry: u64 {
       if @has(entry) {
@@ -288,8 +283,6 @@ fn capacity_for(count: BlockCount) -> Capacity {
 
   var capacity = min_capacity
   while capacity / 4 * 3 < count {
-    invariant capacity.is_power_of_two() and min_capacity <= capacity <= 1 << 29
-    invariant capacity == min_capacity or capacity / 8 * 3 < count
     decreases (1 << 29) - capacity
 
     capacity *= 2
@@ -529,11 +522,9 @@ fn Index.start_largest(edit self, edit arena: Arena, planned: BlockCount) -> Boo
   claim @kind == old @kind and @count == 0 and @is_empty() and result == (@capacity > 0)
   claim (result and planned <= @limit()) or not arena.has_room(@next_footprint())
 
-  proof arena.is_unchanged(:index(@kind))
   var capacity = capacity_for(planned)
   loop {
     invariant identical(self, old self) and identical(arena, old arena)
-    invariant capacity.is_power_of_two() and min_capacity <= capacity <= 1 << 29
     invariant planned <= capacity / 4 * 3
       or not arena.has_room(entries_offset + capacity * 2 * entry_size)
     decreases capacity

@@ -164,7 +164,6 @@ fn State.seal_alone(edit self, block: Address, search: Search) {
 
   proof @knows(block)
   kind = blocks.kind(@arena, block)
-  proof @has_few_blocks(kind)
   @kinds[kind].sealed += 1
   :missed(hash) = search else {
     blocks.seal(edit @arena, block, 0)
@@ -194,12 +193,10 @@ fn State.share(edit self, twin: Address) {
   claim @header(twin) == Header { ..was, holders: was.holders + 1 }
   claim if (old @kinds)[was.kind].index.has_block(twin) { @is_indexed_if_due(twin) }
 
-  proof @knows(twin)
   kind = blocks.kind(@arena, twin)
   @add_holder(twin)
   spec held = self
   @kinds[kind].merges += 1
-  proof @arena.is_unchanged(:index(kind))
   proof @changed_index(held, kind)
   @end_search(kind)
 }
@@ -297,7 +294,6 @@ fn State.unseal(edit self, block: Address) {
   @kinds[kind].index.remove(edit @arena, hash, block)
   proof @changed_index(old self, kind)
   spec removed = self
-  proof @has_few_blocks(kind)
   blocks.unseal(edit @arena, block)
   @kinds[kind].sealed -= 1
   proof @changed_block(removed, block)

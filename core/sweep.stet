@@ -29,9 +29,7 @@ fn State.sweep(edit self, kind: u16) -> SweepOutcome {
 
   plan = @plan_sweep(kind)
   outcome = @outcome_of(plan, kind)
-  proof @knows_plan(plan, kind)
   proof @knows_kind(kind)
-  proof @kinds[kind].index.has_small_limit(@arena)
 
   // The index is built again at the end, when there's the most room, and no smaller than it was.
   planned = max(plan.keepers.size, @kinds[kind].index.limit())
@@ -41,7 +39,6 @@ fn State.sweep(edit self, kind: u16) -> SweepOutcome {
   if outcome.is_searched {
     @rehash(plan.keepers, kind)
     @reindex(plan.keepers, kind, planned)
-    prove @has_only_new_hashes(merged, kind)
   }
 
   proof @stays_merged(merged, old self, kind)
@@ -151,19 +148,17 @@ fn State.merge(edit self, plan: Plan, kind: u16) {
   claim every handle: Handle { not plan.frees(@target(handle)) }
 
   proof @knows_plan(plan, kind)
-  proof @knows_kind(kind)
   @kinds[kind].index.clear(edit @arena)
   proof @changed_index(old self, kind)
   proof @knows_kind(kind)
   proof @starts_merging(old self, plan, kind)
   all = @handles.list(@arena)
   for done, handle in all {
+    // The heap is whole after each handle has moved.
     invariant @is_valid() and @follows(old self) and @keeps_accounts(old self, kind)
     invariant @kinds[kind].index.is_empty() and @is_merging(old self, plan, kind)
-    invariant every other: Handle { all.has(other) == (@target(other) != nowhere) }
     invariant every earlier in all[..done] { not plan.frees(@target(earlier)) }
 
-    prove all.has(handle)
     proof @leads_to_block(handle)
     block = @handles.block_of(@arena, handle) else never
     if plan.keeper_of.get(block) is some(keeper) and keeper != block {
@@ -185,7 +180,6 @@ fn State.join(edit self, handle: Handle, block: Address, keeper: Address) {
   proof @knows(block)
   proof @knows(keeper)
   proof blocks.have_one_footprint(@arena, block, keeper)
-  proof blocks.is_in_bounds(@arena, block)
   proof blocks.is_in_bounds(@arena, keeper)
   @move_handle(handle, block, keeper)
   spec moved = self
@@ -209,11 +203,8 @@ fn State.rehash(edit self, keepers: [Address], kind: u16) {
 
   for block in keepers {
     invariant @is_consistent() and @has_only_new_hashes(old self, kind)
-    invariant identical(@kinds, old @kinds)
 
     spec was = self
-    proof @knows_kind(kind)
-    proof @knows(block)
     hash = hash_of(blocks.bytes(@arena, block), @seed)
     blocks.seal(edit @arena, block, hash)
     proof @changed_block(was, block)
@@ -229,9 +220,7 @@ fn State.reindex(edit self, keepers: [Address], kind: u16, planned: index.BlockC
   claim @follows(old self) and @has_blocks_of(old self) and identical(@handles, old @handles)
   claim @was_reindexed(old self, kind)
 
-  proof @knows_kind(kind)
   @kinds[kind].ledger.resume()
-  proof @arena.is_unchanged(:index(kind))
   proof @changed_index(old self, kind)
   spec resumed = self
   edit state = @kinds[kind]

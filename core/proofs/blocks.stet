@@ -16,9 +16,6 @@ pub proof fn is_in_bounds(arena: Arena, block: Int) {
 pub proof fn have_one_footprint(arena: Arena, one: Int, other: Int) {
   require is_block(arena, one), is_block(arena, other), content(arena, one) == content(arena, other)
   claim header(arena, one).footprint == header(arena, other).footprint
-
-  is_in_bounds(arena, one)
-  is_in_bounds(arena, other)
 }
 
 proof fn others_are_kept(arena: Arena, before: Arena, block: Int) {

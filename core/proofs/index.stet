@@ -227,13 +227,6 @@ proof fn Index.is_searchable(self, arena: Arena) {
   claim @count > 0 or @is_empty()
 }
 
-pub proof fn Index.has_small_limit(self, arena: Arena) {
-  require arena.is_valid(), @is_valid(arena)
-  claim @limit() <= 1 << 28
-
-  @is_searchable(arena)
-}
-
 proof fn Index.stays_stored(self, region: [u8], was: [u8]) {
   require @is_stored_in(was), same_between(region, was, @table + entries_offset, @end())
   claim @is_stored_in(region)
@@ -360,12 +353,6 @@ pub proof fn Index.counts_blocks(self, arena: Arena) {
 
   @is_searchable(arena)
   counts_listed_blocks(@entries, arena.region.size)
-  memory.sums_differ_at(
-    arena.region.size,
-    -1,
-    at => Int(@has_block(at)),
-    at => Int(lists_block(@entries, at)),
-  )
 }
 
 spec fn are_for_different_blocks(entries: [u64], size: Int) -> Bool {
@@ -394,9 +381,6 @@ proof fn counts_listed_blocks(entries: [u64], size: Int) {
   if entries.size > 0 {
     last = entries[entries.size - 1]
     rest = entries[..entries.size - 1]
-    prove every entry: u64 {
-      entries.count_of(entry) == rest.count_of(entry) + Int(entry == last)
-    }
 
     counts_listed_blocks(rest, size)
     prove last == 0
@@ -407,8 +391,6 @@ proof fn counts_listed_blocks(entries: [u64], size: Int) {
       at => Int(lists_block(entries, at)),
       at => Int(lists_block(rest, at)),
     )
-  } else {
-    memory.sums_differ_at(size, -1, at => Int(lists_block(entries, at)), _ => 0)
   }
 }
 

@@ -347,7 +347,6 @@ proof fn State.has_few_blocks_below(self, kind: Int, end: Int) {
   if end > 0 {
     @has_few_blocks_below(kind, end - 1)
     @arena.keeps_chunks_apart()
-    prove 16 * Int(is_sealed_in(@header(end - 1), kind)) <= @arena.chunk_size(end - 1)
   }
 }
 
@@ -362,7 +361,6 @@ proof fn State.counts_unindexed(self, kind: u16) {
   spec table = state.index
   @knows_kind(kind)
   @has_few_blocks(kind)
-  @arena.is_bounded()
   prove every entry: u64 {
     if state.index.has(entry) { block_in(entry) < size }
   } by {

@@ -231,7 +231,6 @@ proof fn State.is_held(self, at: Int) {
     or (at != nowhere and @has_block(at) and any handle: Handle { @target(handle) == at })
 
   prove @has_valid_parts() and @has_valid_blocks()
-  prove @allows(@header(at))
 
   if @header(at) != Header {} { @handles.has_holder(@arena, at) }
 }
@@ -241,7 +240,6 @@ proof fn State.knows_plan(self, plan: Plan, kind: Int) {
   claim plan.keepers.size < 1 << 28 and 0 <= plan.room < 1 << 32 and plan.has_real_keepers()
 
   spec all = range_list(0, @arena.region.size)
-  prove @has_valid_parts() and @has_right_keepers(plan, kind) and @has_right_totals(plan)
   @has_few_blocks(kind)
   @arena.is_bounded()
   sum_le(all, at => Int(plan.keeps(at)), at => Int(is_sealed_in(@header(at), kind)))
@@ -256,7 +254,6 @@ proof fn State.frees_little_below(self, plan: Plan, end: Int) {
 
   if end > 0 {
     @frees_little_below(plan, end - 1)
-    @arena.keeps_chunks_apart()
     prove 0 <= @header(end - 1).footprint <= @arena.chunk_size(end - 1)
   }
 }
@@ -341,7 +338,6 @@ proof fn State.can_join(self, before: State, plan: Plan, kind: Int, handle: Hand
 
   prove before.has_right_keepers(plan, kind) and @follows_plan(before, plan)
   prove plan.keeps(plan.keeper(block))
-  prove @has_only_new_holders(before, block) and @has_only_new_holders(before, plan.keeper(block))
 }
 
 proof fn State.goes_on_merging(
@@ -384,7 +380,6 @@ proof fn State.has_merged(self, before: State, plan: Plan, kind: u16) {
   claim index.are_different_blocks(plan.keepers, @arena)
   claim every block in plan.keepers { @has_block(block) and is_sealed_in(@header(block), kind) }
 
-  spec size = @arena.region.size
   @knows_kind(kind)
   prove before.has_right_keepers(plan, kind) and before.has_right_totals(plan)
   prove @follows_plan(before, plan)
@@ -399,19 +394,6 @@ proof fn State.has_merged(self, before: State, plan: Plan, kind: u16) {
   prove @reads_as(before)
   prove @has_no_twins(kind)
   prove @spares_others(before, kind)
-  memory.sums_differ_at(
-    size,
-    -1,
-    at => Int(is_sealed_in(@header(at), kind)),
-    at => Int(plan.keeps(at)),
-  )
-  memory.sums_differ_at(size, -1, at => Int(@has_freed(before, at)), at => Int(plan.frees(at)))
-  memory.sums_differ_at(
-    size,
-    -1,
-    at => before.room_if(@has_freed(before, at), at),
-    at => before.room_if(plan.frees(at), at),
-  )
 }
 
 // No handle or block differs, but for the hashes of the kind's sealed blocks.
@@ -439,12 +421,6 @@ proof fn State.stays_merged(self, merged: State, before: State, kind: Int) {
     at => saving(merged.header(at), kind),
   )
   memory.sums_differ_at(
-    size,
-    -1,
-    at => Int(is_sealed_in(@header(at), kind)),
-    at => Int(is_sealed_in(merged.header(at), kind)),
-  )
-  memory.sums_differ_at(
     old_size,
     -1,
     at => Int(@has_freed(before, at)),
@@ -458,5 +434,4 @@ proof fn State.stays_merged(self, merged: State, before: State, kind: Int) {
   )
   prove @reads_as(before)
   prove @has_no_twins(kind)
-  prove @spares_others(before, kind)
 }
