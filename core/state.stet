@@ -6,7 +6,7 @@ type KindState {
   ledger: Ledger,
   index: Index,
   // How many sealed blocks it has, in its index or not.
-  sealed: Int = 0,
+  sealed: index.BlockCount = 0,
   searches: Int = 0,
   merges: Int = 0,
   left_out: Int = 0,
@@ -164,6 +164,7 @@ fn State.seal_alone(edit self, block: Address, search: Search) {
 
   proof @knows(block)
   kind = blocks.kind(@arena, block)
+  proof @has_few_blocks(kind)
   @kinds[kind].sealed += 1
   :missed(hash) = search else {
     blocks.seal(edit @arena, block, 0)
@@ -294,6 +295,7 @@ fn State.unseal(edit self, block: Address) {
   @kinds[kind].index.remove(edit @arena, hash, block)
   proof @changed_index(old self, kind)
   spec removed = self
+  proof @counts_sealed(block, kind)
   blocks.unseal(edit @arena, block)
   @kinds[kind].sealed -= 1
   proof @changed_block(removed, block)

@@ -350,6 +350,23 @@ proof fn State.has_few_blocks_below(self, kind: Int, end: Int) {
   }
 }
 
+proof fn State.counts_sealed(self, block: Int, kind: u16) {
+  require @is_consistent(),
+    kind < @kinds.size,
+    @has_block(block),
+    is_sealed_in(@header(block), kind)
+  claim @kinds[kind].sealed >= 1
+
+  @knows_kind(kind)
+  blocks.is_in_bounds(@arena, block)
+  memory.sums_differ_at(
+    @arena.region.size,
+    block,
+    at => Int(is_sealed_in(@header(at), kind)),
+    at => Int(at != block and is_sealed_in(@header(at), kind)),
+  )
+}
+
 // Each entry of an index is a different one of the kind's sealed blocks.
 proof fn State.counts_unindexed(self, kind: u16) {
   require @is_consistent(), kind < @kinds.size
