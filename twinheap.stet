@@ -261,7 +261,7 @@ pub fn TwinHeap.store(edit self, kind: Kind, content: [u8]) -> Handle fails OutO
   blocks.write(edit @state.arena, block, content)
   proof @state.wrote_through(created, handle)
   spec filled = @state
-  @state.seal_alone(block, search)
+  @state.seal_alone(block, kind.number, search)
   proof @state.still_gave(filled, old @state, handle)
   handle
 }
@@ -382,13 +382,14 @@ pub fn TwinHeap.seal(edit self, handle: Handle) fails FreedHandle {
   if blocks.is_sealed(@state.arena, block) { return }
   proof @state.knows(block)
   proof @state.has_few_holders()
-  search = @state.search(blocks.kind(@state.arena, block), blocks.bytes(@state.arena, block))
+  kind = blocks.kind(@state.arena, block)
+  search = @state.search(kind, blocks.bytes(@state.arena, block))
   if search is :found(twin) {
     @state.move_handle(handle, block, twin)
     @state.share(twin)
     proof @state.was_replaced(old @state, handle, twin)
   } else {
-    @state.seal_alone(block, search)
+    @state.seal_alone(block, kind, search)
   }
 }
 

@@ -156,14 +156,13 @@ fn State.add_handle(edit self, block: Address) -> Handle? {
 }
 
 // Seals a block that has no twin. If its kind is searched, later blocks can then find it.
-fn State.seal_alone(edit self, block: Address, search: Search) {
-  proved require @is_consistent(), @is_private(block)
-  proved require (search is :missed(_)) == (@stopped_at(@header(block).kind) is none)
+inline fn State.seal_alone(edit self, block: Address, kind: u16, search: Search) {
+  proved require @is_consistent(), @is_private(block), @header(block).kind == kind
+  proved require (search is :missed(_)) == (@stopped_at(kind) is none)
   claim @follows(old self) and identical(@handles, old @handles) and @judged_fairly(old self)
   claim @has_same_sharing(old self) and @header(block).is_sealed and @is_indexed_if_due(block)
 
   proof @knows(block)
-  kind = blocks.kind(@arena, block)
   proof @has_few_blocks(kind)
   @kinds[kind].sealed += 1
   :missed(hash) = search else {
@@ -292,11 +291,12 @@ fn State.unseal(edit self, block: Address) {
   if not blocks.is_sealed(@arena, block) { return }
   kind = blocks.kind(@arena, block)
   hash = blocks.hash(@arena, block)
-  @kinds[kind].index.remove(edit @arena, hash, block)
+  edit state = @kinds[kind]
+  state.index.remove(edit @arena, hash, block)
   proof @changed_index(old self, kind)
   spec removed = self
   proof @counts_sealed(block, kind)
   blocks.unseal(edit @arena, block)
-  @kinds[kind].sealed -= 1
+  state.sealed -= 1
   proof @changed_block(removed, block)
 }
