@@ -97,7 +97,13 @@ pub fn Index.footprint(self) -> Size {
 }
 
 // How much a new index takes up, once it has grown to hold this many blocks.
-pub fn footprint_for(count: BlockCount) -> Size { table_size(capacity_for(count)) }
+pub fn footprint_for(count: BlockCount) -> Size {
+  // The entries take 8 bytes each, double from 8, and are at most three quarters used.
+  claim result >= 72 and result % 8 == 0 and (result / 8 - 1).is_power_of_two()
+  claim count <= result / 32 * 3 and (result == 72 or result / 64 * 3 < count)
+
+  table_size(capacity_for(count))
+}
 
 // How many blocks it can hold without growing.
 pub fn Index.limit(self) -> Size { @capacity / 4 * 3 }
