@@ -28,7 +28,7 @@ fn main() {
 }
 ```
 
-demo/main.stet keeps a listing of 10,000 products. Build it with `stet build demo/main.stet -o tmp/demo`.
+demo/main.stet keeps a listing of 10,000 products, and has a sweep rescue another. Build it with `stet build demo/main.stet -o tmp/demo`.
 
 | Call | What it does |
 |-|-|
@@ -40,8 +40,10 @@ demo/main.stet keeps a listing of 10,000 products. Build it with `stet build dem
 | `store(kind, bytes)` | Allocates, fills and seals. A duplicate needs room only for its handle. |
 | `bytes(handle)` | Returns the bytes to read, without a copy. |
 | `free(handle)` | Ends the handle. The block goes with its last one. |
-| `report(kind)` | Gives the savings, the overhead and `is_worth_searching()`. |
+| `report(kind)` | Gives the savings, the overhead, the `unindexed` blocks and `is_worth_searching()`. |
 | `resume(kind)` | Has a stopped kind searched again, starting from an empty index. |
+| `sweep(kind)` | Merges all of the kind's equal sealed blocks, and has it searched again if that would pay. It can't fail, even in a full region. |
+| `survey(kind)` | Returns what `sweep` would, and changes nothing. |
 | `holders(handle)`, `is_sealed(handle)`, `free_bytes()` | Say how things stand. |
 
 A call fails with `OutOfRoom` if no run of free bytes is long enough, and with `FreedHandle` if its handle has been freed. Blocks aren't moved to close gaps. `revise` also passes on whatever `change` fails with, which may be one of those two if it uses another heap.
@@ -49,16 +51,32 @@ A call fails with `OutOfRoom` if no run of free bytes is long enough, and with `
 Use a handle or a kind only with the heap that it came from. Every heap numbers them the same way, so another is likely to take it for one of its own, and to read, edit or free the wrong block.
 
 ## When a kind stops being searched
-A kind's **savings** are the room that its duplicates would take up right now, if each had a block of its own. Its **overhead** is the room that its index takes up. The heap compares them after each search. Once the savings have been the smaller 1,024 times in a row, the kind stops: its index is freed, its new blocks are sealed without being hashed, and what it already shares stays shared. The report's `stopped_at` keeps the two figures that decided it. If your repeats only begin after a long run of different blocks, pass a larger `patience` than 1,024 to `add_kind`.
+A kind's **savings** are the room that its duplicates would take up right now, if each had a block of its own. Its **overhead** is the room that its index takes up. The heap compares them after each search. Once the savings have been the smaller 1,024 times in a row, the kind stops: its index is freed, its new blocks are sealed without being hashed, and what it already shares stays shared. The report's `stopped_at` keeps the two figures that decided it. If your repeats only begin after a long run of different blocks, pass a larger `patience` than 1,024 to `add_kind`, or sweep the kind later.
 
 If an index is full and has no room to grow, each new block takes the place of an older one, the least shared of the eight that are near it. That one stays sealed and shared, but later blocks can't find it. A new block only goes without a place if its kind has no index yet, and there's no run of 72 bytes to start one in. The report counts both as `left_out`.
+
+## Sweeping up missed duplicates
+A search only finds blocks that are in the index. The report's `unindexed` counts the kind's sealed blocks that aren't, so you can watch it to choose when to sweep. The heap never sweeps by itself.
+
+```stet
+if heap.report(tables).unindexed > 10_000 {
+  swept = heap.sweep(tables)
+  Console.print("{swept.freed_blocks} blocks freed, or {swept.freed_room} bytes")
+}
+```
+
+A sweep leaves one block of each set of equal ones, held by all of the set's handles, and the kind's savings rise by `freed_room`. It leaves unsealed blocks and other kinds alone, and isn't counted in `searches` or `merges`. Its `is_searched` says whether the kind is searched afterward:
+- **A stopped kind** is searched again, with all of its patience, if its savings are now at least the room that an index of all its sealed blocks would take. That's 72 bytes for up to six, and 16,392 for 1,000. Otherwise, or if it has no sealed blocks, it stays stopped and keeps its `stopped_at`.
+- **A searched kind** still is, with the patience that it had left.
+
+A kind that's searched afterward has all of its sealed blocks in its index. If no run of free bytes is long enough for that, it gets the largest index that fits, with the most shared blocks, and the others are added to `left_out`. That's likely in a full region whose duplicates were scattered, since each leaves only a short gap.
 
 ## Costs
 A block takes its size, rounded up to 8, and a header of 16 bytes. Handles come in pages of 64, at 792 bytes each, and 0.5% of the region is set aside to list those pages. An index has 8 bytes for each entry, and is normally from an eighth to three quarters full. Outside the region there are 2 KB of free lists, and a record for each kind.
 
-Apart from the work on a block's bytes, calls take constant time on average. The exception is a request that only the region's largest gaps could hold, which may look through all the gaps of about its size, even to be refused. That took 50 ms for each call in a region of 256 MiB with 650,000 gaps that were all just too short.
+Apart from the work on a block's bytes, calls other than `sweep` and `survey` take constant time on average. The exception is a request that only the region's largest gaps could hold, which may look through all the gaps of about its size, even to be refused. That took 50 ms for each call in a region of 256 MiB with 650,000 gaps that were all just too short.
 
-**If other people choose the bytes, pass a random `seed`,** as in `TwinHeap.new(size, Random.bytes(8).load_le64(0))`, and keep it secret. The index then hashes with SipHash, which adds about 50 ns for a block of 200 bytes. With no seed it uses xxHash, and 80,000 blocks that were made to collide take over half a minute to store.
+**If other people choose the bytes, pass a random `seed`,** as in `TwinHeap.new(size, Random.bytes(8).load_le64(0))`, and keep it secret. The index then hashes with SipHash, which adds about 50 ns for a block of 200 bytes. With no seed it uses xxHash, and 80,000 blocks that were made to collide take over half a minute to store. A sweep and a survey use the same hash.
 
 bench/main.stet times a million blocks of 200 bytes. These are rough nanoseconds for each, on a shared Xeon:
 
@@ -70,23 +88,35 @@ bench/main.stet times a million blocks of 200 bytes. These are rough nanoseconds
 
 Copying each to a List of its own takes 120 to 210. test/largest_region.stet fills a 4 GiB region with 33 million handles, checks them and frees them, in about 20 seconds.
 
+**A sweep or a survey** takes time in proportion to the heap's handles, of every kind, and the bytes of the kind's sealed blocks. A shared block's bytes count once. It also reads 4 bytes for each 64 handles that the heap had at its fullest. While it runs, it borrows memory outside the region, whatever the blocks' sizes: about 16 bytes for each of the heap's handles, up to 50 more for each of the kind's sealed blocks, and up to 55 more for each of those that's kept. Here are a million unmerged blocks of 200 bytes:
+
+| Different blocks | `survey` | `sweep` | Memory borrowed |
+|-|-:|-:|-:|
+| 1,000 | 0.2 s | 0.3 s | 47 MB |
+| All | 0.3 s | 0.3 s | 89 MB |
+
+Sweeping a full region of 4 GiB, with 19 million blocks in pairs, takes about 12 seconds and borrows about 1.2 GB.
+
 ## What's proved
 These hold for every region size and every sequence of calls on one heap, with its own handles and kinds. The proofs go down to the region's bytes, through the allocator, the handle table and the indexes, and assume nothing of the hash.
 - **One handle never reaches another.** Editing or freeing through one handle never changes what another reads, and nor does any other call.
 - **A handle reads the right bytes.** That's zeros after `allocate`, the given bytes after `store`, and whatever was written through `writable`, which starts from the bytes that the handle had. `seal` changes no handle's bytes. A handle only joins a block whose bytes are equal.
 - **A failed call changes nothing.** After a `writable`, `revise`, `allocate` or `store` that fails, every handle leads to the same block, and all the bytes, holders, reports and `free_bytes()` are as they were.
 - **A freed handle stays freed.** Every call on it fails with `FreedHandle`, and it's never given out again.
-- **The figures are true.** A handle's block is always of the kind that it was made with. `holders` is the number of handles that lead to the block. A report's savings are the room that the kind's duplicates would take, and its overhead is the room that its index has.
+- **The figures are true.** A handle's block is always of the kind that it was made with. `holders` is the number of handles that lead to the block. A report's savings are the room that the kind's duplicates would take, its overhead is the room that its index has, and `unindexed` is the number of its sealed blocks that aren't in that index.
 - **A kind only stops if those savings are below that overhead.** A weighing stops it exactly when it's the `patience`th in a row to find that. That there's one weighing for each search is only tested.
-- **Until it stops, a kind goes on being indexed.** A block that `seal` or `store` has just sealed is in its kind's index, unless there's no room to start one. Adding a block to an index pushes out at most one other, and only if the index has no room to grow. That a block otherwise stays there until it's edited or freed, or its kind stops, is only tested.
+- **Until it stops, a kind goes on being indexed.** A block that `seal` or `store` has just sealed is in its kind's index, unless there's no room to start one. Adding a block to an index pushes out at most one other, and only if the index has no room to grow. That a block otherwise stays there until it's edited or freed, or its kind stops or is swept, is only tested.
+- **A sweep leaves no duplicates, and changes nothing that a handle reads.** Afterward, no two sealed blocks of the kind have equal bytes. Its sealed handles are still sealed, and every other handle has the same block and holders. `freed_blocks` and `freed_room` are the blocks that went and their room, and the savings rise by exactly that room. The kind's `searches` and `merges`, and the other kinds' reports, are as they were.
+- **A sweep weighs and indexes a kind as described above.** That covers whether it's searched, its patience and its `stopped_at`. If it's searched, either nothing is unindexed, or its index is full and no run would hold a larger one, and `left_out` rises by the unindexed. That it picks the most shared, and that later blocks then find them, is only tested.
+- **A survey returns exactly what a sweep would.** It only has the heap to read, so it can't change it.
 - **No room is lost.** Once every handle is freed, all the room that a new heap has is free, in one run.
 - **`OutOfRoom` means it.** `writable` is refused exactly when its block is shared and no run of free bytes would hold a copy, and `revise` exactly when no run would, unless `change` fails. `allocate` and `store` succeed if one run would hold the block, along with a page if the handle needs one. `seal` and `free` always succeed on a live handle.
-- **Nothing in the package panics,** apart from a kind that the heap doesn't have, your own code, and six counters of 64 bits that could in theory overflow. Accesses to the region are proved to be in bounds, and most are still checked at run time.
-- `allocate`, `store`, `seal`, `free` and the copying that `writable` does always end, and allocate no memory outside the region.
+- **Nothing in the package panics,** apart from a kind that the heap doesn't have, your own code, and six counters of 64 bits that could in theory overflow. A sweep or a survey also needs the memory that it borrows. Accesses to the region are proved to be in bounds, and most are still checked at run time.
+- `allocate`, `store`, `seal`, `free` and the copying that `writable` does always end, and allocate no memory outside the region. `sweep` and `survey` always end.
 
-The claims are in twinheap.stet, and those on `writable` are in proved.stet. core/proofs/ says what makes each part valid, and has the lemmas. `revise` is generic, so it's proved for any closure, but with Int standing for your type of failure.
+The claims are in twinheap.stet, and those on `writable` are in proved.stet. core/proofs/ says what makes each part valid and all that a sweep does, and has the lemmas. `revise` is generic, so it's proved for any closure, but with Int standing for your type of failure.
 
-If your program calls `writable` or `revise`, its first `stet prove` or release proves part of this again, which takes about half a minute. `stet add` doesn't use the claims, so it still counts six loops that "may not terminate", beside the six counters. `stet prove deps` proves that they end.
+If your program calls `writable`, `revise`, `sweep` or `survey`, its first `stet prove` or release proves part of this again, which takes about half a minute. `stet add` doesn't use the claims, so it still counts eight loops that "may not terminate", beside the six counters, and one call of `panic`, for a sweep that overflows `left_out`. `stet prove deps` proves that they end.
 
 ## What's only tested
 Random calls are compared with a model in which each handle has its own bytes. It has roomy and crowded regions, several pages of handles, three kinds and blocks of up to 1,100 bytes. Besides the rules above, it checks that:
@@ -94,5 +124,6 @@ Random calls are compared with a model in which each handle has its own bytes. I
 - a stored duplicate needs room only for its handle
 - `revise` gives `change` the handle's bytes, and keeps what it wrote if it succeeds
 - `is_sealed` is right, and a kind stops and resumes at the right search
+- a sweep indexes the most shared blocks, later blocks merge with those, and its index never shrinks
 
-Examples check which block a full index gives up, that a seed defeats xxHash's collisions, a report's `searches` and `merges`, a block with 65,538 holders, the 65,536th kind and blocks of 64 KiB. test/largest_region.stet needs about 4.6 GB of memory, and `stet test --scripts` runs it. The allocator, the handle table and the index each have a model of their own too, and the index's uses hashes that collide. The times under Costs are only measured.
+Examples check which block a full index gives up, that a seed defeats xxHash's collisions, a report's `searches` and `merges`, a block with 65,538 holders, the 65,536th kind and blocks of 64 KiB. `stet test --scripts` runs test/largest_region.stet, which needs about 6 GB of memory, and test/hard_sweeps.stet, which times sweeps of colliding bytes, of a region of short gaps and of a large block with many holders. The allocator, the handle table and the index each have a model of their own too, and the index's uses hashes that collide. The times and the borrowed memory under Costs are only measured.
