@@ -7,18 +7,18 @@ SPEC.md is a brief, so these were decided here.
 - **Do equal blocks of different kinds merge?** No. Each kind has an index of its own, so that its overhead is exact and comes back when it stops.
 - **What is a failed edit?** Both one that finds no room for its copy, and one that the caller's own code gives up halfway.
 - **What if an index has no room to grow?** A kind that pays mustn't stop being indexed, so each new block takes the place of a little-shared older one. If all those near it are shared, two new blocks that arrive by turns can keep replacing each other, and not merge. Keeping every old block findable as well would take an index that doesn't need one run of bytes.
-- **Which blocks does a sweep index, when there's no room for them all?** The most shared, since those are the likeliest to come again.
-- **Does a sweep shrink an index that's larger than it needs?** No. The ticket only has it grow one, so a sweep that finds nothing to merge or index leaves the report as it was.
 
 ## Rules that must always hold
 1. Editing or freeing through one handle never changes what another reads.
 2. Blocks merge only after their bytes compare equal.
 3. A kind stops being indexed only when its measured savings fall below its overhead.
 4. A failed edit leaves the sharing intact.
-5. A freed handle never reaches a block again.
+5. A freed handle never reaches a block again, whether it was freed by itself or by clearing.
 6. No room is lost: once every block is freed, the whole region can be used again.
 7. A sweep never changes what any handle reads, and afterward no two sealed blocks of that kind have equal bytes.
 8. A survey changes nothing, and says exactly what a sweep would then return.
+9. After clearing, no block is left, and all of a new heap's room is free, in one run.
+10. After clearing, each kind is searched, weighed and reported exactly as a newly added kind with the same patience would be.
 
 ## Other rules
 - `resume` does nothing to a kind that's still searched.
@@ -26,9 +26,13 @@ SPEC.md is a brief, so these were decided here.
 - Passing a kind that this heap never made is the caller's mistake. It panics if `has_kind` is false for it.
 - A sweep merges all of a kind's equal sealed blocks, even if the kind has stopped or the region is full. It can't fail, it isn't counted as a search, and the heap never starts one by itself.
 - A sweep has a stopped kind searched again, with all of its patience, if it has sealed blocks and its savings are at least the room that an index of them all would take. A kind that's still searched keeps the patience that it had left.
-- After a sweep, a searched kind's index holds all of its sealed blocks, or as many as there's room for. Each sweep adds the others to `left_out`, even those that were counted before.
+- After a sweep, a searched kind's index holds all of its sealed blocks, or as many as there's room for. The others are added to `left_out`.
 - A report's `unindexed` is the number of the kind's sealed blocks that aren't in its index right now.
+- Clearing frees every handle, and keeps the region, the seed and the kinds. It can't fail, it borrows no memory, its time depends only on the number of kinds, and it needn't wipe the old bytes. The heap never clears itself.
 - The owner has decided that another heap's handle is the caller's mistake. A heap needn't refuse one.
 - The owner has decided that resisting colliding bytes takes a secret seed. A heap doesn't draw one itself.
 - The owner has decided that `OutOfRoom` is exact, even where that's slow.
 - The owner has decided that a block is placed before its page of handles. So it may take the only gap that fits the page, and be refused though each would fit.
+- The owner has decided that a sweep keeps the most shared blocks in an index that has no room for them all.
+- The owner has decided that a sweep never shrinks an index.
+- The owner has decided that each sweep counts what it leaves out, even the blocks that were counted before.
