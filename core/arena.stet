@@ -35,12 +35,12 @@ pub type Arena {
   pub region: List<u8>,
   pub readonly free_bytes: Int,
   bins: Bins = Bins(),
-  // Where the chunks begin, and what starts at each address. A size is 0 where there's no such
-  // thing.
-  pub readonly start: ProofOnly<Int>,
-  pub readonly chunk_sizes: ProofOnly<List<Int>>,
-  owners: ProofOnly<List<Owner>>,
-  gap_sizes: ProofOnly<List<Int>>,
+  // Where the chunks begin.
+  pub readonly start: Int,
+  // What starts at each address. A size is 0 where there's no such thing.
+  pub readonly chunk_sizes: ProofOnly<List<Int>> = proof_only([]),
+  owners: ProofOnly<List<Owner>> = proof_only([]),
+  gap_sizes: ProofOnly<List<Int>> = proof_only([]),
 }
 
 // The last tag is of an empty chunk that's never freed, so every real chunk has one after it.
@@ -122,22 +122,29 @@ pub fn Arena.new(size: RegionSize, reserved: Size) -> Arena {
   claim every at: Int { result.owner(at) == :nobody }
 
   start = reserved.round_up(alignment)
-  end = size / alignment * alignment - alignment
-  var arena = Arena {
-    region: List.filled(size, u8(0)),
-    free_bytes: end - start,
-    start: proof_only(start),
-    chunk_sizes: proof_only(zeros(size)),
-    owners: proof_only(range_list(0, size).map(_ => Owner.nobody)),
-    gap_sizes: proof_only(zeros(size)),
-  }
-
-  prove arena.has_valid_gaps()
-  arena.resize_gap(start, 0, end - start)
-  spec listed = arena
-  arena.region.store_le32(end, follows_gap_flag)
-  proof arena.gaps_are_kept(listed)
+  var arena = Arena { region: List.filled(size, u8(0)), free_bytes: 0, start }
+  arena.clear()
   arena
+}
+
+// Makes one gap of all the room, whatever chunks were there. Their bytes aren't wiped.
+pub fn Arena.clear(edit self) {
+  proved require @has_valid_bounds()
+  claim @is_valid() and @has_shape_of(old self)
+  claim every at: Int { @owner(at) == :nobody }
+
+  size = @region.size
+  end = size / alignment * alignment - alignment
+  @free_bytes = end - @start
+  @bins = Bins()
+  @chunk_sizes = proof_only(zeros(size))
+  @owners = proof_only(range_list(0, size).map(_ => Owner.nobody))
+  @gap_sizes = proof_only(zeros(size))
+  prove @has_valid_gaps()
+  @resize_gap(@start, 0, end - @start)
+  spec listed = self
+  @region.store_le32(end, follows_gap_flag)
+  proof @gaps_are_kept(listed)
 }
 
 // Returns a chunk of exactly this size, which includes its tag, or none if no gap is that large.

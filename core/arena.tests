@@ -54,6 +54,22 @@ test "a gap that fits is found behind a smaller one of its class" {
   expect arena.allocate(1080, :blocks) == larger
 }
 
+test "a cleared arena forgets its chunks and its gaps, whatever bytes they left" {
+  size = each(1024, 4099)
+  var arena = Arena.new(size, 12), fresh = Arena.new(size, 12), chunks = List<Address>()
+  while arena.allocate(24, :blocks) is some(chunk) { chunks.push(chunk) }
+  for at in 0..chunks.size by 2 { arena.free(chunks[at]) }
+  arena.region.fill(0xff)
+
+  arena.clear()
+  room = fresh.free_bytes
+  expect arena.free_bytes == room
+  chunk = try arena.allocate(24, :blocks)
+  expect fresh.allocate(24, :blocks) == chunk
+  arena.free(chunk)
+  expect arena.allocate(room, :blocks) == 16 and arena.allocate(16, :blocks) is none
+}
+
 test "a size that no address could reach is refused" {
   var arena = Arena.new(1024, 8)
   expect arena.allocate(1 << 32, :blocks) is none and arena.allocate((1 << 32) - 8, :blocks) is none
