@@ -37,7 +37,8 @@ pub type Handles {
   last_serial: u64 = 0,
   // The head of the list of pages that have a vacant slot.
   open_page: u32 = nowhere,
-  // How many entries have ever been used. The list of vacant entries ends at this number.
+  // How many entries have been used since the table was made or cleared. The list of vacant entries
+  // ends at this number, and the later ones may hold anything.
   entry_count: u32 = 0,
   vacant_entry: u32 = 0,
   // What the region holds: the two lists, each entry's page, and each slot's block and serial.
@@ -180,6 +181,10 @@ pub fn Handles.remove(edit self, edit arena: Arena, handle: Handle) {
     proof @has_same_handles(vacated)
   }
 }
+
+// Removes every handle. The caller clears the arena, which takes the pages back. The serials go on
+// from where they were, or an old handle would pass for the new one in its slot.
+pub fn Handles.clear(edit self) { self = Handles { last_serial: @last_serial } }
 
 fn page_of(arena: Arena, handle: Handle) -> u32 {
   proved require handle.index / slots_per_page * entry_size + entry_size

@@ -59,3 +59,18 @@ test "bytes left in a page's memory don't revive a handle" {
   _ = try table.add(edit arena, 8)
   expect table.block_of(arena, second) is none
 }
+
+test "a handle from before a clear finds nothing, even once its slot is used again" {
+  var arena = new_arena(4096), table = Handles {}
+  cleared = List.filled_by(200, _ => table.add(edit arena, 8) else panic("there's room"))
+  for handle in cleared[64..128] { table.remove(edit arena, handle) }
+  arena.clear()
+  table.clear()
+
+  added = List.filled_by(each(0, 1, 65, 320), _ => {
+    table.add(edit arena, 16) else panic("there's room")
+  })
+
+  expect cleared.all(handle => table.block_of(arena, handle) is none)
+  expect added.all(handle => table.block_of(arena, handle) == 16) and table.list(arena) == added
+}
