@@ -49,8 +49,9 @@ pub data Report {
   balance: Balance,
   // The balance that stopped the kind, if it has stopped.
   stopped_at: Balance?,
-  // Since the kind was added: the blocks that were looked up, those of them that found a twin, and
-  // the times that a block lost its place in the index or got none, because it had no room to grow.
+  // Since the kind was added or the heap was cleared: the blocks that were looked up, those of them
+  // that found a twin, and the times that a block lost its place in the index or got none, because
+  // it had no room to grow.
   searches: Int,
   merges: Int,
   left_out: Int,
@@ -121,7 +122,7 @@ pub fn TwinHeap.add_kind(edit self, patience: Patience = default_patience) -> Ki
 
   @end_loan()
   number = u16.of(@state.kinds.size) else fail TooManyKinds {}
-  @state.kinds.push(KindState { ledger: Ledger(patience), index: Index(number) })
+  @state.kinds.push(KindState(number, patience))
   proof @state.added_kind(old @state, number)
   Kind { number }
 }
@@ -410,6 +411,13 @@ pub fn TwinHeap.free(edit self, handle: Handle) fails FreedHandle {
   proof @state.changed_handles(old @state)
   @state.release(block)
   proof @state.was_replaced(old @state, handle, nowhere)
+}
+
+// Frees every handle, and starts each kind again with the patience that it was given. Its time
+// depends only on the number of kinds. The old bytes aren't wiped, but no handle can read them.
+pub fn TwinHeap.clear(edit self) {
+  @end_loan()
+  @state.clear()
 }
 
 // The words that the claims use. The claims on `bytes`, `holders` and `report` tie them to what a

@@ -422,6 +422,14 @@ test "someone who doesn't know the seed can't pile blocks onto one place in the 
   expect Set.of(contents.map(content => heap.stored_hash(kind, content))).size == 200
 }
 
+test "a cleared heap keeps its seed" {
+  seed: u64? = each(none, some(0x5eed_1234_abcd_9876))
+  var heap = TwinHeap.new(4096, seed)
+  kind = heap.add_kind()
+  heap.clear()
+  expect heap.stored_hash(kind, "size M") == hash_of("size M", seed)
+}
+
 test "a sweep only merges blocks with the same hash if their bytes are equal" {
   var heap = TwinHeap.new(1 << 16)
   kind = heap.add_kind(patience: 1)

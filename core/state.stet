@@ -12,6 +12,10 @@ type KindState {
   left_out: Int = 0,
 }
 
+fn KindState.new(number: u16, patience: Patience) -> KindState {
+  KindState { ledger: Ledger(patience), index: Index(number) }
+}
+
 type State { arena: Arena, seed: u64?, handles: Handles = Handles(), kinds: List<KindState> = [] }
 
 fn State.block_of(self, handle: Handle) -> Address {
@@ -299,4 +303,13 @@ fn State.unseal(edit self, block: Address) {
   blocks.unseal(edit @arena, block)
   state.sealed -= 1
   proof @changed_block(removed, block)
+}
+
+// Forgets every block, page and index without visiting any.
+fn State.clear(edit self) {
+  proved require @is_valid()
+
+  @arena.clear()
+  @handles.clear()
+  for edit state in @kinds { state = KindState(state.index.kind, state.ledger.patience) }
 }
