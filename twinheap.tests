@@ -12,7 +12,7 @@ data Entry {
   is_findable: Bool = false,
 }
 
-// `was_behind` has an item for each search since the kind was started or resumed.
+// `was_behind` has an item for each search since the kind was started, resumed or cleared.
 data Account { kind: Kind, patience: Int, was_behind: List<Bool> = [], left_out: Int = 0 }
 
 data World {
@@ -36,24 +36,24 @@ fn footprint(content: [u8]) -> Int { 16 + content.size.round_up(8) }
 
 // The model doesn't choose addresses, so it reads the pages and the gaps from the region's bytes.
 // It doesn't use the lists that the heap finds them by.
-fn TwinHeap.directory(self) -> [u8] {
-  @state.arena.region[..@state.arena.region.size / page_size * 4]
-}
-
-fn TwinHeap.page_count(self) -> Int {
-  @directory().chunks(4).filter(entry => entry.load_le32(0) != 0 and entry[0] % 2 == 0).size
-}
-
-fn TwinHeap.gap_sizes(self) -> List<Int> {
-  var sizes = List<Int>(), at = @directory().size.round_up(8)
+fn TwinHeap.span_sizes(self, are_gaps: Bool) -> List<Int> {
+  region = @state.arena.region[..]
+  var sizes = List<Int>(), at = (region.size / page_size * 4).round_up(8)
   loop {
-    tag: Int = @state.arena.region.load_le32(at)
+    tag: Int = region.load_le32(at)
     size = tag / 8 * 8
     if size == 0 { return sizes }
-    if tag % 2 == 1 { sizes.push(size) }
+    if (tag % 2 == 1) == are_gaps { sizes.push(size) }
     at += size
   }
 }
+
+// No index has a page's size, and nor does any block that the model makes.
+fn TwinHeap.page_count(self) -> Int {
+  @span_sizes(are_gaps: false).count(size => size == page_size)
+}
+
+fn TwinHeap.gap_sizes(self) -> List<Int> { @span_sizes(are_gaps: true) }
 
 // Whether these gaps excuse an OutOfRoom, from a call that needs a chunk of each of these sizes. A
 // block may take the one gap that its page would have fitted in.
@@ -245,6 +245,18 @@ fn World.sweep(edit self, kind: Int) {
   if account.is_stopped() { account.was_behind.clear() }
 }
 
+// This isn't a Step, since a heap that was cleared that often would never fill up.
+fn World.clear(edit self) {
+  @heap.clear()
+  for entry in @entries { @freed.push(entry.handle) }
+  @entries.clear()
+  for edit account in @accounts {
+    account = Account { kind: account.kind, patience: account.patience }
+  }
+
+  expect @heap.gap_sizes() == [@room]
+}
+
 fn World.edited(edit self, at: Int, byte: u8) {
   group = @new_group()
   edit entry = @entries[at]
@@ -392,6 +404,31 @@ test "it agrees with large blocks, as pages of handles come and go" (seed: u32, 
     }
 
     if not is_crowded and count == 260 { expect world.heap.page_count() >= 3 }
+  }
+
+  world.finish()
+}
+
+test "a cleared heap agrees with the model, and with a new heap" (seed: u32, is_crowded: Bool) {
+  set_time_limit(120s)
+  var rng = random.new(seed)
+  size = if is_crowded { 1024 + rng.below(6000) } else { 1 << 16 }
+  unused = World.new(edit rng, size, 200, [0, 1, 9, 24, 60, 257])
+  var world = copy unused
+  for _ in 0..3 {
+    var fresh = copy unused
+    for done in 0..rng.below(200) {
+      step = if rng.chance(0.5) { Step.store } else { any_step(edit rng) }
+      var same_rng = copy rng
+      world.take_step(step, edit rng)
+      fresh.take_step(step, edit same_rng)
+      expect world.heap.gap_sizes() == fresh.heap.gap_sizes()
+      expect world.accounts.all(one => world.heap.report(one.kind) == fresh.heap.report(one.kind))
+      if done % 20 == 0 { world.compare() }
+    }
+
+    world.clear()
+    world.compare()
   }
 
   world.finish()
