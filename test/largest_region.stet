@@ -1,5 +1,5 @@
 // Fills a region of 4 GiB, where addresses need all of their 32 bits, and then empties it. Then
-// it does the same with a sweep in between.
+// it does the same with a sweep in between, and again with a clear.
 import twinheap { Handle, Kind, TwinHeap }
 
 const block_size = 200
@@ -49,6 +49,21 @@ fn try_sweep(edit heap: TwinHeap) {
   }
 }
 
+// Larger blocks fill it sooner.
+fn try_clear(edit heap: TwinHeap, kind: Kind) {
+  var listing = List<Handle>()
+  loop {
+    listing.push(heap.allocate(kind, 4000) catch _ { break })
+  }
+
+  heap.clear()
+  check(listing.size > 1_000_000, "the region wasn't filled")
+  for handle in listing {
+    _ = heap.bytes(handle) catch _ { continue }
+    panic("a handle outlived the clear")
+  }
+}
+
 fn try_one_block(edit heap: TwinHeap, kind: Kind) {
   // That leaves just enough for its header and its page of handles.
   size = heap.free_bytes() - 16 - 792
@@ -67,6 +82,8 @@ fn main() {
   check(heap.free_bytes() == room, "the small blocks lost room")
   try_sweep(edit heap)
   check(heap.free_bytes() == room, "the sweep lost room")
+  try_clear(edit heap, kind)
+  check(heap.free_bytes() == room, "the clear lost room")
   try_one_block(edit heap, kind)
   check(heap.free_bytes() == room, "the large block lost room")
 }
