@@ -119,6 +119,7 @@ pub fn TwinHeap.add_kind(edit self, patience: Patience = default_patience) -> Ki
   claim fails == (old @state.kinds.size >= 65_536)
   claim if succeeds { @has_kind(result) and not (old self).has_kind(result) }
   claim if succeeds { @is_searched(result) and @searches_left(result) == patience }
+  claim if succeeds { @is_as_added(result, patience) }
 
   @end_loan()
   number = u16.of(@state.kinds.size) else fail TooManyKinds {}
@@ -416,7 +417,22 @@ pub fn TwinHeap.free(edit self, handle: Handle) fails FreedHandle {
 // Frees every handle, and starts each kind again with the patience that it was given. Its time
 // depends only on the number of kinds. The old bytes aren't wiped, but no handle can read them.
 pub fn TwinHeap.clear(edit self) {
+  claim never allocates
+  claim terminates
+  claim every handle: Handle {
+    not @is_live(handle) and (@was_freed(handle) or not (old self).is_live(handle))
+  }
+
+  claim every at: Int { not @state.has_block(at) }
+  claim @free_bytes() == @capacity() and @has_room(@capacity())
+  claim @state.seed == old @state.seed
+  claim every kind: Kind {
+    @has_kind(kind) == (old self).has_kind(kind)
+      and (not @has_kind(kind) or @is_as_added(kind, (old self).patience(kind)))
+  }
+
   @end_loan()
+  proof @state.can_clear()
   @state.clear()
 }
 
@@ -497,6 +513,26 @@ pub spec fn TwinHeap.has_no_duplicates(self, kind: Kind) -> Bool {
 
 pub spec fn TwinHeap.is_sealed_as(self, handle: Handle, kind: Kind) -> Bool {
   @is_live(handle) and is_sealed_in(@state.header(@state.target(handle)), kind.number)
+}
+
+pub spec fn TwinHeap.patience(self, kind: Kind) -> Patience {
+  if @has_kind(kind) { @state.kinds[kind.number].ledger.patience } else { default_patience }
+}
+
+// All that the heap keeps about the kind is what `add_kind` starts it with. So it's searched, it
+// has all of its patience left, and every figure in its report is 0.
+pub spec fn TwinHeap.is_as_added(self, kind: Kind, patience: Patience) -> Bool {
+  @has_kind(kind)
+    and identical(@state.kinds[kind.number], KindState(kind.number, patience))
+    and @searches_left(kind) == patience
+    and @report(kind) == Report {
+      balance: Balance { saved: 0, overhead: 0 },
+      stopped_at: none,
+      searches: 0,
+      merges: 0,
+      left_out: 0,
+      unindexed: 0,
+    }
 }
 
 // The kind stops if this many more searches in a row leave its savings below its overhead.

@@ -66,6 +66,11 @@ pub spec fn Handles.has_given(self, handle: Handle) -> Bool { handle.serial <= @
 
 pub spec fn Handles.needs_page(self) -> Bool { @open_page == nowhere }
 
+// It's like a new table, apart from the serials that it has given.
+pub spec fn Handles.is_blank(self) -> Bool {
+  identical(self, Handles { last_serial: @last_serial })
+}
+
 // Nothing has changed but where this handle leads.
 pub spec fn Handles.moved_only(self, before: Handles, handle: Handle, to: Int) -> Bool {
   from = before.target(handle)
@@ -184,7 +189,11 @@ pub fn Handles.remove(edit self, edit arena: Arena, handle: Handle) {
 
 // Removes every handle. The caller clears the arena, which takes the pages back. The serials go on
 // from where they were, or an old handle would pass for the new one in its slot.
-pub fn Handles.clear(edit self) { self = Handles { last_serial: @last_serial } }
+pub fn Handles.clear(edit self) {
+  claim @is_blank() and every handle: Handle { @has_given(handle) == (old self).has_given(handle) }
+
+  self = Handles { last_serial: @last_serial }
+}
 
 fn page_of(arena: Arena, handle: Handle) -> u32 {
   proved require handle.index / slots_per_page * entry_size + entry_size

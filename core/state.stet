@@ -308,8 +308,12 @@ fn State.unseal(edit self, block: Address) {
 // Forgets every block, page and index without visiting any.
 fn State.clear(edit self) {
   proved require @is_valid()
+  claim @is_valid() and @follows(old self) and @is_empty() and @seed == old @seed
+  claim every kind in 0..@kinds.size { @is_restarted(old self, kind) }
 
+  proof @can_clear()
   @arena.clear()
   @handles.clear()
   for edit state in @kinds { state = KindState(state.index.kind, state.ledger.patience) }
+  proof @starts_valid()
 }

@@ -39,7 +39,7 @@ spec fn Arena.has_marks(self, gap: Int) -> Bool {
 
 spec fn Arena.is_tagged(self, at: Int) -> Bool { @chunk_size(at) != 0 or at == @end() }
 
-spec fn Arena.has_valid_bounds(self) -> Bool {
+pub spec fn Arena.has_valid_bounds(self) -> Bool {
   @region.size <= 1 << 32 and 0 < @start < @end() and @start % alignment == 0
 }
 

@@ -121,6 +121,21 @@ spec fn State.room_needed(self, size: Size) -> Int {
   blocks.footprint(size) + if @handles.needs_page() { handles.page_size } else { 0 }
 }
 
+// There's no handle and no block, and all the room is in one run.
+spec fn State.is_empty(self) -> Bool {
+  (every handle: Handle { @target(handle) == nowhere })
+    and (every at: Int { not @has_block(at) })
+    and @arena.free_bytes == @arena.capacity()
+    and @arena.has_room(@arena.capacity())
+}
+
+// The kind is as a new one would be, with the patience that it had.
+spec fn State.is_restarted(self, before: State, kind: Int) -> Bool {
+  0 <= kind < min(@kinds.size, before.kinds.size)
+    and u16.of(kind) is some(number)
+    and identical(@kinds[kind], KindState(number, before.kinds[kind].ledger.patience))
+}
+
 // What every step keeps to.
 spec fn State.follows(self, before: State) -> Bool {
   @is_consistent()
@@ -661,10 +676,23 @@ proof fn State.is_empty_without_handles(self) {
 proof fn State.starts_valid(self) {
   require @arena.is_valid(), every at: Int { @arena.owner(at) == :nobody }
   require @arena.region.size / handles.page_size * 4 <= @arena.start
-  require identical(@handles, Handles.new()), @kinds.size == 0
-  claim @is_valid() and every handle: Handle { @target(handle) == nowhere }
+  require @handles.is_blank(), every kind in 0..@kinds.size { @is_restarted(self, kind) }
+  claim @is_valid() and @is_empty()
 
-  handles.starts_valid(@arena)
+  @arena.is_bounded()
+  @arena.is_whole()
+  @handles.starts_valid(@arena)
+  prove every at: Int { @header(at) == Header {} }
+  prove every kind: Int { @savings(kind) == 0 and @sealed_count(kind) == 0 }
+  prove @has_valid_parts()
+  prove @has_valid_entries()
+}
+
+proof fn State.can_clear(self) {
+  require @is_valid()
+  claim @arena.has_valid_bounds() and @arena.region.size / handles.page_size * 4 <= @arena.start
+  claim every kind in 0..@kinds.size { @kinds[kind].index.kind == kind }
+  claim every handle: Handle { @target(handle) == nowhere or @handles.has_given(handle) }
 }
 
 proof fn State.added_kind(self, before: State, kind: u16) {
