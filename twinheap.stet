@@ -554,6 +554,7 @@ pub spec fn TwinHeap.keeps_rules_since(self, before: TwinHeap) -> Bool {
       if before.was_freed(handle) { @was_freed(handle) }
     })
     and @state.keeps_kinds(before.state)
+    and @state.keeps_patience(before.state)
     and @state.judged_fairly(before.state)
 }
 

@@ -141,12 +141,19 @@ spec fn State.follows(self, before: State) -> Bool {
   @is_consistent()
     and @arena.has_shape_of(before.arena)
     and @kinds.size == before.kinds.size
+    and @keeps_patience(before)
     and every handle: Handle {
       if before.handles.has_given(handle) {
         @handles.has_given(handle)
           and (before.target(handle) != nowhere or @target(handle) == nowhere)
       }
     }
+}
+
+spec fn State.keeps_patience(self, before: State) -> Bool {
+  @kinds.size >= before.kinds.size and every kind in 0..before.kinds.size {
+    @kinds[kind].ledger.patience == before.kinds[kind].ledger.patience
+  }
 }
 
 spec fn State.has_blocks_of(self, before: State) -> Bool {
@@ -485,6 +492,7 @@ proof fn State.changed_block(self, before: State, block: Int) {
     blocks.changed_only(@arena, before.arena, block),
     now.is_block() or was.is_block()
   require identical(@handles, before.handles), @kinds.size == before.kinds.size, @allows(now)
+  require @keeps_patience(before)
   require every kind in 0..@kinds.size {
     identical(@kinds[kind].index, before.kinds[kind].index)
       and @stopped_at(kind) == before.stopped_at(kind)
@@ -540,7 +548,7 @@ proof fn State.changed_index(self, before: State, kind: u16) {
 
   require @kinds[kind].index.is_after(@arena, before.kinds[kind].index, before.arena)
   require @kinds[kind].ledger.saved == before.kinds[kind].ledger.saved
-  require @kinds[kind].sealed == before.kinds[kind].sealed
+  require @kinds[kind].sealed == before.kinds[kind].sealed, @keeps_patience(before)
   require every entry: u64 {
     if @kinds[kind].index.has(entry) { before.may_index(kind, entry) and @stopped_at(kind) is none }
   }
