@@ -239,7 +239,6 @@ pub fn Index.fill(
     entry = entry_for(blocks.hash(arena, block), block)
     @place(edit arena.region, entry)
     proof @was_edited(arena, placed, was)
-    proof arena.changed_twice(was, old arena, :index(@kind))
   }
 }
 

@@ -311,7 +311,6 @@ fn State.clear(edit self) {
   claim @is_valid() and @follows(old self) and @is_empty() and @seed == old @seed
   claim every kind in 0..@kinds.size { @is_restarted(old self, kind) }
 
-  proof @can_clear()
   @arena.clear()
   @handles.clear()
   for edit state in @kinds { state = KindState(state.index.kind, state.ledger.patience) }

@@ -156,6 +156,8 @@ fn State.merge(edit self, plan: Plan, kind: u16) {
   for done, handle in all {
     // The heap is whole after each handle has moved.
     invariant @is_valid() and @follows(old self) and @keeps_accounts(old self, kind)
+
+    // Each handle leads to the block that it did, or to the keeper of that block.
     invariant @kinds[kind].index.is_empty() and @is_merging(old self, plan, kind)
     invariant every earlier in all[..done] { not plan.frees(@target(earlier)) }
 

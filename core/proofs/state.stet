@@ -380,7 +380,6 @@ proof fn State.counts_sealed(self, block: Int, kind: u16) {
   claim @kinds[kind].sealed >= 1
 
   @knows_kind(kind)
-  blocks.is_in_bounds(@arena, block)
   memory.sums_differ_at(
     @arena.region.size,
     block,
@@ -400,11 +399,6 @@ proof fn State.counts_unindexed(self, kind: u16) {
   spec table = state.index
   @knows_kind(kind)
   @has_few_blocks(kind)
-  prove every entry: u64 {
-    if state.index.has(entry) { block_in(entry) < size }
-  } by {
-    blocks.is_in_bounds(@arena, block_in(entry))
-  }
 
   state.index.counts_blocks(@arena)
   memory.sums_add(
@@ -687,7 +681,6 @@ proof fn State.starts_valid(self) {
   require @handles.is_blank(), every kind in 0..@kinds.size { @is_restarted(self, kind) }
   claim @is_valid() and @is_empty()
 
-  @arena.is_bounded()
   @arena.is_whole()
   @handles.starts_valid(@arena)
   prove every at: Int { @header(at) == Header {} }
