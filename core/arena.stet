@@ -123,7 +123,7 @@ pub fn Arena.new(size: RegionSize, reserved: Size) -> Arena {
 
   start = reserved.round_up(alignment)
   var arena = Arena { region: List.filled(size, u8(0)), free_bytes: 0, start }
-  arena.clear()
+  arena.make_one_gap()
   arena
 }
 
@@ -133,10 +133,18 @@ pub fn Arena.clear(edit self) {
   claim @is_valid() and @has_shape_of(old self)
   claim every at: Int { @owner(at) == :nobody }
 
+  @bins = Bins()
+  @make_one_gap()
+}
+
+inline fn Arena.make_one_gap(edit self) {
+  proved require @has_valid_bounds(), identical(@bins, Bins())
+  claim @is_valid() and @has_shape_of(old self)
+  claim every at: Int { @owner(at) == :nobody }
+
   size = @region.size
   end = size / alignment * alignment - alignment
   @free_bytes = end - @start
-  @bins = Bins()
   @chunk_sizes = proof_only(zeros(size))
   @owners = proof_only(range_list(0, size).map(_ => Owner.nobody))
   @gap_sizes = proof_only(zeros(size))
