@@ -66,6 +66,22 @@ fn time_sweep(distinct: Int) {
   time("sweep", () => heap.sweep(kind).freed_room)
 }
 
+// A clear is timed as a whole, since its time doesn't depend on the blocks.
+fn time_clear(kind_count: Size, count: Size) {
+  var heap = TwinHeap.new(1 << 28), content = [u8(0); block_size]
+  kinds = List.filled_by(kind_count, _ => heap.add_kind())
+  for number in 0..count {
+    content.store_le32(0, u32(number))
+    _ = heap.store(kinds[number % kind_count], content)
+  }
+
+  start = Clock.monotonic()
+  heap.clear()
+  elapsed = Clock.monotonic() - start
+  name = "{count.with_noun("handle", "handles")}, {kind_count.with_noun("kind", "kinds")}"
+  Console.print("  {name.pad_end(34)}{elapsed}  {heap.free_bytes().with_commas()}")
+}
+
 fn time_list() {
   var listing = List<List<u8>>()
   listing.reserve(block_count)
@@ -86,6 +102,11 @@ fn main() {
     Console.print("The heap, with {distinct.with_commas()} different blocks")
     time_heap(distinct)
     time_sweep(distinct)
+  }
+
+  Console.print("Clearing the heap")
+  for kind_count in [1, 65_536] {
+    for count in [10, block_count] { time_clear(kind_count, count) }
   }
 
   Console.print("A List of Lists")
