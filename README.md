@@ -40,6 +40,7 @@ demo/main.stet keeps a listing of 10,000 products, and has a sweep rescue anothe
 | `store(kind, bytes)` | Allocates, fills and seals. A duplicate needs room only for its handle. |
 | `bytes(handle)` | Returns the bytes to read, without a copy. |
 | `free(handle)` | Ends the handle. The block goes with its last one. |
+| `clear()` | Frees every handle, and starts each kind again. It can't fail, even in a full region. |
 | `report(kind)` | Gives the savings, the overhead, the `unindexed` blocks and `is_worth_searching()`. |
 | `resume(kind)` | Has a stopped kind searched again, starting from an empty index. |
 | `sweep(kind)` | Merges all of the kind's equal sealed blocks, and has it searched again if that would pay. It can't fail, even in a full region. |
@@ -71,10 +72,25 @@ A sweep leaves one block of each set of equal ones, held by all of the set's han
 
 A kind that's searched afterward has all of its sealed blocks in its index. If no run of free bytes is long enough for that, it gets the largest index that fits, with the most shared blocks, and the others are added to `left_out`. That's likely in a full region whose duplicates were scattered, since each leaves only a short gap.
 
+## Clearing the heap for the next listing
+`clear` frees every handle of every kind, whether its block is shared, sealed or still being filled, and whether or not you've kept the handle. The heap never clears itself.
+
+```stet
+for listing in listings {
+  handles = listing.map(notice => heap.store(notices, notice))
+  publish(heap, handles)
+  heap.clear()
+}
+```
+
+Afterward the heap has all the free bytes of a new one, in one run. It keeps its region, its seed and your kinds. Each kind is as if it had just been added with the patience that you gave it: it's searched, even if it had stopped, it has all of its patience left, and every figure in its report is 0.
+
+A handle from before the clear fails with `FreedHandle`, however many new ones are made. The old bytes aren't wiped. No handle can read them, but they stay in the process's memory until they're overwritten.
+
 ## Costs
 A block takes its size, rounded up to 8, and a header of 16 bytes. Handles come in pages of 64, at 792 bytes each, and 0.5% of the region is set aside to list those pages. An index has 8 bytes for each entry, and is normally from an eighth to three quarters full. Outside the region there are 2 KB of free lists, and a record for each kind.
 
-Apart from the work on a block's bytes, calls other than `sweep` and `survey` take constant time on average. The exception is a request that only the region's largest gaps could hold, which may look through all the gaps of about its size, even to be refused. That took 50 ms for each call in a region of 256 MiB with 650,000 gaps that were all just too short.
+Apart from the work on a block's bytes, calls other than `sweep`, `survey` and `clear` take constant time on average. The exception is a request that only the region's largest gaps could hold, which may look through all the gaps of about its size, even to be refused. That took 50 ms for each call in a region of 256 MiB with 650,000 gaps that were all just too short.
 
 **If other people choose the bytes, pass a random `seed`,** as in `TwinHeap.new(size, Random.bytes(8).load_le64(0))`, and keep it secret. The index then hashes with SipHash, which adds about 50 ns for a block of 200 bytes. With no seed it uses xxHash, and 80,000 blocks that were made to collide take over half a minute to store. A sweep and a survey use the same hash.
 
@@ -88,7 +104,7 @@ bench/main.stet times a million blocks of 200 bytes. These are rough nanoseconds
 
 Copying each to a List of its own takes 120 to 210. test/largest_region.stet fills a 4 GiB region with 33 million handles, checks them and frees them, in about 20 seconds.
 
-**A sweep or a survey** takes time in proportion to the heap's handles, of every kind, and the bytes of the kind's sealed blocks. A shared block's bytes count once. It also reads 4 bytes for each 64 handles that the heap had at its fullest. While it runs, it borrows memory outside the region, whatever the blocks' sizes: about 16 bytes for each of the heap's handles, up to 50 more for each of the kind's sealed blocks, and up to 55 more for each of those that's kept. Here are a million unmerged blocks of 200 bytes:
+**A sweep or a survey** takes time in proportion to the heap's handles, of every kind, and the bytes of the kind's sealed blocks. A shared block's bytes count once. It also reads 4 bytes for each 64 handles that the heap had at its fullest, since it was last cleared. While it runs, it borrows memory outside the region, whatever the blocks' sizes: about 16 bytes for each of the heap's handles, up to 50 more for each of the kind's sealed blocks, and up to 55 more for each of those that's kept. Here are a million unmerged blocks of 200 bytes:
 
 | Different blocks | `survey` | `sweep` | Memory borrowed |
 |-|-:|-:|-:|
@@ -97,9 +113,18 @@ Copying each to a List of its own takes 120 to 210. test/largest_region.stet fil
 
 Sweeping a full region of 4 GiB, with 19 million blocks in pairs, takes about 12 seconds and borrows about 1.2 GB.
 
+**A clear** takes time in proportion to the number of kinds alone, and borrows no memory:
+
+| Kinds | 10 handles | A million handles |
+|-|-:|-:|
+| 1 | 1 µs | 1 µs |
+| 65,536 | 0.7 ms | 0.8 ms |
+
+Clearing a full region of 4 GiB, with one kind and 33 million handles, also takes a microsecond or less.
+
 ## What's proved
 These hold for every region size and every sequence of calls on one heap, with its own handles and kinds. The proofs go down to the region's bytes, through the allocator, the handle table and the indexes, and assume nothing of the hash.
-- **One handle never reaches another.** Editing or freeing through one handle never changes what another reads, and nor does any other call.
+- **One handle never reaches another.** Editing or freeing through one handle never changes what another reads, and nor does any other call but `clear`, which frees them all.
 - **A handle reads the right bytes.** That's zeros after `allocate`, the given bytes after `store`, and whatever was written through `writable`, which starts from the bytes that the handle had. `seal` changes no handle's bytes. A handle only joins a block whose bytes are equal.
 - **A failed call changes nothing.** After a `writable`, `revise`, `allocate` or `store` that fails, every handle leads to the same block, and all the bytes, holders, reports and `free_bytes()` are as they were.
 - **A freed handle stays freed.** Every call on it fails with `FreedHandle`, and it's never given out again.
@@ -109,10 +134,11 @@ These hold for every region size and every sequence of calls on one heap, with i
 - **A sweep leaves no duplicates, and changes nothing that a handle reads.** Afterward, no two sealed blocks of the kind have equal bytes. Its sealed handles are still sealed, and every other handle has the same block and holders. `freed_blocks` and `freed_room` are the blocks that went and their room, and the savings rise by exactly that room. The kind's `searches` and `merges`, and the other kinds' reports, are as they were.
 - **A sweep weighs and indexes a kind as described above.** That covers whether it's searched, its patience and its `stopped_at`. If it's searched, either nothing is unindexed, or its index is full and no run would hold a larger one, and `left_out` rises by the unindexed. That it picks the most shared, and that later blocks then find them, is only tested.
 - **A survey returns exactly what a sweep would.** It only has the heap to read, so it can't change it.
+- **A clear leaves the heap as good as new.** Every handle is freed, no block is left, and all the room that a new heap has is free, in one run. The heap has the same seed and kinds. All that it keeps about each kind is what `add_kind` would start it with, given the same patience, so it's searched, has all of its patience left and reports only zeros. No call changes the patience that a kind was given. That a cleared heap then answers a run of calls just as a new one does is only tested.
 - **No room is lost.** Once every handle is freed, all the room that a new heap has is free, in one run.
 - **`OutOfRoom` means it.** `writable` is refused exactly when its block is shared and no run of free bytes would hold a copy, and `revise` exactly when no run would, unless `change` fails. `allocate` and `store` succeed if one run would hold the block, along with a page if the handle needs one. `seal` and `free` always succeed on a live handle.
 - **Nothing in the package panics,** apart from a kind that the heap doesn't have, your own code, and six counters of 64 bits that could in theory overflow. A sweep or a survey also needs the memory that it borrows. Accesses to the region are proved to be in bounds, and most are still checked at run time.
-- `allocate`, `store`, `seal`, `free` and the copying that `writable` does always end, and allocate no memory outside the region. `sweep` and `survey` always end.
+- `allocate`, `store`, `seal`, `free`, `clear` and the copying that `writable` does always end, and allocate no memory outside the region. `sweep` and `survey` always end.
 
 The claims are in twinheap.stet, and those on `writable` are in proved.stet. core/proofs/ says what makes each part valid and all that a sweep does, and has the lemmas. `revise` is generic, so it's proved for any closure, but with Int standing for your type of failure.
 
@@ -125,5 +151,6 @@ Random calls are compared with a model in which each handle has its own bytes. I
 - `revise` gives `change` the handle's bytes, and keeps what it wrote if it succeeds
 - `is_sealed` is right, and a kind stops and resumes at the right search
 - a sweep indexes the most shared blocks, later blocks merge with those, and its index never shrinks
+- after a clear, the same calls leave the same reports and gaps as in a new heap
 
-Examples check which block a full index gives up, that a seed defeats xxHash's collisions, a report's `searches` and `merges`, a block with 65,538 holders, the 65,536th kind and blocks of 64 KiB. `stet test --scripts` runs test/largest_region.stet, which needs about 6 GB of memory, and test/hard_sweeps.stet, which times sweeps of colliding bytes, of a region of short gaps and of a large block with many holders. The allocator, the handle table and the index each have a model of their own too, and the index's uses hashes that collide. The times and the borrowed memory under Costs are only measured.
+Examples check which block a full index gives up, that a seed defeats xxHash's collisions, a report's `searches` and `merges`, a block with 65,538 holders, the 65,536th kind and blocks of 64 KiB. `stet test --scripts` runs test/largest_region.stet, which needs about 6 GB of memory, test/quick_clear.stet, which checks that a million handles are cleared within a millisecond, and test/hard_sweeps.stet, which times sweeps of colliding bytes, of a region of short gaps and of a large block with many holders. The allocator, the handle table and the index each have a model of their own too, and the index's uses hashes that collide. The times and the borrowed memory under Costs are only measured.
