@@ -125,24 +125,26 @@ Clearing a full region of 4 GiB, with one kind and 33 million handles, also take
 ## What's proved
 These hold for every region size and every sequence of calls on one heap, with its own handles and kinds. The proofs go down to the region's bytes, through the allocator, the handle table and the indexes, and assume nothing of the hash.
 - **One handle never reaches another.** Editing or freeing through one handle never changes what another reads, and nor does any other call but `clear`, which frees them all.
-- **A handle reads the right bytes.** That's zeros after `allocate`, the given bytes after `store`, and whatever was written through `writable`, which starts from the bytes that the handle had. `seal` changes no handle's bytes. A handle only joins a block whose bytes are equal.
+- **A handle reads the right bytes.** That's zeros after `allocate`, the given bytes after `store`, and whatever was written through `writable`, which starts from the bytes that the handle had. `seal` changes no handle's bytes. A handle only joins a block whose bytes are equal. That `revise` keeps what `change` wrote is only tested.
 - **A failed call changes nothing.** After a `writable`, `revise`, `allocate` or `store` that fails, every handle leads to the same block, and all the bytes, holders, reports and `free_bytes()` are as they were.
 - **A freed handle stays freed.** Every call on it fails with `FreedHandle`, and it's never given out again.
-- **The figures are true.** A handle's block is always of the kind that it was made with. `holders` is the number of handles that lead to the block. A report's savings are the room that the kind's duplicates would take, its overhead is the room that its index has, and `unindexed` is the number of its sealed blocks that aren't in that index.
-- **A kind only stops if those savings are below that overhead.** A weighing stops it exactly when it's the `patience`th in a row to find that. That there's one weighing for each search is only tested.
+- **The figures on sharing are true.** A handle's block is always of the kind that it was made with. `holders` is the number of handles that lead to the block. A report's savings are the room that the kind's duplicates would take, its overhead is the room that its index has, and `unindexed` is the number of its sealed blocks that aren't in that index. The counting of `searches`, `merges` and `left_out` by `seal` and `store` is only tested.
+- **A kind only stops if those savings are below that overhead.** The overhead is the whole index, however empty it is, so a kind may stop though a smaller index would pay. That it stops just when its patience runs out is only tested.
 - **Until it stops, a kind goes on being indexed.** A block that `seal` or `store` has just sealed is in its kind's index, unless there's no room to start one. Adding a block to an index pushes out at most one other, and only if the index has no room to grow. That a block otherwise stays there until it's edited or freed, or its kind stops or is swept, is only tested.
 - **A sweep leaves no duplicates, and changes nothing that a handle reads.** Afterward, no two sealed blocks of the kind have equal bytes. Its sealed handles are still sealed, and every other handle has the same block and holders. `freed_blocks` and `freed_room` are the blocks that went and their room, and the savings rise by exactly that room. The kind's `searches` and `merges`, and the other kinds' reports, are as they were.
-- **A sweep weighs and indexes a kind as described above.** That covers whether it's searched, its patience and its `stopped_at`. If it's searched, either nothing is unindexed, or its index is full and no run would hold a larger one, and `left_out` rises by the unindexed. That it picks the most shared, and that later blocks then find them, is only tested.
+- **A sweep leaves a kind searched or stopped as described above,** with the right patience and `stopped_at`. If it's searched, all its sealed blocks are in its index, unless that's full and no run would hold a larger one. Any that aren't are added to `left_out`. That it picks the most shared is only tested.
 - **A survey returns exactly what a sweep would.** It only has the heap to read, so it can't change it.
-- **A clear leaves the heap as good as new.** Every handle is freed, no block is left, and all the room that a new heap has is free, in one run. The heap has the same seed and kinds. All that it keeps about each kind is what `add_kind` would start it with, given the same patience, so it's searched, has all of its patience left and reports only zeros. No call changes the patience that a kind was given. That a cleared heap then answers a run of calls just as a new one does is only tested.
+- **A clear leaves the heap as good as new.** Every handle is freed, no block is left, and all the room that a new heap has is free, in one run. The heap has the same seed and kinds. Each kind is exactly as if it had just been added with the patience that you gave it: it's searched, has all of that patience left and reports only zeros. That a cleared heap then answers a run of calls just as a new one does is only tested.
 - **No room is lost.** Once every handle is freed, all the room that a new heap has is free, in one run.
-- **`OutOfRoom` means it.** `writable` is refused exactly when its block is shared and no run of free bytes would hold a copy, and `revise` exactly when no run would, unless `change` fails. `allocate` and `store` succeed if one run would hold the block, along with a page if the handle needs one. `seal` and `free` always succeed on a live handle.
-- **Nothing in the package panics,** apart from a kind that the heap doesn't have, your own code, and six counters of 64 bits that could in theory overflow. A sweep or a survey also needs the memory that it borrows. Accesses to the region are proved to be in bounds, and most are still checked at run time.
+- **`OutOfRoom` means that room is short.** `writable` is refused exactly when its block is shared and no run of free bytes would hold a copy, and `revise` exactly when no run would, unless `change` fails. `allocate` and `store` succeed if one run would hold the block, along with a page if the handle needs one. They may be refused if those would only fit in two separate runs. `seal` and `free` always succeed on a live handle.
+- **Nothing in the package panics,** apart from a kind that the heap doesn't have, your own code, and counters of 64 bits that could in theory overflow. A size or a patience that's out of range panics where you pass it. The machine also has to have the memory for the region, and for what a sweep or a survey borrows. Accesses to the region are proved to be in bounds, and most are still checked at run time.
 - `allocate`, `store`, `seal`, `free`, `clear` and the copying that `writable` does always end, and allocate no memory outside the region. `sweep` and `survey` always end.
+
+**That `seal` and `store` find an equal block is only tested.** The proofs say that every merge is right, but only a sweep is proved to miss none.
 
 The claims are in twinheap.stet, and those on `writable` are in proved.stet. core/proofs/ says what makes each part valid and all that a sweep does, and has the lemmas. `revise` is generic, so it's proved for any closure, but with Int standing for your type of failure.
 
-If your program calls `writable`, `revise`, `sweep` or `survey`, its first `stet prove` or release proves part of this again, which takes about half a minute. `stet add` doesn't use the claims, so it still counts eight loops that "may not terminate", beside the six counters, and one call of `panic`, for a sweep that overflows `left_out`. `stet prove deps` proves that they end.
+Your program's first `stet prove` or release proves part of this again, which can take about half a minute. `stet add` doesn't use the claims, so it still counts eight loops that "may not terminate", six guards on those counters, and one call of `panic`, for a sweep that overflows `left_out`. `stet prove deps` proves that the loops end.
 
 ## What's only tested
 Random calls are compared with a model in which each handle has its own bytes. It has roomy and crowded regions, several pages of handles, three kinds and blocks of up to 1,100 bytes. Besides the rules above, it checks that:
