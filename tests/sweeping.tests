@@ -185,3 +185,41 @@ test "a sweep with nothing to do leaves a roomy index at its size" {
   expect report.balance.overhead == 264 and heap.sweep(kind) == outcome(0, 0, true)
   expect heap.report(kind) == report and heap.free_bytes() == room
 }
+
+test "a sweep doesn't make a kind that pays stop" {
+  set_time_limit(120s)
+  var heap = TwinHeap.new(64 << 20)
+  kind = heap.add_kind()
+  for number in 0..100_000 { _ = heap.store(kind, "Shirt {number}") }
+  expect not heap.report(kind).is_worth_searching()
+  heap.resume(kind)
+  for number in 0..1000 { _ = heap.store(kind, (number % 5).zero_pad(200)) }
+
+  expect heap.survey(kind) == outcome(0, 0, true) and heap.sweep(kind) == outcome(0, 0, true)
+  swept = heap.report(kind)
+  expect swept.balance == Balance { saved: 214_920, overhead: 72 }
+  expect swept.unindexed == 99_999 and swept.left_out == 99_999
+
+  for number in 0..100_000 { _ = heap.store(kind, (number % 5).zero_pad(200)) }
+  report = heap.report(kind)
+  expect report.merges == swept.merges + 100_000 and report.is_worth_searching()
+  expect report.balance.saved == 21_814_920
+}
+
+test "an index keeps its size if the savings cover it, but wouldn't cover one of every block" {
+  (size, saved, overhead, left_out) =
+    each((40, 56, 136, 0), (56, 72, 72, 2), (112, 128, 72, 2), (120, 136, 136, 0))
+  var heap = TwinHeap.new(64 << 10)
+  kind = heap.add_kind(patience: 3)
+  for title in ["a", "b", "c", "d", "e", "f", "g"] { _ = heap.store(kind, title) }
+  expect not heap.report(kind).is_worth_searching()
+  heap.resume(kind)
+  _ = store_in_turn(edit heap, kind, size, distinct: 1, count: 2)
+
+  expect heap.sweep(kind) == outcome(0, 0, true)
+  report = heap.report(kind)
+  expect report.balance == Balance { saved, overhead }
+  expect report.unindexed == left_out and report.left_out == left_out
+  third = heap.store(kind, numbered(0, size))
+  expect heap.holders(third) == 3
+}
