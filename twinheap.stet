@@ -189,6 +189,12 @@ pub fn TwinHeap.sweep(edit self, kind: Kind) -> SweepOutcome {
   claim result.is_searched == @is_searched(kind)
   claim @state.was_swept(old @state, kind.number, result)
 
+  // A sweep never turns a kind that pays for its index into one that doesn't.
+  spec was = (old self).report(kind).balance
+  claim if 0 < was.overhead <= was.saved {
+    @report(kind).balance.overhead <= @report(kind).balance.saved
+  }
+
   @end_loan()
   @state.sweep(kind.number)
 }

@@ -219,7 +219,9 @@ fn World.sweep(edit self, kind: Int) {
   overhead = report.balance.overhead
   held = min(kept, blocks_held_by(overhead))
   expect overhead >= before.balance.overhead
-  if held < kept {
+  if 0 < before.balance.overhead <= @saved(kind) < index_size_for(kept) {
+    expect overhead == before.balance.overhead
+  } else if held < kept {
     expect may_refuse(@heap.gap_sizes(), [max(2 * overhead - 8, 72)])
   } else {
     expect overhead
@@ -242,6 +244,12 @@ fn World.sweep(edit self, kind: Int) {
   edit account = @accounts[kind]
   account.left_out += kept - held
   expect report.left_out == account.left_out
+  if account.is_stopped() { account.was_behind.clear() }
+}
+
+fn World.resume(edit self, kind: Int) {
+  edit account = @accounts[kind]
+  @heap.resume(account.kind)
   if account.is_stopped() { account.was_behind.clear() }
 }
 
@@ -327,11 +335,7 @@ fn World.take_step(edit self, step: Step, edit rng: Rng) {
       @heap.free(@entries[at].handle)
       @freed.push(@entries.swap_remove(at).handle)
     }
-    :resume => {
-      edit account = @accounts[kind]
-      @heap.resume(account.kind)
-      if account.is_stopped() { account.was_behind.clear() }
-    }
+    :resume => @resume(kind)
     :survey => { expect @heap.survey(@accounts[kind].kind) == @outcome(kind) }
     :sweep => @sweep(kind)
   }
@@ -404,6 +408,27 @@ test "it agrees with large blocks, as pages of handles come and go" (seed: u32, 
     }
 
     if not is_crowded and count == 260 { expect world.heap.page_count() >= 3 }
+  }
+
+  world.finish()
+}
+
+// Blocks that are sealed while a kind is stopped stay out of the index that it's resumed with.
+test "it agrees when a sweep finds far more blocks than were indexed" (seed: u32) {
+  set_time_limit(120s)
+  var rng = random.new(seed)
+  var world = World.new(edit rng, 1 << 16, 200, [0, 9, 60])
+  for number in 0..8 + rng.below(60) { world.add(0, "{number}", is_stored: true) }
+  world.resume(0)
+  notices = List.filled_by(1 + rng.below(8), number => number.zero_pad(rng.below(200)))
+  for done in 0..rng.below(30) {
+    world.add(0, notices[done / 4 % notices.size], is_stored: true)
+  }
+
+  world.sweep(0)
+  for _ in 0..60 {
+    world.compare()
+    world.take_step(any_step(edit rng), edit rng)
   }
 
   world.finish()
