@@ -19,6 +19,7 @@ SPEC.md is a brief, so these were decided here.
 8. A survey changes nothing, and says exactly what a sweep would then return.
 9. After clearing, no block is left, and all of a new heap's room is free, in one run.
 10. After clearing, each kind is searched, weighed and reported exactly as a newly added kind with the same patience would be.
+11. If a kind has an index that its savings cover, they still cover it after a sweep.
 
 ## Other rules
 - `resume` does nothing to a kind that's still searched.
@@ -26,7 +27,7 @@ SPEC.md is a brief, so these were decided here.
 - Passing a kind that this heap never made is the caller's mistake. It panics if `has_kind` is false for it.
 - A sweep merges all of a kind's equal sealed blocks, even if the kind has stopped or the region is full. It can't fail, it isn't counted as a search, and the heap never starts one by itself.
 - A sweep has a stopped kind searched again, with all of its patience, if it has sealed blocks and its savings are at least the room that an index of them all would take. A kind that's still searched keeps the patience that it had left.
-- After a sweep, a searched kind's index holds all of its sealed blocks, or as many as there's room for. The others are added to `left_out`.
+- After a sweep, a searched kind's index holds all of its sealed blocks, or as many as there's room for. But if the savings cover the index that it had, and wouldn't cover one of them all, the index keeps its size and holds the most shared. The others are added to `left_out`.
 - A report's `unindexed` is the number of the kind's sealed blocks that aren't in its index right now.
 - Clearing frees every handle, and keeps the region, the seed and the kinds. It can't fail, it borrows no memory, its time depends only on the number of kinds, and it needn't wipe the old bytes. The heap never clears itself.
 - The owner has decided that another heap's handle is the caller's mistake. A heap needn't refuse one.

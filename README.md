@@ -70,7 +70,9 @@ A sweep leaves one block of each set of equal ones, held by all of the set's han
 - **A stopped kind** is searched again, with all of its patience, if its savings are now at least the room that an index of all its sealed blocks would take. That's 72 bytes for up to six, and 16,392 for 1,000. Otherwise, or if it has no sealed blocks, it stays stopped and keeps its `stopped_at`.
 - **A searched kind** still is, with the patience that it had left.
 
-A kind that's searched afterward has all of its sealed blocks in its index. If no run of free bytes is long enough for that, it gets the largest index that fits, with the most shared blocks, and the others are added to `left_out`. That's likely in a full region whose duplicates were scattered, since each leaves only a short gap.
+A kind that's searched afterward has all of its sealed blocks in its index, with two exceptions. In both, the index holds the most shared blocks, and the others are added to `left_out`.
+- **The kind pays for the index that it has, but wouldn't for one of them all.** The index then keeps its size, so savings that covered it before a sweep still do afterward.
+- **No run of free bytes is long enough.** It gets the largest index that fits. That's likely in a full region whose duplicates were scattered, since each leaves only a short gap.
 
 ## Clearing the heap for the next listing
 `clear` frees every handle of every kind, whether its block is shared, sealed or still being filled, and whether or not you've kept the handle. The heap never clears itself.
@@ -132,7 +134,8 @@ These hold for every region size and every sequence of calls on one heap, with i
 - **A kind only stops if those savings are below that overhead.** The overhead is the whole index, however empty it is, so a kind may stop though a smaller index would pay. That it stops just when its patience runs out is only tested.
 - **Until it stops, a kind goes on being indexed.** A block that `seal` or `store` has just sealed is in its kind's index, unless there's no room to start one. Adding a block to an index pushes out at most one other, and only if the index has no room to grow. That a block otherwise stays there until it's edited or freed, or its kind stops or is swept, is only tested.
 - **A sweep leaves no duplicates, and changes nothing that a handle reads.** Afterward, no two sealed blocks of the kind have equal bytes. Its sealed handles are still sealed, and every other handle has the same block and holders. `freed_blocks` and `freed_room` are the blocks that went and their room, and the savings rise by exactly that room. The kind's `searches` and `merges`, and the other kinds' reports, are as they were.
-- **A sweep leaves a kind searched or stopped as described above,** with the right patience and `stopped_at`. If it's searched, all its sealed blocks are in its index, unless that's full and no run would hold a larger one. Any that aren't are added to `left_out`. That it picks the most shared is only tested.
+- **A sweep leaves a kind searched or stopped as described above,** with the right patience and `stopped_at`. If it's searched, its index holds all its sealed blocks, or as many as the old one could where that's to keep its size. It only holds fewer if it's full and no run would hold a larger one. Any that it doesn't hold are added to `left_out`. That it picks the most shared, and that it never shrinks, are only tested.
+- **Savings that cover a kind's index still cover it after a sweep.**
 - **A survey returns exactly what a sweep would.** It only has the heap to read, so it can't change it.
 - **A clear leaves the heap as good as new.** Every handle is freed, no block is left, and all the room that a new heap has is free, in one run. The heap has the same seed and kinds. Each kind is exactly as if it had just been added with the patience that you gave it: it's searched, has all of that patience left and reports only zeros. That a cleared heap then answers a run of calls just as a new one does is only tested.
 - **No room is lost.** Once every handle is freed, all the room that a new heap has is free, in one run.

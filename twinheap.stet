@@ -179,7 +179,8 @@ pub fn TwinHeap.resume(edit self, kind: Kind) {
 
 // Merges all of the kind's sealed blocks that have equal bytes, even in a full region. A stopped
 // kind is searched again if its savings would then pay for an index of all its sealed blocks. A
-// kind that's searched has them all indexed, or the most shared if there's no room for more.
+// kind that's searched has them all indexed, or the most shared if there's no room for more, or if
+// its savings cover the index that it has but wouldn't cover one of them all.
 pub fn TwinHeap.sweep(edit self, kind: Kind) -> SweepOutcome {
   require @has_kind(kind)
 

@@ -57,6 +57,14 @@ pub spec fn Index.cannot_take_more(self, arena: Arena) -> Bool {
   @count == @limit() and not arena.has_room(@next_footprint())
 }
 
+// It's no larger than was planned, and only smaller for lack of room. It holds all of the blocks
+// that were offered, or else it's full.
+pub spec fn Index.is_filled(self, arena: Arena, offered: Int, planned: BlockCount) -> Bool {
+  @footprint() <= footprint_for(planned)
+    and (@count == offered or @cannot_take_more(arena) or planned <= @count < offered)
+    and @count <= @limit()
+}
+
 pub spec fn Index.next_footprint(self) -> Int { max(2 * @footprint() - 8, 72) }
 
 pub spec fn are_different_blocks(addresses: [Address], arena: Arena) -> Bool {
@@ -190,17 +198,16 @@ pub fn Index.add(edit self, edit arena: Arena, hash: u32, block: Address) -> Boo
   fits
 }
 
-// Gives an index that has no table one for `planned` blocks, and puts the candidates in it, each
-// under the hash in its header. With no room for that, it takes the largest table that there's room
-// for, and the most shared of them. Adding them one by one would need room for two tables at once,
-// and could look through the gaps again for every block.
+// Gives an index that has no table one for `planned` blocks, or else the largest that there's room
+// for, and puts the candidates in it, each under the hash in its header. If it can't hold them all,
+// it takes the most shared. Adding them one by one would need room for two tables at once.
 pub fn Index.fill(
   edit self,
   edit arena: Arena,
   take candidates: List<Address>,
   planned: BlockCount,
 ) {
-  proved require arena.is_valid(), @is_valid(arena), @is_empty(), candidates.size <= planned
+  proved require arena.is_valid(), @is_valid(arena), @is_empty()
   proved require are_different_blocks(candidates, arena)
   claim @is_after(arena, old self, old arena)
   claim every entry: u64 {
@@ -210,7 +217,7 @@ pub fn Index.fill(
     }
   }
 
-  claim @count == (old candidates).size or @cannot_take_more(arena)
+  claim @is_filled(arena, (old candidates).size, planned)
 
   proof @is_accounted_for(arena)
   if candidates.is_empty() or not @start_largest(edit arena, planned) { return }
@@ -526,10 +533,12 @@ fn Index.start_largest(edit self, edit arena: Arena, planned: BlockCount) -> Boo
   claim arena.is_valid() and @is_placed(arena) and arena.changed_only_for(old arena, :index(@kind))
   claim @kind == old @kind and @count == 0 and @is_empty() and result == (@capacity > 0)
   claim (result and planned <= @limit()) or not arena.has_room(@next_footprint())
+  claim @footprint() <= footprint_for(planned)
 
   var capacity = capacity_for(planned)
   loop {
     invariant identical(self, old self) and identical(arena, old arena)
+    invariant capacity <= capacity_for(planned)
     invariant planned <= capacity / 4 * 3
       or not arena.has_room(entries_offset + capacity * 2 * entry_size)
     decreases capacity

@@ -26,13 +26,19 @@ fn State.sweep(edit self, kind: u16) -> SweepOutcome {
   proved require @is_valid(), kind < @kinds.size
   claim result == (old self).survey(kind)
   claim @is_valid() and @follows(old self) and @was_swept(old self, kind, result)
+  claim if 0 < (old @arena).used_by(:index(kind)) <= (old self).savings(kind) {
+    @arena.used_by(:index(kind)) <= @savings(kind)
+  }
 
   plan = @plan_sweep(kind)
   outcome = @outcome_of(plan, kind)
   proof @knows_kind(kind)
+  proof @knows_plan(plan, kind)
+  proof @kinds[kind].index.is_accounted_for(@arena)
+  proof @kinds[kind].index.is_grown_for(@arena, plan.keepers.size)
 
-  // The index is built again at the end, when there's the most room, and no smaller than it was.
-  planned = max(plan.keepers.size, @kinds[kind].index.limit())
+  // The index is built again at the end, when there's the most room.
+  planned = @blocks_to_index(plan, kind)
   @merge(plan, kind)
   spec merged = self
   proof @has_merged(old self, plan, kind)
@@ -42,6 +48,7 @@ fn State.sweep(edit self, kind: u16) -> SweepOutcome {
   }
 
   proof @stays_merged(merged, old self, kind)
+  proof @knows_kind(kind)
   outcome
 }
 
@@ -139,6 +146,30 @@ fn State.outcome_of(self, plan: Plan, kind: u16) -> SweepOutcome {
   }
 }
 
+// How many blocks the new index is made for. It's never smaller than the old one. Nor is it larger,
+// if that would turn a kind that pays into one that doesn't.
+fn State.blocks_to_index(self, plan: Plan, kind: u16) -> index.BlockCount {
+  proved require @is_valid(), kind < @kinds.size, @is_plan(plan, kind)
+  spec was = @kinds[kind].index
+  claim if keeps_size(was, @savings(kind) + plan.room, plan.keepers.size) {
+    result == was.limit() and index.footprint_for(result) == was.footprint()
+  } else {
+    result >= plan.keepers.size
+      and index.footprint_for(result)
+        == max(was.footprint(), index.footprint_for(plan.keepers.size))
+  }
+
+  proof @knows_plan(plan, kind)
+  proof @knows_kind(kind)
+  proof @saves_little(kind)
+  proof was.is_grown_for(@arena, plan.keepers.size)
+  state = @kinds[kind]
+  saved = state.ledger.saved + plan.room
+  kept = plan.keepers.size
+  if 0 < state.index.footprint() <= saved < index.footprint_for(kept) { return state.index.limit() }
+  max(kept, state.index.limit())
+}
+
 // Empties the kind's index, and moves every handle to its block's keeper. The other blocks go with
 // their last holders.
 fn State.merge(edit self, plan: Plan, kind: u16) {
@@ -213,14 +244,17 @@ fn State.rehash(edit self, keepers: [Address], kind: u16) {
   }
 }
 
-// Has the kind searched, with an index of as many of its keepers as there's room for.
+// Has the kind searched, with an index for `planned` of its keepers, or as many as there's room
+// for.
 fn State.reindex(edit self, keepers: [Address], kind: u16, planned: index.BlockCount) {
   proved require @is_consistent(), kind < @kinds.size, @kinds[kind].index.is_empty()
-  proved require keepers.size == @kinds[kind].sealed, keepers.size <= planned
+  proved require keepers.size == @kinds[kind].sealed
   proved require index.are_different_blocks(keepers, @arena)
   proved require every block in keepers { is_sealed_in(@header(block), kind) }
   claim @follows(old self) and @has_blocks_of(old self) and identical(@handles, old @handles)
   claim @was_reindexed(old self, kind)
+    and @kinds[kind].index.is_filled(@arena, keepers.size, planned)
+  claim @unindexed_count(kind) == keepers.size - @kinds[kind].index.count
 
   @kinds[kind].ledger.resume()
   proof @changed_index(old self, kind)

@@ -346,6 +346,19 @@ pub proof fn Index.is_accounted_for(self, arena: Arena) {
   arena.uses_one(:index(@kind), if @capacity > 0 { @table } else { -1 })
 }
 
+// A new index for as many blocks as it can hold would have its size, and one for more is larger.
+pub proof fn Index.is_grown_for(self, arena: Arena, count: BlockCount) {
+  require arena.is_valid(), @is_valid(arena)
+  claim @limit() <= 1 << 28 and footprint_for(@limit()) == max(@footprint(), 72)
+  claim if count <= @limit() {
+    footprint_for(count) <= max(@footprint(), 72)
+  } else {
+    footprint_for(count) > @footprint()
+  }
+
+  @is_searchable(arena)
+}
+
 // If no two entries have the same block, its count is the number of blocks that it has.
 pub proof fn Index.counts_blocks(self, arena: Arena) {
   require arena.is_valid(), @is_valid(arena), are_for_different_blocks(@entries, arena.region.size)

@@ -9,7 +9,7 @@ spec fn State.was_swept(self, before: State, kind: Int, outcome: SweepOutcome) -
     and outcome.is_searched
       == (before.stopped_at(kind) is none or pays_for(@savings(kind), @sealed_count(kind)))
     and if outcome.is_searched {
-      @was_reindexed(before, kind)
+      @was_reindexed(before, kind) and @has_right_index(before, kind)
     } else {
       @keeps_accounts(before, kind)
     }
@@ -76,15 +76,33 @@ spec fn pays_for(saved: Int, count: Int) -> Bool {
   0 < count <= 1 << 28 and saved >= index.footprint_for(count)
 }
 
-// The kind is searched, with all of its patience if it had stopped. Its sealed blocks are all in
-// its index, unless that's full and has no room to grow, and any that aren't were counted.
+// These savings cover the index, but wouldn't cover one of this many blocks.
+spec fn keeps_size(was: Index, saved: Int, count: Int) -> Bool {
+  0 < was.footprint() <= saved and count > 0 and not pays_for(saved, count)
+}
+
+// The index holds all of the kind's sealed blocks, or as many as the old one could if it's to keep
+// its size. It only holds fewer if it's full and has no room to grow.
+spec fn State.has_right_index(self, before: State, kind: Int) -> Bool {
+  if not @keeps_counts(before, kind) { return false }
+  (now, was) = (@kinds[kind].index, before.kinds[kind].index)
+  if keeps_size(was, @savings(kind), @sealed_count(kind)) {
+    now.footprint() <= was.footprint()
+      and (now.count == was.limit() or now.cannot_take_more(@arena))
+  } else {
+    now.footprint() <= max(was.footprint(), index.footprint_for(@kinds[kind].sealed))
+      and (@unindexed_count(kind) == 0 or now.cannot_take_more(@arena))
+  }
+}
+
+// The kind is searched, with all of its patience if it had stopped. Any of its sealed blocks that
+// aren't in its index were counted.
 spec fn State.was_reindexed(self, before: State, kind: Int) -> Bool {
   if not @keeps_counts(before, kind) { return false }
   (now, was) = (@kinds[kind], before.kinds[kind])
   now.ledger.stopped_at is none
     and now.ledger.losing_streak
       == (if was.ledger.stopped_at is none { was.ledger.losing_streak } else { 0 })
-    and (@unindexed_count(kind) == 0 or now.index.cannot_take_more(@arena))
     and now.left_out == was.left_out + @unindexed_count(kind)
 }
 
