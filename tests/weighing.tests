@@ -1,4 +1,4 @@
-import twinheap { Balance, Report, TwinHeap }
+import twinheap { Balance, Handle, Report, TwinHeap }
 import ./helpers { fill_up }
 
 // A block of this takes up 16 + 88 bytes, and the smallest index takes up 72.
@@ -142,4 +142,21 @@ test "blocks that never repeat don't push a shared one out of a full index" {
   // No run would hold another copy.
   third = heap.store(kind, table)
   expect heap.holders(third) == 3
+}
+
+test "a kind isn't stopped by an index that had no room to shrink as it was emptied" {
+  set_time_limit(120s)
+  var heap = TwinHeap.new(16 << 20), tables = List<Handle>(), titles = List<Handle>()
+  kind = heap.add_kind()
+  other = heap.add_kind()
+  kept = heap.store(kind, "Ships in 2 days")
+  for number in 0..1_000_000 {
+    tables.push(heap.store(kind, (number / 2).zero_pad(200)) catch _ { break })
+    titles.push(heap.store(other, number.zero_pad(40)) catch _ { break })
+  }
+
+  for handle in tables + titles { heap.free(handle) }
+  for _ in 0..100_000 { _ = heap.store(kind, "Ships in 2 days") }
+  expect heap.holders(kept) == 100_001 and heap.report(kind).is_worth_searching()
+  expect heap.report(kind).balance == Balance { saved: 3_200_000, overhead: 72 }
 }
