@@ -105,6 +105,11 @@ fn World.saved(self, kind: Int) -> Int {
   total
 }
 
+fn World.indexed(self, kind: Int) -> Int {
+  found = @entries.filter(entry => entry.kind == kind and entry.is_findable)
+  Set.of(found.map(entry => entry.group)).size
+}
+
 fn World.unindexed(self, kind: Int) -> Int {
   missed =
     @entries.filter(entry => entry.kind == kind and entry.is_sealed and not entry.is_findable)
@@ -185,6 +190,12 @@ fn World.sealed(edit self, at: Int) {
 
   @entries[at].is_findable = not lacked_room or balance.overhead > 0
 
+  // The index that was weighed has 8 bytes for each entry, so this one was an eighth full or less.
+  indexed = @indexed(entry.kind)
+  if report.is_worth_searching() and balance.overhead > max(64 * indexed, 72) {
+    expect may_refuse(@heap.gap_sizes(), [index_size_for(indexed)])
+  }
+
   saved = @saved(entry.kind)
   expect balance.saved == saved
   edit account = @accounts[entry.kind]
@@ -245,6 +256,11 @@ fn World.sweep(edit self, kind: Int) {
   account.left_out += kept - held
   expect report.left_out == account.left_out
   if account.is_stopped() { account.was_behind.clear() }
+}
+
+fn World.free(edit self, at: Int) {
+  @heap.free(@entries[at].handle)
+  @freed.push(@entries.swap_remove(at).handle)
 }
 
 fn World.resume(edit self, kind: Int) {
@@ -331,10 +347,7 @@ fn World.take_step(edit self, step: Step, edit rng: Rng) {
       expect is_kept is none or is_kept == (step == :revise)
       if is_kept == true { @edited(at, byte) }
     }
-    :free => {
-      @heap.free(@entries[at].handle)
-      @freed.push(@entries.swap_remove(at).handle)
-    }
+    :free => @free(at)
     :resume => @resume(kind)
     :survey => { expect @heap.survey(@accounts[kind].kind) == @outcome(kind) }
     :sweep => @sweep(kind)
@@ -429,6 +442,30 @@ test "it agrees when a sweep finds far more blocks than were indexed" (seed: u32
   for _ in 0..60 {
     world.compare()
     world.take_step(any_step(edit rng), edit rng)
+  }
+
+  world.finish()
+}
+
+// The other kind's blocks keep the gaps short, until some of them are freed too.
+test "it agrees when an index is emptied with no room to shrink" (seed: u32) {
+  set_time_limit(120s)
+  var rng = random.new(seed)
+  var world = World.new(edit rng, 3000 + rng.below(5000), 400, [0, 9, 60])
+  for number in 0..120 {
+    world.add(1, "{number}", is_stored: true)
+    world.add(2, [], is_stored: false)
+  }
+
+  for (kind, chance) in [(1, 0.95), (2, rng.float())] {
+    for at in reverse 0..world.entries.size {
+      if world.entries[at].kind == kind and rng.chance(chance) { world.free(at) }
+    }
+  }
+
+  for _ in 0..30 {
+    world.take_step(if rng.chance(0.5) { Step.store } else { any_step(edit rng) }, edit rng)
+    world.compare()
   }
 
   world.finish()

@@ -57,6 +57,14 @@ pub spec fn Index.cannot_take_more(self, arena: Arena) -> Bool {
   @count == @limit() and not arena.has_room(@next_footprint())
 }
 
+// It's an eighth full or less, and some gap would hold a smaller table that has room for its
+// blocks.
+pub spec fn Index.is_needlessly_large(self, arena: Arena) -> Bool {
+  8 * @count <= @capacity
+    and footprint_for(@count) < @footprint()
+    and arena.has_room(footprint_for(@count))
+}
+
 // It's no larger than was planned, and only smaller for lack of room. It holds all of the blocks
 // that were offered, or else it's full.
 pub spec fn Index.is_filled(self, arena: Arena, offered: Int, planned: BlockCount) -> Bool {

@@ -226,6 +226,7 @@ fn State.add_holder(edit self, block: Address) {
 // A kind that stops gives its index back to the region. Its shared blocks stay shared.
 fn State.end_search(edit self, kind: u16) {
   proved require @is_consistent(), kind < @kinds.size, @stopped_at(kind) is none
+  proved require not @kinds[kind].index.is_needlessly_large(@arena)
   claim @follows(old self) and identical(@handles, old @handles) and @has_blocks_of(old self)
   claim @judged_fairly(old self)
 
