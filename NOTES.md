@@ -20,9 +20,11 @@ SPEC.md is a brief, so these were decided here.
 9. After clearing, no block is left, and all of a new heap's room is free, in one run.
 10. After clearing, each kind is searched, weighed and reported exactly as a newly added kind with the same patience would be.
 11. If a kind has an index that its savings cover, they still cover it after a sweep.
+12. No kind is stopped by an index that's an eighth full or less, while a smaller one would fit.
 
 ## Other rules
 - `resume` does nothing to a kind that's still searched.
+- Before a kind is weighed, an index that's an eighth full or less moves to the smallest table that holds its blocks, if there's room for that.
 - A `store` that fails isn't counted as a search.
 - Passing a kind that this heap never made is the caller's mistake. It panics if `has_kind` is false for it.
 - A sweep merges all of a kind's equal sealed blocks, even if the kind has stopped or the region is full. It can't fail, it isn't counted as a search, and the heap never starts one by itself.

@@ -52,7 +52,7 @@ A call fails with `OutOfRoom` if no run of free bytes is long enough, and with `
 Use a handle or a kind only with the heap that it came from. Every heap numbers them the same way, so another is likely to take it for one of its own, and to read, edit or free the wrong block.
 
 ## When a kind stops being searched
-A kind's **savings** are the room that its duplicates would take up right now, if each had a block of its own. Its **overhead** is the room that its index takes up. The heap compares them after each search. Once the savings have been the smaller 1,024 times in a row, the kind stops: its index is freed, its new blocks are sealed without being hashed, and what it already shares stays shared. The report's `stopped_at` keeps the two figures that decided it. If your repeats only begin after a long run of different blocks, pass a larger `patience` than 1,024 to `add_kind`, or sweep the kind later.
+A kind's **savings** are the room that its duplicates would take up right now, if each had a block of its own. Its **overhead** is the room that its index takes up. The heap compares them after each search. An index that had no room to shrink as it was emptied tries again first, so a kind is never weighed against one that's an eighth full or less while a smaller one would fit. Once the savings have been the smaller 1,024 times in a row, the kind stops: its index is freed, its new blocks are sealed without being hashed, and what it already shares stays shared. The report's `stopped_at` keeps the two figures that decided it. If your repeats only begin after a long run of different blocks, pass a larger `patience` than 1,024 to `add_kind`, or sweep the kind later.
 
 If an index is full and has no room to grow, each new block takes the place of an older one, the least shared of the eight that are near it. That one stays sealed and shared, but later blocks can't find it. A new block only goes without a place if its kind has no index yet, and there's no run of 72 bytes to start one in. The report counts both as `left_out`.
 
@@ -131,7 +131,7 @@ These hold for every region size and every sequence of calls on one heap, with i
 - **A failed call changes nothing.** After a `writable`, `revise`, `allocate` or `store` that fails, every handle leads to the same block, and all the bytes, holders, reports and `free_bytes()` are as they were.
 - **A freed handle stays freed.** Every call on it fails with `FreedHandle`, and it's never given out again.
 - **The figures on sharing are true.** A handle's block is always of the kind that it was made with. `holders` is the number of handles that lead to the block. A report's savings are the room that the kind's duplicates would take, its overhead is the room that its index has, and `unindexed` is the number of its sealed blocks that aren't in that index. The counting of `searches`, `merges` and `left_out` by `seal` and `store` is only tested.
-- **A kind only stops if those savings are below that overhead.** The overhead is the whole index, however empty it is, so a kind may stop though a smaller index would pay. That it stops just when its patience runs out is only tested.
+- **A kind only stops if those savings are below that overhead.** The index that it's weighed against is more than an eighth full, unless it's the smallest or no run would hold a smaller one for its blocks. That it stops just when its patience runs out is only tested.
 - **Until it stops, a kind goes on being indexed.** A block that `seal` or `store` has just sealed is in its kind's index, unless there's no room to start one. Adding a block to an index pushes out at most one other, and only if the index has no room to grow. That a block otherwise stays there until it's edited or freed, or its kind stops or is swept, is only tested.
 - **A sweep leaves no duplicates, and changes nothing that a handle reads.** Afterward, no two sealed blocks of the kind have equal bytes. Its sealed handles are still sealed, and every other handle has the same block and holders. `freed_blocks` and `freed_room` are the blocks that went and their room, and the savings rise by exactly that room. The kind's `searches` and `merges`, and the other kinds' reports, are as they were.
 - **A sweep leaves a kind searched or stopped as described above,** with the right patience and `stopped_at`. If it's searched, its index holds all its sealed blocks, or as many as the old one could where that's to keep its size. It only holds fewer if it's full and no run would hold a larger one. Any that it doesn't hold are added to `left_out`. That it picks the most shared, and that it never shrinks, are only tested.

@@ -21,8 +21,9 @@ import ./core/ledger { Ledger }
 import ./core/links { Address, nowhere }
 import ./core/memory
 
-// Only `end_search` can stop a kind, and its claims say that it does so by the true figures.
-claim never uses Ledger.weigh except [State.end_search]
+// Only `State.weigh` can stop a kind. Its claims say that it does so by the true figures, and never
+// by an index that's needlessly large.
+claim never uses Ledger.weigh except [State.weigh]
 
 // From 1 KiB, which holds one page of handles and a few blocks, to 4 GiB.
 pub type RegionSize = arena.RegionSize

@@ -57,8 +57,7 @@ pub spec fn Index.cannot_take_more(self, arena: Arena) -> Bool {
   @count == @limit() and not arena.has_room(@next_footprint())
 }
 
-// It's an eighth full or less, and some gap would hold a smaller table that has room for its
-// blocks.
+// It's an eighth full or less, and some gap would hold a smaller table for its blocks.
 pub spec fn Index.is_needlessly_large(self, arena: Arena) -> Bool {
   8 * @count <= @capacity
     and footprint_for(@count) < @footprint()
@@ -277,12 +276,26 @@ pub fn Index.remove(edit self, edit arena: Arena, hash: u32, block: Address) {
   spec vacated = arena
   if @count == 0 {
     @clear(edit arena)
-  } else if @count <= @capacity / 8 and @capacity > min_capacity {
-    // If there's no room to move to, the next removal tries again.
+  } else if @is_sparse() {
+    // If there's no room to move to, it's left to the next removal or to `trim`.
     _ = @resize(edit arena, @capacity / 2)
   }
 
   proof arena.changed_twice(vacated, old arena, :index(@kind))
+}
+
+// Moves an index that had no room to shrink as it was emptied to the smallest table that holds it.
+pub inline fn Index.trim(edit self, edit arena: Arena) {
+  proved require arena.is_valid(), @is_valid(arena)
+  claim @is_after(arena, old self, old arena) and not @is_needlessly_large(arena)
+  claim every entry: u64 { @has(entry) == (old self).has(entry) }
+  claim if not (old self).is_needlessly_large(old arena) {
+    identical(self, old self) and identical(arena, old arena)
+  }
+
+  proof @is_searchable(arena)
+  proof arena.is_unchanged(:index(@kind))
+  if @is_sparse() { _ = @resize(edit arena, capacity_for(@count)) }
 }
 
 // Forgets every block, and gives the table back.
@@ -294,6 +307,8 @@ pub fn Index.clear(edit self, edit arena: Arena) {
   self = Index { kind: @kind }
   proof @was_cleared(arena, old self, old arena)
 }
+
+fn Index.is_sparse(self) -> Bool { @count <= @capacity / 8 and @capacity > min_capacity }
 
 fn table_size(capacity: Capacity) -> Size { entries_offset + capacity * entry_size }
 

@@ -223,8 +223,25 @@ fn State.add_holder(edit self, block: Address) {
   proof @changed_block(old self, block)
 }
 
-// A kind that stops gives its index back to the region. Its shared blocks stay shared.
+// Room may have come free since the kind's index last tried to shrink, so it tries again first.
 fn State.end_search(edit self, kind: u16) {
+  proved require @is_consistent(), kind < @kinds.size, @stopped_at(kind) is none
+  spec was = (old @kinds)[kind].index
+  claim @follows(old self) and identical(@handles, old @handles) and @has_blocks_of(old self)
+  claim @judged_fairly(old self)
+  claim if @stopped_at(kind) is none {
+    (every entry: u64 { @kinds[kind].index.has(entry) == was.has(entry) })
+      and (@kinds[kind].index.cannot_start(@arena) or not was.cannot_start(old @arena))
+  }
+
+  proof @knows_kind(kind)
+  @kinds[kind].index.trim(edit @arena)
+  proof @changed_index(old self, kind)
+  @weigh(kind)
+}
+
+// A kind that stops gives its index back to the region. Its shared blocks stay shared.
+inline fn State.weigh(edit self, kind: u16) {
   proved require @is_consistent(), kind < @kinds.size, @stopped_at(kind) is none
   proved require not @kinds[kind].index.is_needlessly_large(@arena)
   claim @follows(old self) and identical(@handles, old @handles) and @has_blocks_of(old self)
