@@ -10,6 +10,7 @@
 
 part proofs/arena
 
+import cost
 import ./bins { Bins, Class }
 import ./links { Address, nowhere }
 import ./memory { item_at, same_between, same_outside, word, zeros }
@@ -65,6 +66,9 @@ pub spec fn Arena.used_by(self, owner: Owner) -> Int {
 pub spec fn Arena.has_room(self, size: Int) -> Bool {
   any gap in 0..@region.size { @gap_size(gap) >= size }
 }
+
+// These are the sizes of every page and index, and of the blocks that take up to 8 KiB.
+pub spec fn is_quick_to_place(size: Size) -> Bool { size <= 8192 or (size - 8).is_power_of_two() }
 
 pub spec fn Arena.has_no_more_room(self, before: Arena) -> Bool {
   every size: Int { before.has_room(size) or not @has_room(size) }
@@ -160,6 +164,9 @@ inline fn Arena.make_one_gap(edit self) {
 pub fn Arena.allocate(edit self, size: Size, owner: Owner) -> Address? {
   require size >= min_listed_size, size % alignment == 0
   proved require @is_valid(), owner != :nobody
+
+  // However many gaps there are, and whether or not it finds one.
+  claim if is_quick_to_place(size) { cost.steps() <= 10 }
 
   claim if result is none { identical(self, old self) }
   claim (result is not none) == (old self).has_room(size)

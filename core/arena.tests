@@ -80,3 +80,9 @@ test "a larger size never has a lower class" (a: ChunkSize, b: ChunkSize) {
 }
 
 expect class_of((1 << 32) - 8) == bins.class_count - 1
+
+// So the first gap of the class is sure to hold it.
+test "a size that's quick to place is the least of its class" {
+  sizes = List.filled_by(1023, units => 16 + 8 * units) + List.filled_by(19, n => 8 + (8192 << n))
+  for size in sizes { expect class_of(size - 8) < class_of(size) }
+}

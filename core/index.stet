@@ -8,7 +8,7 @@
 
 part proofs/index
 
-import ./arena { Arena, Owner }
+import ./arena { Arena, Owner, is_quick_to_place }
 import ./blocks
 import ./links { Address, nowhere }
 import ./memory { long_word, same_between, same_outside }
@@ -589,6 +589,7 @@ fn Index.resize(edit self, edit arena: Arena, capacity: Capacity) -> Bool {
     identical(self, old self) and identical(arena, old arena)
   }
 
+  prove is_quick_to_place(table_size(capacity))
   table = arena.allocate(table_size(capacity), :index(@kind)) else return false
   spec allocated = arena
   arena.region[table + entries_offset..table + table_size(capacity)].fill(0)

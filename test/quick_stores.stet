@@ -55,4 +55,9 @@ fn main() {
   try_putting_back(64 << 20, size: 248, count: 100_000)
   try_putting_back(256 << 20, size: 2040, count: 60_000)
   try_full_index(indexed: 12, filler_size: 240)
+
+  // The same, with the longest gaps that README.md's promise covers for a block, and with longer
+  // ones for an index.
+  try_putting_back(512 << 20, size: 8176, count: 30_000)
+  try_full_index(indexed: 768, filler_size: 16_368)
 }
