@@ -34,7 +34,7 @@ SPEC.md is a brief, so these were decided here.
 - Clearing frees every handle, and keeps the region, the seed and the kinds. It can't fail, it borrows no memory, its time depends only on the number of kinds, and it needn't wipe the old bytes. The heap never clears itself.
 - The owner has decided that another heap's handle is the caller's mistake. A heap needn't refuse one.
 - The owner has decided that resisting colliding bytes takes a secret seed. A heap doesn't draw one itself.
-- The owner has decided that `OutOfRoom` is exact, even where that's slow.
+- The owner has decided that `OutOfRoom` is exact, even where that's slow. But a call that succeeds mustn't slow down with the number of gaps of up to 4 KiB.
 - The owner has decided that a block is placed before its page of handles. So it may take the only gap that fits the page, and be refused though each would fit.
 - The owner has decided that a sweep keeps the most shared blocks in an index that has no room for them all.
 - The owner has decided that a sweep never shrinks an index.

@@ -90,9 +90,9 @@ Afterward the heap has all the free bytes of a new one, in one run. It keeps its
 A handle from before the clear fails with `FreedHandle`, however many new ones are made. The old bytes aren't wiped. No handle can read them, but they stay in the process's memory until they're overwritten.
 
 ## Costs
-A block takes its size, rounded up to 8, and a header of 16 bytes. Handles come in pages of 64, at 792 bytes each, and 0.5% of the region is set aside to list those pages. An index has 8 bytes for each entry, and is normally from an eighth to three quarters full. Outside the region there are 2 KB of free lists, and a record for each kind.
+A block takes its size, rounded up to 8, and a header of 16 bytes. Handles come in pages of 64, at 792 bytes each, and 0.5% of the region is set aside to list those pages. An index has 8 bytes for each entry, and is normally from an eighth to three quarters full. Outside the region there are 5 KB of free lists, and a record for each kind.
 
-Apart from the work on a block's bytes, calls other than `sweep`, `survey` and `clear` take constant time on average. The exception is a request that only the region's largest gaps could hold, which may look through all the gaps of about its size, even to be refused. That took 50 ms for each call in a region of 256 MiB with 650,000 gaps that were all just too short.
+Apart from the work on a block's bytes, calls other than `sweep`, `survey` and `clear` take constant time on average. However many gaps the region has, finding room for handles, for an index of any size or for a block of up to 8,176 bytes looks at just one or two. **The exception is a larger block, among gaps of over 8 KiB.** If only the region's largest gaps could hold it, the call may look through all those that are within a sixteenth of its size, whether it then succeeds or is refused.
 
 **If other people choose the bytes, pass a random `seed`,** as in `TwinHeap.new(size, Random.bytes(8).load_le64(0))`, and keep it secret. The index then hashes with SipHash, which adds about 50 ns for a block of 200 bytes. With no seed it uses xxHash, and 80,000 blocks that were made to collide take over half a minute to store. A sweep and a survey use the same hash.
 
@@ -140,6 +140,7 @@ These hold for every region size and every sequence of calls on one heap, with i
 - **A clear leaves the heap as good as new.** Every handle is freed, no block is left, and all the room that a new heap has is free, in one run. The heap has the same seed and kinds. Each kind is exactly as if it had just been added with the patience that you gave it: it's searched, has all of that patience left and reports only zeros. That a cleared heap then answers a run of calls just as a new one does is only tested.
 - **No room is lost.** Once every handle is freed, all the room that a new heap has is free, in one run.
 - **`OutOfRoom` means that room is short.** `writable` is refused exactly when its block is shared and no run of free bytes would hold a copy, and `revise` exactly when no run would, unless `change` fails. `allocate` and `store` succeed if one run would hold the block, along with a page if the handle needs one. They may be refused if those would only fit in two separate runs. `seal` and `free` always succeed on a live handle.
+- **Finding room takes a fixed number of steps,** however many gaps there are, for any size up to 8 KiB and for any index. The time of a whole call is only tested.
 - **Nothing in the package panics,** apart from a kind that the heap doesn't have, your own code, and counters of 64 bits that could in theory overflow. A size or a patience that's out of range panics where you pass it. The machine also has to have the memory for the region, and for what a sweep or a survey borrows. Accesses to the region are proved to be in bounds, and most are still checked at run time.
 - `allocate`, `store`, `seal`, `free`, `clear` and the copying that `writable` does always end, and allocate no memory outside the region. `sweep` and `survey` always end.
 
@@ -158,4 +159,4 @@ Random calls are compared with a model in which each handle has its own bytes. I
 - a sweep indexes the most shared blocks, later blocks merge with those, and its index never shrinks
 - after a clear, the same calls leave the same reports and gaps as in a new heap
 
-Examples check which block a full index gives up, that a seed defeats xxHash's collisions, a report's `searches` and `merges`, a block with 65,538 holders, the 65,536th kind and blocks of 64 KiB. `stet test --scripts` runs test/largest_region.stet, which needs about 6 GB of memory, test/quick_clear.stet, which checks that a million handles are cleared within a millisecond, and test/hard_sweeps.stet, which times sweeps of colliding bytes, of a region of short gaps and of a large block with many holders. The allocator, the handle table and the index each have a model of their own too, and the index's uses hashes that collide. The times and the borrowed memory under Costs are only measured.
+Examples check which block a full index gives up, that a seed defeats xxHash's collisions, a report's `searches` and `merges`, a block with 65,538 holders, the 65,536th kind and blocks of 64 KiB. `stet test --scripts` runs test/largest_region.stet, which needs about 6 GB of memory, test/quick_clear.stet, which checks that a million handles are cleared within a millisecond, test/quick_stores.stet, which times stores among gaps that are just too short, and test/hard_sweeps.stet, which times sweeps of colliding bytes, of a region of short gaps and of a large block with many holders. The allocator, the handle table and the index each have a model of their own too, and the index's uses hashes that collide. The times and the borrowed memory under Costs are only measured.

@@ -26,6 +26,8 @@ const follows_gap_flag: u32 = 2
 // chunk always has exactly the size that was asked for.
 const min_listed_size = 16
 
+const exact_classes = 1024
+
 pub type RegionSize = Int where 1024 <= it <= 1 << 32
 type ChunkSize = Int where 0 <= it < 1 << 32
 
@@ -142,7 +144,7 @@ pub fn Arena.clear(edit self) {
 }
 
 inline fn Arena.make_one_gap(edit self) {
-  proved require @has_valid_bounds(), identical(@bins, Bins())
+  proved require @has_valid_bounds(), @bins.is_valid(@region), @bins.is_empty()
   claim @is_valid() and @has_shape_of(old self)
   claim every at: Int { @owner(at) == :nobody }
 
@@ -247,15 +249,18 @@ fn Arena.tag(self, chunk: Address) -> u32 {
   @region.load_le32(chunk)
 }
 
-// Each size below 256 has its own class. From there on, each doubling has 16.
+// Each size up to 8 KiB has its own class. From there on, each doubling has 16. The first of those
+// starts 8 bytes past a power of two, which is the size of an index, so all of its gaps hold one.
 fn class_of(size: ChunkSize) -> Class {
-  units = size / alignment
-  shift = (units | 16).bit_width() - 5
-  shift * 16 + (units >> shift)
+  units = max(size / alignment - 1, 0)
+  if units < exact_classes { return units }
+  shift = units.bit_width() - 5
+  exact_classes + (shift - 7) * 16 + (units >> shift)
 }
 
 fn Arena.find_gap(self, size: ChunkSize) -> Address? {
-  proved require @has_valid_gaps(), size >= min_listed_size
+  proved require @has_valid_gaps(), size >= min_listed_size, size % alignment == 0
+  claim if is_quick_to_place(size) { cost.steps() <= 2 }
   claim if result is some(found) { @gap_size(found) >= size } else { not @has_room(size) }
 
   class = class_of(size)
@@ -269,7 +274,8 @@ fn Arena.find_gap(self, size: ChunkSize) -> Address? {
     return @bins.first(larger)
   }
 
-  // Only a nearly full region gets here. A gap further down this list may still be large enough.
+  // If the class has several sizes, a gap further down its list may still be large enough.
+  proof @first_fits(size)
   spec var passed = 0
   while gap != nowhere {
     invariant 0 <= passed <= list.size and gap == item_at(list, passed)

@@ -43,15 +43,15 @@ test "chunks never overlap, and one is refused only if no gap would hold it" (se
 }
 
 test "a gap that fits is found behind a smaller one of its class" {
-  var arena = Arena.new(4096, 8)
-  larger = try arena.allocate(1080, :blocks)
+  var arena = Arena.new(1 << 15, 8)
+  larger = try arena.allocate(8280, :blocks)
   _ = try arena.allocate(16, :blocks)
-  smaller = try arena.allocate(1024, :blocks)
+  smaller = try arena.allocate(8224, :blocks)
   _ = try arena.allocate(arena.free_bytes, :blocks)
   arena.free(larger)
   arena.free(smaller)
-  expect class_of(1080) == class_of(1024)
-  expect arena.allocate(1080, :blocks) == larger
+  expect class_of(8280) == class_of(8224)
+  expect arena.allocate(8280, :blocks) == larger
 }
 
 test "a cleared arena forgets its chunks and its gaps, whatever bytes they left" {

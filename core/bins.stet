@@ -6,10 +6,10 @@ import ./bits { bits_above, has_bit, lowest_bit, with_bit, without_bit }
 import ./links { Address, are_apart, is_in_links, is_list, nowhere }
 import ./memory { same_between }
 
-pub const class_count = 416
+pub const class_count = 1328
 pub type Class = Int where 0 <= it < class_count
 
-const word_count = 7
+const word_count = 21
 
 pub type Bins {
   heads: [u32; class_count] = [0; class_count],
@@ -30,6 +30,12 @@ pub spec fn Bins.has(self, class: Int, gap: Int) -> Bool {
   @list(class).has(gap)
 }
 
+pub spec fn Bins.is_empty(self) -> Bool {
+  every class: Int {
+    every gap: Int { not @has(class, gap) }
+  }
+}
+
 pub spec fn Bins.is_link(self, at: Int) -> Bool {
   opaque
   any class: Int {
@@ -42,10 +48,7 @@ pub spec fn Bins.only_links_differ(self, region: [u8], before: [u8]) -> Bool {
 }
 
 pub fn Bins.new() -> Bins {
-  claim every class: Int {
-    every gap: Int { not result.has(class, gap) }
-  }
-
+  claim result.is_empty()
   claim every region: List<u8> {
     if region.size <= 1 << 32 { result.is_valid(region) }
   }

@@ -38,7 +38,7 @@ fn try_chosen_bytes() {
   check(outcome.freed_blocks == 500_000 and heap.report(kind).unindexed == 0, "some were missed")
 }
 
-// Every gap is just too short for a table of 1,032 bytes, so each refusal looks through them all.
+// Every gap is just too short for a table of 1,032 bytes.
 fn try_short_gaps() {
   var heap = TwinHeap.new(1 << 28)
   kind = heap.add_kind(patience: 1)

@@ -129,17 +129,36 @@ proof fn classes_rise(size: ChunkSize, larger: ChunkSize) {
   require size <= larger
   claim class_of(size) <= class_of(larger)
 
-  shift = ((size / alignment) | 16).bit_width() - 5
-  has_shift(size, shift)
+  if size >= 8200 { has_shift(size, (size / alignment - 1).bit_width() - 5) }
 }
 
 proof fn has_shift(size: ChunkSize, shift: Int) {
-  spec units = size / alignment
+  spec units = size / alignment - 1
 
-  require shift == (units | 16).bit_width() - 5
+  require units >= exact_classes, shift == units.bit_width() - 5
 
-  claim 0 <= shift <= 24 and units >> shift < 32 and (shift == 0 or units >> shift >= 16)
-  claim class_of(size) == shift * 16 + (units >> shift)
+  claim 6 <= shift <= 24 and 16 <= units >> shift < 32
+  claim class_of(size) == exact_classes + (shift - 7) * 16 + (units >> shift)
+}
+
+proof fn starts_class(size: ChunkSize) {
+  require size >= min_listed_size, size % alignment == 0, is_quick_to_place(size)
+  claim class_of(size - 1) < class_of(size)
+}
+
+proof fn Arena.first_fits(self, size: ChunkSize) {
+  require @has_valid_gaps(), size >= min_listed_size, size % alignment == 0
+
+  spec first = @bins.first(class_of(size))
+  claim if is_quick_to_place(size) and first != nowhere { @gap_size(first) >= size }
+
+  @bins.has_members(@region)
+  @bins.leads_through(@region, class_of(size), 0)
+  if is_quick_to_place(size) and first != nowhere and @gap_size(first) < size {
+    prove @bins.has(class_of(size), first)
+    starts_class(size)
+    classes_rise(@gap_size(first), size - 1)
+  }
 }
 
 proof fn Arena.first_is_larger(self, size: ChunkSize, class: Class) {
