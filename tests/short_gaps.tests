@@ -1,0 +1,55 @@
+// Regions with plenty of room, but none of it in a run that would hold a whole page of handles.
+import twinheap { FreedHandle, Handle, Kind, TwinHeap }
+
+fn product(number: Int) -> List<Text> {
+  ["Shirt {number}", (number % 1100).zero_pad(200), (number % 1100).zero_pad(400)]
+}
+
+// Returns false if one of its blocks is refused.
+fn store_product(edit heap: TwinHeap, kinds: [Kind], edit stored: List<List<Handle>>) -> Bool {
+  contents = product(stored.size)
+  stored.push([])
+  for at, content in contents {
+    stored[stored.size - 1].push(heap.store(kinds[at], content) catch _ { return false })
+  }
+
+  true
+}
+
+test "a full listing goes on once it's been swept" {
+  set_time_limit(120s)
+  var heap = TwinHeap.new(16 << 20), stored = List<List<Handle>>()
+  kinds = List.filled_by(3, _ => heap.add_kind())
+  while store_product(edit heap, kinds, edit stored) {}
+  for kind in kinds[1..] { _ = heap.sweep(kind) }
+
+  for _ in 0..10_000 { expect store_product(edit heap, kinds, edit stored) }
+  for number, handles in stored {
+    contents = product(number)
+    for at, handle in handles { expect heap.bytes(handle) == contents[at].bytes }
+  }
+}
+
+test "the room that a sweep frees takes new blocks, which can be edited and freed" {
+  set_time_limit(120s)
+  var heap = TwinHeap.new(16 << 20), pairs = List<Handle>()
+  kind = heap.add_kind(patience: 1)
+  room = heap.free_bytes()
+  loop {
+    pairs.push(heap.store(kind, (pairs.size / 2).zero_pad(200)) catch _ { break })
+  }
+
+  expect heap.sweep(kind).freed_blocks > 36_000
+  added = List.filled_by(25_000, number => heap.store(kind, (1_000_000 + number).zero_pad(200)))
+  for number, handle in added {
+    expect heap.bytes(handle) == (1_000_000 + number).zero_pad(200).bytes
+    heap.writable(handle)[0] = 'x'
+    expect heap.bytes(handle) == "x{(1_000_000 + number).zero_pad(199)}".bytes
+    heap.free(handle)
+    expect heap.bytes(handle) fails FreedHandle {}
+  }
+
+  for handle in pairs { heap.free(handle) }
+  expect heap.free_bytes() == room
+  _ = heap.allocate(kind, room - 792 - 16)
+}
