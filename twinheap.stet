@@ -228,6 +228,7 @@ pub fn TwinHeap.allocate(edit self, kind: Kind, size: Size) -> Handle fails OutO
   }
 
   claim if (old self).has_room((old self).room_needed(size)) { succeeds }
+  claim if (old @state).has_short_gaps_for(size) { succeeds }
 
   @end_loan()
   (block, handle) = @state.create(kind.number, size)
@@ -252,6 +253,7 @@ pub fn TwinHeap.store(edit self, kind: Kind, content: [u8]) -> Handle fails OutO
 
   claim if succeeds { @content(result) == content and @is_indexed_if_due(result) }
   claim if (old self).has_room((old self).room_needed(content.size)) { succeeds }
+  claim if (old @state).has_short_gaps_for(content.size) { succeeds }
 
   // The handle only joins a block that has these very bytes.
   claim before State.share(_, twin) { blocks.content(old @state.arena, twin) == content }

@@ -496,6 +496,43 @@ test "a cleared heap agrees with the model, and with a new heap" (seed: u32, is_
   world.finish()
 }
 
+// Returns how many of `most` blocks were stored before one was refused.
+fn World.store_until_refused(edit self, most: Size, content_of: fn(Int) -> (Int, List<u8>)) -> Int {
+  for done in 0..most {
+    (kind, content) = content_of(done)
+    count = @entries.size
+    @add(kind, content, is_stored: true)
+    if @entries.size == count { return done }
+  }
+
+  most
+}
+
+test "the gaps that a sweep leaves take blocks no larger than it freed, with handles" (seed: u32) {
+  set_time_limit(120s)
+  var rng = random.new(seed)
+  size = 100 + rng.below(300)
+  var world = World.new(edit rng, 4000 + rng.below(20_000), 2000, [0, 9, 60, 100])
+
+  // The first kind stops before its repeats begin, and the other's blocks keep them apart.
+  for number in 0..8 { world.add(0, "{number}", is_stored: true) }
+  _ = world.store_until_refused(2000, done => {
+    if done % 2 == 0 { (0, List.filled(size, u8(done % 3))) } else { (1, copy "{done}".bytes) }
+  })
+
+  world.sweep(0)
+  sizes = [size, rng.below(size), rng.below(10)]
+  stored = world.store_until_refused(300, done => {
+    (done % 3, copy (done / 9).zero_pad(size).bytes.last_items(sizes[done % 3]))
+  })
+
+  expect stored == 300 or world.heap.gap_sizes().count(gap => gap >= 16 + size) < 3
+  world.compare()
+  for _ in 0..100 { world.take_step(any_step(edit rng), edit rng) }
+  world.compare()
+  world.finish()
+}
+
 // The second stripe undoes what the first did to xxHash's state, whatever its seed was.
 fn made_to_collide(number: u64) -> [u8; 64] {
   prime_1: u64 = 0x9e37_79b1_85eb_ca87

@@ -69,6 +69,11 @@ pub spec fn Arena.has_room(self, size: Int) -> Bool {
   any gap in 0..@region.size { @gap_size(gap) >= size }
 }
 
+pub spec fn Arena.gaps_that_hold(self, size: Int) -> Int {
+  opaque
+  @gap_sizes.count(gap_size => gap_size >= size)
+}
+
 // These are the sizes of every page and index, and of the blocks that take up to 8 KiB.
 pub spec fn is_quick_to_place(size: Size) -> Bool { size <= 8192 or (size - 8).is_power_of_two() }
 

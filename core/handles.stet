@@ -66,6 +66,11 @@ pub spec fn Handles.has_given(self, handle: Handle) -> Bool { handle.serial <= @
 
 pub spec fn Handles.needs_page(self) -> Bool { @open_page == nowhere }
 
+// It has 64 handles for each page that the region could hold.
+pub spec fn Handles.is_full(self, region_size: Int) -> Bool {
+  every index in 0..region_size / page_size * slots_per_page { @serial_at(index) != 0 }
+}
+
 // It's like a new table, apart from the serials that it has given.
 pub spec fn Handles.is_blank(self) -> Bool {
   identical(self, Handles { last_serial: @last_serial })

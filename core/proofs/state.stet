@@ -121,6 +121,13 @@ spec fn State.room_needed(self, size: Size) -> Int {
   blocks.footprint(size) + if @handles.needs_page() { handles.page_size } else { 0 }
 }
 
+// Three gaps would each hold this block, and one of 81 bytes. That's enough for it and its handle,
+// unless there are as many handles as the region can ever have.
+spec fn State.has_short_gaps_for(self, size: Size) -> Bool {
+  @arena.gaps_that_hold(blocks.footprint(max(size, 81))) >= 3
+    and not @handles.is_full(@arena.region.size)
+}
+
 // There's no handle and no block, and all the room is in one run.
 spec fn State.is_empty(self) -> Bool {
   (every handle: Handle { @target(handle) == nowhere })
