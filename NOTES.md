@@ -30,6 +30,8 @@ SPEC.md is a brief, so these were decided here.
 - A sweep merges all of a kind's equal sealed blocks, even if the kind has stopped or the region is full. It can't fail, it isn't counted as a search, and the heap never starts one by itself.
 - A sweep has a stopped kind searched again, with all of its patience, if it has sealed blocks and its savings are at least the room that an index of them all would take. A kind that's still searched keeps the patience that it had left.
 - After a sweep, a searched kind's index holds all of its sealed blocks, or as many as there's room for. But if the savings cover the index that it had, and wouldn't cover one of them all, the index keeps its size and holds the most shared. The others are added to `left_out`.
+- The room that a sweep frees takes new blocks no larger than those that it freed, along with their handles. README.md gives the limits.
+- A page of handles is only split if no run would hold a whole one, and only grows once every slot is taken.
 - A report's `unindexed` is the number of the kind's sealed blocks that aren't in its index right now.
 - Clearing frees every handle, and keeps the region, the seed and the kinds. It can't fail, it borrows no memory, its time depends only on the number of kinds, and it needn't wipe the old bytes. The heap never clears itself.
 - The owner has decided that another heap's handle is the caller's mistake. A heap needn't refuse one.

@@ -74,6 +74,11 @@ A kind that's searched afterward has all of its sealed blocks in its index, with
 - **The kind pays for the index that it has, but wouldn't for one of them all.** The index then keeps its size, so savings that covered it before a sweep still do afterward.
 - **No run of free bytes is long enough.** It gets the largest index that fits. That's likely in a full region whose duplicates were scattered, since each leaves only a short gap.
 
+The room that a sweep frees takes new blocks that are no larger than those it freed, along with their handles, however scattered it is. Larger blocks may still be refused. The new handles and any index use some of that room, and there are three limits:
+- **Handles need runs of 104 bytes,** which is what a freed block of 81 bytes or more leaves. Smaller blocks only make room for handles where several lay side by side.
+- **The last two runs may go unused,** since a block, a head and a row may each need one.
+- **A heap has at most 64 handles for each whole 792 bytes of its region,** so one of 1 KiB has 64.
+
 ## Clearing the heap for the next listing
 `clear` frees every handle of every kind, whether its block is shared, sealed or still being filled, and whether or not you've kept the handle. The heap never clears itself.
 
@@ -90,7 +95,7 @@ Afterward the heap has all the free bytes of a new one, in one run. It keeps its
 A handle from before the clear fails with `FreedHandle`, however many new ones are made. The old bytes aren't wiped. No handle can read them, but they stay in the process's memory until they're overwritten.
 
 ## Costs
-A block takes its size, rounded up to 8, and a header of 16 bytes. Handles come in pages of 64, at 792 bytes each, and 0.5% of the region is set aside to list those pages. An index has 8 bytes for each entry, and is normally from an eighth to three quarters full. Outside the region there are 5 KB of free lists, and a record for each kind.
+A block takes its size, rounded up to 8, and a header of 16 bytes. Handles come in pages of 64, at 792 bytes each, and 0.5% of the region is set aside to list those pages. If no run would hold a page, it's split into a head of 56 bytes and up to eight rows of 104, each for eight handles and made when it's needed. A page's room, whole or split, comes back with its last handle. An index has 8 bytes for each entry, and is normally from an eighth to three quarters full. Outside the region there are 5 KB of free lists, and a record for each kind.
 
 Apart from the work on a block's bytes, calls other than `sweep`, `survey` and `clear` take constant time on average. However many gaps the region has, finding room for handles, for an index of any size or for a block of up to 8,176 bytes looks at just one or two. **The exception is a larger block, among gaps of over 8 KiB.** If only the region's largest gaps could hold it, the call may look through all those that are within a sixteenth of its size, whether it then succeeds or is refused.
 

@@ -32,6 +32,11 @@ data GaveUp {}
 const page_size = 792
 const handles_per_page = 64
 
+// A page that's split has a head, and up to eight rows.
+const head_size = 56
+const row_size = 104
+const handles_per_row = 8
+
 fn footprint(content: [u8]) -> Int { 16 + content.size.round_up(8) }
 
 // The model doesn't choose addresses, so it reads the pages and the gaps from the region's bytes.
@@ -48,9 +53,29 @@ fn TwinHeap.span_sizes(self, are_gaps: Bool) -> List<Int> {
   }
 }
 
-// No index has a page's size, and nor does any block that the model makes.
-fn TwinHeap.page_count(self) -> Int {
-  @span_sizes(are_gaps: false).count(size => size == page_size)
+data Pages { whole: Int, heads: Int, rows: Int }
+
+fn Pages.slots(self) -> Int { @whole * handles_per_page + @rows * handles_per_row }
+fn Pages.room(self) -> Int { @whole * page_size + @heads * head_size + @rows * row_size }
+
+// No index has one of these sizes, so the chunks that aren't blocks hold handles.
+fn World.pages(self) -> Pages {
+  chunks = @heap.span_sizes(are_gaps: false)
+  counts = [page_size, head_size, row_size].map(size => {
+    alike = @entries.filter(entry => footprint(entry.content) == size)
+    chunks.count(chunk => chunk == size) - Set.of(alike.map(entry => entry.group)).size
+  })
+
+  Pages { whole: counts[0], heads: counts[1], rows: counts[2] }
+}
+
+// The least room that one more handle needs. No gap is enough if the directory is full.
+fn World.handle_needs(self) -> List<Int> {
+  pages = @pages()
+  if @entries.size < pages.slots() { return [] }
+  if pages.rows * handles_per_row < pages.heads * handles_per_page { return [row_size] }
+  size = @heap.state.arena.region.size
+  if pages.whole + pages.heads == size / page_size { [size] } else { [head_size, row_size] }
 }
 
 fn TwinHeap.gap_sizes(self) -> List<Int> { @span_sizes(are_gaps: true) }
@@ -296,7 +321,7 @@ fn World.add(edit self, kind: Int, content: [u8], is_stored: Bool) {
   if @entries.size == @max_handles { return }
   var needs = List<Int>()
   if not is_stored or @twin(kind, content) is none { needs.push(footprint(content)) }
-  if @entries.size == @heap.page_count() * handles_per_page { needs.push(page_size) }
+  needs.append(@handle_needs())
   real_kind = @accounts[kind].kind
   handle = @attempt(needs, (edit heap) => {
     if is_stored { heap.store(real_kind, content) } else { heap.allocate(real_kind, content.size) }
@@ -355,10 +380,11 @@ fn World.take_step(edit self, step: Step, edit rng: Rng) {
 }
 
 fn World.compare(self) {
-  pages = @heap.page_count()
-  expect pages <= @entries.size <= pages * handles_per_page
+  pages = @pages()
+  expect pages.whole + pages.heads <= @entries.size <= pages.slots()
+  expect pages.heads <= pages.rows <= pages.heads * handles_per_page / handles_per_row
 
-  var used = pages * page_size, holders = Map<Int, Int>()
+  var used = pages.room(), holders = Map<Int, Int>()
   for entry in @entries { holders.increment(entry.group) }
   for entry in @entries {
     expect @heap.bytes(entry.handle) == entry.content
@@ -420,7 +446,8 @@ test "it agrees with large blocks, as pages of handles come and go" (seed: u32, 
       if done % 20 == 19 { world.compare() }
     }
 
-    if not is_crowded and count == 260 { expect world.heap.page_count() >= 3 }
+    if not is_crowded and count == 260 { expect world.pages().whole >= 3 }
+    if not is_crowded { expect world.pages().heads == 0 }
   }
 
   world.finish()

@@ -210,6 +210,14 @@ pub fn Arena.allocate(edit self, size: Size, owner: Owner) -> Address? {
   chunk
 }
 
+pub fn Arena.can_allocate(self, size: ChunkSize) -> Bool {
+  require size >= min_listed_size, size % alignment == 0
+  proved require @is_valid()
+  claim result == @has_room(size)
+
+  @find_gap(size) is not none
+}
+
 pub fn Arena.free(edit self, chunk: Address) {
   proved require @is_valid(), @owner(chunk) != :nobody
   claim @is_valid() and @owner(chunk) == :nobody and @changed_only(old self, chunk)
@@ -263,7 +271,7 @@ fn class_of(size: ChunkSize) -> Class {
   exact_classes + (shift - 7) * 16 + (units >> shift)
 }
 
-fn Arena.find_gap(self, size: ChunkSize) -> Address? {
+inline fn Arena.find_gap(self, size: ChunkSize) -> Address? {
   proved require @has_valid_gaps(), size >= min_listed_size, size % alignment == 0
   claim if is_quick_to_place(size) { cost.steps() <= 2 }
   claim if result is some(found) { @gap_size(found) >= size } else { not @has_room(size) }

@@ -5,10 +5,18 @@
 //     page        | tag | next | previous | number | a bit for each vacant slot | slot | ...
 //     slot        | block | serial |
 //
-// The directory is at the start of the region, and has an entry for every page that could fit.
+// If no gap would hold a page, it's split into short chunks. Its head has links in place of slots,
+// and each row is allocated when its first slot is needed. The rows are freed with their page.
+//
+//     head        | tag | next | previous | number | a bit for each vacant slot | row | ...
+//     row         | tag | unused | slot | ...
+//
+// The directory is at the start of the region, and has an entry for every whole page that could
+// fit. A split page takes more room by the time it's full, so it needs no more entries.
 
 part proofs/handles
 
+import hint
 import ./arena { Arena, Owner, RegionSize }
 import ./bits { Position, has_bit, lowest_bit, with_bit, without_lowest_bit }
 import ./links { Address, is_list, links_end, nowhere }
@@ -23,10 +31,18 @@ const vacant_offset = 16
 const slots_offset = 24
 pub const page_size = slots_offset + slots_per_page * slot_size
 
+const slots_per_row = 8
+const rows_per_page = slots_per_page / slots_per_row
+const link_size = 4
+const row_slots_offset = 8
+const head_size = slots_offset + rows_per_page * link_size
+pub const row_size = row_slots_offset + slots_per_row * slot_size
+
 const entry_size = 4
 
-// A page's address is even, so an odd entry is vacant.
+// A page's address is a multiple of 8, which leaves an entry's low bits for these.
 const vacant_entry_flag: u32 = 1
+const split_entry_flag: u32 = 2
 
 // No two handles of a table have the same serial, and a vacant slot has 0.
 pub type Handle { serial: u64, index: u32 } where serial > 0
@@ -96,7 +112,7 @@ pub fn Handles.new() -> Handles { Handles {} }
 
 pub fn directory_size(region_size: RegionSize) -> Size { region_size / page_size * entry_size }
 
-// Returns none if it needs a new page, and there's no room for one.
+// Returns none if every slot is taken, and there's no room for more.
 pub fn Handles.add(edit self, edit arena: Arena, block: Address) -> Handle? {
   proved require arena.is_valid(), @is_valid(arena), block != nowhere
   claim (result is none) == ((old self).needs_page() and not (old arena).has_room(page_size))
@@ -110,8 +126,10 @@ pub fn Handles.add(edit self, edit arena: Arena, block: Address) -> Handle? {
   }
 
   if @open_page == nowhere and not @add_page(edit arena) { return none }
+  index = @first_vacant(arena)
+  slot = slot_of(arena, index) else try @add_row(edit arena, index)
   spec (opened, was) = (self, arena)
-  handle = @fill_slot(edit arena, block)
+  handle = @fill_slot(edit arena, index, slot, block)
   proof arena.changed_twice(was, old arena, :pages)
   proof @was_added(opened, old self, was, old arena, handle, block)
   handle
@@ -128,9 +146,7 @@ pub fn Handles.block_of(self, arena: Arena, handle: Handle) -> Address? {
   proof @can_look_up(arena, handle)
   region = arena.region[..]
   if handle.index / slots_per_page >= @entry_count { return none }
-  page = page_of(arena, handle)
-  if (page & vacant_entry_flag) != 0 { return none }
-  slot = slot_in(page, handle.index % slots_per_page)
+  slot = try slot_of(arena, handle.index)
   if region.load_le64(slot + serial_offset) != handle.serial { return none }
   region.load_le32(slot)
 }
@@ -146,13 +162,13 @@ pub fn Handles.list(self, arena: Arena) -> List<Handle> {
 
     proof @has_entry(arena, number)
     proof @can_skip(arena, found, number)
-    page = arena.region.load_le32(number * entry_size)
-    if (page & vacant_entry_flag) != 0 { continue }
+    if (entry_of(arena, number) & vacant_entry_flag) != 0 { continue }
     for position in 0..slots_per_page {
       invariant @are_listed_below(found, number * slots_per_page + position)
 
       index = u32(number * slots_per_page + position)
-      serial = arena.region.load_le64(slot_in(page, position) + serial_offset)
+      slot = slot_of(arena, index) else continue
+      serial = arena.region.load_le64(slot + serial_offset)
       proof @has_slot(arena, index)
       prove serial == @serial_at(index)
       if serial != 0 { found.push(Handle { serial, index }) }
@@ -167,7 +183,7 @@ pub fn Handles.redirect(edit self, edit arena: Arena, handle: Handle, block: Add
   claim @is_valid_after(arena, old arena) and @moved_only(old self, handle, block)
 
   proof @can_look_up(arena, handle)
-  slot = slot_in(page_of(arena, handle), handle.index % slots_per_page)
+  slot = slot_of(arena, handle.index) else never
   arena.region.store_le32(slot, u32(block))
   @targets = proof_only(@targets.with_item_at(handle.index, block))
   proof @changed_slot(arena, old self, old arena, (old arena).region, handle.index)
@@ -180,13 +196,17 @@ pub fn Handles.remove(edit self, edit arena: Arena, handle: Handle) {
   claim @is_valid_after(arena, old arena) and @moved_only(old self, handle, nowhere)
 
   proof @can_look_up(arena, handle)
-  page: Address = page_of(arena, handle)
+  page = page_of(arena, handle.index / slots_per_page)
   is_empty = @vacate_slot(edit arena, page, handle.index)
   spec (vacated, was) = (self, arena)
   proof @was_moved(old self, old arena, handle, nowhere)
   proof @keeps_pages_in_use(old self, handle.index)
   proof @can_tell_if_in_use(arena, handle.index / slots_per_page)
   if is_empty {
+    if arena.size_of(page) == head_size {
+      @remove_rows(edit arena, page, handle.index / slots_per_page)
+    }
+
     @remove_page(edit arena, page, handle.index / slots_per_page)
     proof @has_same_handles(vacated)
   }
@@ -200,19 +220,53 @@ pub fn Handles.clear(edit self) {
   self = Handles { last_serial: @last_serial }
 }
 
-fn page_of(arena: Arena, handle: Handle) -> u32 {
-  proved require handle.index / slots_per_page * entry_size + entry_size
-    <= arena.region.size
-    <= 1 << 32
-  claim result == word(arena.region, handle.index / slots_per_page * entry_size)
+fn entry_of(arena: Arena, number: Size) -> u32 {
+  proved require number * entry_size + entry_size <= arena.region.size <= 1 << 32
+  claim result == word(arena.region, number * entry_size)
 
-  arena.region.load_le32(handle.index / slots_per_page * entry_size)
+  arena.region.load_le32(number * entry_size)
 }
 
-fn slot_in(page: Address, position: Position) -> Size { page + slots_offset + position * slot_size }
+fn page_of(arena: Arena, number: Size) -> Address {
+  proved require number * entry_size + entry_size <= arena.region.size <= 1 << 32
 
-// Takes the first vacant slot of the first open page.
-fn Handles.fill_slot(edit self, edit arena: Arena, block: Address) -> Handle {
+  entry_of(arena, number) & ~split_entry_flag
+}
+
+// Where a head keeps the address of one of its rows. Rows are numbered across all the pages.
+fn link_in(head: Address, row_number: Size) -> Size {
+  head + slots_offset + row_number % rows_per_page * link_size
+}
+
+// Returns none if the slot's page or its row isn't there.
+inline fn slot_of(arena: Arena, index: u32) -> Size? {
+  entry = entry_of(arena, index / slots_per_page)
+  if (entry & (vacant_entry_flag | split_entry_flag)) == 0 {
+    return Int(entry) + slots_offset + index % slots_per_page * slot_size
+  }
+
+  hint.cold_path()
+  if (entry & vacant_entry_flag) != 0 { return none }
+  row: Int = arena.region.load_le32(link_in(entry & ~split_entry_flag, index / slots_per_row))
+  if row == nowhere { return none }
+  row + row_slots_offset + index % slots_per_row * slot_size
+}
+
+// The first vacant slot of the first open page.
+inline fn Handles.first_vacant(self, arena: Arena) -> u32 {
+  page: Address = @open_page
+  number: Int = arena.region.load_le32(page + number_offset)
+  u32(number * slots_per_page + lowest_bit(arena.region.load_le64(page + vacant_offset)))
+}
+
+// Takes the slot that `first_vacant` gave.
+fn Handles.fill_slot(
+  edit self,
+  edit arena: Arena,
+  index: u32,
+  slot: Size,
+  block: Address,
+) -> Handle {
   proved require arena.is_valid(), @is_stored_in(arena), @open_page != nowhere, block != nowhere
   claim arena.is_valid() and @is_stored_in(arena) and arena.changed_only_for(old arena, :pages)
   claim @has_new_slot(old self, result.index, block, result.serial)
@@ -223,12 +277,8 @@ fn Handles.fill_slot(edit self, edit arena: Arena, block: Address) -> Handle {
   page: Address = @open_page
   proof @has_open_page(arena)
   edit region = arena.region[..]
-  number: Int = region.load_le32(page + number_offset)
-  vacant = region.load_le64(page + vacant_offset)
-  position = lowest_bit(vacant)
-  index = u32(number * slots_per_page + position)
   proof @has_slot(old arena, index)
-  still_vacant = without_lowest_bit(vacant)
+  still_vacant = without_lowest_bit(region.load_le64(page + vacant_offset))
   if still_vacant == 0 {
     @open_pages = links.remove(edit region, edit @open_page, @open_pages, page)
   }
@@ -236,7 +286,6 @@ fn Handles.fill_slot(edit self, edit arena: Arena, block: Address) -> Handle {
   spec linked = region
 
   @last_serial += 1
-  slot = slot_in(page, position)
   region.store_le64(page + vacant_offset, still_vacant)
   region.store_le32(slot, u32(block))
   region.store_le64(slot + serial_offset, @last_serial)
@@ -256,6 +305,7 @@ fn Handles.vacate_slot(edit self, edit arena: Arena, page: Address, index: u32) 
 
   proof @has_slot(arena, index)
   proof @can_open(arena, page)
+  slot = slot_of(arena, index) else never
   edit region = arena.region[..]
   position: Position = index % slots_per_page
   was_vacant = region.load_le64(page + vacant_offset)
@@ -267,7 +317,7 @@ fn Handles.vacate_slot(edit self, edit arena: Arena, page: Address, index: u32) 
 
   vacant = with_bit(was_vacant, position)
   region.store_le64(page + vacant_offset, vacant)
-  region.store_le64(slot_in(page, position) + serial_offset, 0)
+  region.store_le64(slot + serial_offset, 0)
   @targets = proof_only(@targets.with_item_at(index, nowhere))
   @serials = proof_only(@serials.with_item_at(index, 0))
   proof @changed_slot(arena, old self, old arena, linked, index)
@@ -291,7 +341,8 @@ fn Handles.add_page(edit self, edit arena: Arena) -> Bool {
     identical(self, old self) and identical(arena, old arena)
   }
 
-  page = arena.allocate(page_size, :pages) else return false
+  page = arena.allocate(page_size, :pages) else (@allocate_head(edit arena) else return false)
+  size = arena.size_of(page)
   spec allocated = arena
   proof @can_add_page(allocated, old arena, page)
   edit region = arena.region[..]
@@ -310,13 +361,23 @@ fn Handles.add_page(edit self, edit arena: Arena) -> Bool {
 
   @open_pages = links.push(edit region, edit @open_page, @open_pages, page)
   spec linked = region
-  region.store_le32(number * entry_size, u32(page))
-  start_page(edit region, page, number)
+  flag = if size == head_size { split_entry_flag } else { 0 }
+  region.store_le32(number * entry_size, u32(page) | flag)
+  start_page(edit region, page, size, number)
   proof @page_was_added(arena, old self, old arena, allocated, linked, page)
   true
 }
 
-fn start_page(edit region: [u8], page: Address, number: u32) {
+// Returns none unless the directory has an entry for the page, and there's room for its first row.
+fn Handles.allocate_head(self, edit arena: Arena) -> Address? {
+  if @vacant_entry == arena.region.size / page_size { return none }
+  head = try arena.allocate(head_size, :pages)
+  if arena.can_allocate(row_size) { return head }
+  arena.free(head)
+  none
+}
+
+fn start_page(edit region: [u8], page: Address, size: Size, number: u32) {
   proved require page + page_size <= region.size <= 1 << 32
   claim is_new_page(region, page, number)
     and same_outside(region, old region, page + links_end, page + page_size)
@@ -324,8 +385,24 @@ fn start_page(edit region: [u8], page: Address, number: u32) {
   region.store_le32(page + number_offset, number)
   region.store_le64(page + vacant_offset, u64.max_value())
 
-  // What a block left here could otherwise pass for a removed handle's serial.
-  region[page + slots_offset..page + page_size].fill(0)
+  // What a block left here could otherwise pass for a removed handle's serial, or for a row.
+  region[page + slots_offset..page + size].fill(0)
+}
+
+// Adds the row that has this slot, and returns where the slot is, or none if there's no room.
+fn Handles.add_row(edit self, edit arena: Arena, index: u32) -> Size? {
+  row = try arena.allocate(row_size, :pages)
+  arena.region[row + row_slots_offset..row + row_size].fill(0)
+  head = page_of(arena, index / slots_per_page)
+  arena.region.store_le32(link_in(head, index / slots_per_row), u32(row))
+  slot_of(arena, index)
+}
+
+fn Handles.remove_rows(edit self, edit arena: Arena, head: Address, number: u32) {
+  for row_number in number * rows_per_page..(number + 1) * rows_per_page {
+    row = arena.region.load_le32(link_in(head, row_number))
+    if row != nowhere { arena.free(row) }
+  }
 }
 
 fn Handles.remove_page(edit self, edit arena: Arena, page: Address, number: u32) {

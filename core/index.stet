@@ -8,6 +8,7 @@
 
 part proofs/index
 
+import hint
 import ./arena { Arena, Owner, is_quick_to_place }
 import ./blocks
 import ./links { Address, nowhere }
@@ -295,7 +296,9 @@ pub inline fn Index.trim(edit self, edit arena: Arena) {
 
   proof @is_searchable(arena)
   proof arena.is_unchanged(:index(@kind))
-  if @is_sparse() { _ = @resize(edit arena, capacity_for(@count)) }
+  if not @is_sparse() { return }
+  hint.cold_path()
+  _ = @resize(edit arena, capacity_for(@count))
 }
 
 // Forgets every block, and gives the table back.

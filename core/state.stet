@@ -139,7 +139,7 @@ fn State.discard(edit self, block: Address) {
 }
 
 // The caller counts the handle among the block's holders.
-fn State.add_handle(edit self, block: Address) -> Handle? {
+inline fn State.add_handle(edit self, block: Address) -> Handle? {
   proved require @is_consistent(), @has_block(block)
   claim (result is none)
     == ((old @handles).needs_page() and not (old @arena).has_room(handles.page_size))
@@ -224,7 +224,7 @@ fn State.add_holder(edit self, block: Address) {
 }
 
 // Room may have come free since the kind's index last tried to shrink, so it tries again first.
-fn State.end_search(edit self, kind: u16) {
+inline fn State.end_search(edit self, kind: u16) {
   proved require @is_consistent(), kind < @kinds.size, @stopped_at(kind) is none
   spec was = (old @kinds)[kind].index
   claim @follows(old self) and identical(@handles, old @handles) and @has_blocks_of(old self)

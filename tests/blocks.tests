@@ -37,9 +37,10 @@ test "an allocation that's refused takes no room" {
   kind = heap.add_kind()
   room = heap.free_bytes()
 
-  // The first would fit, but its page of handles wouldn't.
-  expect heap.allocate(kind, each(500, 1024, 1 << 32, 1 << 56)) fails OutOfRoom {}
+  // The first two would fit, but not with the 160 bytes that a split page of handles starts with.
+  expect heap.allocate(kind, each(833, 992, 1024, 1 << 32, 1 << 56)) fails OutOfRoom {}
   expect heap.free_bytes() == room
+  _ = heap.allocate(kind, 832)
 }
 
 test "a heap has at most 65,536 kinds" {
