@@ -144,7 +144,7 @@ These hold for every region size and every sequence of calls on one heap, with i
 - **A survey returns exactly what a sweep would.** It only has the heap to read, so it can't change it.
 - **A clear leaves the heap as good as new.** Every handle is freed, no block is left, and all the room that a new heap has is free, in one run. The heap has the same seed and kinds. Each kind is exactly as if it had just been added with the patience that you gave it: it's searched, has all of that patience left and reports only zeros. That a cleared heap then answers a run of calls just as a new one does is only tested.
 - **No room is lost.** Once every handle is freed, all the room that a new heap has is free, in one run.
-- **`OutOfRoom` means that room is short.** `writable` is refused exactly when its block is shared and no run of free bytes would hold a copy, and `revise` exactly when no run would, unless `change` fails. `allocate` and `store` succeed if one run would hold the block, along with a page if the handle needs one. They may be refused if those would only fit in two separate runs. `seal` and `free` always succeed on a live handle.
+- **`OutOfRoom` means that room is short.** `writable` is refused exactly when its block is shared and no run of free bytes would hold a copy, and `revise` exactly when no run would, unless `change` fails. `allocate` and `store` succeed if one run would hold the block, along with a whole page if every slot for a handle is taken. Unless the heap has all the handles that it can, they also succeed if one run would hold the block and 160 bytes more, or if three runs of at least 104 bytes would each hold it. That a sweep leaves such runs, and what happens with fewer, are only tested. `seal` and `free` always succeed on a live handle.
 - **Finding room takes a fixed number of steps,** however many gaps there are, for any size up to 8 KiB and for any index. The time of a whole call is only tested.
 - **Nothing in the package panics,** apart from a kind that the heap doesn't have, your own code, and counters of 64 bits that could in theory overflow. A size or a patience that's out of range panics where you pass it. The machine also has to have the memory for the region, and for what a sweep or a survey borrows. Accesses to the region are proved to be in bounds, and most are still checked at run time.
 - `allocate`, `store`, `seal`, `free`, `clear` and the copying that `writable` does always end, and allocate no memory outside the region. `sweep` and `survey` always end.
@@ -162,6 +162,7 @@ Random calls are compared with a model in which each handle has its own bytes. I
 - `revise` gives `change` the handle's bytes, and keeps what it wrote if it succeeds
 - `is_sealed` is right, and a kind stops and resumes at the right search
 - a sweep indexes the most shared blocks, later blocks merge with those, and its index never shrinks
+- the gaps that a sweep leaves take new blocks and their handles, and no page is split in a roomy region
 - after a clear, the same calls leave the same reports and gaps as in a new heap
 
 Examples check which block a full index gives up, that a seed defeats xxHash's collisions, a report's `searches` and `merges`, a block with 65,538 holders, the 65,536th kind and blocks of 64 KiB. `stet test --scripts` runs test/largest_region.stet, which needs about 6 GB of memory, test/quick_clear.stet, which checks that a million handles are cleared within a millisecond, test/quick_stores.stet, which times stores among gaps that are just too short, and test/hard_sweeps.stet, which times sweeps of colliding bytes, of a region of short gaps and of a large block with many holders. The allocator, the handle table and the index each have a model of their own too, and the index's uses hashes that collide. The times and the borrowed memory under Costs are only measured.

@@ -262,7 +262,12 @@ pub fn TwinHeap.store(edit self, kind: Kind, content: [u8]) -> Handle fails OutO
   search = @state.search(kind.number, content)
   if search is :found(twin) {
     proof @state.has_few_holders()
-    handle = @state.add_handle(twin) else fail OutOfRoom {}
+    proof @state.arena.counts_gaps(handles.row_size, blocks.footprint(max(content.size, 81)))
+    handle = @state.add_handle(twin) else {
+      proof @state.was_restored(old @state)
+      fail OutOfRoom {}
+    }
+
     @state.share(twin)
     proof @state.was_added(old @state, handle, twin)
     return handle

@@ -74,6 +74,10 @@ pub spec fn Arena.gaps_that_hold(self, size: Int) -> Int {
   @gap_sizes.count(gap_size => gap_size >= size)
 }
 
+pub spec fn Arena.has_lost_a_gap_at_most(self, before: Arena) -> Bool {
+  every size: Int { @gaps_that_hold(size) >= before.gaps_that_hold(size) - 1 }
+}
+
 // These are the sizes of every page and index, and of the blocks that take up to 8 KiB.
 pub spec fn is_quick_to_place(size: Size) -> Bool { size <= 8192 or (size - 8).is_power_of_two() }
 
@@ -187,6 +191,7 @@ pub fn Arena.allocate(edit self, size: Size, owner: Owner) -> Address? {
 
   claim @free_bytes == old @free_bytes - if result is none { 0 } else { size }
   claim @has_no_more_room(old self)
+  claim @has_lost_a_gap_at_most(old self)
   claim every rest: Size {
     if (old self).has_room(size + rest) { @has_room(rest) }
   }

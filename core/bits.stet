@@ -35,6 +35,7 @@ pub fn bits_above(bits: u64, position: Position) -> u64 {
 pub fn lowest_bit(bits: u64) -> Position {
   proved require bits != 0
   claim has_bit(bits, result)
+  claim every other in 0..64 { other >= result or not has_bit(bits, other) }
 
   bits.trailing_zeros()
 }

@@ -113,6 +113,7 @@ pub fn footprint(size: Size) -> Int { header_size + size.round_up(alignment) }
 pub fn create(edit arena: Arena, kind: u16, size: Size) -> Address? {
   proved require arena.is_valid()
   claim (result is not none) == (old arena).has_room(footprint(size))
+  claim arena.has_lost_a_gap_at_most(old arena)
   claim every rest: Size {
     if (old arena).has_room(footprint(size) + rest) { arena.has_room(rest) }
   }

@@ -19,7 +19,7 @@ part proofs/handles
 import hint
 import ./arena { Arena, Owner, RegionSize }
 import ./bits { Position, has_bit, lowest_bit, with_bit, without_lowest_bit }
-import ./links { Address, is_list, links_end, nowhere }
+import ./links { Address, is_list, last_of, links_end, nowhere }
 import ./memory { item_at, long_word, same_between, same_outside, word, zeros }
 
 const slots_per_page = 64
@@ -35,7 +35,7 @@ const slots_per_row = 8
 const rows_per_page = slots_per_page / slots_per_row
 const link_size = 4
 const row_slots_offset = 8
-const head_size = slots_offset + rows_per_page * link_size
+pub const head_size = slots_offset + rows_per_page * link_size
 pub const row_size = row_slots_offset + slots_per_row * slot_size
 
 const entry_size = 4
@@ -57,10 +57,13 @@ pub type Handles {
   // ends at this number, and the later ones may hold anything.
   entry_count: u32 = 0,
   vacant_entry: u32 = 0,
-  // What the region holds: the two lists, each entry's page, and each slot's block and serial.
+  // What the region holds: the two lists, each entry's page and whether it's split, each row's
+  // address, and each slot's block and serial.
   open_pages: links.Members = proof_only([]),
   vacant_entries: ProofOnly<List<Int>> = proof_only([]),
   pages: ProofOnly<List<Int>> = proof_only([]),
+  splits: ProofOnly<List<Bool>> = proof_only([]),
+  rows: ProofOnly<List<Int>> = proof_only([]),
   targets: ProofOnly<List<Int>> = proof_only([]),
   serials: ProofOnly<List<u64>> = proof_only([]),
 }
@@ -80,11 +83,26 @@ pub spec fn Handles.holders(self, block: Int) -> Int {
 // A handle that's new is never one for which this was true.
 pub spec fn Handles.has_given(self, handle: Handle) -> Bool { handle.serial <= @last_serial }
 
-pub spec fn Handles.needs_page(self) -> Bool { @open_page == nowhere }
+// Every slot that the region has is taken.
+pub spec fn Handles.needs_page(self) -> Bool {
+  opaque
+  every index: Int { @slot_at(index) == nowhere or @serial_at(index) != 0 }
+}
 
 // It has 64 handles for each page that the region could hold.
 pub spec fn Handles.is_full(self, region_size: Int) -> Bool {
+  opaque
   every index in 0..region_size / page_size * slots_per_page { @serial_at(index) != 0 }
+}
+
+// There's room to start a split page, in one gap or in two.
+pub spec fn Handles.can_split(self, arena: Arena) -> Bool {
+  not @is_full(arena.region.size)
+    and (arena.has_room(head_size + row_size) or arena.gaps_that_hold(row_size) >= 2)
+}
+
+pub spec fn Handles.can_add(self, arena: Arena) -> Bool {
+  not @needs_page() or arena.has_room(page_size) or @can_split(arena)
 }
 
 // It's like a new table, apart from the serials that it has given.
@@ -115,22 +133,30 @@ pub fn directory_size(region_size: RegionSize) -> Size { region_size / page_size
 // Returns none if every slot is taken, and there's no room for more.
 pub fn Handles.add(edit self, edit arena: Arena, block: Address) -> Handle? {
   proved require arena.is_valid(), @is_valid(arena), block != nowhere
-  claim (result is none) == ((old self).needs_page() and not (old arena).has_room(page_size))
+  claim @is_valid_after(arena, old arena)
   claim if result is some(handle) {
-    @is_valid_after(arena, old arena)
-      and @moved_only(old self, handle, block)
+    @moved_only(old self, handle, block)
       and (old self).target(handle) == nowhere
       and not (old self).has_given(handle)
   } else {
-    identical(self, old self) and identical(arena, old arena)
+    identical(self, old self)
+      and arena.free_bytes == old arena.free_bytes
+      and not @can_add(old arena)
   }
 
+  proof arena.is_unchanged(:pages)
+  proof arena.counts_gaps(row_size, row_size)
   if @open_page == nowhere and not @add_page(edit arena) { return none }
+  spec (paged, with_page) = (self, arena)
   index = @first_vacant(arena)
+  proof arena.is_unchanged(:pages)
+  proof @can_find(arena, index)
   slot = slot_of(arena, index) else try @add_row(edit arena, index)
   spec (opened, was) = (self, arena)
+  proof arena.changed_twice(with_page, old arena, :pages)
   handle = @fill_slot(edit arena, index, slot, block)
   proof arena.changed_twice(was, old arena, :pages)
+  proof @stays_in_order(arena, opened, -1)
   proof @was_added(opened, old self, was, old arena, handle, block)
   handle
 }
@@ -167,9 +193,9 @@ pub fn Handles.list(self, arena: Arena) -> List<Handle> {
       invariant @are_listed_below(found, number * slots_per_page + position)
 
       index = u32(number * slots_per_page + position)
+      proof @can_find(arena, index)
       slot = slot_of(arena, index) else continue
       serial = arena.region.load_le64(slot + serial_offset)
-      proof @has_slot(arena, index)
       prove serial == @serial_at(index)
       if serial != 0 { found.push(Handle { serial, index }) }
     }
@@ -183,12 +209,14 @@ pub fn Handles.redirect(edit self, edit arena: Arena, handle: Handle, block: Add
   claim @is_valid_after(arena, old arena) and @moved_only(old self, handle, block)
 
   proof @can_look_up(arena, handle)
+  proof @has_slot(arena, handle.index)
   slot = slot_of(arena, handle.index) else never
   arena.region.store_le32(slot, u32(block))
   @targets = proof_only(@targets.with_item_at(handle.index, block))
   proof @changed_slot(arena, old self, old arena, (old arena).region, handle.index)
   proof @was_moved(old self, old arena, handle, block)
   proof @keeps_pages_in_use(old self, handle.index)
+  proof @stays_in_order(arena, old self, -1)
 }
 
 pub fn Handles.remove(edit self, edit arena: Arena, handle: Handle) {
@@ -196,19 +224,28 @@ pub fn Handles.remove(edit self, edit arena: Arena, handle: Handle) {
   claim @is_valid_after(arena, old arena) and @moved_only(old self, handle, nowhere)
 
   proof @can_look_up(arena, handle)
-  page = page_of(arena, handle.index / slots_per_page)
+  number = handle.index / slots_per_page
+  proof @has_entry(arena, number)
+  page = page_of(arena, number)
   is_empty = @vacate_slot(edit arena, page, handle.index)
   spec (vacated, was) = (self, arena)
   proof @was_moved(old self, old arena, handle, nowhere)
   proof @keeps_pages_in_use(old self, handle.index)
-  proof @can_tell_if_in_use(arena, handle.index / slots_per_page)
+  proof @stays_in_order(arena, old self, -1)
+  proof @can_tell_if_in_use(arena, number)
   if is_empty {
-    if arena.size_of(page) == head_size {
-      @remove_rows(edit arena, page, handle.index / slots_per_page)
-    }
-
-    @remove_page(edit arena, page, handle.index / slots_per_page)
+    proof @has_entry(arena, number)
+    if arena.size_of(page) == head_size { @remove_rows(edit arena, page, number) }
+    spec (bare, without_rows) = (self, arena)
     proof @has_same_handles(vacated)
+    @remove_page(edit arena, page, number)
+    proof {
+      @has_same_handles(vacated)
+      @stays_in_order(arena, vacated, number)
+      without_rows.is_unchanged(:pages)
+      without_rows.changed_twice(was, old arena, :pages)
+      arena.changed_twice(without_rows, old arena, :pages)
+    }
   }
 }
 
@@ -229,6 +266,7 @@ fn entry_of(arena: Arena, number: Size) -> u32 {
 
 fn page_of(arena: Arena, number: Size) -> Address {
   proved require number * entry_size + entry_size <= arena.region.size <= 1 << 32
+  claim result == without_flag(word(arena.region, number * entry_size))
 
   entry_of(arena, number) & ~split_entry_flag
 }
@@ -240,6 +278,9 @@ fn link_in(head: Address, row_number: Size) -> Size {
 
 // Returns none if the slot's page or its row isn't there.
 inline fn slot_of(arena: Arena, index: u32) -> Size? {
+  proved require can_follow(arena.region, index)
+  claim (result else nowhere) == slot_found(arena.region, index) and result != nowhere
+
   entry = entry_of(arena, index / slots_per_page)
   if (entry & (vacant_entry_flag | split_entry_flag)) == 0 {
     return Int(entry) + slots_offset + index % slots_per_page * slot_size
@@ -254,6 +295,10 @@ inline fn slot_of(arena: Arena, index: u32) -> Size? {
 
 // The first vacant slot of the first open page.
 inline fn Handles.first_vacant(self, arena: Arena) -> u32 {
+  proved require arena.is_valid(), @is_stored_in(arena), @open_page != nowhere
+  claim @is_first_vacant(result)
+
+  proof @has_open_page(arena)
   page: Address = @open_page
   number: Int = arena.region.load_le32(page + number_offset)
   u32(number * slots_per_page + lowest_bit(arena.region.load_le64(page + vacant_offset)))
@@ -267,17 +312,17 @@ fn Handles.fill_slot(
   slot: Size,
   block: Address,
 ) -> Handle {
-  proved require arena.is_valid(), @is_stored_in(arena), @open_page != nowhere, block != nowhere
+  proved require arena.is_valid(), @is_stored_in(arena), @is_first_vacant(index), block != nowhere
+  proved require slot == @slot_at(index), slot != nowhere
   claim arena.is_valid() and @is_stored_in(arena) and arena.changed_only_for(old arena, :pages)
-  claim @has_new_slot(old self, result.index, block, result.serial)
-    and (old self).serial_at(result.index) == 0
-  claim result.serial == @last_serial and @last_serial > old @last_serial
-  claim item_at(@pages, result.index / slots_per_page) == old @open_page
+  claim @has_new_slot(old self, index, block, result.serial) and @keeps_last_open(old self)
+  claim result.index == index and result.serial == @last_serial and @last_serial > old @last_serial
 
   page: Address = @open_page
   proof @has_open_page(arena)
+  proof @has_slot(arena, index)
+  proof @is_lowest(arena, index)
   edit region = arena.region[..]
-  proof @has_slot(old arena, index)
   still_vacant = without_lowest_bit(region.load_le64(page + vacant_offset))
   if still_vacant == 0 {
     @open_pages = links.remove(edit region, edit @open_page, @open_pages, page)
@@ -301,9 +346,10 @@ fn Handles.vacate_slot(edit self, edit arena: Arena, page: Address, index: u32) 
   proved require page == item_at(@pages, index / slots_per_page)
   claim arena.is_valid() and @is_stored_in(arena) and arena.changed_only_for(old arena, :pages)
   claim @has_new_slot(old self, index, nowhere, 0) and @last_serial == old @last_serial
-  claim result == (vacancies(arena.region, page) == u64.max_value())
+  claim result == (vacancies(arena.region, page) == u64.max_value()) and @keeps_last_open(old self)
 
   proof @has_slot(arena, index)
+  proof @can_find(arena, index)
   proof @can_open(arena, page)
   slot = slot_of(arena, index) else never
   edit region = arena.region[..]
@@ -326,61 +372,71 @@ fn Handles.vacate_slot(edit self, edit arena: Arena, page: Address, index: u32) 
 
 // Returns false if there's no room for it.
 fn Handles.add_page(edit self, edit arena: Arena) -> Bool {
-  proved require arena.is_valid(), @is_stored_in(arena), @open_page == nowhere
-  claim result == (old arena).has_room(page_size)
+  proved require arena.is_valid(), @is_valid(arena), @open_page == nowhere
+  claim arena.is_valid() and arena.changed_only_for(old arena, :pages)
   claim if result {
-    arena.is_valid()
-      and @is_stored_in(arena)
-      and arena.changed_only_for(old arena, :pages)
+    @is_stored_in(arena)
+      and @is_in_order()
       and @has_slots_of(old self)
       and @open_page != nowhere
+      and (arena.has_room(row_size) or every number: Int { not @lacks_row(number) })
       and every other: Int {
         item_at(@pages, other) == item_at(old @pages, other) or item_at(@pages, other) == @open_page
       }
   } else {
-    identical(self, old self) and identical(arena, old arena)
+    identical(self, old self)
+      and @is_valid(arena)
+      and arena.free_bytes == old arena.free_bytes
+      and not @can_add(old arena)
   }
 
+  proof @has_no_vacancy(arena)
   page = arena.allocate(page_size, :pages) else (@allocate_head(edit arena) else return false)
-  size = arena.size_of(page)
   spec allocated = arena
   proof @can_add_page(allocated, old arena, page)
-  edit region = arena.region[..]
+  size = arena.size_of(page)
   number = @vacant_entry
-  if number == @entry_count {
-    @entry_count += 1
-    @vacant_entry = @entry_count
-    @pages = proof_only(@pages + [Int(page)])
-    @targets = proof_only(@targets + zeros(slots_per_page))
-    @serials = proof_only(@serials + vacant_serials())
-  } else {
-    @vacant_entry = region.load_le32(number * entry_size) >> 1
-    @vacant_entries = proof_only(@vacant_entries[1..])
-    @pages = proof_only(@pages.with_item_at(number, page))
-  }
-
-  @open_pages = links.push(edit region, edit @open_page, @open_pages, page)
-  spec linked = region
-  flag = if size == head_size { split_entry_flag } else { 0 }
-  region.store_le32(number * entry_size, u32(page) | flag)
-  start_page(edit region, page, size, number)
-  proof @page_was_added(arena, old self, old arena, allocated, linked, page)
+  start_page(edit arena.region, page, size, number)
+  proof @took_chunk(arena, allocated, old arena, page)
+  spec started = arena
+  @list_page(edit arena, page, is_split: size == head_size)
+  proof arena.changed_twice(started, old arena, :pages)
+  proof @starts_in_order(arena, old self, number)
   true
 }
 
 // Returns none unless the directory has an entry for the page, and there's room for its first row.
 fn Handles.allocate_head(self, edit arena: Arena) -> Address? {
+  proved require arena.is_valid(), @is_valid(arena), @open_page == nowhere
+  claim arena.is_valid()
+  claim if result is some(head) {
+    has_new_chunk(arena, old arena, head, head_size)
+      and arena.has_room(row_size)
+      and @vacant_entry != arena.region.size / page_size
+  } else {
+    @is_valid_after(arena, old arena)
+      and arena.free_bytes == old arena.free_bytes
+      and not @can_split(old arena)
+  }
+
+  proof @has_no_vacancy(arena)
+  proof arena.is_unchanged(:pages)
+  proof arena.counts_gaps(head_size, row_size)
   if @vacant_entry == arena.region.size / page_size { return none }
   head = try arena.allocate(head_size, :pages)
   if arena.can_allocate(row_size) { return head }
+  spec allocated = arena
+  proof arena.counts_gaps(row_size, row_size)
   arena.free(head)
+  proof arena.was_put_back(allocated, old arena, head)
+  proof @is_kept(arena, old arena, :blocks)
   none
 }
 
 fn start_page(edit region: [u8], page: Address, size: Size, number: u32) {
-  proved require page + page_size <= region.size <= 1 << 32
-  claim is_new_page(region, page, number)
-    and same_outside(region, old region, page + links_end, page + page_size)
+  proved require slots_offset <= size, page + size <= region.size <= 1 << 32
+  claim is_new_page(region, page, size, number)
+    and same_outside(region, old region, page + links_end, page + size)
 
   region.store_le32(page + number_offset, number)
   region.store_le64(page + vacant_offset, u64.max_value())
@@ -389,20 +445,115 @@ fn start_page(edit region: [u8], page: Address, size: Size, number: u32) {
   region[page + slots_offset..page + size].fill(0)
 }
 
+// Gives a new page the first vacant entry, and opens it.
+inline fn Handles.list_page(edit self, edit arena: Arena, page: Address, is_split: Bool) {
+  proved require arena.is_valid(), @has_spare(arena, page), @open_page == nowhere
+  proved require @can_list(arena, page, is_split)
+  claim arena.is_valid() and @is_stored_in(arena) and arena.changed_only_for(old arena, :pages)
+  claim arena.has_layout_of(old arena) and @has_slots_of(old self)
+  claim @has_new_page(old self, old @vacant_entry, page, is_split)
+
+  proof @has_vacant_entry(arena, page)
+  edit region = arena.region[..]
+  number = @vacant_entry
+  if number == @entry_count {
+    @entry_count += 1
+    @vacant_entry = @entry_count
+    @pages = proof_only(@pages + [Int(page)])
+    @splits = proof_only(@splits + [is_split])
+    @rows = proof_only(@rows + zeros(rows_per_page))
+    @targets = proof_only(@targets + zeros(slots_per_page))
+    @serials = proof_only(@serials + vacant_serials())
+  } else {
+    @vacant_entry = region.load_le32(number * entry_size) >> 1
+    @vacant_entries = proof_only(@vacant_entries[1..])
+    @pages = proof_only(@pages.with_item_at(number, page))
+    @splits = proof_only(@splits.with_item_at(number, is_split))
+  }
+
+  @open_pages = links.push(edit region, edit @open_page, @open_pages, page)
+  spec linked = region
+  region.store_le32(number * entry_size, u32(page + if is_split { split_entry_flag } else { 0 }))
+  proof @page_was_added(arena, old self, old arena, linked, page, is_split)
+}
+
 // Adds the row that has this slot, and returns where the slot is, or none if there's no room.
 fn Handles.add_row(edit self, edit arena: Arena, index: u32) -> Size? {
+  proved require arena.is_valid(), @is_stored_in(arena), @is_in_order()
+  proved require @is_first_vacant(index), @slot_at(index) == nowhere
+  claim (old self).needs_page() and (old self).lacks_row(index / slots_per_row)
+  claim (result is not none) == (old arena).has_room(row_size)
+  claim if result is some(slot) {
+    arena.is_valid()
+      and @is_stored_in(arena)
+      and @is_in_order()
+      and arena.changed_only_for(old arena, :pages)
+      and @has_only_new_rows(old self, index / slots_per_page)
+      and slot == @slot_at(index)
+      and slot != nowhere
+  } else {
+    identical(self, old self) and identical(arena, old arena)
+  }
+
+  proof @needs_row(arena, index)
   row = try arena.allocate(row_size, :pages)
+  spec allocated = arena
+  proof arena.holds(row)
   arena.region[row + row_slots_offset..row + row_size].fill(0)
-  head = page_of(arena, index / slots_per_page)
-  arena.region.store_le32(link_in(head, index / slots_per_row), u32(row))
+  proof @took_chunk(arena, allocated, old arena, row)
+  spec started = arena
+  @link_row(edit arena, index / slots_per_row, row)
+  proof {
+    arena.changed_twice(started, old arena, :pages)
+    @row_was_added(arena, old self, started, index, row)
+    @can_find(arena, index)
+  }
+
   slot_of(arena, index)
 }
 
 fn Handles.remove_rows(edit self, edit arena: Arena, head: Address, number: u32) {
-  for row_number in number * rows_per_page..(number + 1) * rows_per_page {
+  proved require arena.is_valid(), @is_stored_in(arena), @is_split(number), not @is_in_use(number)
+  proved require head != nowhere, head == item_at(@pages, number)
+  claim arena.is_valid() and @is_stored_in(arena) and arena.changed_only_for(old arena, :pages)
+  claim @has_only_new_rows(old self, number) and @has_no_rows(number, rows_per_page)
+
+  proof arena.is_unchanged(:pages)
+  proof @is_unused(number)
+  for position in 0..rows_per_page {
+    invariant arena.is_valid()
+      and @is_stored_in(arena)
+      and arena.changed_only_for(old arena, :pages)
+    invariant @has_only_new_rows(old self, number) and @has_no_rows(number, position)
+
+    row_number = Int(number) * rows_per_page + position
+    proof @has_link(arena, row_number)
     row = arena.region.load_le32(link_in(head, row_number))
-    if row != nowhere { arena.free(row) }
+    if row == nowhere { continue }
+    spec (before, was) = (self, arena)
+    @link_row(edit arena, row_number, nowhere)
+    spec unlinked = arena
+    proof @row_was_removed(arena, before, was, row_number)
+    arena.free(row)
+    proof {
+      @gave_chunk(arena, unlinked, row)
+      unlinked.changed_twice(was, old arena, :pages)
+      arena.changed_twice(unlinked, old arena, :pages)
+    }
   }
+}
+
+// The row's slots are all vacant. It's a new one, or nowhere to take the old one out.
+fn Handles.link_row(edit self, edit arena: Arena, row_number: Size, row: Address) {
+  proved require arena.is_valid(), @has_contents(arena), @can_link(arena, row_number, row)
+  claim arena.is_valid() and @has_contents(arena) and arena.changed_only_for(old arena, :pages)
+  claim arena.has_layout_of(old arena) and @has_new_row(old self, row_number, row)
+
+  proof @has_link(arena, row_number)
+  head = page_of(arena, row_number / rows_per_page)
+  arena.region.store_le32(link_in(head, row_number), u32(row))
+  @rows = proof_only(@rows.with_item_at(row_number, row))
+  proof @changed_link(arena, old self, old arena, row_number, row)
 }
 
 fn Handles.remove_page(edit self, edit arena: Arena, page: Address, number: u32) {
@@ -410,12 +561,13 @@ fn Handles.remove_page(edit self, edit arena: Arena, page: Address, number: u32)
     @is_stored_in(arena),
     page != nowhere,
     page == item_at(@pages, number)
-  proved require vacancies(arena.region, page) == u64.max_value(), not @is_in_use(number)
+  proved require not @is_in_use(number), @has_no_rows(number, rows_per_page)
   claim arena.is_valid() and @is_stored_in(arena) and arena.changed_only_for(old arena, :pages)
-  claim @has_slots_of(old self) and every other: Int {
-    item_at(@pages, other) == if other == number { nowhere } else { item_at(old @pages, other) }
-  }
+  claim @has_slots_of(old self) and @keeps_other_pages(old self, number)
+  claim item_at(@pages, number) == nowhere and @keeps_last_open(old self)
 
+  proof @has_entry(arena, number)
+  proof @can_tell_if_in_use(arena, number)
   @open_pages = links.remove(edit arena.region, edit @open_page, @open_pages, page)
   spec linked = arena.region
   arena.region.store_le32(number * entry_size, (@vacant_entry << 1) | vacant_entry_flag)
@@ -423,7 +575,8 @@ fn Handles.remove_page(edit self, edit arena: Arena, page: Address, number: u32)
   @vacant_entries = proof_only([Int(number)] + @vacant_entries)
   @pages = proof_only(@pages.with_item_at(number, nowhere))
   spec unlisted = arena
-  proof only_wrote_to_pages(unlisted, old self, old arena, linked, @open_pages, page, number)
+  proof @page_was_removed(arena, old self, old arena, linked, page)
   arena.free(page)
-  proof @page_was_removed(arena, old self, old arena, unlisted, linked, page)
+  proof @gave_chunk(arena, unlisted, page)
+  proof arena.changed_twice(unlisted, old arena, :pages)
 }

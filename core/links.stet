@@ -38,6 +38,8 @@ pub spec fn is_list(region: [u8], head: Int, members: [Int]) -> Bool {
     })
 }
 
+pub spec fn last_of(members: [Int]) -> Int { item_at(members, members.size - 1) }
+
 pub spec fn is_in_links(member: Int, at: Int) -> Bool {
   member + next_offset <= at < member + links_end
 }
@@ -65,6 +67,7 @@ pub fn push(edit region: [u8], edit head: u32, members: Members, chunk: Address)
   }
 
   claim only_links_differ(region, old region, result)
+  claim members.is_empty() or last_of(result) == last_of(members)
 
   region.store_le32(chunk + next_offset, head)
   region.store_le32(chunk + previous_offset, nowhere)
@@ -82,6 +85,7 @@ pub fn remove(edit region: [u8], edit head: u32, members: Members, chunk: Addres
   }
 
   claim only_links_differ(region, old region, result)
+  claim last_of(members) == chunk or last_of(result) == last_of(members)
 
   spec position = members.find_where(member => member == chunk) else never
   following = region.load_le32(chunk + next_offset)

@@ -84,7 +84,9 @@ fn State.create(edit self, kind: u16, size: Size) -> (Address, Handle) {
   proved require @is_valid(), kind < @kinds.size
   claim @is_valid() and @follows(old self) and @has_verdicts_of(old self)
   claim if fails {
-    @looks_like(old self) and not (old @arena).has_room((old self).room_needed(size))
+    @looks_like(old self)
+      and not (old @arena).has_room((old self).room_needed(size))
+      and not (old self).has_short_gaps_for(size)
   }
 
   claim if succeeds {
@@ -96,8 +98,11 @@ fn State.create(edit self, kind: u16, size: Size) -> (Address, Handle) {
       and @header(block).kind == kind
   }
 
+  spec least = blocks.footprint(max(size, 81))
+  proof @arena.counts_gaps(blocks.footprint(size), least)
   block = blocks.create(edit @arena, kind, size) else fail OutOfRoom {}
   proof @changed_block(old self, block)
+  proof @arena.counts_gaps(handles.row_size, least)
   handle = @add_handle(block) else {
     @discard(block)
     fail OutOfRoom {}
@@ -141,20 +146,16 @@ fn State.discard(edit self, block: Address) {
 // The caller counts the handle among the block's holders.
 inline fn State.add_handle(edit self, block: Address) -> Handle? {
   proved require @is_consistent(), @has_block(block)
-  claim (result is none)
-    == ((old @handles).needs_page() and not (old @arena).has_room(handles.page_size))
+  claim @follows(old self) and @has_blocks_of(old self) and identical(@kinds, old @kinds)
   claim if result is some(handle) {
-    @follows(old self)
-      and @has_blocks_of(old self)
-      and identical(@kinds, old @kinds)
-      and @handles.moved_only(old @handles, handle, block)
+    @handles.moved_only(old @handles, handle, block)
       and (old self).target(handle) == nowhere
       and not (old @handles).has_given(handle)
   } else {
-    identical(self, old self)
+    @looks_like(old self) and not @handles.can_add(old @arena)
   }
 
-  handle = try @handles.add(edit @arena, block)
+  handle = @handles.add(edit @arena, block)
   proof @changed_handles(old self)
   handle
 }

@@ -641,6 +641,26 @@ pub proof fn Arena.changed_twice(self, middle: Arena, before: Arena, owner: Owne
 
 pub proof fn Arena.is_unchanged(self, owner: Owner) { claim @changed_only_for(self, owner) }
 
+pub proof fn Arena.was_put_back(self, middle: Arena, before: Arena, chunk: Int) {
+  require @is_valid(), before.is_valid(), @owner(chunk) == :nobody, before.owner(chunk) == :nobody
+  require middle.changed_only(before, chunk), @changed_only(middle, chunk)
+  claim every owner: Owner { @changed_only_for(before, owner) }
+
+  @keeps_chunks_apart()
+  before.keeps_chunks_apart()
+  prove @keeps_reserved(before)
+  prove every at in 0..@region.size { @keeps(before, at) }
+}
+
+pub proof fn Arena.counts_gaps(self, size: Int, larger: Int) {
+  require @is_valid(), size <= larger
+  claim @gaps_that_hold(size) >= @gaps_that_hold(larger)
+  claim @has_room(size) == (@gaps_that_hold(size) > 0)
+
+  prove @has_valid_gaps()
+  prove @gap_sizes.size == @region.size
+}
+
 // With no chunks left, the whole region is one gap.
 pub proof fn Arena.is_whole(self) {
   require @is_valid(), every at in 0..@region.size { @owner(at) == :nobody }

@@ -121,10 +121,11 @@ spec fn State.room_needed(self, size: Size) -> Int {
   blocks.footprint(size) + if @handles.needs_page() { handles.page_size } else { 0 }
 }
 
-// Three gaps would each hold this block, and one of 81 bytes. That's enough for it and its handle,
-// unless there are as many handles as the region can ever have.
+// Three gaps would each hold this block or one of 81 bytes, or one gap would hold it with 160 bytes
+// more. Either is enough for its handle too, unless there are as many as the region can ever have.
 spec fn State.has_short_gaps_for(self, size: Size) -> Bool {
-  @arena.gaps_that_hold(blocks.footprint(max(size, 81))) >= 3
+  (@arena.gaps_that_hold(blocks.footprint(max(size, 81))) >= 3
+      or @arena.has_room(blocks.footprint(size) + 160))
     and not @handles.is_full(@arena.region.size)
 }
 
