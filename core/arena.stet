@@ -332,7 +332,6 @@ inline fn Arena.relist(edit self, gap: Address, old_size: ChunkSize, new_size: C
   claim @bins.is_valid(@region) and @bins.only_links_differ(@region, old @region)
   claim is_relisted(@bins, old @bins, gap, new_size)
 
-  proof @can_relist(gap, new_size)
   old_class = class_of(old_size)
   new_class = class_of(new_size)
   if old_class == new_class { return }

@@ -144,18 +144,15 @@ pub fn Handles.add(edit self, edit arena: Arena, block: Address) -> Handle? {
       and not @can_add(old arena)
   }
 
-  proof arena.is_unchanged(:pages)
   proof arena.counts_gaps(row_size, row_size)
   if @open_page == nowhere and not @add_page(edit arena) { return none }
-  spec (paged, with_page) = (self, arena)
+  spec with_page = arena
   index = @first_vacant(arena)
-  proof arena.is_unchanged(:pages)
   proof @can_find(arena, index)
   slot = slot_of(arena, index) else try @add_row(edit arena, index)
   spec (opened, was) = (self, arena)
   proof arena.changed_twice(with_page, old arena, :pages)
   handle = @fill_slot(edit arena, index, slot, block)
-  proof arena.changed_twice(was, old arena, :pages)
   proof @stays_in_order(arena, opened, -1)
   proof @was_added(opened, old self, was, old arena, handle, block)
   handle
@@ -196,7 +193,6 @@ pub fn Handles.list(self, arena: Arena) -> List<Handle> {
       proof @can_find(arena, index)
       slot = slot_of(arena, index) else continue
       serial = arena.region.load_le64(slot + serial_offset)
-      prove serial == @serial_at(index)
       if serial != 0 { found.push(Handle { serial, index }) }
     }
   }
@@ -236,7 +232,7 @@ pub fn Handles.remove(edit self, edit arena: Arena, handle: Handle) {
   if is_empty {
     proof @has_entry(arena, number)
     if arena.size_of(page) == head_size { @remove_rows(edit arena, page, number) }
-    spec (bare, without_rows) = (self, arena)
+    spec without_rows = arena
     proof @has_same_handles(vacated)
     @remove_page(edit arena, page, number)
     proof {
@@ -244,7 +240,6 @@ pub fn Handles.remove(edit self, edit arena: Arena, handle: Handle) {
       @stays_in_order(arena, vacated, number)
       without_rows.is_unchanged(:pages)
       without_rows.changed_twice(was, old arena, :pages)
-      arena.changed_twice(without_rows, old arena, :pages)
     }
   }
 }
@@ -398,9 +393,7 @@ fn Handles.add_page(edit self, edit arena: Arena) -> Bool {
   number = @vacant_entry
   start_page(edit arena.region, page, size, number)
   proof @took_chunk(arena, allocated, old arena, page)
-  spec started = arena
   @list_page(edit arena, page, is_split: size == head_size)
-  proof arena.changed_twice(started, old arena, :pages)
   proof @starts_in_order(arena, old self, number)
   true
 }
@@ -420,7 +413,6 @@ fn Handles.allocate_head(self, edit arena: Arena) -> Address? {
   }
 
   proof @has_no_vacancy(arena)
-  proof arena.is_unchanged(:pages)
   proof arena.counts_gaps(head_size, row_size)
   if @vacant_entry == arena.region.size / page_size { return none }
   head = try arena.allocate(head_size, :pages)
@@ -498,7 +490,6 @@ fn Handles.add_row(edit self, edit arena: Arena, index: u32) -> Size? {
   proof @needs_row(arena, index)
   row = try arena.allocate(row_size, :pages)
   spec allocated = arena
-  proof arena.holds(row)
   arena.region[row + row_slots_offset..row + row_size].fill(0)
   proof @took_chunk(arena, allocated, old arena, row)
   spec started = arena
@@ -518,12 +509,8 @@ fn Handles.remove_rows(edit self, edit arena: Arena, head: Address, number: u32)
   claim arena.is_valid() and @is_stored_in(arena) and arena.changed_only_for(old arena, :pages)
   claim @has_only_new_rows(old self, number) and @has_no_rows(number, rows_per_page)
 
-  proof arena.is_unchanged(:pages)
   proof @is_unused(number)
   for position in 0..rows_per_page {
-    invariant arena.is_valid()
-      and @is_stored_in(arena)
-      and arena.changed_only_for(old arena, :pages)
     invariant @has_only_new_rows(old self, number) and @has_no_rows(number, position)
 
     row_number = Int(number) * rows_per_page + position
@@ -535,11 +522,7 @@ fn Handles.remove_rows(edit self, edit arena: Arena, head: Address, number: u32)
     spec unlinked = arena
     proof @row_was_removed(arena, before, was, row_number)
     arena.free(row)
-    proof {
-      @gave_chunk(arena, unlinked, row)
-      unlinked.changed_twice(was, old arena, :pages)
-      arena.changed_twice(unlinked, old arena, :pages)
-    }
+    proof @gave_chunk(arena, unlinked, row)
   }
 }
 
@@ -566,7 +549,6 @@ fn Handles.remove_page(edit self, edit arena: Arena, page: Address, number: u32)
   claim @has_slots_of(old self) and @keeps_other_pages(old self, number)
   claim item_at(@pages, number) == nowhere and @keeps_last_open(old self)
 
-  proof @has_entry(arena, number)
   proof @can_tell_if_in_use(arena, number)
   @open_pages = links.remove(edit arena.region, edit @open_page, @open_pages, page)
   spec linked = arena.region
@@ -578,5 +560,4 @@ fn Handles.remove_page(edit self, edit arena: Arena, page: Address, number: u32)
   proof @page_was_removed(arena, old self, old arena, linked, page)
   arena.free(page)
   proof @gave_chunk(arena, unlisted, page)
-  proof arena.changed_twice(unlisted, old arena, :pages)
 }

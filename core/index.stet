@@ -294,8 +294,6 @@ pub inline fn Index.trim(edit self, edit arena: Arena) {
     identical(self, old self) and identical(arena, old arena)
   }
 
-  proof @is_searchable(arena)
-  proof arena.is_unchanged(:index(@kind))
   if not @is_sparse() { return }
   hint.cold_path()
   _ = @resize(edit arena, capacity_for(@count))
@@ -592,6 +590,7 @@ fn Index.resize(edit self, edit arena: Arena, capacity: Capacity) -> Bool {
     identical(self, old self) and identical(arena, old arena)
   }
 
+  // A call may try this and fail each time, and still succeed, so failing has to be quick.
   prove is_quick_to_place(table_size(capacity))
   table = arena.allocate(table_size(capacity), :index(@kind)) else return false
   spec allocated = arena

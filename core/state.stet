@@ -235,7 +235,6 @@ inline fn State.end_search(edit self, kind: u16) {
       and (@kinds[kind].index.cannot_start(@arena) or not was.cannot_start(old @arena))
   }
 
-  proof @knows_kind(kind)
   @kinds[kind].index.trim(edit @arena)
   proof @changed_index(old self, kind)
   @weigh(kind)

@@ -152,10 +152,7 @@ proof fn Arena.first_fits(self, size: ChunkSize) {
   spec first = @bins.first(class_of(size))
   claim if is_quick_to_place(size) and first != nowhere { @gap_size(first) >= size }
 
-  @bins.has_members(@region)
-  @bins.leads_through(@region, class_of(size), 0)
   if is_quick_to_place(size) and first != nowhere and @gap_size(first) < size {
-    prove @bins.has(class_of(size), first)
     starts_class(size)
     classes_rise(@gap_size(first), size - 1)
   }
@@ -199,24 +196,6 @@ spec fn is_relisted(now: Bins, before: Bins, gap: Int, size: Int) -> Bool {
     every at: Int {
       now.has(class, at)
         == if at == gap { is_listed_in(size, class) } else { before.has(class, at) }
-    }
-  }
-}
-
-proof fn Arena.can_relist(self, gap: Int, size: Int) {
-  require @has_valid_gaps(), @can_be_gap(gap, size)
-  claim @has_valid_bounds() and @gap_sizes.size == @region.size and @bins.is_valid(@region)
-  claim every class: Int {
-    every at: Int { @bins.has(class, at) == is_listed_in(@gap_size(at), class) }
-  }
-
-  claim every at: Int {
-    at == gap or min(size, @gap_size(at)) < min_listed_size or links.are_apart(at, gap)
-  }
-
-  claim every small: ChunkSize {
-    every large: ChunkSize {
-      if small < min_listed_size <= large { class_of(small) != class_of(large) }
     }
   }
 }
@@ -648,7 +627,6 @@ pub proof fn Arena.was_put_back(self, middle: Arena, before: Arena, chunk: Int) 
 
   @keeps_chunks_apart()
   before.keeps_chunks_apart()
-  prove @keeps_reserved(before)
   prove every at in 0..@region.size { @keeps(before, at) }
 }
 
@@ -656,9 +634,6 @@ pub proof fn Arena.counts_gaps(self, size: Int, larger: Int) {
   require @is_valid(), size <= larger
   claim @gaps_that_hold(size) >= @gaps_that_hold(larger)
   claim @has_room(size) == (@gaps_that_hold(size) > 0)
-
-  prove @has_valid_gaps()
-  prove @gap_sizes.size == @region.size
 }
 
 // With no chunks left, the whole region is one gap.
@@ -669,6 +644,5 @@ pub proof fn Arena.is_whole(self) {
   prove @has_valid_gaps() and @has_valid_layout()
   prove @has_gaps_apart()
 
-  unfold @has_valid_layout()
   prove every at in 0..@region.size { @chunk_sizes[at] == 0 } by { prove @chunk_size(at) == 0 }
 }

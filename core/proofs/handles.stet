@@ -361,9 +361,6 @@ proof fn Handles.has_entry(self, arena: Arena, number: Int) {
   }
 
   unfold @has_contents(arena)
-  unfold @has_chunks(arena)
-  unfold @has_header(arena.region, number)
-  arena.is_bounded()
   if page != nowhere { arena.holds(page) }
 }
 
@@ -381,8 +378,6 @@ proof fn Handles.has_link(self, arena: Arena, row_number: Int) {
   claim row == nowhere or is_chunk(arena, row, row_size)
 
   @has_entry(arena, number)
-  prove @has_chunks(arena) and @has_links(arena.region, head, number)
-  prove row_number == number * rows_per_page + row_number % rows_per_page
 }
 
 proof fn Handles.is_placed(self, arena: Arena, index: Int) {
@@ -390,9 +385,6 @@ proof fn Handles.is_placed(self, arena: Arena, index: Int) {
   claim (@slot_at(index) == nowhere) == (@holder_of(index) == nowhere)
   claim @slot_at(index) == nowhere
     or (holds_slot(arena, @holder_of(index), @slot_at(index)) and @uses(@holder_of(index)))
-
-  unfold @slot_at(index)
-  unfold @has_chunks(arena)
 }
 
 proof fn Handles.slots_are_apart(self, arena: Arena, one: Int, other: Int) {
@@ -400,21 +392,7 @@ proof fn Handles.slots_are_apart(self, arena: Arena, one: Int, other: Int) {
   require @slot_at(one) != nowhere, @slot_at(other) != nowhere
   claim @slot_at(one) + slot_size <= @slot_at(other) or @slot_at(other) + slot_size <= @slot_at(one)
 
-  @is_placed(arena, one)
-  @is_placed(arena, other)
-  if @holder_of(one) == @holder_of(other) {
-    unfold @has_chunks(arena)
-    unfold @slot_at(one)
-    unfold @slot_at(other)
-    prove @is_split(one / slots_per_page) == @is_split(other / slots_per_page)
-    prove if @is_split(one / slots_per_page) {
-      one / slots_per_row == other / slots_per_row
-    } else {
-      one / slots_per_page == other / slots_per_page
-    }
-  } else {
-    arena.keeps_chunks_apart()
-  }
+  if @holder_of(one) == @holder_of(other) {} else { arena.keeps_chunks_apart() }
 }
 
 proof fn Handles.has_slot(self, arena: Arena, index: Int) {
@@ -443,8 +421,6 @@ proof fn Handles.has_slot(self, arena: Arena, index: Int) {
   prove @fits(arena) and @has_valid_slots() and @has_chunks(arena)
   prove @has_slot_in(arena.region, index)
   @has_entry(arena, index / slots_per_page)
-  @is_placed(arena, index)
-  prove index == index / slots_per_page * slots_per_page + index % slots_per_page
   if slot != nowhere {
     arena.holds(@holder_of(index))
     arena.keeps_chunks_apart()
@@ -470,11 +446,6 @@ proof fn Handles.can_find(self, arena: Arena, index: Int) {
   spec number = index / slots_per_page
   @has_entry(arena, number)
   @has_slot(arena, index)
-  unfold @slot_at(index)
-  prove index / slots_per_row / rows_per_page == number
-  if item_at(@pages, number) != nowhere and @is_split(number) {
-    @has_link(arena, index / slots_per_row)
-  }
 }
 
 proof fn Handles.can_look_up(self, arena: Arena, handle: Handle) {
@@ -498,7 +469,6 @@ proof fn Handles.can_look_up(self, arena: Arena, handle: Handle) {
       }
   }
 
-  prove @fits(arena)
   if handle.index / slots_per_page < @entry_count { @can_find(arena, handle.index) }
 }
 
@@ -513,11 +483,7 @@ proof fn Handles.has_open_page(self, arena: Arena) {
     has_bit(vacant, index - number * slots_per_page) == (@serial_at(index) == 0)
   }
 
-  unfold @has_contents(arena)
-  prove @open_pages.has(@open_page)
-  prove @pages.has(@open_page)
   @has_entry(arena, @pages.find_where(page => page == @open_page) else never)
-  prove @has_bits(vacant, number)
 }
 
 proof fn Handles.is_lowest(self, arena: Arena, index: Int) {
@@ -527,9 +493,6 @@ proof fn Handles.is_lowest(self, arena: Arena, index: Int) {
   claim vacant != 0 and lowest_bit(vacant) == index % slots_per_page
 
   @has_open_page(arena)
-  @has_entry(arena, index / slots_per_page)
-  spec lowest = index / slots_per_page * slots_per_page + lowest_bit(vacant)
-  prove @serial_at(lowest) == 0 and has_bit(vacant, index % slots_per_page)
 }
 
 proof fn Handles.can_open(self, arena: Arena, page: Int) {
@@ -553,10 +516,6 @@ proof fn Handles.uses_pages(self, arena: Arena) {
   }
 
   prove @has_chunks(arena)
-
-  unfold @has_chunks(arena)
-  prove every number in 0..@pages.size { @pages[number] == item_at(@pages, number) }
-  prove every row_number in 0..@rows.size { @rows[row_number] == item_at(@rows, row_number) }
 }
 
 proof fn Handles.header_is_kept(self, region: [u8], before: Handles, was: [u8], number: Int) {
@@ -577,24 +536,6 @@ proof fn Handles.header_is_kept(self, region: [u8], before: Handles, was: [u8], 
       and @open_pages.has(page) == before.open_pages.has(page))
 
   claim @has_header(region, number)
-
-  if page != nowhere {
-    unfold before.has_header(was, number)
-    prove vacancies(region, page) == vacancies(was, page)
-    prove @has_bits(vacancies(region, page), number)
-    if @is_split(number) { prove @has_links(region, page, number) }
-  }
-}
-
-proof fn Handles.slot_is_kept(self, region: [u8], before: Handles, was: [u8], index: Int) {
-  spec slot = before.slot_at(index)
-
-  require before.has_slot_in(was, index), @slot_at(index) == slot
-  require slot == nowhere or same_between(region, was, slot, slot + slot_size)
-  require @serial_at(index) == before.serial_at(index),
-    item_at(@targets, index) == item_at(before.targets, index)
-
-  claim @has_slot_in(region, index)
 }
 
 proof fn Handles.directory_is_kept(self, region: [u8], before: Handles, was: [u8]) {
@@ -613,32 +554,21 @@ proof fn Handles.keeps_contents(self, arena: Arena, was: Arena) {
 
   claim @has_contents(arena)
 
-  unfold @has_contents(was)
   unfold arena.keeps_reserved(was)
   @uses_pages(was)
-  @directory_is_kept(arena.region, self, was.region)
   prove every page in @open_pages {
     same_between(arena.region, was.region, page + links.next_offset, page + links_end)
-  } by {
-    unfold arena.keeps(was, page)
   }
 
   links.list_is_kept(arena.region, was.region, @open_page, @open_pages)
   @keeps_chunks(arena, was)
   prove every number: Int { @has_header(arena.region, number) } by {
-    if item_at(@pages, number) != nowhere {
-      @has_entry(was, number)
-      prove @uses(item_at(@pages, number))
-      unfold arena.keeps(was, item_at(@pages, number))
-    }
-
     @header_is_kept(arena.region, self, was.region, number)
   }
 
   prove every index: Int { @has_slot_in(arena.region, index) } by {
     @is_placed(was, index)
     if @slot_at(index) != nowhere { unfold arena.keeps(was, @holder_of(index)) }
-    @slot_is_kept(arena.region, self, was.region, index)
   }
 }
 
@@ -649,22 +579,6 @@ proof fn Handles.keeps_chunks(self, arena: Arena, was: Arena) {
     }
 
   claim @has_chunks(arena)
-
-  prove every chunk: Int {
-    if @uses(chunk) {
-      arena.owner(chunk) == was.owner(chunk) and arena.chunk_size(chunk) == was.chunk_size(chunk)
-    }
-  }
-
-  prove every number: Int {
-    item_at(@pages, number) == nowhere or @uses(item_at(@pages, number))
-  }
-
-  prove every number: Int {
-    item_at(@rows, number) == nowhere or @uses(item_at(@rows, number))
-  }
-
-  unfold @has_chunks(was)
 }
 
 proof fn Handles.ignores(self, arena: Arena, was: Arena, chunk: Int) {
@@ -672,7 +586,6 @@ proof fn Handles.ignores(self, arena: Arena, was: Arena, chunk: Int) {
   claim @has_contents(arena)
 
   @uses_pages(was)
-  was.keeps_chunks_apart()
   @keeps_contents(arena, was)
 }
 
@@ -690,9 +603,7 @@ proof fn Handles.took_chunk(self, arena: Arena, allocated: Arena, was: Arena, ch
   allocated.holds(chunk)
   @ignores(allocated, was, chunk)
   arena.wrote_in(allocated, chunk)
-  @ignores(arena, allocated, chunk)
   allocated.changed_one(was, chunk, :pages)
-  arena.changed_twice(allocated, was, :pages)
 }
 
 proof fn Handles.gave_chunk(self, arena: Arena, was: Arena, chunk: Int) {
@@ -701,7 +612,6 @@ proof fn Handles.gave_chunk(self, arena: Arena, was: Arena, chunk: Int) {
   claim @is_stored_in(arena) and arena.changed_only_for(was, :pages)
 
   @ignores(arena, was, chunk)
-  arena.changed_one(was, chunk, :pages)
 }
 
 // Since it was relinked, nothing was written but one entry of the directory, one page's header and
@@ -736,15 +646,6 @@ spec fn keeps_slots(region: [u8], was: Arena, slot: Int) -> Bool {
   }
 }
 
-proof fn relinked(was: Arena, linked: [u8], open: [Int]) {
-  require was.is_valid(), every other in open { is_page(was, other) }
-  require links.only_links_differ(linked, was.region, open)
-  claim keeps_headers(linked, was, nowhere) and keeps_slots(linked, was, nowhere)
-  claim same_between(linked, was.region, 0, was.start)
-
-  was.keeps_chunks_apart()
-}
-
 proof fn wrote_to_pages(
   arena: Arena,
   was: Arena,
@@ -777,13 +678,6 @@ proof fn wrote_to_pages(
   claim same_between(arena.region, was.region, (number + 1) * entry_size, was.start)
 
   was.keeps_chunks_apart()
-  relinked(was, linked, open)
-  prove every i in 0..linked.size {
-    i < was.start
-      or arena.region[i] == linked[i]
-      or was.is_inside(page, i)
-      or (slot != nowhere and was.is_inside(holder, i))
-  }
 
   arena.wrote_in_pages(was)
 }
@@ -813,13 +707,9 @@ proof fn Handles.changed_entry(
   require page != nowhere, page == item_at(@pages, number) or page == item_at(before.pages, number)
   claim @has_contents(arena)
 
-  prove @has_chunks(arena) by { unfold @has_chunks(was) }
-  prove before.has_chunks(was)
-  prove are_different(@pages) and are_different(before.pages)
+  prove @has_chunks(arena)
   prove every other: Int { @has_header(arena.region, other) } by {
     if other != number and item_at(@pages, other) != nowhere {
-      before.has_entry(was, other)
-      prove item_at(@pages, other) != page and is_page(was, item_at(@pages, other))
       @header_is_kept(arena.region, before, was.region, other)
     }
   }
@@ -841,17 +731,8 @@ proof fn Handles.changed_places(self, region: [u8], before: Handles, was: Arena,
     @is_placed(was, index)
     prove slot == nowhere or same_between(region, was.region, slot, slot + slot_size)
     if index < 0 or index / slots_per_page != number {
-      unfold @slot_at(index)
       unfold before.slot_at(index)
-      prove index / slots_per_row / rows_per_page == index / slots_per_page
       prove slot == before.slot_at(index)
-    }
-
-    if slot == before.slot_at(index) {
-      prove before.has_slot_in(was.region, index)
-      @slot_is_kept(region, before, was.region, index)
-    } else {
-      prove slot == nowhere or long_word(region, slot + serial_offset) == 0
     }
   }
 }
@@ -899,9 +780,7 @@ proof fn Handles.changed_slot(
 
   claim arena.is_valid() and @is_stored_in(arena) and arena.changed_only_for(was, :pages)
 
-  prove before.has_chunks(was) and before.has_valid_slots() and before.has_directory(was.region)
   before.has_entry(was, number)
-  before.is_placed(was, index)
   before.uses_pages(was)
   @keeps_places(arena, before, was, page)
   wrote_to_pages(arena, was, linked, @open_pages, page, number, before.holder_of(index), slot)
@@ -917,8 +796,6 @@ proof fn slot_spares_header(arena: Arena, page: Int, holder: Int, slot: Int) {
   require arena.is_valid(), is_page(arena, page), holds_slot(arena, holder, slot)
   claim arena.start <= slot
   claim slot + slot_size <= page or header_end(page, arena.chunk_size(page) == head_size) <= slot
-
-  arena.keeps_chunks_apart()
 }
 
 proof fn Handles.keeps_places(self, arena: Arena, before: Handles, was: Arena, page: Int) {
@@ -930,9 +807,6 @@ proof fn Handles.keeps_places(self, arena: Arena, before: Handles, was: Arena, p
 
   claim @has_chunks(was) and @uses_all_but(arena, nowhere)
   claim every index: Int { @slot_at(index) == before.slot_at(index) }
-
-  unfold before.has_chunks(was)
-  prove every chunk: Int { @uses(chunk) == before.uses(chunk) }
 }
 
 proof fn Handles.changed_bit(self, region: [u8], before: Handles, was: [u8], index: Int) {
@@ -959,10 +833,6 @@ proof fn Handles.changed_bit(self, region: [u8], before: Handles, was: [u8], ind
   require @open_pages.has(page) == (vacancies(region, page) != 0)
 
   claim @has_header(region, number)
-
-  unfold before.has_header(was, number)
-  prove @has_bits(vacancies(region, page), number)
-  if @is_split(number) { prove @has_links(region, page, number) }
 }
 
 proof fn Handles.changed_one_slot(self, region: [u8], before: Handles, was: Arena, index: Int) {
@@ -980,7 +850,6 @@ proof fn Handles.changed_one_slot(self, region: [u8], before: Handles, was: Aren
       prove before.has_chunks(was) and before.has_slot_in(was.region, other)
       before.is_placed(was, other)
       if before.slot_at(other) != nowhere { before.slots_are_apart(was, index, other) }
-      @slot_is_kept(region, before, was.region, other)
     }
   }
 }
@@ -1025,7 +894,6 @@ proof fn Handles.changed_link(
 
   claim arena.is_valid() and @has_contents(arena) and arena.changed_only_for(was, :pages)
 
-  prove before.has_chunks(was) and before.has_valid_slots() and before.has_directory(was.region)
   before.has_entry(was, number)
   before.uses_pages(was)
   wrote_to_pages(arena, was, was.region, @open_pages, head, number, nowhere, nowhere)
@@ -1046,18 +914,7 @@ proof fn Handles.row_has_chunk(self, arena: Arena, before: Handles, row_number: 
     slot == before.slot_at(index)
       or (@serial_at(index) == 0
         and (slot == nowhere or is_zeroed(arena.region, slot, slot + slot_size)))
-  } by {
-    unfold @slot_at(index)
-    unfold before.slot_at(index)
   }
-
-  unfold before.has_chunks(arena)
-  prove every other: Int {
-    item_at(@rows, other) == if other == row_number { row } else { item_at(before.rows, other) }
-  }
-
-  prove every other: Int { row == nowhere or item_at(before.rows, other) != row }
-  prove are_different(@rows)
 }
 
 proof fn Handles.link_is_in_header(
@@ -1077,11 +934,6 @@ proof fn Handles.link_is_in_header(
   require same_outside(region, was, link, link + link_size), word(region, link) == row
 
   claim @has_header(region, number)
-
-  unfold before.has_header(was, number)
-  prove vacancies(region, head) == vacancies(was, head)
-  prove @has_bits(vacancies(region, head), number)
-  prove @has_links(region, head, number) by { unfold before.has_links(was, head, number) }
 }
 
 // A page that lacks a row has vacant slots, so it's open.
@@ -1095,11 +947,9 @@ proof fn Handles.is_open_if_short(self, arena: Arena, row_number: Int) {
     @serial_at(index) == 0
   } by {
     unfold @slot_at(index)
-    @has_slot(arena, index)
   }
 
   @has_slot(arena, row_number * slots_per_row)
-  prove @serial_at(row_number * slots_per_row) == 0
 }
 
 // A number of -1 means that no page has gone.
@@ -1108,7 +958,6 @@ proof fn Handles.stays_in_order(self, arena: Arena, before: Handles, gone: Int) 
   require @keeps_other_pages(before, gone), item_at(@pages, gone) == nowhere
   claim @is_in_order()
 
-  unfold before.is_in_order()
   prove every row_number: Int {
     if @lacks_row(row_number) {
       before.lacks_row(row_number) and @open_pages.has(item_at(@pages, row_number / rows_per_page))
@@ -1129,24 +978,15 @@ proof fn Handles.needs_row(self, arena: Arena, index: Int) {
   claim @is_vacant_between(row_number * slots_per_row, (row_number + 1) * slots_per_row)
 
   spec number = index / slots_per_page
-  prove @fits(arena) and @has_chunks(arena) and is_list(arena.region, @open_page, @open_pages)
   @is_placed(arena, index)
   prove row_number / rows_per_page == number and @lacks_row(row_number)
   @is_open_if_short(arena, row_number)
-  unfold @is_in_order()
-  prove last_of(@open_pages) == @open_page
-  prove @open_pages.size == 1 by { unfold is_list(arena.region, @open_page, @open_pages) }
+  prove @open_pages.size == 1
   prove are_different(@pages)
   prove every other: Int { @slot_at(other) == nowhere or @serial_at(other) != 0 } by {
     @is_placed(arena, other)
     if @slot_at(other) != nowhere {
-      if other / slots_per_page == number {
-        prove item_at(@rows, other / slots_per_row) != nowhere
-        prove other < index
-      } else {
-        @has_slot(arena, other)
-        prove not @open_pages.has(item_at(@pages, other / slots_per_page))
-      }
+      if other / slots_per_page == number { prove other < index } else { @has_slot(arena, other) }
     }
   }
 }
@@ -1169,9 +1009,6 @@ proof fn Handles.row_was_added(
   claim @has_only_new_rows(before, index / slots_per_page)
 
   was.holds(row)
-  prove every chunk: Int { @uses(chunk) == (before.uses(chunk) or chunk == row) }
-  unfold before.is_in_order()
-  unfold @slot_at(index)
   prove every earlier in index / slots_per_page * rows_per_page..row_number {
     not before.lacks_row(earlier)
   } by {
@@ -1189,13 +1026,6 @@ proof fn Handles.row_was_removed(self, arena: Arena, before: Handles, was: Arena
   claim @has_spare(arena, row)
 
   before.uses_pages(was)
-  prove before.has_chunks(was)
-  prove are_different(before.rows) and is_chunk(was, row, row_size)
-  prove every other in 0..@rows.size { @rows[other] != row } by {
-    prove before.rows[other] == item_at(before.rows, other)
-  }
-
-  prove every chunk: Int { @uses(chunk) == (before.uses(chunk) and chunk != row) }
 }
 
 // With no open page, every page is full.
@@ -1205,8 +1035,6 @@ proof fn Handles.has_no_vacancy(self, arena: Arena) {
   claim every row_number: Int { not @lacks_row(row_number) }
   claim if @vacant_entry == arena.region.size / page_size { @is_full(arena.region.size) }
 
-  prove @fits(arena) and @has_chunks(arena) and @has_directory(arena.region)
-  prove is_list(arena.region, @open_page, @open_pages)
   prove @open_pages.size == 0
   prove every index: Int {
     if index >= 0 and item_at(@pages, index / slots_per_page) != nowhere { @serial_at(index) != 0 }
@@ -1214,18 +1042,8 @@ proof fn Handles.has_no_vacancy(self, arena: Arena) {
     @has_slot(arena, index)
   }
 
-  prove every index: Int { @slot_at(index) == nowhere or @serial_at(index) != 0 } by {
-    @is_placed(arena, index)
-  }
-
   prove every row_number: Int { not @lacks_row(row_number) } by {
     if @lacks_row(row_number) { @is_open_if_short(arena, row_number) }
-  }
-
-  if @vacant_entry == arena.region.size / page_size {
-    unfold @has_directory(arena.region)
-    prove @vacant_entries.size == 0
-    prove every number in 0..@entry_count { item_at(@pages, number) != nowhere }
   }
 }
 
@@ -1254,40 +1072,12 @@ spec fn Handles.has_only_full_pages(self, arena: Arena, page: Int) -> Bool {
     and every row_number: Int { not @lacks_row(row_number) }
 }
 
-proof fn Handles.has_share(self, arena: Arena, page: Int, share: Int) {
-  require arena.is_valid(), @has_only_full_pages(arena, page)
-  require 0 <= share < (@entry_count + 1) * rows_per_page
-
-  spec chunk = @share_chunk(page, share)
-  spec start = @share_start(page, share)
-  claim is_chunk(arena, chunk, if @is_split(share / rows_per_page) { row_size } else { page_size })
-  claim 0 < chunk <= start
-    and start + share_size <= chunk + arena.chunk_size(chunk) <= arena.region.size
-  claim (chunk == page) == (share / rows_per_page == @entry_count)
-
-  unfold @has_chunks(arena)
-  unfold @share_start(page, share)
-  prove not @lacks_row(share)
-  arena.holds(page)
-  arena.holds(chunk)
-}
-
 proof fn Handles.shares_are_apart(self, arena: Arena, page: Int, one: Int, other: Int) {
   require arena.is_valid(), @has_only_full_pages(arena, page)
   require 0 <= one < other < (@entry_count + 1) * rows_per_page
   claim @share_start(page, one) / share_size != @share_start(page, other) / share_size
 
-  @has_share(arena, page, one)
-  @has_share(arena, page, other)
-  if @share_chunk(page, one) == @share_chunk(page, other) {
-    prove are_different(@pages) and are_different(@rows)
-    prove not @is_split(one / rows_per_page) and one / rows_per_page == other / rows_per_page
-    prove @share_start(page, one) + share_size <= @share_start(page, other)
-  } else {
-    arena.keeps_chunks_apart()
-    prove @share_start(page, one) + share_size <= @share_start(page, other)
-      or @share_start(page, other) + share_size <= @share_start(page, one)
-  }
+  if @share_chunk(page, one) == @share_chunk(page, other) {} else { arena.keeps_chunks_apart() }
 }
 
 // So the directory has an entry for a whole page whenever the region has room for one.
@@ -1298,7 +1088,6 @@ proof fn Handles.has_spare_entry(self, arena: Arena, page: Int) {
   spec count = (@entry_count + 1) * rows_per_page
   spec most = arena.region.size / share_size
   spec cells = range_list(0, count).map(share => @share_start(page, share) / share_size)
-  prove every share in 0..count { 0 <= cells[share] < most } by { @has_share(arena, page, share) }
   prove every other in 0..count {
     every one in 0..other { cells[one] != cells[other] }
   } by {
@@ -1324,11 +1113,7 @@ proof fn Handles.can_add_page(self, arena: Arena, was: Arena, page: Int) {
   @uses_pages(was)
   @ignores(arena, was, page)
   prove @has_directory(was.region) and @has_chunks(arena)
-  unfold @has_directory(was.region)
-  if @vacant_entry == @entry_count and size == page_size {
-    prove @vacant_entries.size == 0
-    @has_spare_entry(arena, page)
-  }
+  if @vacant_entry == @entry_count and size == page_size { @has_spare_entry(arena, page) }
 }
 
 spec fn Handles.can_list(self, arena: Arena, page: Int, is_split: Bool) -> Bool {
@@ -1347,10 +1132,6 @@ proof fn Handles.has_vacant_entry(self, arena: Arena, page: Int) {
   claim if @vacant_entry < @entry_count {
     word(arena.region, @vacant_entry * entry_size) == @vacant_entry_at(1) * 2 + 1
   }
-
-  arena.holds(page)
-  @has_no_vacancy(arena)
-  prove @has_directory(arena.region)
 }
 
 // It's `before` with this page in the first vacant entry, or else in a new one.
@@ -1440,14 +1221,6 @@ proof fn Handles.entry_was_taken(
   require same_between(region, was, (number + 1) * entry_size, @entry_count * entry_size)
 
   claim @has_directory(region)
-
-  prove every other: Int {
-    item_at(@pages, other) == if other == number { page } else { item_at(before.pages, other) }
-  }
-
-  prove every other: Int {
-    other == number or @entry_for(other) == before.entry_for(other)
-  }
 }
 
 proof fn Handles.page_has_chunk(
@@ -1468,22 +1241,6 @@ proof fn Handles.page_has_chunk(
   claim @has_chunks(arena)
   claim every chunk: Int {
     if before.uses(chunk) or chunk == page { @uses(chunk) }
-  }
-
-  unfold before.has_chunks(arena)
-  prove every other: Int { item_at(before.pages, other) != page }
-  prove are_different(@pages) and are_different(@rows) and @pages.has(page)
-  prove every other in 0..before.pages.size {
-    before.pages[other] == nowhere or @pages.has(before.pages[other])
-  } by {
-    prove before.pages[other] == item_at(before.pages, other)
-    prove before.pages[other] == nowhere or item_at(@pages, other) == before.pages[other]
-  }
-
-  prove every other in 0..before.rows.size {
-    before.rows[other] == nowhere or @rows.has(before.rows[other])
-  } by {
-    prove before.rows[other] == item_at(@rows, other)
   }
 }
 
@@ -1514,7 +1271,6 @@ proof fn Handles.page_was_added(
   prove before.has_directory(was.region) and before.has_valid_slots() and before.has_chunks(was)
   before.has_nothing_for(was, number)
   @lists_were_extended(before, was, page, is_split)
-  prove @has_new_page(before, number, page, is_split)
   @page_has_chunk(was, before, number, page, is_split)
   wrote_to_pages(arena, was, linked, @open_pages, page, number, nowhere, nowhere)
   links.list_is_kept(arena.region, linked, @open_page, @open_pages)
@@ -1529,12 +1285,7 @@ proof fn Handles.has_nothing_for(self, arena: Arena, number: Int) {
   claim @has_no_rows(number, rows_per_page)
   claim every index in number * slots_per_page..(number + 1) * slots_per_page {
     @serial_at(index) == 0
-  } by {
-    prove @has_slot_in(arena.region, index)
-    unfold @slot_at(index)
   }
-
-  prove @has_chunks(arena)
 }
 
 proof fn Handles.has_new_header(self, region: [u8], was: [u8], number: Int) {
@@ -1550,14 +1301,7 @@ proof fn Handles.has_new_header(self, region: [u8], was: [u8], number: Int) {
   claim every index in first..first + slots_per_page {
     slot = @slot_at(index)
     slot == nowhere or is_zeroed(was, slot, slot + slot_size)
-  } by {
-    unfold @slot_at(index)
   }
-
-  bits.all_bits(u64.max_value())
-  prove vacancies(region, page) == u64.max_value()
-  prove @has_bits(vacancies(region, page), number)
-  if @is_split(number) { prove @has_links(region, page, number) }
 }
 
 proof fn Handles.starts_in_order(self, arena: Arena, before: Handles, number: Int) {
@@ -1567,12 +1311,6 @@ proof fn Handles.starts_in_order(self, arena: Arena, before: Handles, number: In
   claim @is_split(number) or every row_number: Int { not @lacks_row(row_number) }
 
   prove @open_pages.has(@open_page)
-  prove @open_pages.has(last_of(@open_pages))
-  prove every row_number: Int {
-    if @lacks_row(row_number) { row_number / rows_per_page == number }
-  } by {
-    prove not before.lacks_row(row_number)
-  }
 }
 
 // It's `before` with one entry made the first vacant one.
@@ -1615,23 +1353,6 @@ proof fn Handles.page_lost_chunk(self, arena: Arena, before: Handles, page: Int)
 
   claim @has_chunks(arena) and @keeps_other_pages(before, number)
   claim every chunk: Int { @uses(chunk) == (before.uses(chunk) and chunk != page) }
-
-  unfold before.has_chunks(arena)
-  prove every other: Int {
-    item_at(@pages, other) == if other == number { nowhere } else { item_at(before.pages, other) }
-  }
-
-  prove every other in 0..@pages.size { @pages[other] != page } by {
-    prove @pages[other] == item_at(@pages, other)
-  }
-
-  prove every other in 0..@rows.size { @rows[other] != page } by {
-    prove @rows[other] == item_at(@rows, other)
-  }
-
-  prove every chunk: Int {
-    chunk == nowhere or @pages.has(chunk) == (before.pages.has(chunk) and chunk != page)
-  }
 }
 
 proof fn Handles.page_was_removed(
@@ -1662,17 +1383,10 @@ proof fn Handles.page_was_removed(
   prove before.has_directory(was.region) and before.has_valid_slots() and before.has_chunks(was)
   before.has_entry(was, number)
   before.uses_pages(was)
-  before.is_unused(number)
   @page_lost_chunk(was, before, page)
   wrote_to_pages(arena, was, linked, @open_pages, page, number, nowhere, nowhere)
   links.list_is_kept(arena.region, linked, @open_page, @open_pages)
   @entry_was_given_up(arena.region, before, was.region)
-  prove @has_header(arena.region, number)
-  prove every index in number * slots_per_page..(number + 1) * slots_per_page {
-    @slot_at(index) == nowhere
-  } by {
-    unfold @slot_at(index)
-  }
 
   @changed_places(arena.region, before, was, number)
   @changed_entry(arena, before, was, number, page)
@@ -1682,8 +1396,6 @@ proof fn Handles.is_unused(self, number: u32) {
   require not @is_in_use(number)
   claim every index in number * slots_per_page..(number + 1) * slots_per_page {
     @serial_at(index) == 0
-  } by {
-    prove not @is_taken(index)
   }
 }
 
@@ -1759,13 +1471,6 @@ proof fn Handles.was_added(
   claim every number: Int { item_at(@pages, number) == nowhere or @is_in_use(number) }
 
   opened.has_same_handles(before)
-  @keeps_pages_in_use(opened, handle.index)
-  prove every number: Int {
-    number == handle.index / slots_per_page or item_at(@pages, number) != opened.open_page
-  } by {
-    opened.has_entry(arena, number)
-    opened.has_entry(arena, handle.index / slots_per_page)
-  }
 }
 
 // The list has just the handles in the slots before `end`.
@@ -1780,8 +1485,6 @@ proof fn Handles.can_skip(self, arena: Arena, list: [Handle], number: Int) {
   claim if item_at(@pages, number) == nowhere {
     @are_listed_below(list, (number + 1) * slots_per_page)
   }
-
-  if item_at(@pages, number) == nowhere { @has_nothing_for(arena, number) }
 }
 
 // What the other owners do never reaches the handles.

@@ -355,8 +355,6 @@ pub proof fn Index.is_grown_for(self, arena: Arena, count: BlockCount) {
   } else {
     footprint_for(count) > @footprint()
   }
-
-  @is_searchable(arena)
 }
 
 // If no two entries have the same block, its count is the number of blocks that it has.
