@@ -185,7 +185,7 @@ pub fn Handles.list(self, arena: Arena) -> List<Handle> {
 
     proof @has_entry(arena, number)
     proof @can_skip(arena, found, number)
-    if (entry_of(arena, number) & vacant_entry_flag) != 0 { continue }
+    if (entry_of(arena, u32(number)) & vacant_entry_flag) != 0 { continue }
     for position in 0..slots_per_page {
       invariant @are_listed_below(found, number * slots_per_page + position)
 
@@ -252,14 +252,14 @@ pub fn Handles.clear(edit self) {
   self = Handles { last_serial: @last_serial }
 }
 
-fn entry_of(arena: Arena, number: Size) -> u32 {
+fn entry_of(arena: Arena, number: u32) -> u32 {
   proved require number * entry_size + entry_size <= arena.region.size <= 1 << 32
   claim result == word(arena.region, number * entry_size)
 
   arena.region.load_le32(number * entry_size)
 }
 
-fn page_of(arena: Arena, number: Size) -> Address {
+fn page_of(arena: Arena, number: u32) -> Address {
   proved require number * entry_size + entry_size <= arena.region.size <= 1 << 32
   claim result == without_flag(word(arena.region, number * entry_size))
 
@@ -295,8 +295,8 @@ inline fn Handles.first_vacant(self, arena: Arena) -> u32 {
 
   proof @has_open_page(arena)
   page: Address = @open_page
-  number: Int = arena.region.load_le32(page + number_offset)
-  u32(number * slots_per_page + lowest_bit(arena.region.load_le64(page + vacant_offset)))
+  position = lowest_bit(arena.region.load_le64(page + vacant_offset))
+  arena.region.load_le32(page + number_offset) * slots_per_page + u32(position)
 }
 
 // Takes the slot that `first_vacant` gave.
@@ -327,8 +327,8 @@ fn Handles.fill_slot(
 
   @last_serial += 1
   region.store_le64(page + vacant_offset, still_vacant)
-  region.store_le32(slot, u32(block))
   region.store_le64(slot + serial_offset, @last_serial)
+  region.store_le32(slot, u32(block))
   @targets = proof_only(@targets.with_item_at(index, block))
   @serials = proof_only(@serials.with_item_at(index, @last_serial))
   proof @changed_slot(arena, old self, old arena, linked, index)
@@ -503,7 +503,7 @@ fn Handles.add_row(edit self, edit arena: Arena, index: u32) -> Size? {
   slot_of(arena, index)
 }
 
-fn Handles.remove_rows(edit self, edit arena: Arena, head: Address, number: u32) {
+inline fn Handles.remove_rows(edit self, edit arena: Arena, head: Address, number: u32) {
   proved require arena.is_valid(), @is_stored_in(arena), @is_split(number), not @is_in_use(number)
   proved require head != nowhere, head == item_at(@pages, number)
   claim arena.is_valid() and @is_stored_in(arena) and arena.changed_only_for(old arena, :pages)
@@ -527,13 +527,13 @@ fn Handles.remove_rows(edit self, edit arena: Arena, head: Address, number: u32)
 }
 
 // The row's slots are all vacant. It's a new one, or nowhere to take the old one out.
-fn Handles.link_row(edit self, edit arena: Arena, row_number: Size, row: Address) {
+inline fn Handles.link_row(edit self, edit arena: Arena, row_number: Size, row: Address) {
   proved require arena.is_valid(), @has_contents(arena), @can_link(arena, row_number, row)
   claim arena.is_valid() and @has_contents(arena) and arena.changed_only_for(old arena, :pages)
   claim arena.has_layout_of(old arena) and @has_new_row(old self, row_number, row)
 
   proof @has_link(arena, row_number)
-  head = page_of(arena, row_number / rows_per_page)
+  head = page_of(arena, u32(row_number / rows_per_page))
   arena.region.store_le32(link_in(head, row_number), u32(row))
   @rows = proof_only(@rows.with_item_at(row_number, row))
   proof @changed_link(arena, old self, old arena, row_number, row)

@@ -309,7 +309,7 @@ pub fn Index.clear(edit self, edit arena: Arena) {
   proof @was_cleared(arena, old self, old arena)
 }
 
-fn Index.is_sparse(self) -> Bool { @count <= @capacity / 8 and @capacity > min_capacity }
+fn Index.is_sparse(self) -> Bool { 8 * @count <= @capacity and @capacity > min_capacity }
 
 fn table_size(capacity: Capacity) -> Size { entries_offset + capacity * entry_size }
 
