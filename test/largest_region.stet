@@ -17,18 +17,22 @@ fn fill_with_pairs(edit heap: TwinHeap, kind: Kind) -> List<Handle> {
   }
 }
 
+fn check_and_free(edit heap: TwinHeap, listing: [Handle]) {
+  for number, handle in listing {
+    check(heap.bytes(handle).load_le64(block_size - 8) == u64(number / 2), "a block changed")
+    heap.free(handle)
+  }
+}
+
 fn try_small_blocks(edit heap: TwinHeap, kind: Kind) {
   listing = fill_with_pairs(edit heap, kind)
   report = heap.report(kind)
   Console.print("{listing.size.with_commas()} handles, {heap.free_bytes()} bytes free, {report}")
 
-  // The index has outgrown 22 tables. Each left a gap, whose end may be too short for a page.
-  check(listing.size > 33_000_000 and heap.free_bytes() < 23 * 792, "the region wasn't filled")
+  // The index has outgrown 22 tables. Each left a gap, whose end may be too short for a block.
+  check(listing.size > 33_000_000 and heap.free_bytes() < 23 * 216, "the region wasn't filled")
   check(report.balance.saved == report.merges * (16 + block_size), "the savings are wrong")
-  for number, handle in listing {
-    check(heap.bytes(handle).load_le64(block_size - 8) == u64(number / 2), "a block changed")
-    heap.free(handle)
-  }
+  check_and_free(edit heap, listing)
 }
 
 // The kind stops at once, so each pair has two blocks until the sweep.
@@ -43,10 +47,14 @@ fn try_sweep(edit heap: TwinHeap) {
   check(listing.size > 18_000_000, "the region wasn't filled")
   check(outcome.freed_blocks == listing.size / 2 and outcome.is_searched, "the sweep missed some")
   check(outcome.freed_room == heap.report(kind).balance.saved, "the savings are wrong")
-  for number, handle in listing {
-    check(heap.bytes(handle).load_le64(block_size - 8) == u64(number / 2), "a block changed")
-    heap.free(handle)
-  }
+
+  // No gap holds a whole page now, so the new handles are all in rows.
+  other = heap.add_kind(patience: 1)
+  added = fill_with_pairs(edit heap, other)
+  Console.print("{added.size.with_commas()} more blocks, {heap.free_bytes()} bytes free")
+  check(added.size > outcome.freed_blocks / 10 * 9, "the freed room couldn't be used")
+  check_and_free(edit heap, added)
+  check_and_free(edit heap, listing)
 }
 
 // Larger blocks fill it sooner.
