@@ -153,7 +153,7 @@ These hold for every region size and every sequence of calls on one heap, with i
 
 The claims are in twinheap.stet, and those on `writable` are in proved.stet. core/proofs/ says what makes each part valid and all that a sweep does, and has the lemmas. `revise` is generic, so it's proved for any closure, but with Int standing for your type of failure.
 
-Your program's first `stet prove` or release proves part of this again, which can take about half a minute. `stet add` doesn't use the claims, so it still counts eight loops that "may not terminate", six guards on those counters, and one call of `panic`, for a sweep that overflows `left_out`. `stet prove deps` proves that the loops end.
+Your program's first `stet prove` or release proves part of this again, which can take up to a minute. `stet add` doesn't use the claims, so it still counts eight loops that "may not terminate", six guards on those counters, and one call of `panic`, for a sweep that overflows `left_out`. `stet prove deps` proves that the loops end.
 
 ## What's only tested
 Random calls are compared with a model in which each handle has its own bytes. It has roomy and crowded regions, several pages of handles, three kinds and blocks of up to 1,100 bytes. Besides the rules above, it checks that:

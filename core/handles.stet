@@ -183,16 +183,13 @@ pub fn Handles.list(self, arena: Arena) -> List<Handle> {
   for number in 0..Int(@entry_count) {
     invariant @are_listed_below(found, number * slots_per_page)
 
-    proof @has_entry(arena, number)
     proof @can_skip(arena, found, number)
-    if (entry_of(arena, u32(number)) & vacant_entry_flag) != 0 { continue }
+    if not @has_page(arena, u32(number)) { continue }
     for position in 0..slots_per_page {
       invariant @are_listed_below(found, number * slots_per_page + position)
 
       index = u32(number * slots_per_page + position)
-      proof @can_find(arena, index)
-      slot = slot_of(arena, index) else continue
-      serial = arena.region.load_le64(slot + serial_offset)
+      serial = @serial_of(arena, index)
       if serial != 0 { found.push(Handle { serial, index }) }
     }
   }
@@ -286,6 +283,24 @@ inline fn slot_of(arena: Arena, index: u32) -> Size? {
   row: Int = arena.region.load_le32(link_in(entry & ~split_entry_flag, index / slots_per_row))
   if row == nowhere { return none }
   row + row_slots_offset + index % slots_per_row * slot_size
+}
+
+fn Handles.has_page(self, arena: Arena, number: u32) -> Bool {
+  proved require arena.is_valid(), @is_stored_in(arena), number < @entry_count
+  claim result == (item_at(@pages, number) != nowhere) and @fits(arena)
+
+  proof @has_entry(arena, number)
+  (entry_of(arena, number) & vacant_entry_flag) == 0
+}
+
+// Returns 0 if the slot is vacant, or isn't there.
+fn Handles.serial_of(self, arena: Arena, index: u32) -> u64 {
+  proved require arena.is_valid(), @is_stored_in(arena), index / slots_per_page < @entry_count
+  claim result == @serial_at(index)
+
+  proof @can_find(arena, index)
+  slot = slot_of(arena, index) else return 0
+  arena.region.load_le64(slot + serial_offset)
 }
 
 // The first vacant slot of the first open page.

@@ -1,8 +1,10 @@
 // What makes a table of handles valid, and the lemmas about that.
 part of handles
 
-// The region holds the table, and no page is kept without a handle in it.
+// The region holds the table, and no page is kept without a handle in it. Unless this is opaque,
+// the proof of `survey` gets lost in a program that imports the package.
 pub spec fn Handles.is_valid(self, arena: Arena) -> Bool {
+  opaque
   @is_stored_in(arena)
     and @is_in_order()
     and every number: Int { item_at(@pages, number) == nowhere or @is_in_use(number) }
@@ -381,18 +383,18 @@ proof fn Handles.has_link(self, arena: Arena, row_number: Int) {
 }
 
 proof fn Handles.is_placed(self, arena: Arena, index: Int) {
-  require @has_chunks(arena)
+  require @fits(arena), @has_chunks(arena)
   claim (@slot_at(index) == nowhere) == (@holder_of(index) == nowhere)
   claim @slot_at(index) == nowhere
     or (holds_slot(arena, @holder_of(index), @slot_at(index)) and @uses(@holder_of(index)))
 }
 
 proof fn Handles.slots_are_apart(self, arena: Arena, one: Int, other: Int) {
-  require arena.is_valid(), @has_chunks(arena), one != other
+  require arena.is_valid(), @fits(arena), @has_chunks(arena), one != other
   require @slot_at(one) != nowhere, @slot_at(other) != nowhere
   claim @slot_at(one) + slot_size <= @slot_at(other) or @slot_at(other) + slot_size <= @slot_at(one)
 
-  if @holder_of(one) == @holder_of(other) {} else { arena.keeps_chunks_apart() }
+  if @holder_of(one) != @holder_of(other) { arena.keeps_chunks_apart() }
 }
 
 proof fn Handles.has_slot(self, arena: Arena, index: Int) {
@@ -717,7 +719,7 @@ proof fn Handles.changed_entry(
 
 // One page's slots have come, gone or stayed, and all that have come are zeros.
 proof fn Handles.changed_places(self, region: [u8], before: Handles, was: Arena, number: Int) {
-  require before.has_contents(was), @has_chunks(was), keeps_slots(region, was, nowhere)
+  require before.has_contents(was), @fits(was), @has_chunks(was), keeps_slots(region, was, nowhere)
   require @has_slots_of(before), @keeps_other_pages(before, number), number >= 0
   require every index in number * slots_per_page..(number + 1) * slots_per_page {
     slot = @slot_at(index)
@@ -1077,7 +1079,7 @@ proof fn Handles.shares_are_apart(self, arena: Arena, page: Int, one: Int, other
   require 0 <= one < other < (@entry_count + 1) * rows_per_page
   claim @share_start(page, one) / share_size != @share_start(page, other) / share_size
 
-  if @share_chunk(page, one) == @share_chunk(page, other) {} else { arena.keeps_chunks_apart() }
+  if @share_chunk(page, one) != @share_chunk(page, other) { arena.keeps_chunks_apart() }
 }
 
 // So the directory has an entry for a whole page whenever the region has room for one.
