@@ -6,7 +6,7 @@ SPEC.md is a brief, so these were decided here.
 - **Are savings counted over all time?** No. Both sides are bytes of the region right now, so a duplicate that was freed no longer counts. The time spent hashing isn't weighed.
 - **Do equal blocks of different kinds merge?** No. Each kind has an index of its own, so that its overhead is exact and comes back when it stops.
 - **What is a failed edit?** Both one that finds no room for its copy, and one that the caller's own code gives up halfway.
-- **What if an index has no room to grow?** A kind that pays mustn't stop being indexed, so each new block takes the place of a little-shared older one. If all those near it are shared, two new blocks that arrive by turns can keep replacing each other, and not merge. Keeping every old block findable as well would take an index that doesn't need one run of bytes.
+- **What if an index has no room to grow?** A kind that pays mustn't stop being indexed, so each new block takes the place of a little-shared older one.
 
 ## Rules that must always hold
 1. Editing or freeing through one handle never changes what another reads.
@@ -41,3 +41,6 @@ SPEC.md is a brief, so these were decided here.
 - The owner has decided that a sweep keeps the most shared blocks in an index that has no room for them all.
 - The owner has decided that a sweep never shrinks an index.
 - The owner has decided that each sweep counts what it leaves out, even the blocks that were counted before.
+- The owner has decided that repeats which begin after a kind has stopped are only merged by a sweep, or after resuming.
+- The owner has decided that two new blocks may keep replacing each other in an index that can't grow, and so not merge.
+- The owner has decided that each sweep reads the handles of every kind.

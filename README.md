@@ -54,7 +54,7 @@ Use a handle or a kind only with the heap that it came from. Every heap numbers 
 ## When a kind stops being searched
 A kind's **savings** are the room that its duplicates would take up right now, if each had a block of its own. Its **overhead** is the room that its index takes up. The heap compares them after each search. An index that had no room to shrink as it was emptied tries again first, so a kind is never weighed against one that's an eighth full or less while a smaller one would fit. Once the savings have been the smaller 1,024 times in a row, the kind stops: its index is freed, its new blocks are sealed without being hashed, and what it already shares stays shared. The report's `stopped_at` keeps the two figures that decided it. If your repeats only begin after a long run of different blocks, pass a larger `patience` than 1,024 to `add_kind`, or sweep the kind later.
 
-If an index is full and has no room to grow, each new block takes the place of an older one, the least shared of the eight that are near it. That one stays sealed and shared, but later blocks can't find it. A new block only goes without a place if its kind has no index yet, and there's no run of 72 bytes to start one in. The report counts both as `left_out`.
+If an index is full and has no room to grow, each new block takes the place of an older one, the least shared of the eight that are near it. That one stays sealed and shared, but later blocks can't find it. If all those near them are shared, two new blocks that arrive by turns may keep replacing each other. A new block only goes without a place if its kind has no index yet, and there's no run of 72 bytes to start one in. The report counts both as `left_out`.
 
 ## Sweeping up missed duplicates
 A search only finds blocks that are in the index. The report's `unindexed` counts the kind's sealed blocks that aren't, so you can watch it to choose when to sweep. The heap never sweeps by itself.
