@@ -145,7 +145,7 @@ These hold for every region size and every sequence of calls on one heap, with i
 - **A clear leaves the heap as good as new.** Every handle is freed, no block is left, and all the room that a new heap has is free, in one run. The heap has the same seed and kinds. Each kind is exactly as if it had just been added with the patience that you gave it: it's searched, has all of that patience left and reports only zeros. That a cleared heap then answers a run of calls just as a new one does is only tested.
 - **No room is lost.** Once every handle is freed, all the room that a new heap has is free, in one run.
 - **`OutOfRoom` means that room is short.** `writable` is refused exactly when its block is shared and no run of free bytes would hold a copy, and `revise` exactly when no run would, unless `change` fails. `allocate` and `store` succeed if one run would hold the block, along with a whole page if every slot for a handle is taken. Unless the heap has all the handles that it can, they also succeed if one run would hold the block and 160 bytes more, or if three runs of at least 104 bytes would each hold it. That a sweep leaves such runs, and what happens with fewer, are only tested. `seal` and `free` always succeed on a live handle.
-- **Finding room takes a fixed number of steps,** however many gaps there are, for any size up to 8 KiB and for any index. The time of a whole call is only tested.
+- **Finding room never follows a list of gaps past its first,** for any size up to 8 KiB and for any index. That calls are quick as a result is only tested.
 - **Nothing in the package panics,** apart from a kind that the heap doesn't have, your own code, and counters of 64 bits that could in theory overflow. A size or a patience that's out of range panics where you pass it. The machine also has to have the memory for the region, and for what a sweep or a survey borrows. Accesses to the region are proved to be in bounds, and most are still checked at run time.
 - `allocate`, `store`, `seal`, `free`, `clear` and the copying that `writable` does always end, and allocate no memory outside the region. `sweep` and `survey` always end.
 

@@ -10,7 +10,6 @@
 
 part proofs/arena
 
-import cost
 import ./bins { Bins, Class }
 import ./links { Address, nowhere }
 import ./memory { item_at, same_between, same_outside, word, zeros }
@@ -176,8 +175,8 @@ pub fn Arena.allocate(edit self, size: Size, owner: Owner) -> Address? {
   require size >= min_listed_size, size % alignment == 0
   proved require @is_valid(), owner != :nobody
 
-  // However many gaps there are, and whether or not it finds one.
-  claim if is_quick_to_place(size) { cost.steps() <= 10 }
+  // It never goes down a list of gaps for these, whether or not it finds one.
+  claim if is_quick_to_place(size) { links.next never called }
 
   claim if result is none { identical(self, old self) }
   claim (result is not none) == (old self).has_room(size)
@@ -278,7 +277,7 @@ fn class_of(size: ChunkSize) -> Class {
 
 inline fn Arena.find_gap(self, size: ChunkSize) -> Address? {
   proved require @has_valid_gaps(), size >= min_listed_size, size % alignment == 0
-  claim if is_quick_to_place(size) { cost.steps() <= 2 }
+  claim if is_quick_to_place(size) { links.next never called }
   claim if result is some(found) { @gap_size(found) >= size } else { not @has_room(size) }
 
   class = class_of(size)

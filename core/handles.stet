@@ -16,7 +16,6 @@
 
 part proofs/handles
 
-import hint
 import ./arena { Arena, Owner, RegionSize }
 import ./bits { Position, has_bit, lowest_bit, with_bit, without_lowest_bit }
 import ./links { Address, is_list, last_of, links_end, nowhere }
@@ -278,7 +277,6 @@ inline fn slot_of(arena: Arena, index: u32) -> Size? {
     return Int(entry) + slots_offset + index % slots_per_page * slot_size
   }
 
-  hint.cold_path()
   if (entry & vacant_entry_flag) != 0 { return none }
   row: Int = arena.region.load_le32(link_in(entry & ~split_entry_flag, index / slots_per_row))
   if row == nowhere { return none }

@@ -8,7 +8,6 @@
 
 part proofs/index
 
-import hint
 import ./arena { Arena, Owner, is_quick_to_place }
 import ./blocks
 import ./links { Address, nowhere }
@@ -294,9 +293,7 @@ pub inline fn Index.trim(edit self, edit arena: Arena) {
     identical(self, old self) and identical(arena, old arena)
   }
 
-  if not @is_sparse() { return }
-  hint.cold_path()
-  _ = @resize(edit arena, capacity_for(@count))
+  if @is_sparse() { _ = @resize(edit arena, capacity_for(@count)) }
 }
 
 // Forgets every block, and gives the table back.
