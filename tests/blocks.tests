@@ -48,3 +48,9 @@ test "a heap has at most 65,536 kinds" {
   for _ in 0..65_536 { _ = heap.add_kind() }
   expect heap.add_kind() fails TooManyKinds {}
 }
+
+test "each failure says what went wrong" {
+  expect "{OutOfRoom {}}" == "the heap's region has no room left"
+  expect "{FreedHandle {}}" == "the handle has been freed"
+  expect "{TooManyKinds {}}" == "a heap can have at most 65,536 kinds"
+}

@@ -1,4 +1,4 @@
-import twinheap { OutOfRoom, TwinHeap }
+import twinheap { Balance, OutOfRoom, TwinHeap }
 import xxh
 import ./helpers { fill_up, sealed }
 
@@ -13,6 +13,14 @@ test "a duplicate has a handle of its own, and takes no more room" {
   second = sealed(edit heap, kind, content)
   expect first != second and heap.holders(first) == 2 and heap.free_bytes() == room
   expect heap.bytes(second) == content.bytes
+}
+
+test "empty blocks are shared too, which saves their headers" {
+  var heap = TwinHeap.new(64 << 10)
+  kind = heap.add_kind()
+  all = List.filled_by(6, _ => heap.store(kind, ""))
+  expect all.all(handle => heap.holders(handle) == 6) and heap.free_bytes() == 64_320
+  expect heap.report(kind).balance == Balance { saved: 80, overhead: 72 }
 }
 
 test "editing a shared block leaves the other holder's bytes alone" {
@@ -133,4 +141,18 @@ test "a revision that succeeds reaches only its own handle" {
   heap.revise(second, (edit bytes) => { bytes[9] = '5' })
   expect heap.bytes(first) == notice.bytes and heap.bytes(second) == "Ships in 5 days"
   expect heap.holders(first) == 1 and not heap.is_sealed(second)
+}
+
+test "a block that isn't shared needs room to be revised, but not to be made writable" {
+  var heap = TwinHeap.new(1024)
+  kind = heap.add_kind()
+  content = List.filled(100, u8(7))
+  handle = heap.store(kind, content)
+  expect heap.free_bytes() == 24
+  expect heap.revise(handle, (edit bytes) => bytes.fill(0)) fails OutOfRoom {}
+  expect heap.is_sealed(handle) and heap.bytes(handle) == content
+
+  expect heap.writable(handle) == content
+  expect not heap.is_sealed(handle)
+  expect heap.report(kind).balance.overhead == 0 and heap.free_bytes() == 96
 }

@@ -1,5 +1,5 @@
 // Regions with plenty of room, but none of it in a run that would hold a whole page of handles.
-import twinheap { FreedHandle, Handle, Kind, TwinHeap }
+import twinheap { FreedHandle, Handle, Kind, SweepOutcome, TwinHeap }
 
 fn product(number: Int) -> List<Text> {
   ["Shirt {number}", (number % 1100).zero_pad(200), (number % 1100).zero_pad(400)]
@@ -52,4 +52,21 @@ test "the room that a sweep frees takes new blocks, which can be edited and free
   for handle in pairs { heap.free(handle) }
   expect heap.free_bytes() == room
   _ = heap.allocate(kind, room - 792 - 16)
+}
+
+test "a freed block of 81 bytes leaves room for a row of handles, and one of 80 doesn't" {
+  (size, freed_blocks, freed_room, taken) = each((81, 4481, 466_024, 3929), (80, 4810, 461_760, 43))
+  var heap = TwinHeap.new(1 << 20), pairs = List<Handle>(), added = List<Handle>()
+  first = heap.add_kind(patience: 1)
+  second = heap.add_kind(patience: 1)
+  loop {
+    pairs.push(heap.store(first, (pairs.size / 2).zero_pad(size)) catch _ { break })
+  }
+
+  expect heap.sweep(first) == SweepOutcome { freed_blocks, freed_room, is_searched: true }
+  loop {
+    added.push(heap.store(second, added.size.zero_pad(size)) catch _ { break })
+  }
+
+  expect added.size == taken
 }

@@ -223,3 +223,21 @@ test "an index keeps its size if the savings cover it, but wouldn't cover one of
   third = heap.store(kind, numbered(0, size))
   expect heap.holders(third) == 3
 }
+
+test "each sweep counts what it leaves out, and an index that kept its size still grows" {
+  var heap = TwinHeap.new(64 << 10)
+  kind = heap.add_kind(patience: 3)
+  for title in ["a", "b", "c", "d", "e", "f", "g"] { _ = heap.store(kind, title) }
+  expect not heap.report(kind).is_worth_searching()
+  heap.resume(kind)
+  _ = store_in_turn(edit heap, kind, size: 112, distinct: 1, count: 2)
+
+  for _ in 0..2 { expect heap.sweep(kind) == outcome(0, 0, true) }
+  swept = heap.report(kind)
+  expect swept.balance == Balance { saved: 128, overhead: 72 }
+  expect swept.unindexed == 2 and swept.left_out == 4
+
+  _ = heap.store(kind, "h")
+  grown = heap.report(kind)
+  expect grown.balance.overhead == 136 and grown.unindexed == 2 and grown.left_out == 4
+}

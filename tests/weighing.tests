@@ -1,4 +1,4 @@
-import twinheap { Balance, Handle, Report, TwinHeap }
+import twinheap { Balance, Handle, OutOfRoom, Report, TwinHeap }
 import ./helpers { fill_up }
 
 // A block of this takes up 16 + 88 bytes, and the smallest index takes up 72.
@@ -75,6 +75,33 @@ test "a stopped kind keeps what it shares, and merges nothing more until it's re
   heap.free(first)
   again = heap.store(kind, notice)
   expect heap.holders(again) == 2 and heap.report(kind).is_worth_searching()
+}
+
+test "resuming a kind that's still searched doesn't give it more patience" {
+  var heap = TwinHeap.new(64 << 10)
+  kind = heap.add_kind(patience: 3)
+  for content in ["a", "b"] { _ = heap.store(kind, content) }
+  heap.resume(kind)
+  expect heap.report(kind).is_worth_searching()
+
+  _ = heap.store(kind, "c")
+  report = heap.report(kind)
+  expect report.stopped_at == Balance { saved: 0, overhead: 72 }
+  expect report.searches == 3 and report.unindexed == 3
+}
+
+test "a store that's refused isn't counted as a search" {
+  var heap = TwinHeap.new(1024)
+  kind = heap.add_kind()
+  for _ in 0..64 { _ = heap.store(kind, "Ships in 2 days") }
+  balance = Balance { saved: 2016, overhead: 72 }
+  full = Report { balance, stopped_at: none, searches: 64, merges: 63, left_out: 0, unindexed: 0 }
+  expect heap.report(kind) == full and heap.free_bytes() == 112
+
+  for content in ["Ships in 2 days", "a"] {
+    expect heap.store(kind, content) fails OutOfRoom {}
+    expect heap.report(kind) == full and heap.free_bytes() == 112
+  }
 }
 
 test "the report counts each sealed block that isn't in the index once" {
