@@ -12,7 +12,8 @@
 //     row         | tag | unused | slot | ...
 //
 // The directory is at the start of the region, and has an entry for every whole page that could
-// fit. A split page takes more room by the time it's full, so it needs no more entries.
+// fit. A split page takes more room by the time it's full, so it needs no more entries. A flag in
+// each entry says whether its page is split, and the code has no other way to tell.
 
 part proofs/handles
 
@@ -227,7 +228,7 @@ pub fn Handles.remove(edit self, edit arena: Arena, handle: Handle) {
   proof @can_tell_if_in_use(arena, number)
   if is_empty {
     proof @has_entry(arena, number)
-    if arena.size_of(page) == head_size { @remove_rows(edit arena, page, number) }
+    if is_split_entry(entry_of(arena, number)) { @remove_rows(edit arena, page, number) }
     spec without_rows = arena
     proof @has_same_handles(vacated)
     @remove_page(edit arena, page, number)
@@ -255,6 +256,12 @@ fn entry_of(arena: Arena, number: u32) -> u32 {
   arena.region.load_le32(number * entry_size)
 }
 
+fn is_vacant_entry(entry: u32) -> Bool { (entry & vacant_entry_flag) != 0 }
+fn is_split_entry(entry: u32) -> Bool { (entry & split_entry_flag) != 0 }
+
+// Every lookup starts with this, so it tests both flags at once.
+fn is_whole_entry(entry: u32) -> Bool { (entry & (vacant_entry_flag | split_entry_flag)) == 0 }
+
 fn page_of(arena: Arena, number: u32) -> Address {
   proved require number * entry_size + entry_size <= arena.region.size <= 1 << 32
   claim result == without_flag(word(arena.region, number * entry_size))
@@ -273,11 +280,11 @@ inline fn slot_of(arena: Arena, index: u32) -> Size? {
   claim (result else nowhere) == slot_found(arena.region, index) and result != nowhere
 
   entry = entry_of(arena, index / slots_per_page)
-  if (entry & (vacant_entry_flag | split_entry_flag)) == 0 {
+  if is_whole_entry(entry) {
     return Int(entry) + slots_offset + index % slots_per_page * slot_size
   }
 
-  if (entry & vacant_entry_flag) != 0 { return none }
+  if is_vacant_entry(entry) { return none }
   row: Int = arena.region.load_le32(link_in(entry & ~split_entry_flag, index / slots_per_row))
   if row == nowhere { return none }
   row + row_slots_offset + index % slots_per_row * slot_size
@@ -288,7 +295,7 @@ fn Handles.has_page(self, arena: Arena, number: u32) -> Bool {
   claim result == (item_at(@pages, number) != nowhere) and @fits(arena)
 
   proof @has_entry(arena, number)
-  (entry_of(arena, number) & vacant_entry_flag) == 0
+  not is_vacant_entry(entry_of(arena, number))
 }
 
 // Returns 0 if the slot is vacant, or isn't there.
@@ -399,15 +406,18 @@ fn Handles.add_page(edit self, edit arena: Arena) -> Bool {
   }
 
   proof @has_no_vacancy(arena)
-  page = arena.allocate(page_size, :pages) else (@allocate_head(edit arena) else return false)
-  spec allocated = arena
-  proof @can_add_page(allocated, old arena, page)
-  size = arena.size_of(page)
-  number = @vacant_entry
-  start_page(edit arena.region, page, size, number)
-  proof @took_chunk(arena, allocated, old arena, page)
-  @list_page(edit arena, page, is_split: size == head_size)
-  proof @starts_in_order(arena, old self, number)
+
+  // A page is only split if no gap would hold it whole.
+  if arena.allocate(page_size, :pages) is some(page) {
+    proof @can_add_page(arena, old arena, page)
+    @start_page(edit arena, page, is_split: false)
+  } else {
+    head = @allocate_head(edit arena) else return false
+    proof @can_add_page(arena, old arena, head)
+    @start_page(edit arena, head, is_split: true)
+  }
+
+  proof @starts_in_order(arena, old self, old @vacant_entry)
   true
 }
 
@@ -438,7 +448,28 @@ fn Handles.allocate_head(self, edit arena: Arena) -> Address? {
   none
 }
 
-fn start_page(edit region: [u8], page: Address, size: Size, number: u32) {
+fn size_of_page(is_split: Bool) -> Size {
+  if is_split { head_size } else { page_size }
+}
+
+// Makes an empty page, or the head of a split one, out of a chunk that was just allocated.
+inline fn Handles.start_page(edit self, edit arena: Arena, page: Address, is_split: Bool) {
+  proved require arena.is_valid(), @has_spare(arena, page), @open_page == nowhere
+  proved require arena.chunk_size(page) == size_of_page(is_split)
+  proved require @vacant_entry < arena.region.size / page_size
+  claim arena.is_valid() and @is_stored_in(arena) and arena.changed_only_for(old arena, :pages)
+  claim arena.has_layout_of(old arena) and @has_slots_of(old self)
+  claim @has_new_page(old self, old @vacant_entry, page, is_split)
+
+  proof @has_vacant_entry(arena, page)
+  write_empty_page(edit arena.region, page, size_of_page(is_split), @vacant_entry)
+  spec written = arena
+  proof @wrote_in_spare(arena, old arena, page)
+  @list_page(edit arena, page, is_split)
+  proof arena.changed_twice(written, old arena, :pages)
+}
+
+fn write_empty_page(edit region: [u8], page: Address, size: Size, number: u32) {
   proved require slots_offset <= size, page + size <= region.size <= 1 << 32
   claim is_new_page(region, page, size, number)
     and same_outside(region, old region, page + links_end, page + size)
