@@ -83,8 +83,8 @@ pub spec fn Handles.holders(self, block: Int) -> Int {
 // A handle that's new is never one for which this was true.
 pub spec fn Handles.has_given(self, handle: Handle) -> Bool { handle.serial <= @last_serial }
 
-// Every slot that the region has is taken.
-pub spec fn Handles.needs_page(self) -> Bool {
+// Every slot that the region has is taken, so another handle needs a new page or a new row.
+pub spec fn Handles.is_out_of_slots(self) -> Bool {
   opaque
   every index: Int { @slot_at(index) == nowhere or @serial_at(index) != 0 }
 }
@@ -102,7 +102,7 @@ pub spec fn Handles.can_split(self, arena: Arena) -> Bool {
 }
 
 pub spec fn Handles.can_add(self, arena: Arena) -> Bool {
-  not @needs_page() or arena.has_room(page_size) or @can_split(arena)
+  not @is_out_of_slots() or arena.has_room(page_size) or @can_split(arena)
 }
 
 // It's like a new table, apart from the serials that it has given.
@@ -153,7 +153,7 @@ pub fn Handles.add(edit self, edit arena: Arena, block: Address) -> Handle? {
   spec (opened, was) = (self, arena)
   proof arena.changed_twice(with_page, old arena, :pages)
   handle = @fill_slot(edit arena, index, slot, block)
-  proof @stays_in_order(arena, opened, -1)
+  proof @stays_in_order(arena, opened)
   proof @was_added(opened, old self, was, old arena, handle, block)
   handle
 }
@@ -209,7 +209,7 @@ pub fn Handles.redirect(edit self, edit arena: Arena, handle: Handle, block: Add
   proof @changed_slot(arena, old self, old arena, (old arena).region, handle.index)
   proof @was_moved(old self, old arena, handle, block)
   proof @keeps_pages_in_use(old self, handle.index)
-  proof @stays_in_order(arena, old self, -1)
+  proof @stays_in_order(arena, old self)
 }
 
 pub fn Handles.remove(edit self, edit arena: Arena, handle: Handle) {
@@ -224,7 +224,7 @@ pub fn Handles.remove(edit self, edit arena: Arena, handle: Handle) {
   spec (vacated, was) = (self, arena)
   proof @was_moved(old self, old arena, handle, nowhere)
   proof @keeps_pages_in_use(old self, handle.index)
-  proof @stays_in_order(arena, old self, -1)
+  proof @stays_in_order(arena, old self)
   proof @can_tell_if_in_use(arena, number)
   if is_empty {
     proof @has_entry(arena, number)
@@ -234,7 +234,7 @@ pub fn Handles.remove(edit self, edit arena: Arena, handle: Handle) {
     @remove_page(edit arena, page, number)
     proof {
       @has_same_handles(vacated)
-      @stays_in_order(arena, vacated, number)
+      @stays_in_order(arena, vacated)
       without_rows.is_unchanged(:pages)
       without_rows.changed_twice(was, old arena, :pages)
     }
@@ -517,7 +517,7 @@ inline fn Handles.list_page(edit self, edit arena: Arena, page: Address, is_spli
 fn Handles.add_row(edit self, edit arena: Arena, index: u32) -> Size? {
   proved require arena.is_valid(), @is_stored_in(arena), @is_in_order()
   proved require @is_first_vacant(index), @slot_at(index) == nowhere
-  claim (old self).needs_page() and (old self).lacks_row(index / slots_per_row)
+  claim (old self).is_out_of_slots() and (old self).lacks_row(index / slots_per_row)
   claim (result is not none) == (old arena).has_room(row_size)
   claim if result is some(slot) {
     arena.is_valid()

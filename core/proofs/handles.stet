@@ -29,7 +29,7 @@ spec fn Handles.is_split(self, number: Int) -> Bool {
 }
 
 // The page or the row that has a slot, or nowhere.
-spec fn Handles.holder_of(self, index: Int) -> Int {
+spec fn Handles.chunk_of(self, index: Int) -> Int {
   number = index / slots_per_page
   if index < 0 or item_at(@pages, number) == nowhere { return nowhere }
   if @is_split(number) { item_at(@rows, index / slots_per_row) } else { item_at(@pages, number) }
@@ -37,11 +37,11 @@ spec fn Handles.holder_of(self, index: Int) -> Int {
 
 spec fn Handles.slot_at(self, index: Int) -> Int {
   opaque
-  if @holder_of(index) == nowhere { return nowhere }
+  if @chunk_of(index) == nowhere { return nowhere }
   if @is_split(index / slots_per_page) {
-    @holder_of(index) + row_slots_offset + index % slots_per_row * slot_size
+    @chunk_of(index) + row_slots_offset + index % slots_per_row * slot_size
   } else {
-    @holder_of(index) + slots_offset + index % slots_per_page * slot_size
+    @chunk_of(index) + slots_offset + index % slots_per_page * slot_size
   }
 }
 
@@ -190,6 +190,11 @@ spec fn are_different(chunks: [Int]) -> Bool {
 // A head's links count as part of its header.
 spec fn header_end(page: Int, is_split: Bool) -> Int {
   page + if is_split { head_size } else { slots_offset }
+}
+
+// The same, for the lemmas that range over an arena's chunks, and so have no directory to ask.
+spec fn header_end_in(arena: Arena, page: Int) -> Int {
+  header_end(page, arena.chunk_size(page) == head_size)
 }
 
 spec fn holds_slot(arena: Arena, chunk: Int, slot: Int) -> Bool {
@@ -380,9 +385,9 @@ proof fn Handles.has_link(self, arena: Arena, row_number: Int) {
 
 proof fn Handles.is_placed(self, arena: Arena, index: Int) {
   require @fits(arena), @has_chunks(arena)
-  claim (@slot_at(index) == nowhere) == (@holder_of(index) == nowhere)
+  claim (@slot_at(index) == nowhere) == (@chunk_of(index) == nowhere)
   claim @slot_at(index) == nowhere
-    or (holds_slot(arena, @holder_of(index), @slot_at(index)) and @uses(@holder_of(index)))
+    or (holds_slot(arena, @chunk_of(index), @slot_at(index)) and @uses(@chunk_of(index)))
 }
 
 proof fn Handles.slots_are_apart(self, arena: Arena, one: Int, other: Int) {
@@ -390,7 +395,7 @@ proof fn Handles.slots_are_apart(self, arena: Arena, one: Int, other: Int) {
   require @slot_at(one) != nowhere, @slot_at(other) != nowhere
   claim @slot_at(one) + slot_size <= @slot_at(other) or @slot_at(other) + slot_size <= @slot_at(one)
 
-  if @holder_of(one) != @holder_of(other) { arena.keeps_chunks_apart() }
+  if @chunk_of(one) != @chunk_of(other) { arena.keeps_chunks_apart() }
 }
 
 proof fn Handles.has_slot(self, arena: Arena, index: Int) {
@@ -420,7 +425,7 @@ proof fn Handles.has_slot(self, arena: Arena, index: Int) {
   prove @has_slot_in(arena.region, index)
   @has_entry(arena, index / slots_per_page)
   if slot != nowhere {
-    arena.holds(@holder_of(index))
+    arena.holds(@chunk_of(index))
     arena.keeps_chunks_apart()
   }
 }
@@ -566,7 +571,7 @@ proof fn Handles.keeps_contents(self, arena: Arena, was: Arena) {
 
   prove every index: Int { @has_slot_in(arena.region, index) } by {
     @is_placed(was, index)
-    if @slot_at(index) != nowhere { unfold arena.keeps(was, @holder_of(index)) }
+    if @slot_at(index) != nowhere { unfold arena.keeps(was, @chunk_of(index)) }
   }
 }
 
@@ -624,7 +629,7 @@ proof fn Handles.gave_chunk(self, arena: Arena, was: Arena, chunk: Int) {
 // Since it was relinked, nothing was written but one entry of the directory, one page's header and
 // one slot, if that isn't nowhere.
 spec fn wrote_to_page(arena: Arena, linked: [u8], page: Int, number: Int, slot: Int) -> Bool {
-  end = header_end(page, arena.chunk_size(page) == head_size)
+  end = header_end_in(arena, page)
   arena.region.size == linked.size and every i in 0..linked.size {
     arena.region[i] == linked[i]
       or page + links_end <= i < end
@@ -635,7 +640,7 @@ spec fn wrote_to_page(arena: Arena, linked: [u8], page: Int, number: Int, slot: 
 
 spec fn keeps_headers(region: [u8], was: Arena, page: Int) -> Bool {
   every other: Int {
-    end = header_end(other, was.chunk_size(other) == head_size)
+    end = header_end_in(was, other)
     if is_page(was, other) and other != page {
       same_between(region, was.region, other + links_end, end)
     }
@@ -660,11 +665,11 @@ proof fn wrote_to_pages(
   open: [Int],
   page: Int,
   number: Int,
-  holder: Int,
+  chunk: Int,
   slot: Int,
 ) {
   require was.is_valid(), arena.has_layout_of(was), is_page(was, page)
-  require (number + 1) * entry_size <= was.start, slot == nowhere or holds_slot(was, holder, slot)
+  require (number + 1) * entry_size <= was.start, slot == nowhere or holds_slot(was, chunk, slot)
   require every other in open { is_page(was, other) }
   require links.only_links_differ(linked, was.region, open),
     wrote_to_page(arena, linked, page, number, slot)
@@ -675,12 +680,7 @@ proof fn wrote_to_pages(
   }
 
   claim same_between(linked, was.region, 0, was.start)
-  claim same_between(
-    linked,
-    was.region,
-    page + links_end,
-    header_end(page, was.chunk_size(page) == head_size),
-  )
+  claim same_between(linked, was.region, page + links_end, header_end_in(was, page))
   claim same_between(arena.region, was.region, 0, number * entry_size)
   claim same_between(arena.region, was.region, (number + 1) * entry_size, was.start)
 
@@ -790,19 +790,19 @@ proof fn Handles.changed_slot(
   before.has_entry(was, number)
   before.uses_pages(was)
   @keeps_places(arena, before, was, page)
-  wrote_to_pages(arena, was, linked, @open_pages, page, number, before.holder_of(index), slot)
+  wrote_to_pages(arena, was, linked, @open_pages, page, number, before.chunk_of(index), slot)
   links.list_is_kept(arena.region, linked, @open_page, @open_pages)
-  slot_spares_header(was, page, before.holder_of(index), slot)
+  slot_spares_header(was, page, before.chunk_of(index), slot)
   @directory_is_kept(arena.region, before, was.region)
   @changed_bit(arena.region, before, was.region, index)
   @changed_one_slot(arena.region, before, was, index)
   @changed_entry(arena, before, was, number, page)
 }
 
-proof fn slot_spares_header(arena: Arena, page: Int, holder: Int, slot: Int) {
-  require arena.is_valid(), is_page(arena, page), holds_slot(arena, holder, slot)
+proof fn slot_spares_header(arena: Arena, page: Int, chunk: Int, slot: Int) {
+  require arena.is_valid(), is_page(arena, page), holds_slot(arena, chunk, slot)
   claim arena.start <= slot
-  claim slot + slot_size <= page or header_end(page, arena.chunk_size(page) == head_size) <= slot
+  claim slot + slot_size <= page or header_end_in(arena, page) <= slot
 }
 
 proof fn Handles.keeps_places(self, arena: Arena, before: Handles, was: Arena, page: Int) {
@@ -959,10 +959,20 @@ proof fn Handles.is_open_if_short(self, arena: Arena, row_number: Int) {
   @has_slot(arena, row_number * slots_per_row)
 }
 
-// A number of -1 means that no page has gone.
-proof fn Handles.stays_in_order(self, arena: Arena, before: Handles, gone: Int) {
+// A page may have gone, but each one that's left is where it was, and has the same rows.
+spec fn Handles.has_only_pages_of(self, before: Handles) -> Bool {
+  every row_number: Int {
+    number = row_number / rows_per_page
+    item_at(@pages, number) == nowhere
+      or (item_at(@pages, number) == item_at(before.pages, number)
+        and @is_split(number) == before.is_split(number)
+        and item_at(@rows, row_number) == item_at(before.rows, row_number))
+  }
+}
+
+proof fn Handles.stays_in_order(self, arena: Arena, before: Handles) {
   require arena.is_valid(), @has_contents(arena), before.is_in_order(), @keeps_last_open(before)
-  require @keeps_other_pages(before, gone), item_at(@pages, gone) == nowhere
+  require @has_only_pages_of(before)
   claim @is_in_order()
 
   prove every row_number: Int {
@@ -981,7 +991,7 @@ proof fn Handles.needs_row(self, arena: Arena, index: Int) {
   require arena.is_valid(), @has_contents(arena), @is_in_order()
   require @is_first_vacant(index), @slot_at(index) == nowhere
 
-  claim @needs_page() and @lacks_row(row_number)
+  claim @is_out_of_slots() and @lacks_row(row_number)
   claim @is_vacant_between(row_number * slots_per_row, (row_number + 1) * slots_per_row)
 
   spec number = index / slots_per_page
@@ -1038,7 +1048,7 @@ proof fn Handles.row_was_removed(self, arena: Arena, before: Handles, was: Arena
 // With no open page, every page is full.
 proof fn Handles.has_no_vacancy(self, arena: Arena) {
   require arena.is_valid(), @has_contents(arena), @open_page == nowhere
-  claim @needs_page() and @open_pages.size == 0 and @fits(arena)
+  claim @is_out_of_slots() and @open_pages.size == 0 and @fits(arena)
   claim every row_number: Int { not @lacks_row(row_number) }
   claim if @vacant_entry == arena.region.size / page_size { @is_full(arena.region.size) }
 
@@ -1055,19 +1065,25 @@ proof fn Handles.has_no_vacancy(self, arena: Arena) {
 }
 
 // A full page, whole or split, covers eight stretches of this size that no other does.
-const share_size = page_size / rows_per_page
+const stretch_size = page_size / rows_per_page
 
-// The chunk that has one of those shares. The last eight are of a page that's not in the table yet.
-spec fn Handles.share_chunk(self, page: Int, share: Int) -> Int {
-  number = share / rows_per_page
+// The chunk that has one of those stretches. The last eight are of a page that's not in the table
+// yet.
+spec fn Handles.stretch_chunk(self, page: Int, stretch: Int) -> Int {
+  number = stretch / rows_per_page
   if number == @entry_count { return page }
-  if @is_split(number) { item_at(@rows, share) } else { item_at(@pages, number) }
+  if @is_split(number) { item_at(@rows, stretch) } else { item_at(@pages, number) }
 }
 
-spec fn Handles.share_start(self, page: Int, share: Int) -> Int {
+spec fn Handles.stretch_start(self, page: Int, stretch: Int) -> Int {
   opaque
-  offset = if @is_split(share / rows_per_page) { 0 } else { share % rows_per_page * share_size }
-  @share_chunk(page, share) + offset
+  offset = if @is_split(stretch / rows_per_page) {
+    0
+  } else {
+    stretch % rows_per_page * stretch_size
+  }
+
+  @stretch_chunk(page, stretch) + offset
 }
 
 spec fn Handles.has_only_full_pages(self, arena: Arena, page: Int) -> Bool {
@@ -1079,12 +1095,12 @@ spec fn Handles.has_only_full_pages(self, arena: Arena, page: Int) -> Bool {
     and every row_number: Int { not @lacks_row(row_number) }
 }
 
-proof fn Handles.shares_are_apart(self, arena: Arena, page: Int, one: Int, other: Int) {
+proof fn Handles.stretches_are_apart(self, arena: Arena, page: Int, one: Int, other: Int) {
   require arena.is_valid(), @has_only_full_pages(arena, page)
   require 0 <= one < other < (@entry_count + 1) * rows_per_page
-  claim @share_start(page, one) / share_size != @share_start(page, other) / share_size
+  claim @stretch_start(page, one) / stretch_size != @stretch_start(page, other) / stretch_size
 
-  if @share_chunk(page, one) != @share_chunk(page, other) { arena.keeps_chunks_apart() }
+  if @stretch_chunk(page, one) != @stretch_chunk(page, other) { arena.keeps_chunks_apart() }
 }
 
 // So the directory has an entry for a whole page whenever the region has room for one.
@@ -1093,12 +1109,12 @@ proof fn Handles.has_spare_entry(self, arena: Arena, page: Int) {
   claim @entry_count < arena.region.size / page_size
 
   spec count = (@entry_count + 1) * rows_per_page
-  spec most = arena.region.size / share_size
-  spec cells = range_list(0, count).map(share => @share_start(page, share) / share_size)
+  spec most = arena.region.size / stretch_size
+  spec cells = range_list(0, count).map(stretch => @stretch_start(page, stretch) / stretch_size)
   prove every other in 0..count {
     every one in 0..other { cells[one] != cells[other] }
   } by {
-    @shares_are_apart(arena, page, one, other)
+    @stretches_are_apart(arena, page, one, other)
   }
 
   pigeonhole_in_range(cells, cell => cell, 0, most)

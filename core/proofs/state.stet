@@ -116,9 +116,9 @@ spec fn State.is_indexed_if_due(self, block: Int) -> Bool {
       or @kinds[kind].index.cannot_start(@arena))
 }
 
-// A new block takes this much, with the page for its handle if it needs one.
+// A new block takes this much, with a whole page for its handle if every slot is taken.
 spec fn State.room_needed(self, size: Size) -> Int {
-  blocks.footprint(size) + if @handles.needs_page() { handles.page_size } else { 0 }
+  blocks.footprint(size) + if @handles.is_out_of_slots() { handles.page_size } else { 0 }
 }
 
 // Three gaps would each hold this block or one of 81 bytes, or one gap would hold it with 160 bytes
