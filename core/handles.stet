@@ -15,7 +15,8 @@
 // fit. A split page takes more room by the time it's full, so it needs no more entries. A flag in
 // each entry says whether its page is split, and the code has no other way to tell.
 
-part proofs/handles
+part proofs/handles/valid, proofs/handles/lookup, proofs/handles/writes, proofs/handles/slots
+part proofs/handles/rows, proofs/handles/directory, proofs/handles/heap
 
 import ./arena { Arena, Owner, RegionSize }
 import ./bits { Position, has_bit, lowest_bit, with_bit, without_lowest_bit }
