@@ -9,7 +9,7 @@ pub module
 
 must only panic explicitly
 
-part core/state, core/sweep, core/proofs/state, core/proofs/sweep
+part core/state, core/sweep, core/proofs/room, core/proofs/state, core/proofs/sweep
 
 import siphash
 import xxh
@@ -227,8 +227,7 @@ pub fn TwinHeap.allocate(edit self, kind: Kind, size: Size) -> Handle fails OutO
     @content(result).size == size and @content(result).all(byte => byte == 0)
   }
 
-  claim if (old self).has_room((old self).room_needed(size)) { succeeds }
-  claim if (old @state).has_short_gaps_for(size) { succeeds }
+  claim if (old self).is_sure_to_fit(size) { succeeds }
 
   @end_loan()
   (block, handle) = @state.create(kind.number, size)
@@ -252,8 +251,7 @@ pub fn TwinHeap.store(edit self, kind: Kind, content: [u8]) -> Handle fails OutO
   }
 
   claim if succeeds { @content(result) == content and @is_indexed_if_due(result) }
-  claim if (old self).has_room((old self).room_needed(content.size)) { succeeds }
-  claim if (old @state).has_short_gaps_for(content.size) { succeeds }
+  claim if (old self).is_sure_to_fit(content.size) { succeeds }
 
   // The handle only joins a block that has these very bytes.
   claim before State.share(_, twin) { blocks.content(old @state.arena, twin) == content }
@@ -262,7 +260,7 @@ pub fn TwinHeap.store(edit self, kind: Kind, content: [u8]) -> Handle fails OutO
   search = @state.search(kind.number, content)
   if search is :found(twin) {
     proof @state.has_few_holders()
-    proof @state.arena.counts_gaps(handles.row_size, blocks.footprint(max(content.size, 81)))
+    proof @state.arena.counts_gaps(handles.row_size, gap_for_any_piece(content.size))
     handle = @state.add_handle(twin) else {
       proof @state.was_restored(old @state)
       fail OutOfRoom {}
@@ -498,7 +496,12 @@ pub spec fn TwinHeap.capacity(self) -> Int { @state.arena.capacity() }
 // Some run of free bytes is this long.
 pub spec fn TwinHeap.has_room(self, size: Int) -> Bool { @state.arena.has_room(size) }
 
-// The room that a block of this size takes, with a page for its handle if all the others are full.
+// The promise of room: `allocate` and `store` succeed if this holds. core/proofs/room.stet says
+// when it does. It's always enough if `@has_room(@room_needed(size))`.
+pub spec fn TwinHeap.is_sure_to_fit(self, size: Size) -> Bool { @state.is_sure_to_fit(size) }
+
+// The room that a block of this size takes, with a whole page for its handle if every slot is
+// taken.
 pub spec fn TwinHeap.room_needed(self, size: Size) -> Int { @state.room_needed(size) }
 
 pub spec fn TwinHeap.is_shared(self, handle: Handle) -> Bool {

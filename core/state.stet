@@ -84,9 +84,7 @@ fn State.create(edit self, kind: u16, size: Size) -> (Address, Handle) {
   proved require @is_valid(), kind < @kinds.size
   claim @is_valid() and @follows(old self) and @has_verdicts_of(old self)
   claim if fails {
-    @looks_like(old self)
-      and not (old @arena).has_room((old self).room_needed(size))
-      and not (old self).has_short_gaps_for(size)
+    @looks_like(old self) and not (old self).is_sure_to_fit(size)
   }
 
   claim if succeeds {
@@ -98,11 +96,10 @@ fn State.create(edit self, kind: u16, size: Size) -> (Address, Handle) {
       and @header(block).kind == kind
   }
 
-  spec least = blocks.footprint(max(size, 81))
-  proof @arena.counts_gaps(blocks.footprint(size), least)
+  proof @arena.counts_gaps(blocks.footprint(size), gap_for_any_piece(size))
   block = blocks.create(edit @arena, kind, size) else fail OutOfRoom {}
   proof @changed_block(old self, block)
-  proof @arena.counts_gaps(handles.row_size, least)
+  proof @arena.counts_gaps(handles.row_size, gap_for_any_piece(size))
   handle = @add_handle(block) else {
     @discard(block)
     fail OutOfRoom {}

@@ -116,19 +116,6 @@ spec fn State.is_indexed_if_due(self, block: Int) -> Bool {
       or @kinds[kind].index.cannot_start(@arena))
 }
 
-// A new block takes this much, with a whole page for its handle if every slot is taken.
-spec fn State.room_needed(self, size: Size) -> Int {
-  blocks.footprint(size) + if @handles.is_out_of_slots() { handles.page_size } else { 0 }
-}
-
-// Three gaps would each hold this block or one of 81 bytes, or one gap would hold it with 160 bytes
-// more. Either is enough for its handle too, unless there are as many as the region can ever have.
-spec fn State.has_short_gaps_for(self, size: Size) -> Bool {
-  (@arena.gaps_that_hold(blocks.footprint(max(size, 81))) >= 3
-      or @arena.has_room(blocks.footprint(size) + 160))
-    and not @handles.is_full(@arena.region.size)
-}
-
 // There's no handle and no block, and all the room is in one run.
 spec fn State.is_empty(self) -> Bool {
   (every handle: Handle { @target(handle) == nowhere })
