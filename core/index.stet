@@ -17,8 +17,18 @@ const entries_offset = 8
 const entry_size = 8
 const min_capacity = 8
 
+// What the smallest table takes up. The claims use this, and the code works it out.
+const min_footprint = 72
+
 // How many entries are compared when one has to be given up.
 const candidate_count = 8
+
+// The first of those is from 0 to 7 places past the new block's home.
+const offset_bits = 3
+
+// A prime near 2^32 over the golden ratio. Multiplying by it spreads evenly spaced addresses over
+// the product's top bits, as in Fibonacci hashing.
+const golden_multiplier: u32 = 0x9e37_79b1
 
 // A power of two, or 0 while there's no table.
 type Capacity = Int where 0 <= it <= 1 << 29
@@ -47,9 +57,9 @@ pub spec fn Index.has_only_blocks(self, arena: Arena) -> Bool {
   }
 }
 
-// It has no table, and no gap would hold the smallest, which takes 72 bytes.
+// It has no table, and no gap would hold the smallest.
 pub spec fn Index.cannot_start(self, arena: Arena) -> Bool {
-  @footprint() == 0 and not arena.has_room(72)
+  @footprint() == 0 and not arena.has_room(min_footprint)
 }
 
 // It's full, and no gap would hold a larger table.
@@ -72,7 +82,11 @@ pub spec fn Index.is_filled(self, arena: Arena, offered: Int, planned: BlockCoun
     and @count <= @limit()
 }
 
-pub spec fn Index.next_footprint(self) -> Int { max(2 * @footprint() - 8, 72) }
+// What it would take up if it grew.
+pub spec fn Index.next_footprint(self) -> Int { footprint_after(@footprint()) }
+
+// The next table has twice the entries, behind the same 8 bytes. With no table, it's the smallest.
+spec fn footprint_after(footprint: Int) -> Int { max(2 * footprint - 8, min_footprint) }
 
 pub spec fn are_different_blocks(addresses: [Address], arena: Arena) -> Bool {
   every at: Address {
@@ -114,14 +128,14 @@ pub fn Index.footprint(self) -> Size {
 // How much a new index takes up, once it has grown to hold this many blocks.
 pub fn footprint_for(count: BlockCount) -> Size {
   // The entries take 8 bytes each, double from 8, and are at most three quarters used.
-  claim result >= 72 and result % 8 == 0 and (result / 8 - 1).is_power_of_two()
-  claim count <= result / 32 * 3 and (result == 72 or result / 64 * 3 < count)
+  claim result >= min_footprint and result % 8 == 0 and (result / 8 - 1).is_power_of_two()
+  claim count <= result / 32 * 3 and (result == min_footprint or result / 64 * 3 < count)
 
   table_size(capacity_for(count))
 }
 
 // How many blocks it can hold without growing.
-pub fn Index.limit(self) -> Size { @capacity / 4 * 3 }
+pub fn Index.limit(self) -> Size { limit_of(@capacity) }
 
 pub fn Index.find(self, arena: Arena, hash: u32, content: [u8]) -> Address? {
   proved require arena.is_valid(), @is_valid(arena), @has_only_blocks(arena)
@@ -185,8 +199,7 @@ pub fn Index.add(edit self, edit arena: Arena, hash: u32, block: Address) -> Boo
   claim if result {
     @has_block(block) and every entry: u64 { not @has_lost(old self, entry) }
   } else {
-    not (old arena).has_room(entries_offset + max(old @capacity * 2, min_capacity) * entry_size)
-      and @has_lost_at_most_one(old self)
+    not (old arena).has_room((old self).next_footprint()) and @has_lost_at_most_one(old self)
   }
 
   proof @is_searchable(arena)
@@ -277,7 +290,8 @@ pub fn Index.remove(edit self, edit arena: Arena, hash: u32, block: Address) {
   if @count == 0 {
     @clear(edit arena)
   } else if @is_sparse() {
-    // If there's no room to move to, it's left to the next removal or to `trim`.
+    // Blocks leave one at a time, so halving keeps up, and leaves plenty of room for them to come
+    // back. If there's no gap to move to, it's left to the next removal or to `trim`.
     _ = @resize(edit arena, @capacity / 2)
   }
 
@@ -285,6 +299,8 @@ pub fn Index.remove(edit self, edit arena: Arena, hash: u32, block: Address) {
 }
 
 // Moves an index that had no room to shrink as it was emptied to the smallest table that holds it.
+// Halving wouldn't do here. It may be many sizes too large, its kind is about to be weighed against
+// it, and a gap that's too short for half of it may still hold the smallest.
 pub inline fn Index.trim(edit self, edit arena: Arena) {
   proved require arena.is_valid(), @is_valid(arena)
   claim @is_after(arena, old self, old arena) and not @is_needlessly_large(arena)
@@ -310,12 +326,19 @@ fn Index.is_sparse(self) -> Bool { 8 * @count <= @capacity and @capacity > min_c
 
 fn table_size(capacity: Capacity) -> Size { entries_offset + capacity * entry_size }
 
+// A table is kept at most three quarters full, so that a search soon meets a vacant entry.
+fn limit_of(capacity: Capacity) -> Size {
+  claim if capacity % 4 == 0 { 4 * result == 3 * capacity }
+
+  capacity / 4 * 3
+}
+
 fn capacity_for(count: BlockCount) -> Capacity {
   claim result.is_power_of_two() and result >= min_capacity
-  claim count <= result / 4 * 3 and (result == min_capacity or result / 8 * 3 < count)
+  claim count <= limit_of(result) and (result == min_capacity or limit_of(result / 2) < count)
 
   var capacity = min_capacity
-  while capacity / 4 * 3 < count {
+  while limit_of(capacity) < count {
     decreases (1 << 29) - capacity
 
     capacity *= 2
@@ -419,13 +442,13 @@ fn Index.position_of(self, region: [u8], hash: u32, block: Address) -> Size? {
 }
 
 // Picks the least shared of the few entries near where a block will go. Staying near keeps the
-// table evenly filled. The start also depends on the block's address, or two blocks with the same
-// home could go on replacing each other.
+// table evenly filled. The start also depends on the block's address, which makes it less likely
+// that two blocks with the same home go on replacing each other.
 fn Index.position_to_give_up(self, arena: Arena, hash: u32, block: Address) -> Size {
   proved require @is_table(arena.region), @count > 0, @has_only_blocks(arena)
   claim result < @capacity and @entries[result] != 0
 
-  offset = (u32(block) *% 0x9e37_79b1) >> 29
+  offset = (u32(block) *% golden_multiplier) >> (32 - offset_bits)
   var position = @next_taken(arena.region, @home(hash +% offset))
   var least = position
   for _ in 1..candidate_count {
@@ -462,7 +485,7 @@ fn Index.holders_at(self, arena: Arena, position: Size) -> u32 {
 }
 
 fn Index.place(edit self, edit region: [u8], entry: u64) {
-  proved require @is_table(region), @count < @capacity / 4 * 3, entry != 0, not @has(entry)
+  proved require @is_table(region), @count < @limit(), entry != 0, not @has(entry)
   claim @is_table(region) and @only_entries_differ(region, old self, old region)
   claim @count == old @count + 1
   claim every other: u64 { @has(other) == ((old self).has(other) or other == entry) }
@@ -524,7 +547,7 @@ fn Index.vacate(edit self, edit region: [u8], position: Size) {
 
 // Fills this empty table from another.
 fn Index.place_all(edit self, edit region: [u8], source: Index) {
-  proved require @is_table(region), @count == 0, @is_empty(), source.count <= @capacity / 4 * 3
+  proved require @is_table(region), @count == 0, @is_empty(), source.count <= @limit()
   proved require source.capacity == 0
     or (source.is_table(region) and (source.end() <= @table or @end() <= source.table))
   proved require source.entries.size == source.capacity, source.capacity > 0 or source.count == 0
@@ -560,8 +583,8 @@ fn Index.start_largest(edit self, edit arena: Arena, planned: BlockCount) -> Boo
   loop {
     invariant identical(self, old self) and identical(arena, old arena)
     invariant capacity <= capacity_for(planned)
-    invariant planned <= capacity / 4 * 3
-      or not arena.has_room(entries_offset + capacity * 2 * entry_size)
+    invariant planned <= limit_of(capacity)
+      or not arena.has_room(footprint_after(table_size(capacity)))
     decreases capacity
 
     if @resize(edit arena, capacity) { return true }
@@ -572,7 +595,7 @@ fn Index.start_largest(edit self, edit arena: Arena, planned: BlockCount) -> Boo
 
 fn Index.resize(edit self, edit arena: Arena, capacity: Capacity) -> Bool {
   proved require arena.is_valid(), @is_placed(arena)
-  proved require capacity.is_power_of_two(), capacity >= min_capacity, @count <= capacity / 4 * 3
+  proved require capacity.is_power_of_two(), capacity >= min_capacity, @count <= limit_of(capacity)
   claim result == (old arena).has_room(table_size(capacity))
   claim if old @capacity == 0 { arena.has_no_more_room(old arena) }
   claim if result {

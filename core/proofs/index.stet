@@ -22,7 +22,7 @@ pub spec fn Index.is_placed(self, arena: Arena) -> Bool {
 spec fn Index.is_table(self, region: [u8]) -> Bool {
   @is_stored_in(region)
     and @count == @capacity - @entries.count_of(0)
-    and @count <= @capacity / 4 * 3
+    and @count <= @limit()
     and has_no_repeats(@entries)
     and can_be_found(@entries)
 }
@@ -349,9 +349,9 @@ pub proof fn Index.is_accounted_for(self, arena: Arena) {
 // A new index for as many blocks as it can hold would have its size, and one for more is larger.
 pub proof fn Index.is_grown_for(self, arena: Arena, count: BlockCount) {
   require arena.is_valid(), @is_valid(arena)
-  claim @limit() <= 1 << 28 and footprint_for(@limit()) == max(@footprint(), 72)
+  claim @limit() <= 1 << 28 and footprint_for(@limit()) == max(@footprint(), min_footprint)
   claim if count <= @limit() {
-    footprint_for(count) <= max(@footprint(), 72)
+    footprint_for(count) <= max(@footprint(), min_footprint)
   } else {
     footprint_for(count) > @footprint()
   }
