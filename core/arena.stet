@@ -10,7 +10,7 @@
 
 part proofs/arena
 
-import ./bins { Bins, Class }
+import ./bins { Bins, Class, classes_per_doubling, exact_bits, exact_classes, step_bits }
 import ./links { Address, nowhere }
 import ./memory { item_at, same_between, same_outside, word, zeros }
 
@@ -25,7 +25,8 @@ const follows_gap_flag: u32 = 2
 // chunk always has exactly the size that was asked for.
 const min_listed_size = 16
 
-const exact_classes = 1024
+// Each size up to this has a class of its own, so the first gap of that class is sure to hold it.
+const largest_exact_size = exact_classes * alignment
 
 pub type RegionSize = Int where 1024 <= it <= 1 << 32
 type ChunkSize = Int where 0 <= it < 1 << 32
@@ -77,8 +78,14 @@ pub spec fn Arena.has_lost_a_gap_at_most(self, before: Arena) -> Bool {
   every size: Int { @gaps_that_hold(size) >= before.gaps_that_hold(size) - 1 }
 }
 
-// These are the sizes of every page and index, and of the blocks that take up to 8 KiB.
-pub spec fn is_quick_to_place(size: Size) -> Bool { size <= 8192 or (size - 8).is_power_of_two() }
+// These are the sizes of every page and index, and of the blocks that take up to 8 KiB. Each is the
+// least of its class.
+pub spec fn is_quick_to_place(size: Size) -> Bool {
+  size <= largest_exact_size or (size - alignment).is_power_of_two()
+}
+
+// README.md promises this much, whatever the classes are.
+claim every size in 0..=8192 { is_quick_to_place(size) }
 
 pub spec fn Arena.has_no_more_room(self, before: Arena) -> Bool {
   every size: Int { before.has_room(size) or not @has_room(size) }
@@ -266,13 +273,16 @@ fn Arena.tag(self, chunk: Address) -> u32 {
   @region.load_le32(chunk)
 }
 
-// Each size up to 8 KiB has its own class. From there on, each doubling has 16. The first of those
-// starts 8 bytes past a power of two, which is the size of an index, so all of its gaps hold one.
+// The units are counted from one less. So each doubling's first class starts 8 bytes past a power
+// of two, which is the size of an index, and all of its gaps hold one.
 fn class_of(size: ChunkSize) -> Class {
   units = max(size / alignment - 1, 0)
   if units < exact_classes { return units }
-  shift = units.bit_width() - 5
-  exact_classes + (shift - 7) * 16 + (units >> shift)
+
+  // The shift leaves the top bit and the step. That bit adds one doubling's classes by itself.
+  shift = units.bit_width() - (step_bits + 1)
+  doublings = shift - (exact_bits - step_bits)
+  exact_classes + (doublings - 1) * classes_per_doubling + (units >> shift)
 }
 
 inline fn Arena.find_gap(self, size: ChunkSize) -> Address? {

@@ -6,10 +6,22 @@ import ./bits { bits_above, has_bit, lowest_bit, with_bit, without_bit }
 import ./links { Address, are_apart, is_in_links, is_list, nowhere }
 import ./memory { same_between }
 
-pub const class_count = 1328
+// A gap's size is counted in units of 8 bytes, so in a region of 4 GiB it has up to this many bits.
+pub const size_bits = 29
+
+// Each size of up to `exact_bits` bits has a class of its own.
+pub const exact_bits = 10
+pub const exact_classes = 1 << exact_bits
+
+// Each further bit doubles the size, and the `step_bits` after its top one choose its class.
+pub const step_bits = 4
+pub const classes_per_doubling = 1 << step_bits
+
+pub const class_count = exact_classes + (size_bits - exact_bits) * classes_per_doubling
 pub type Class = Int where 0 <= it < class_count
 
-const word_count = 21
+// The words that it takes to have a bit for each class.
+const word_count = (class_count + 63) / 64
 
 pub type Bins {
   heads: [u32; class_count] = [0; class_count],

@@ -129,16 +129,20 @@ proof fn classes_rise(size: ChunkSize, larger: ChunkSize) {
   require size <= larger
   claim class_of(size) <= class_of(larger)
 
-  if size >= 8200 { has_shift(size, (size / alignment - 1).bit_width() - 5) }
+  if size / alignment > exact_classes {
+    has_shift(size, (size / alignment - 1).bit_width() - (step_bits + 1))
+  }
 }
 
 proof fn has_shift(size: ChunkSize, shift: Int) {
   spec units = size / alignment - 1
+  spec doublings = shift - (exact_bits - step_bits)
 
-  require units >= exact_classes, shift == units.bit_width() - 5
+  require units >= exact_classes, shift == units.bit_width() - (step_bits + 1)
 
-  claim 6 <= shift <= 24 and 16 <= units >> shift < 32
-  claim class_of(size) == exact_classes + (shift - 7) * 16 + (units >> shift)
+  claim 0 <= doublings < bins.size_bits - exact_bits
+  claim classes_per_doubling <= units >> shift < 2 * classes_per_doubling
+  claim class_of(size) == exact_classes + (doublings - 1) * classes_per_doubling + (units >> shift)
 }
 
 proof fn starts_class(size: ChunkSize) {
