@@ -50,11 +50,12 @@ pub data Report {
   balance: Balance,
   // The balance that stopped the kind, if it has stopped.
   stopped_at: Balance?,
-  // Since the kind was added or the heap was cleared: the blocks that were looked up, those of them
-  // that found a twin, and the times that a block lost its place in the index or got none, because
-  // it had no room to grow.
+  // Since the kind was added or the heap was cleared: the blocks that were looked up, and those of
+  // them that found a twin.
   searches: Int,
   merges: Int,
+  // Since then too: the times that a block lost its place in the index or got none, because the
+  // index had no room to start or grow, or because a sweep kept it at its size.
   left_out: Int,
   // The kind's sealed blocks that aren't in its index now. A shared block counts once.
   unindexed: Int,

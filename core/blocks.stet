@@ -290,7 +290,16 @@ pub fn unseal(edit arena: Arena, block: Address) {
   proof wrote_header(arena, old arena, block)
 }
 
-// The hash that the block was sealed with.
+pub fn set_hash(edit arena: Arena, block: Address, hash: u32) {
+  proved require is_block(arena, block)
+  claim has_new_header(arena, old arena, block, Header { ..header(old arena, block), hash })
+
+  proof is_in_bounds(arena, block)
+  arena.region.store_le32(block + hash_offset, hash)
+  proof wrote_header(arena, old arena, block)
+}
+
+// The hash that the block was last given, by `seal` or `set_hash`.
 pub fn hash(arena: Arena, block: Address) -> u32 {
   proved require is_block(arena, block)
   claim result == header(arena, block).hash

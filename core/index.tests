@@ -65,7 +65,7 @@ test "a table with no room to grow gives up one block for each new one" {
   }
 }
 
-test "two blocks with the same home don't go on replacing each other" {
+test "two blocks with the same home can both get a place among blocks that aren't shared" {
   var arena = Arena.new(4096, 8), index = Index(0)
   for number in 0..6 {
     block = block_of(edit arena, "{number}")

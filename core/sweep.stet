@@ -37,11 +37,13 @@ fn State.sweep(edit self, kind: u16) -> SweepOutcome {
   proof @kinds[kind].index.is_accounted_for(@arena)
   proof @kinds[kind].index.is_grown_for(@arena, plan.keepers.size)
 
-  // The index is built again at the end, when there's the most room.
+  // The new index's size depends on the old one's, which merging frees.
   planned = @blocks_to_index(plan, kind)
   @merge(plan, kind)
   spec merged = self
   proof @has_merged(old self, plan, kind)
+
+  // The index is built again last, when there's the most room.
   if outcome.is_searched {
     @rehash(plan.keepers, kind)
     @reindex(plan.keepers, kind, planned)
@@ -239,7 +241,7 @@ fn State.rehash(edit self, keepers: [Address], kind: u16) {
 
     spec was = self
     hash = hash_of(blocks.bytes(@arena, block), @seed)
-    blocks.seal(edit @arena, block, hash)
+    blocks.set_hash(edit @arena, block, hash)
     proof @changed_block(was, block)
   }
 }

@@ -1,6 +1,6 @@
 // Stores blocks among gaps that are just too short, which would take minutes if a call that
 // succeeds looked through them.
-import twinheap { Handle, Kind, TwinHeap }
+import twinheap { Handle, TwinHeap }
 
 // Each takes a tenth of this, or less.
 const time_limit = 1s

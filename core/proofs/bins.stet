@@ -94,18 +94,6 @@ proof fn Bins.changed_one_list(self, region: [u8], before: Bins, was: [u8], clas
   }
 }
 
-pub proof fn Bins.relinked_twice(self, region: [u8], before: Bins, middle: [u8], first: [u8]) {
-  require @only_links_differ(region, middle),
-    middle == first or before.only_links_differ(middle, first)
-  require every class: Int {
-    every gap: Int {
-      if before.has(class, gap) { @has(class, gap) }
-    }
-  }
-
-  claim @only_links_differ(region, first)
-}
-
 pub proof fn Bins.is_kept(self, region: [u8], before: [u8]) {
   require @is_valid(before), region.size == before.size
   require every class: Int {
