@@ -1,5 +1,5 @@
 import twinheap { Balance, FreedHandle, Report, SweepOutcome, TwinHeap }
-import ./helpers { fill_up }
+import ./helpers { fill_up, until_refused }
 
 const new_report = Report {
   balance: Balance { saved: 0, overhead: 0 },
@@ -57,12 +57,7 @@ test "a full region is cleared to one run, and a new block shows nothing of the 
   set_time_limit(120s)
   var heap = TwinHeap.new(1 << 20)
   kind = heap.add_kind()
-  var number = 0
-  loop {
-    letters = number.zero_pad(400).bytes.map(digit => digit - '0' + 'a')
-    _ = heap.store(kind, letters) catch _ { break }
-    number += 1
-  }
+  _ = until_refused(number => heap.store(kind, number.zero_pad(400)))
 
   heap.clear()
   expect heap.free_bytes() == 1_043_272

@@ -1,29 +1,26 @@
 // Regions with plenty of room, but none of it in a run that would hold a whole page of handles.
 import twinheap { FreedHandle, Handle, Kind, SweepOutcome, TwinHeap }
+import ./helpers { until_refused }
 
 fn product(number: Int) -> List<Text> {
   ["Shirt {number}", (number % 1100).zero_pad(200), (number % 1100).zero_pad(400)]
 }
 
-// Returns false if one of its blocks is refused.
-fn store_product(edit heap: TwinHeap, kinds: [Kind], edit stored: List<List<Handle>>) -> Bool {
+// If one of its blocks is refused, those before it stay stored.
+fn store_product(edit heap: TwinHeap, kinds: [Kind], edit stored: List<List<Handle>>) {
   contents = product(stored.size)
   stored.push([])
-  for at, content in contents {
-    stored[stored.size - 1].push(heap.store(kinds[at], content) catch _ { return false })
-  }
-
-  true
+  for at, content in contents { stored[stored.size - 1].push(heap.store(kinds[at], content)) }
 }
 
 test "a full listing goes on once it's been swept" {
   set_time_limit(120s)
   var heap = TwinHeap.new(16 << 20), stored = List<List<Handle>>()
   kinds = List.filled_by(3, _ => heap.add_kind())
-  while store_product(edit heap, kinds, edit stored) {}
+  _ = until_refused(_ => store_product(edit heap, kinds, edit stored))
   for kind in kinds[1..] { _ = heap.sweep(kind) }
 
-  for _ in 0..10_000 { expect store_product(edit heap, kinds, edit stored) }
+  for _ in 0..10_000 { store_product(edit heap, kinds, edit stored) }
   for number, handles in stored {
     contents = product(number)
     for at, handle in handles { expect heap.bytes(handle) == contents[at].bytes }
@@ -32,12 +29,10 @@ test "a full listing goes on once it's been swept" {
 
 test "the room that a sweep frees takes new blocks, which can be edited and freed" {
   set_time_limit(120s)
-  var heap = TwinHeap.new(16 << 20), pairs = List<Handle>()
+  var heap = TwinHeap.new(16 << 20)
   kind = heap.add_kind(patience: 1)
   room = heap.free_bytes()
-  loop {
-    pairs.push(heap.store(kind, (pairs.size / 2).zero_pad(200)) catch _ { break })
-  }
+  pairs = until_refused(number => heap.store(kind, (number / 2).zero_pad(200)))
 
   expect heap.sweep(kind).freed_blocks > 36_000
   added = List.filled_by(25_000, number => heap.store(kind, (1_000_000 + number).zero_pad(200)))
@@ -56,17 +51,10 @@ test "the room that a sweep frees takes new blocks, which can be edited and free
 
 test "a freed block of 81 bytes leaves room for a row of handles, and one of 80 doesn't" {
   (size, freed_blocks, freed_room, taken) = each((81, 4481, 466_024, 3929), (80, 4810, 461_760, 43))
-  var heap = TwinHeap.new(1 << 20), pairs = List<Handle>(), added = List<Handle>()
+  var heap = TwinHeap.new(1 << 20)
   first = heap.add_kind(patience: 1)
   second = heap.add_kind(patience: 1)
-  loop {
-    pairs.push(heap.store(first, (pairs.size / 2).zero_pad(size)) catch _ { break })
-  }
-
+  _ = until_refused(number => heap.store(first, (number / 2).zero_pad(size)))
   expect heap.sweep(first) == SweepOutcome { freed_blocks, freed_room, is_searched: true }
-  loop {
-    added.push(heap.store(second, added.size.zero_pad(size)) catch _ { break })
-  }
-
-  expect added.size == taken
+  expect until_refused(number => heap.store(second, number.zero_pad(size))).size == taken
 }

@@ -1,13 +1,8 @@
 import twinheap { Balance, FreedHandle, Handle, Kind, Report, SweepOutcome, TwinHeap }
+import ./helpers { until_refused }
 
 fn outcome(freed_blocks: Int, freed_room: Int, is_searched: Bool) -> SweepOutcome {
   SweepOutcome { freed_blocks, freed_room, is_searched }
-}
-
-fn numbered(number: Int, size: Size) -> List<u8> {
-  var content = List.filled(size, u8(0))
-  content.store_le32(size - 4, u32(number))
-  content
 }
 
 // Stores `count` blocks, with `distinct` different ones in turn.
@@ -18,7 +13,7 @@ fn store_in_turn(
   distinct: Int,
   count: Size,
 ) -> List<Handle> {
-  List.filled_by(count, number => heap.store(kind, numbered(number % distinct, size)))
+  List.filled_by(count, number => heap.store(kind, (number % distinct).zero_pad(size)))
 }
 
 test "a sweep rescues a kind that stopped just as its repeats began" {
@@ -34,14 +29,14 @@ test "a sweep rescues a kind that stopped just as its repeats began" {
   expect heap.sweep(kind) == outcome(98_976, 41_174_016, true)
   expect heap.free_bytes() == room + 41_157_624
   for number, handle in tables {
-    expect heap.holders(handle) == 100 and heap.bytes(handle) == numbered(number % 1000, 400)
+    expect heap.holders(handle) == 100 and heap.bytes(handle) == (number % 1000).zero_pad(400).bytes
   }
 
   balance = Balance { saved: 41_184_000, overhead: 16_392 }
   expect heap.report(kind)
     == Report { balance, stopped_at: none, searches: 1024, merges: 24, left_out: 0, unindexed: 0 }
 
-  again = heap.store(kind, numbered(0, 400))
+  again = heap.store(kind, 0.zero_pad(400))
   expect heap.holders(again) == 101
 }
 
@@ -94,23 +89,13 @@ test "shared blocks merge too, and unsealed blocks and other kinds don't" {
   expect five[1..].all(handle => heap.bytes(handle) == "size M" and heap.holders(handle) == 4)
 }
 
-fn store_until_refused(edit heap: TwinHeap, kind: Kind, size: Size, distinct: Int) -> List<Handle> {
-  var stored = List<Handle>()
-  loop {
-    content = numbered(stored.size % distinct, size)
-    stored.push(heap.store(kind, content) catch _ { return stored })
-  }
-}
-
 test "a sweep merges everything in a full region" {
   var heap = TwinHeap.new(1 << 20)
   kind = heap.add_kind(patience: 1)
   room = heap.free_bytes()
-  var all = store_until_refused(edit heap, kind, size: 400, distinct: 20)
+  var all = until_refused(number => heap.store(kind, (number % 20).zero_pad(400)))
   expected = outcome(all.size - 20, (all.size - 20) * 416, true)
-  loop {
-    all.push(heap.allocate(kind, 0) catch _ { break })
-  }
+  all.append(until_refused(_ => heap.allocate(kind, 0)))
 
   expect heap.survey(kind) == expected and heap.sweep(kind) == expected
   expect heap.report(kind).balance.overhead == 264 and heap.report(kind).unindexed == 0
@@ -124,7 +109,7 @@ test "an index with no room for every block holds as many as it can" {
   set_time_limit(120s)
   var heap = TwinHeap.new(1 << 20)
   kind = heap.add_kind(patience: 1)
-  stored = store_until_refused(edit heap, kind, size: 8, distinct: 2000)
+  stored = until_refused(number => heap.store(kind, (number % 2000).zero_pad(8)))
   expect heap.sweep(kind) == outcome(stored.size - 2000, (stored.size - 2000) * 24, true)
 
   // The 64 blocks between two pages leave a run of 1,536 bytes, and a table of 1,032 holds 96.
@@ -164,7 +149,7 @@ test "a rescued kind has all of its patience, and a searched one has what it had
   kind = heap.add_kind(patience: 5)
   is_rescued = each(true, false)
   _ = store_in_turn(edit heap, kind, size: 8, distinct: 5, count: if is_rescued { 5 } else { 2 })
-  copies = List.filled_by(if is_rescued { 4 } else { 0 }, _ => heap.store(kind, numbered(0, 8)))
+  copies = List.filled_by(if is_rescued { 4 } else { 0 }, _ => heap.store(kind, 0.zero_pad(8)))
   expect heap.sweep(kind) == outcome(copies.size, 24 * copies.size, true)
 
   for handle in copies { heap.free(handle) }
@@ -220,7 +205,7 @@ test "an index keeps its size if the savings cover it, but wouldn't cover one of
   report = heap.report(kind)
   expect report.balance == Balance { saved, overhead }
   expect report.unindexed == left_out and report.left_out == left_out
-  third = heap.store(kind, numbered(0, size))
+  third = heap.store(kind, 0.zero_pad(size))
   expect heap.holders(third) == 3
 }
 

@@ -1,5 +1,5 @@
 import twinheap { Balance, Handle, OutOfRoom, Report, TwinHeap }
-import ./helpers { fill_up }
+import ./helpers { fill_up, until_refused }
 
 // A block of this takes up 16 + 88 bytes, and the smallest index takes up 72.
 const notice =
@@ -173,14 +173,14 @@ test "blocks that never repeat don't push a shared one out of a full index" {
 
 test "a kind isn't stopped by an index that had no room to shrink as it was emptied" {
   set_time_limit(120s)
-  var heap = TwinHeap.new(16 << 20), tables = List<Handle>(), titles = List<Handle>()
+  var heap = TwinHeap.new(16 << 20), tables = List<Handle>()
   kind = heap.add_kind()
   other = heap.add_kind()
   kept = heap.store(kind, "Ships in 2 days")
-  for number in 0..1_000_000 {
-    tables.push(heap.store(kind, (number / 2).zero_pad(200)) catch _ { break })
-    titles.push(heap.store(other, number.zero_pad(40)) catch _ { break })
-  }
+  titles = until_refused(number => {
+    tables.push(heap.store(kind, (number / 2).zero_pad(200)))
+    heap.store(other, number.zero_pad(40))
+  })
 
   for handle in tables + titles { heap.free(handle) }
   for _ in 0..100_000 { _ = heap.store(kind, "Ships in 2 days") }
