@@ -1,6 +1,7 @@
 // Runs random calls on a heap and on a plain model, and compares all that a caller can see after
 // each. The model gives every handle its own bytes, so nothing in it can reach another's.
 import random { Rng }
+import ./tests/helpers { made_to_collide }
 
 data Entry {
   handle: Handle,
@@ -558,16 +559,6 @@ test "the gaps that a sweep leaves take blocks no larger than it freed, with han
   for _ in 0..100 { world.take_step(any_step(edit rng), edit rng) }
   world.compare()
   world.finish()
-}
-
-// The second stripe undoes what the first did to xxHash's state, whatever its seed was.
-fn made_to_collide(number: u64) -> [u8; 64] {
-  prime_1: u64 = 0x9e37_79b1_85eb_ca87
-  inverse_of_prime_2: u64 = 0x0ba7_9078_168d_4baf
-  var content = [u8(0); 64]
-  content.store_le64(0, (number << 33) *% inverse_of_prime_2)
-  content.store_le64(32, (u64(0) -% number *% prime_1) *% inverse_of_prime_2)
-  content
 }
 
 fn TwinHeap.stored_hash(edit self, kind: Kind, content: [u8]) -> u32 {

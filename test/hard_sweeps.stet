@@ -1,33 +1,19 @@
 // Sweeps heaps that would take minutes or hours, if a sweep's time weren't in proportion to the
 // handles and the kind's bytes.
-import twinheap { Handle, Kind, SweepOutcome, TwinHeap }
+import twinheap { Kind, SweepOutcome, TwinHeap }
+import /tests/helpers { made_to_collide, until_refused }
+import ./checks { check, check_time, timed }
 
 // Each takes a second or less.
 const time_limit = 20s
 
-fn check(holds: Bool, problem: Str) {
-  if not holds { panic("{problem}") }
-}
-
 fn timed_sweep(edit heap: TwinHeap, kind: Kind, name: Str) -> SweepOutcome {
-  start = Clock.monotonic()
-  foretold = heap.survey(kind)
-  outcome = heap.sweep(kind)
-  time = Clock.monotonic() - start
-  Console.print("{name}: {outcome} in {time}")
-  check(outcome == foretold, "{name}: the survey was wrong")
-  check(time < time_limit, "{name}: too slow")
-  outcome
-}
-
-// As in twinheap.tests, these have the same xxHash whatever its seed.
-fn made_to_collide(number: u64) -> [u8; 64] {
-  prime_1: u64 = 0x9e37_79b1_85eb_ca87
-  inverse_of_prime_2: u64 = 0x0ba7_9078_168d_4baf
-  var content = [u8(0); 64]
-  content.store_le64(0, (number << 33) *% inverse_of_prime_2)
-  content.store_le64(32, (u64(0) -% number *% prime_1) *% inverse_of_prime_2)
-  content
+  check_time(name, time_limit, () => {
+    foretold = heap.survey(kind)
+    outcome = heap.sweep(kind)
+    check(outcome == foretold, "{name}: the survey was wrong")
+    outcome
+  })
 }
 
 fn try_chosen_bytes() {
@@ -46,13 +32,8 @@ fn try_short_gaps() {
   for number in 0..500_000 { _ = heap.store(kind, "{number}") }
   heap.resume(kind)
 
-  var fillers = List<Handle>()
-  for size in [1008, 0] {
-    loop {
-      fillers.push(heap.allocate(scratch, size) catch _ { break })
-    }
-  }
-
+  var fillers = until_refused(_ => heap.allocate(scratch, 1008))
+  fillers.append(until_refused(_ => heap.allocate(scratch, 0)))
   for at in 0..fillers.size by 2 { heap.free(fillers[at]) }
   _ = timed_sweep(edit heap, kind, "Short gaps")
   report = heap.report(kind)
@@ -65,10 +46,12 @@ fn try_shared_giant() {
   kind = heap.add_kind()
   content = List.filled(1 << 20, u8(7))
   for _ in 0..2000 { _ = heap.store(kind, content) }
-  start = Clock.monotonic()
+  var total = 0s
   for _ in 0..500 {
-    check(heap.sweep(kind).freed_blocks == 0, "the giant had a twin")
-    check(Clock.monotonic() - start < time_limit, "a shared giant: too slow")
+    (outcome, time) = timed(() => heap.sweep(kind))
+    total += time
+    check(outcome.freed_blocks == 0, "the giant had a twin")
+    check(total < time_limit, "a shared giant: too slow")
   }
 }
 

@@ -1,25 +1,20 @@
 // Fills a region of 4 GiB, where addresses need all of their 32 bits, and then empties it. Then
 // it does the same with a sweep in between, and again with a clear.
 import twinheap { Handle, Kind, TwinHeap }
+import /tests/helpers { until_refused }
+import ./checks { check, timed }
 
 const block_size = 200
 
-fn check(holds: Bool, problem: Str) {
-  if not holds { panic("{problem}") }
-}
-
 // Every other block repeats the one before it, until there's no room for more.
 fn fill_with_pairs(edit heap: TwinHeap, kind: Kind) -> List<Handle> {
-  var listing = List<Handle>(), content = [u8(0); block_size]
-  loop {
-    content.store_le64(block_size - 8, u64(listing.size / 2))
-    listing.push(heap.store(kind, content) catch _ { return listing })
-  }
+  until_refused(number => heap.store(kind, (number / 2).zero_pad(block_size)))
 }
 
+// No number has more than 8 digits.
 fn check_and_free(edit heap: TwinHeap, listing: [Handle]) {
   for number, handle in listing {
-    check(heap.bytes(handle).load_le64(block_size - 8) == u64(number / 2), "a block changed")
+    check(heap.bytes(handle)[block_size - 8..].to_int() == number / 2, "a block changed")
     heap.free(handle)
   }
 }
@@ -39,9 +34,7 @@ fn try_small_blocks(edit heap: TwinHeap, kind: Kind) {
 fn try_sweep(edit heap: TwinHeap) {
   kind = heap.add_kind(patience: 1)
   listing = fill_with_pairs(edit heap, kind)
-  start = Clock.monotonic()
-  outcome = heap.sweep(kind)
-  time = Clock.monotonic() - start
+  (outcome, time) = timed(() => heap.sweep(kind))
   Console.print("{listing.size.with_commas()} handles, {outcome} in {time}, {heap.report(kind)}")
 
   check(listing.size > 18_000_000, "the region wasn't filled")
@@ -59,11 +52,7 @@ fn try_sweep(edit heap: TwinHeap) {
 
 // Larger blocks fill it sooner.
 fn try_clear(edit heap: TwinHeap, kind: Kind) {
-  var listing = List<Handle>()
-  loop {
-    listing.push(heap.allocate(kind, 4000) catch _ { break })
-  }
-
+  listing = until_refused(_ => heap.allocate(kind, 4000))
   heap.clear()
   check(listing.size > 1_000_000, "the region wasn't filled")
   for handle in listing {

@@ -27,3 +27,14 @@ pub fn fill_up(edit heap: TwinHeap, kind: Kind) -> List<Handle> {
 
   fillers
 }
+
+// These all have the same xxHash, whatever its seed. The second stripe undoes what the first did to
+// its state.
+pub fn made_to_collide(number: u64) -> [u8; 64] {
+  prime_1: u64 = 0x9e37_79b1_85eb_ca87
+  inverse_of_prime_2: u64 = 0x0ba7_9078_168d_4baf
+  var content = [u8(0); 64]
+  content.store_le64(0, (number << 33) *% inverse_of_prime_2)
+  content.store_le64(32, (u64(0) -% number *% prime_1) *% inverse_of_prime_2)
+  content
+}
