@@ -165,9 +165,12 @@ fn World.duplicates(self, kind: Int) -> (Map<Int, Entry>, Int) {
 // The most blocks that a table of this size holds. It has 8 bytes for each entry, and 8 more.
 fn blocks_held_by(size: Int) -> Int { size / 32 * 3 }
 
+// The size of the table that follows this one, or of the first if this is 0.
+fn next_index_size(size: Int) -> Int { max(2 * size - 8, 72) }
+
 fn index_size_for(count: Int) -> Int {
   var size = 72
-  while blocks_held_by(size) < count { size = 2 * size - 8 }
+  while blocks_held_by(size) < count { size = next_index_size(size) }
   size
 }
 
@@ -183,21 +186,29 @@ fn World.holders(self, at: Int) -> Int {
   @entries.count(other => other.group == @entries[at].group)
 }
 
-// The heap chooses which block makes way for a new one, but it has to be just one.
-fn World.give_up_one(edit self, kind: Int) {
-  number = @accounts[kind].kind.number
-  var lost = Set<Int>()
-  for edit entry in @entries {
-    if entry.kind != kind or not entry.is_findable { continue }
-    entry.is_findable = @heap.state.search(number, entry.content) is :found(_)
-    if not entry.is_findable { lost.add(entry.group) }
-  }
-
-  expect lost.size == 1
+fn World.heap_can_find(self, at: Int) -> Bool {
+  entry = @entries[at]
+  @heap.state.search(@accounts[entry.kind].kind.number, entry.content) is :found(_)
 }
 
-// The heap tells the model whether the index had room, and how large it is. `compare` checks that
-// size against the region.
+// The heap chooses which block makes way for a new one. Returns how many it gave up.
+fn World.record_given_up(edit self, kind: Int) -> Int {
+  var lost = Set<Int>()
+  for at in 0..@entries.size {
+    if @entries[at].kind != kind or not @entries[at].is_findable or @heap_can_find(at) { continue }
+    @entries[at].is_findable = false
+    lost.add(@entries[at].group)
+  }
+
+  lost.size
+}
+
+data SearchOutcome { has_twin: Bool, lacked_room: Bool, given_up: Int }
+
+// What the kind's last search was weighed by.
+fn weighed(report: Report) -> Balance { report.stopped_at else report.balance }
+
+// Call this once the heap has sealed the entry's block.
 fn World.sealed(edit self, at: Int) {
   entry = @entries[at]
   if entry.is_sealed { return }
@@ -205,72 +216,104 @@ fn World.sealed(edit self, at: Int) {
   if @accounts[entry.kind].is_stopped() { return }
 
   report = @heap.report(@accounts[entry.kind].kind)
-  twin = @twin(entry.kind, entry.content)
+  search = @record_search(at, report)
+  @judge_search(entry.kind, search, report)
+}
+
+// The heap tells the model whether the index had room, and how large it is. `compare` checks that
+// size against the region.
+fn World.record_search(edit self, at: Int, report: Report) -> SearchOutcome {
+  kind = @entries[at].kind
+  twin = @twin(kind, @entries[at].content)
   if twin is some(found) { @entries[at].group = @entries[found].group }
-  balance = report.stopped_at else report.balance
-  lacked_room = report.left_out != @accounts[entry.kind].left_out
-  if lacked_room and report.is_worth_searching() {
-    expect twin is none and may_refuse(@heap.gap_sizes(), [max(2 * balance.overhead - 8, 72)])
-    if balance.overhead > 0 { @give_up_one(entry.kind) }
-  }
+  overhead = weighed(report).overhead
+  lacked_room = report.left_out != @accounts[kind].left_out
+  given_up = if lacked_room { @record_given_up(kind) } else { 0 }
+  @entries[at].is_findable = not lacked_room or overhead > 0
 
-  @entries[at].is_findable = not lacked_room or balance.overhead > 0
-
-  // The index that was weighed has 8 bytes for each entry, so this one was an eighth full or less.
-  indexed = @indexed(entry.kind)
-  if report.is_worth_searching() and balance.overhead > max(64 * indexed, 72) {
-    expect may_refuse(@heap.gap_sizes(), [index_size_for(indexed)])
-  }
-
-  saved = @saved(entry.kind)
-  expect balance.saved == saved
-  edit account = @accounts[entry.kind]
+  saved = @saved(kind)
+  edit account = @accounts[kind]
   account.left_out = report.left_out
-  account.was_behind.push(saved < balance.overhead)
+  account.was_behind.push(saved < overhead)
   if account.is_stopped() {
     for edit other in @entries {
-      if other.kind == entry.kind { other.is_findable = false }
+      if other.kind == kind { other.is_findable = false }
     }
+  }
+
+  SearchOutcome { has_twin: twin is not none, lacked_room, given_up }
+}
+
+fn World.judge_search(self, kind: Int, search: SearchOutcome, report: Report) {
+  Balance { saved, overhead } = weighed(report)
+  expect saved == @saved(kind)
+  if not report.is_worth_searching() { return }
+
+  if search.lacked_room {
+    expect not search.has_twin and may_refuse(@heap.gap_sizes(), [next_index_size(overhead)])
+    if overhead > 0 { expect search.given_up == 1 }
+  }
+
+  // The index that was weighed has 8 bytes for each entry, so this one was an eighth full or less.
+  indexed = @indexed(kind)
+  if overhead > max(64 * indexed, 72) {
+    expect may_refuse(@heap.gap_sizes(), [index_size_for(indexed)])
   }
 }
 
-// If the index can't hold every block, the heap chooses among those that are equally shared.
 fn World.sweep(edit self, kind: Int) {
   real_kind = @accounts[kind].kind
   before = @heap.report(real_kind)
   expected = @outcome(kind)
   (merged, kept) = @duplicates(kind)
   expect @heap.survey(real_kind) == expected and @heap.sweep(real_kind) == expected
+  @record_sweep(kind, merged, expected.is_searched)
+
+  after = @heap.report(real_kind)
+  expect after.searches == before.searches and after.merges == before.merges
+  if expected.is_searched {
+    @judge_swept_index(kind, kept, before, after)
+  } else {
+    expect after.stopped_at == before.stopped_at and after.left_out == before.left_out
+    expect after.balance.overhead == 0
+  }
+}
+
+// The heap tells the model which blocks are in the new index.
+fn World.record_sweep(edit self, kind: Int, merged: Map<Int, Entry>, is_searched: Bool) {
   for edit entry in @entries {
     if merged.get(entry.group) is some(keeper) { entry.group = keeper.group }
   }
 
-  report = @heap.report(real_kind)
-  expect report.searches == before.searches and report.merges == before.merges
-  if not expected.is_searched {
-    expect report.stopped_at == before.stopped_at and report.left_out == before.left_out
-    expect report.balance.overhead == 0
-    return
+  if not is_searched { return }
+  for at in 0..@entries.size {
+    if @entries[at].kind != kind or not @entries[at].is_sealed { continue }
+    @entries[at].is_findable = @heap_can_find(at)
   }
 
-  overhead = report.balance.overhead
+  left_out = @unindexed(kind)
+  edit account = @accounts[kind]
+  account.left_out += left_out
+  if account.is_stopped() { account.was_behind.clear() }
+}
+
+// If the index can't hold every block, the heap chooses among those that are equally shared.
+fn World.judge_swept_index(self, kind: Int, kept: Int, before: Report, after: Report) {
+  (was, overhead) = (before.balance.overhead, after.balance.overhead)
   held = min(kept, blocks_held_by(overhead))
-  expect overhead >= before.balance.overhead
-  if 0 < before.balance.overhead <= @saved(kind) < index_size_for(kept) {
-    expect overhead == before.balance.overhead
+  expect overhead >= was
+  if 0 < was <= @saved(kind) < index_size_for(kept) {
+    expect overhead == was
   } else if held < kept {
-    expect may_refuse(@heap.gap_sizes(), [max(2 * overhead - 8, 72)])
+    expect may_refuse(@heap.gap_sizes(), [next_index_size(overhead)])
   } else {
-    expect overhead
-      == if kept == 0 { 0 } else { max(before.balance.overhead, index_size_for(kept)) }
+    expect overhead == if kept == 0 { 0 } else { max(was, index_size_for(kept)) }
   }
 
   var least_held = @entries.size, most_left_out = 0
-  for at in 0..@entries.size {
-    if @entries[at].kind != kind or not @entries[at].is_sealed { continue }
-    is_findable = @heap.state.search(real_kind.number, @entries[at].content) is :found(_)
-    @entries[at].is_findable = is_findable
-    if is_findable {
+  for at, entry in @entries {
+    if entry.kind != kind or not entry.is_sealed { continue }
+    if entry.is_findable {
       least_held = min(least_held, @holders(at))
     } else {
       most_left_out = max(most_left_out, @holders(at))
@@ -278,10 +321,7 @@ fn World.sweep(edit self, kind: Int) {
   }
 
   expect @unindexed(kind) == kept - held and least_held >= most_left_out
-  edit account = @accounts[kind]
-  account.left_out += kept - held
-  expect report.left_out == account.left_out
-  if account.is_stopped() { account.was_behind.clear() }
+  expect after.left_out == @accounts[kind].left_out
 }
 
 fn World.free(edit self, at: Int) {
