@@ -226,3 +226,21 @@ test "each sweep counts what it leaves out, and an index that kept its size stil
   grown = heap.report(kind)
   expect grown.balance.overhead == 136 and grown.unindexed == 2 and grown.left_out == 4
 }
+
+// This is how README.md says to choose when to sweep.
+test "waiting for twice what the last sweep left unindexed takes few sweeps" {
+  set_time_limit(120s)
+  brands = each(2000, 100_000)
+  var heap = TwinHeap.new(16 << 20), next_sweep = 10_000, freed = List<Int>()
+  tables = heap.add_kind()
+  for product in 0..100_000 {
+    _ = heap.store(tables, "Size table of brand {product % brands}")
+    if heap.report(tables).unindexed >= next_sweep {
+      freed.push(heap.sweep(tables).freed_blocks)
+      next_sweep = max(10_000, 2 * heap.report(tables).unindexed)
+    }
+  }
+
+  expected: List<Int> = if brands == 2000 { [8000] } else { [0, 0, 0, 0] }
+  expect freed == expected
+}
