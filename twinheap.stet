@@ -175,7 +175,6 @@ pub fn TwinHeap.resume(edit self, kind: Kind) {
     }
 
   @end_loan()
-  proof @state.knows_kind(kind.number)
   @state.kinds[kind.number].ledger.resume()
 }
 
@@ -262,11 +261,7 @@ pub fn TwinHeap.store(edit self, kind: Kind, content: [u8]) -> Handle fails OutO
   if search is :found(twin) {
     proof @state.has_few_holders()
     proof @state.arena.counts_gaps(handles.row_size, gap_for_any_piece(content.size))
-    handle = @state.add_handle(twin) else {
-      proof @state.was_restored(old @state)
-      fail OutOfRoom {}
-    }
-
+    handle = @state.add_handle(twin) else fail OutOfRoom {}
     @state.share(twin)
     proof @state.was_added(old @state, handle, twin)
     return handle

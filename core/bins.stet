@@ -131,9 +131,5 @@ pub fn Bins.remove(edit self, edit region: [u8], gap: Address, class: Class) {
     if @class_bits[class / 64] == 0 { @word_bits = without_bit(@word_bits, class / 64) }
   }
 
-  prove marks_lists(@heads, @class_bits, @word_bits) by {
-    unfold marks_lists(old @heads, old @class_bits, old @word_bits)
-  }
-
   proof @changed_one_list(region, old self, old region, class)
 }

@@ -182,6 +182,7 @@ pub fn Handles.list(self, arena: Arena) -> List<Handle> {
 
   var found = List<Handle>()
   for number in 0..Int(@entry_count) {
+    // The handles of all the earlier pages have been found.
     invariant @are_listed_below(found, number * slots_per_page)
 
     proof @can_skip(arena, found, number)
@@ -462,12 +463,9 @@ inline fn Handles.start_page(edit self, edit arena: Arena, page: Address, is_spl
   claim arena.has_layout_of(old arena) and @has_slots_of(old self)
   claim @has_new_page(old self, old @vacant_entry, page, is_split)
 
-  proof @has_vacant_entry(arena, page)
   write_empty_page(edit arena.region, page, size_of_page(is_split), @vacant_entry)
-  spec written = arena
   proof @wrote_in_spare(arena, old arena, page)
   @list_page(edit arena, page, is_split)
-  proof arena.changed_twice(written, old arena, :pages)
 }
 
 fn write_empty_page(edit region: [u8], page: Address, size: Size, number: u32) {
@@ -556,6 +554,7 @@ inline fn Handles.remove_rows(edit self, edit arena: Arena, head: Address, numbe
 
   proof @is_unused(number)
   for position in 0..rows_per_page {
+    // The page's earlier rows have gone, and nothing else in the table has changed.
     invariant @has_only_new_rows(old self, number) and @has_no_rows(number, position)
 
     row_number = Int(number) * rows_per_page + position

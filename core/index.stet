@@ -214,7 +214,6 @@ pub fn Index.add(edit self, edit arena: Arena, hash: u32, block: Address) -> Boo
 
   @place(edit arena.region, entry_for(hash, block))
   proof @was_edited(arena, sized, was)
-  proof arena.changed_twice(was, old arena, :index(@kind))
   fits
 }
 
@@ -244,12 +243,10 @@ pub fn Index.fill(
   proof blocks.are_kept(arena, old arena, :index(@kind))
   if candidates.size > @limit() {
     candidates = most_shared_first(candidates, arena)
-    proof stay_different(candidates, old candidates, old arena)
     candidates.truncate(@limit())
   }
 
   prove are_different_blocks(candidates, old arena)
-  prove every block in candidates { (old candidates).has(block) }
   for at, block in candidates {
     invariant @count == at and candidates.size <= @limit()
     invariant every entry: u64 {

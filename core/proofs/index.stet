@@ -247,11 +247,6 @@ proof fn Index.was_edited(self, arena: Arena, before: Index, was: Arena) {
   arena.wrote_in(was, @table)
 }
 
-proof fn stay_different(sorted: [Address], before: [Address], arena: Arena) {
-  require is_permutation(sorted, before), are_different_blocks(before, arena)
-  claim are_different_blocks(sorted, arena) and every block in sorted { before.has(block) }
-}
-
 proof fn Index.was_cleared(self, arena: Arena, before: Index, was: Arena) {
   require was.is_valid(), arena.is_valid(), before.is_placed(was)
   require @kind == before.kind, @capacity == 0, @count == 0, @entries.size == 0
@@ -362,7 +357,6 @@ pub proof fn Index.counts_blocks(self, arena: Arena) {
   require arena.is_valid(), @is_valid(arena), are_for_different_blocks(@entries, arena.region.size)
   claim range_list(0, arena.region.size).sum(at => Int(@has_block(at))) == @count
 
-  @is_searchable(arena)
   counts_listed_blocks(@entries, arena.region.size)
 }
 

@@ -16,7 +16,6 @@ proof fn Handles.has_no_vacancy(self, arena: Arena) {
   claim every row_number: Int { not @lacks_row(row_number) }
   claim if @vacant_entry == arena.region.size / page_size { @is_full(arena.region.size) }
 
-  prove @open_pages.size == 0
   prove every index: Int {
     if index >= 0 and item_at(@pages, index / slots_per_page) != nowhere { @serial_at(index) != 0 }
   } by {
@@ -95,12 +94,8 @@ proof fn Handles.can_add_page(self, arena: Arena, was: Arena, page: Int) {
   claim @vacant_entry < arena.region.size / page_size
   claim @has_spare(arena, page) and arena.changed_only_for(was, :pages)
 
-  arena.holds(page)
   @took_chunk(arena, arena, was, page)
   @has_no_vacancy(was)
-  @uses_pages(was)
-  @ignores(arena, was, page)
-  prove @has_directory(was.region) and @has_chunks(arena)
   if @vacant_entry == @entry_count and size == page_size { @has_spare_entry(arena, page) }
 }
 
@@ -359,7 +354,6 @@ proof fn Handles.page_was_removed(
   claim arena.is_valid() and @has_spare(arena, page) and arena.changed_only_for(was, :pages)
   claim @keeps_other_pages(before, number)
 
-  prove before.has_directory(was.region) and before.has_valid_slots() and before.has_chunks(was)
   before.has_entry(was, number)
   before.uses_pages(was)
   @page_lost_chunk(was, before, page)

@@ -10,7 +10,6 @@ pub proof fn Handles.is_kept(self, arena: Arena, was: Arena, owner: Owner) {
     owner != :pages
   claim @is_valid(arena)
 
-  arena.keeps_other(was, owner, :pages)
   @uses_pages(was)
   @keeps_contents(arena, was)
 }

@@ -141,13 +141,11 @@ proof fn Handles.needs_row(self, arena: Arena, index: Int) {
   claim @is_vacant_between(row_number * slots_per_row, (row_number + 1) * slots_per_row)
 
   spec number = index / slots_per_page
-  @is_placed(arena, index)
   prove row_number / rows_per_page == number and @lacks_row(row_number)
   @is_open_if_short(arena, row_number)
   prove @open_pages.size == 1
   prove are_different(@pages)
   prove every other: Int { @slot_at(other) == nowhere or @serial_at(other) != 0 } by {
-    @is_placed(arena, other)
     if @slot_at(other) != nowhere {
       if other / slots_per_page == number { prove other < index } else { @has_slot(arena, other) }
     }
@@ -175,7 +173,6 @@ proof fn Handles.row_was_added(
   prove every earlier in index / slots_per_page * rows_per_page..row_number {
     not before.lacks_row(earlier)
   } by {
-    prove before.serial_at(earlier * slots_per_row) != 0
     if before.lacks_row(earlier) { before.is_open_if_short(was, earlier) }
   }
 }

@@ -90,11 +90,7 @@ proof fn Handles.keeps_contents(self, arena: Arena, was: Arena) {
 
   claim @has_contents(arena)
 
-  unfold arena.keeps_reserved(was)
   @uses_pages(was)
-  prove every page in @open_pages {
-    same_between(arena.region, was.region, page + links.next_offset, page + links_end)
-  }
 
   links.list_is_kept(arena.region, was.region, @open_page, @open_pages)
   @keeps_chunks(arena, was)
@@ -102,10 +98,7 @@ proof fn Handles.keeps_contents(self, arena: Arena, was: Arena) {
     @header_is_kept(arena.region, self, was.region, number)
   }
 
-  prove every index: Int { @has_slot_in(arena.region, index) } by {
-    @is_placed(was, index)
-    if @slot_at(index) != nowhere { unfold arena.keeps(was, @chunk_of(index)) }
-  }
+  prove every index: Int { @has_slot_in(arena.region, index) } by { @is_placed(was, index) }
 }
 
 proof fn Handles.keeps_chunks(self, arena: Arena, was: Arena) {
@@ -247,7 +240,6 @@ proof fn Handles.changed_entry(
   require page != nowhere, page == item_at(@pages, number) or page == item_at(before.pages, number)
   claim @has_contents(arena)
 
-  prove @has_chunks(arena)
   prove every other: Int { @has_header(arena.region, other) } by {
     if other != number and item_at(@pages, other) != nowhere {
       @header_is_kept(arena.region, before, was.region, other)
@@ -266,13 +258,5 @@ proof fn Handles.changed_places(self, region: [u8], before: Handles, was: Arena,
         and (slot == nowhere or is_zeroed(was.region, slot, slot + slot_size)))
   }
 
-  claim every index: Int { @has_slot_in(region, index) } by {
-    spec slot = @slot_at(index)
-    @is_placed(was, index)
-    prove slot == nowhere or same_between(region, was.region, slot, slot + slot_size)
-    if index < 0 or index / slots_per_page != number {
-      unfold before.slot_at(index)
-      prove slot == before.slot_at(index)
-    }
-  }
+  claim every index: Int { @has_slot_in(region, index) } by { @is_placed(was, index) }
 }
