@@ -450,10 +450,6 @@ fn Handles.allocate_head(self, edit arena: Arena) -> Address? {
   none
 }
 
-fn size_of_page(is_split: Bool) -> Size {
-  if is_split { head_size } else { page_size }
-}
-
 // Makes an empty page, or the head of a split one, out of a chunk that was just allocated.
 inline fn Handles.start_page(edit self, edit arena: Arena, page: Address, is_split: Bool) {
   proved require arena.is_valid(), @has_spare(arena, page), @open_page == nowhere
@@ -463,7 +459,8 @@ inline fn Handles.start_page(edit self, edit arena: Arena, page: Address, is_spl
   claim arena.has_layout_of(old arena) and @has_slots_of(old self)
   claim @has_new_page(old self, old @vacant_entry, page, is_split)
 
-  write_empty_page(edit arena.region, page, size_of_page(is_split), @vacant_entry)
+  size: Size = if is_split { head_size } else { page_size }
+  write_empty_page(edit arena.region, page, size, @vacant_entry)
   proof @wrote_in_spare(arena, old arena, page)
   @list_page(edit arena, page, is_split)
 }

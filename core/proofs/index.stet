@@ -22,7 +22,7 @@ pub spec fn Index.is_placed(self, arena: Arena) -> Bool {
 spec fn Index.is_table(self, region: [u8]) -> Bool {
   @is_stored_in(region)
     and @count == @capacity - @entries.count_of(0)
-    and @count <= @limit()
+    and @count <= @capacity / 4 * 3
     and has_no_repeats(@entries)
     and can_be_found(@entries)
 }

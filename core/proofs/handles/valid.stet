@@ -169,6 +169,10 @@ spec fn Handles.has_chunks(self, arena: Arena) -> Bool {
     and every page in @open_pages { page != nowhere and @pages.has(page) }
 }
 
+spec fn size_of_page(is_split: Bool) -> Int {
+  if is_split { head_size } else { page_size }
+}
+
 spec fn is_chunk(arena: Arena, chunk: Int, size: Int) -> Bool {
   arena.owner(chunk) == :pages and arena.chunk_size(chunk) == size
 }
